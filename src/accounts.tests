@@ -1,0 +1,25 @@
+import keys
+import server/scenarios { anonymous }
+import ./firm { admin, hire, with_server }
+
+with scenarios
+with Keys, keys.KeyChecks = firm.server_keys()
+
+test "only supervisors hand out tokens, and a new token ends the last one" {
+  with_server(() => {
+    ann = hire("ann", each("attorney", "clerk"))
+    expect ann.client.get("/accounts").text_at("items.1.name") == "ann"
+    expect anonymous().get("/accounts").status() == 401
+    expect ann.client.post("/accounts/{ann.id}/token", "").status() == 403
+    expect hire("sue", "supervisor").client.post("/accounts/{ann.id}/token", "").status() == 201
+    expect ann.client.get("/accounts").status() == 401
+  })
+}
+
+test "a revoked token stops working" {
+  with_server(() => {
+    ann = hire("ann", "attorney")
+    expect admin().delete("/accounts/{ann.id}/token").status() == 204
+    expect ann.client.get("/accounts").status() == 401
+  })
+}
