@@ -1,7 +1,44 @@
-// Short ways to write dates and periods in tests.
+// Short ways to write dates, periods, rules and events in tests.
 import time { Date }
 import ./calendar { Period }
+import ./chains { Anchor, Filing, Link, Rule, Source, Terms, Version }
+import ./transitions { Transition }
 
 pub fn on(text: Str) -> Date { Date.parse(text) else panic("a test's date is valid") }
 pub fn months(count: Int) -> Period { Period { count, unit: :months } }
 pub fn days(count: Int) -> Period { Period { count, unit: :days } }
+
+pub fn version(
+  number: Int,
+  effective_on: Str,
+  transition: Transition,
+  period: Period?,
+  extension: Period? = none,
+) -> Version {
+  terms = period.map(length => Terms { period: length, extension })
+  Version { number, effective_on: on(effective_on), transition, terms }
+}
+
+// Three months to respond, and three more by extension, and then the later versions.
+pub fn response_rule(later: [Version] = []) -> Rule {
+  var versions: List<Version> = [version(1, "2020-01-01", :new_events, months(3), months(3))]
+  versions.extend(later)
+  Rule { id: 1, code: "respond", follows: none, met_by: "response", versions }
+}
+
+// Two months after the chain's first deadline.
+pub fn petition_rule(anchor: Anchor) -> Rule {
+  versions: List<Version> = [version(1, "2020-01-01", :new_events, months(2))]
+  Rule { id: 2, code: "petition", follows: Link { at: 0, anchor }, met_by: "petition", versions }
+}
+
+// Each response is a kind and a date.
+pub fn notice(date: Str, responses: [(Str, Str)] = []) -> Source {
+  Source {
+    kind: "office_action",
+    date: on(date),
+    is_void: false,
+    opened_on: on("2026-01-05"),
+    responses: responses.map(((kind, filed_on)) => Filing { kind, date: on(filed_on) }),
+  }
+}

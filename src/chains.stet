@@ -1,0 +1,128 @@
+// Derives the chain of deadlines that one notice or filing sets off.
+import json { Json }
+import sql { Row }
+import time { Date }
+import ./calendar { Calendar, Period, Schedule }
+import ./transitions { Candidate, Facts, Ruling, Transition }
+
+// ## Rules
+
+pub data Terms { period: Period, extension: Period? }
+
+// A version with no terms repeals its rule.
+pub data Version { number: Int, effective_on: Date, transition: Transition, terms: Terms? }
+
+pub type Anchor = ordinary_date | last_extendable_date
+pub Anchor is Json
+pub Anchor is Row
+
+// The earlier deadline that a rule counts from, by its position in the chain.
+pub data Link { at: Size, anchor: Anchor }
+
+// A rule that follows no other counts from the event. Its versions are in the order that they take
+// effect, and `met_by` is a kind of filing.
+pub data Rule { id: Int, code: Text, follows: Link?, met_by: Text, versions: List<Version> }
+
+// ## Events
+
+pub data Filing { kind: Text, date: Date }
+
+// A notice or filing, with the day that its case was opened, and the filings that respond to it.
+pub data Source { kind: Text, date: Date, is_void: Bool, opened_on: Date, responses: List<Filing> }
+
+// A filing can't answer what hadn't happened yet, so one that's dated before the event meets
+// nothing.
+fn Source.met_on(self, kind: Str) -> Date? {
+  claim (result is none)
+    == not @responses.any(filing => filing.kind == kind and @date <= filing.date)
+  claim if result is some(date) {
+    @date <= date and any filing in @responses { filing.kind == kind and filing.date == date }
+  }
+
+  @responses
+    .filter(filing => filing.kind == kind and @date <= filing.date)
+    .map(filing => filing.date)
+    .min()
+}
+
+// ## Deadlines
+
+pub type Status = open | met | met_in_extension | filed_late | not_applicable
+pub Status is Json
+pub Status is Row
+
+// What one rule comes to for one event. It has a schedule unless no version governs, or a repeal
+// does.
+pub data Finding { start: Date, met_on: Date?, ruling: Ruling, schedule: Schedule? }
+
+pub fn Finding.status(self) -> Status {
+  schedule = @schedule else return :not_applicable
+  met_on = @met_on else return :open
+  if met_on > schedule.last.due { return :filed_late }
+  if met_on > schedule.ordinary.due { :met_in_extension } else { :met }
+}
+
+fn Version.schedule(self, office: Calendar, start: Date) -> Schedule? {
+  terms = try @terms
+  office.schedule(start, terms.period, terms.extension)
+}
+
+fn weigh(office: Calendar, rule: Rule, source: Source, start: Date) -> Finding {
+  // The dates are those of the version that's said to govern.
+  claim result.start == start
+  claim result.schedule == match result.ruling.governing {
+    some(at) => rule.versions[at].schedule(office, start)
+    none => none
+  }
+
+  // Only a version that says "pending" reaches back to what was already on the docket.
+  claim if result.ruling.governing is some(at)
+      and max(source.opened_on, source.date) < rule.versions[at].effective_on {
+    rule.versions[at].transition is :pending
+  }
+
+  // A deadline is never called met unless the right kind of filing was made in time.
+  claim if result.status() is :met | :met_in_extension {
+    result.schedule is some(schedule) and any filing in source.responses {
+      filing.kind == rule.met_by and source.date <= filing.date <= schedule.last.due
+    }
+  }
+
+  schedules = rule.versions.map(version => version.schedule(office, start))
+  candidates = List.filled_by(schedules.size, at => Candidate {
+    effective_on: rule.versions[at].effective_on,
+    transition: rule.versions[at].transition,
+    last_on: schedules[at]?.last.due,
+  })
+
+  met_on = source.met_on(rule.met_by)
+  facts = Facts { opened_on: source.opened_on, event_on: source.date, met_on }
+  ruling = transitions.choose(candidates, facts)
+  schedule = if ruling.governing is some(at) { schedules[at] } else { none }
+  Finding { start, met_on, ruling, schedule }
+}
+
+fn start_of(rule: Rule, source: Source, earlier: [Finding?]) -> Date? {
+  if source.is_void { return none }
+
+  link = rule.follows else return source.date
+  schedule = try earlier[link.at]?.schedule
+  match link.anchor {
+    :ordinary_date => schedule.ordinary.due
+    :last_extendable_date => schedule.last.due
+  }
+}
+
+// Returns a finding for each rule of the chain, or none where there's nothing to count from. A rule
+// comes after the one that it follows.
+pub fn derive(office: Calendar, chain: [Rule], source: Source) -> List<Finding?> {
+  claim result.size == chain.size
+
+  var findings = List<Finding?>()
+  for rule in chain {
+    start = start_of(rule, source, findings)
+    findings.push(start.map(date => weigh(office, rule, source, date)))
+  }
+
+  findings
+}
