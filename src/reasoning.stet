@@ -1,0 +1,164 @@
+// Puts a finding into sentences, for the attorney who has to rely on it.
+import time { Date }
+import ./calendar { Calendar, End, Period, Schedule }
+import ./chains { Finding, Rule, Source, Terms, Version }
+import ./transitions { Verdict }
+
+// `found` is what `chains.derive` gave for this rule of the chain.
+pub fn explain(
+  office: Calendar,
+  chain: [Rule],
+  rule: Rule,
+  source: Source,
+  found: Finding?,
+) -> List<Text> {
+  finding = found else return [why_no_start(chain, rule, source)]
+  var lines: List<Text> = [start_line(chain, rule, source, finding.start)]
+  for at, verdict in finding.ruling.verdicts {
+    lines.push(version_line(rule.versions[at], verdict, finding.ruling.governing == at, source))
+  }
+
+  at = finding.ruling.governing else {
+    lines.push("No version governs, so there's no deadline.")
+    return lines
+  }
+
+  version = rule.versions[at]
+  (some(terms), some(schedule)) = (version.terms, finding.schedule) else {
+    lines.push("Version {version.number} repeals the rule, so there's no deadline.")
+    return lines
+  }
+
+  lines.append(date_lines(office, finding.start, terms, schedule))
+  if finding.ruling.verdicts[at] is :still_pending(_)
+      and schedule.ordinary.due < version.effective_on {
+    lines.push("Take care: the ordinary date is before version {version.number} takes effect.")
+  }
+
+  lines.push(filing_line(rule, source, finding))
+  lines
+}
+
+fn why_no_start(chain: [Rule], rule: Rule, source: Source) -> Text {
+  if not source.is_void and rule.follows is some(link) {
+    return "It counts from the {chain[link.at].code} deadline, which doesn't apply."
+  }
+
+  "The {source.kind} of {source.date} is void."
+}
+
+fn start_line(chain: [Rule], rule: Rule, source: Source, start: Date) -> Text {
+  event = "the {source.kind} of {source.date}"
+  link = rule.follows else return "It counts from {event}."
+  anchor = match link.anchor {
+    :ordinary_date => "ordinary date"
+    :last_extendable_date => "last extendable date"
+  }
+
+  "It counts from {start}, the {anchor} of the {chain[link.at].code} deadline that follows {event}."
+}
+
+fn version_line(version: Version, verdict: Verdict, governs: Bool, source: Source) -> Text {
+  scope = match version.transition {
+    :new_cases => "cases opened from"
+    :new_events => "events from"
+    :pending => "new events and deadlines pending on"
+  }
+
+  outcome = if governs {
+    "governs"
+  } else if verdict.reaches() {
+    "would govern but for a later version"
+  } else {
+    "doesn't apply"
+  }
+
+  because = match verdict {
+    :case_is_new | :case_was_underway => "the case was opened on {source.opened_on}"
+    :event_is_new | :event_was_earlier => "the {source.kind} is dated {source.date}"
+    :still_pending(last) =>
+      "this one is open until {last}, so it's pending then unless it's met before"
+    :already_met(date) => "this one was met on {date}"
+    :already_expired(last) => "this one ran out on {last}"
+    :nothing_to_repeal => "there was no deadline to repeal"
+  }
+
+  "Version {version.number}, for {scope} {version.effective_on}, {outcome}: {because}."
+}
+
+fn length(period: Period) -> Text {
+  match period.unit {
+    :days => period.count.with_noun("day", "days")
+    :months => period.count.with_noun("month", "months")
+  }
+}
+
+fn date_lines(office: Calendar, start: Date, terms: Terms, schedule: Schedule) -> List<Text> {
+  Schedule { ordinary, last } = schedule
+  first_line =
+    "Ordinary date: {counting(office, start, terms.period, ordinary, length(terms.period))}"
+  more = terms.extension else return [first_line, "No extension is allowed."]
+  extension = "an extension of {length(more)}"
+  extended = if more.unit == terms.period.unit {
+    counting(office, start, more, last, "{length(terms.period)} plus {extension}")
+  } else {
+    counting(office, ordinary.counted, more, last, extension)
+  }
+
+  [first_line, "Last extendable date: {extended}"]
+}
+
+fn counting(office: Calendar, from: Date, period: Period, end: End, words: Str) -> Text {
+  var line = "{words} from {from} is {end.counted}"
+  if period.unit is :months and end.counted.day < from.day {
+    line.add(", clamped to the month's last day")
+  }
+
+  line.add(".")
+  if end.due != end.counted {
+    line.add(" The office is closed then ({why_closed(office, end)}), and next opens on {end.due}.")
+  }
+
+  line
+}
+
+const most_closures_named = 3
+
+fn why_closed(office: Calendar, end: End) -> Text {
+  (counted, due) = (end.counted.day_number(), end.due.day_number())
+  var reasons = List<Text>(), closures = 0
+  weekday = calendar.weekday_of(counted)
+  if office.weekend.has(weekday) {
+    reasons.push("a {weekday.name[..1].upper_ascii()}{weekday.name[1..]}")
+  }
+
+  for closure in office.closures {
+    if closure.first >= due { break }
+    if closure.last < counted { continue }
+
+    closures += 1
+    if closures <= most_closures_named { reasons.push(closure.reason) }
+  }
+
+  if closures > most_closures_named { reasons.push("and {closures - most_closures_named} more") }
+  reasons.join("; ")
+}
+
+fn filing_line(rule: Rule, source: Source, finding: Finding) -> Text {
+  met_on = finding.met_on else {
+    if source.responses.any(filing => filing.kind == rule.met_by) {
+      return "The {rule.met_by} on record is dated before the {source.kind}, so it doesn't count."
+    }
+
+    return "No {rule.met_by} has been filed."
+  }
+
+  timing = match finding.status() {
+    :met => "by the ordinary date"
+    :met_in_extension => "after the ordinary date but within the extension"
+    :filed_late => "after the last extendable date"
+    :open | :not_applicable => panic("a deadline that has dates and a filing is met or late")
+  }
+
+  "The {rule.met_by} was filed on {met_on}, {timing}."
+}

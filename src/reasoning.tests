@@ -1,0 +1,73 @@
+import ./calendar { Closure }
+import ./samples { days, months, notice, on, petition_rule, response_rule, version }
+
+fn closure(date: Str, reason: Str) -> Closure {
+  Closure { first: on(date).day_number(), last: on(date).day_number(), reason }
+}
+
+// The reasoning for the chain's last rule.
+fn reasons(chain: [Rule], source: Source, closures: [Closure] = []) -> List<Text> {
+  office = Calendar([:saturday, :sunday], closures)
+  at = chain.size - 1
+  explain(office, chain, chain[at], source, chains.derive(office, chain, source)[at])
+}
+
+test "the reasoning gives each version's fate, the clamp and the closures" {
+  rule = response_rule([
+    version(2, "2026-12-01", :new_events, months(2)),
+    version(3, "2027-01-01", :new_cases, months(1)),
+    version(4, "2027-07-01", :pending, months(9)),
+  ])
+  expect reasons([rule], notice("2026-11-30"), [closure("2027-05-31", "Memorial Day")]) == [
+    "It counts from the office_action of 2026-11-30.",
+    "Version 1, for events from 2020-01-01, governs: the office_action is dated 2026-11-30.",
+    "Version 2, for events from 2026-12-01, doesn't apply: the office_action is dated 2026-11-30.",
+    "Version 3, for cases opened from 2027-01-01, doesn't apply: the case was opened on 2026-01-05.",
+    "Version 4, for new events and deadlines pending on 2027-07-01, doesn't apply: this one ran out on 2027-06-01.",
+    "Ordinary date: 3 months from 2026-11-30 is 2027-02-28, clamped to the month's last day. The office is closed then (a Sunday), and next opens on 2027-03-01.",
+    "Last extendable date: 3 months plus an extension of 3 months from 2026-11-30 is 2027-05-30. The office is closed then (a Sunday; Memorial Day), and next opens on 2027-06-01.",
+    "No response has been filed.",
+  ]
+}
+
+test "a date that falls before its version takes effect is pointed out" {
+  rule = response_rule([version(2, "2027-02-15", :pending, months(1), days(1))])
+  expect reasons([rule], notice("2026-12-07", [("response", "2027-02-16")]))[1..] == [
+    "Version 1, for events from 2020-01-01, would govern but for a later version: the office_action is dated 2026-12-07.",
+    "Version 2, for new events and deadlines pending on 2027-02-15, governs: this one is open until 2027-06-07, so it's pending then unless it's met before.",
+    "Ordinary date: 1 month from 2026-12-07 is 2027-01-07.",
+    "Last extendable date: an extension of 1 day from 2027-01-07 is 2027-01-08.",
+    "Take care: the ordinary date is before version 2 takes effect.",
+    "The response was filed on 2027-02-16, after the last extendable date.",
+  ]
+}
+
+test "a later link names the deadline that it follows" {
+  lines = reasons([response_rule(), petition_rule(:last_extendable_date)], notice("2026-12-01", [
+    ("petition", "2026-11-01"),
+  ]))
+  expect lines[0]
+    == "It counts from 2027-06-01, the last extendable date of the respond deadline that follows the office_action of 2026-12-01."
+  expect lines[3..] == [
+    "No extension is allowed.",
+    "The petition on record is dated before the office_action, so it doesn't count.",
+  ]
+}
+
+test "the reasoning says why there's no deadline" {
+  repealed = response_rule([version(2, "2027-01-01", :pending, none)])
+  source = notice("2026-12-01")
+  expect reasons([repealed], source).last() == "Version 2 repeals the rule, so there's no deadline."
+  expect reasons([repealed], notice("2019-12-01")).last()
+    == "No version governs, so there's no deadline."
+  expect reasons([repealed, petition_rule(:ordinary_date)], source)
+    == ["It counts from the respond deadline, which doesn't apply."]
+  expect reasons([repealed], Source { ..source, is_void: true })
+    == ["The office_action of 2026-12-01 is void."]
+}
+
+test "a long run of closures is cut short" {
+  closures = List.filled_by(5, at => closure("2027-03-0{at + 1}", "storm {at + 1}"))
+  expect reasons([response_rule()], notice("2026-12-01"), closures)[2]
+    .ends_with("(storm 1; storm 2; storm 3; and 2 more), and next opens on 2027-03-08.")
+}
