@@ -1,0 +1,126 @@
+// How a deadline changes over its life: its revisions, the flag that it gets when it moves earlier,
+// and what its attorney may do about it.
+import json { Json }
+import time { Date }
+import ./chains { Status }
+
+pub data Dates is Json { ordinary_on: Date, last_extendable_on: Date }
+
+// What the rules and the record come to now. `version` is the one that governs.
+pub data Outcome { status: Status, version: Int?, dates: Dates? }
+
+pub data Standing {
+  revision: Int,  // It goes up whenever the status, the version or the dates change.
+  status: Status,
+  version: Int?,
+
+  // The latest dates that it had. They're kept while it doesn't apply, so that it's flagged if it
+  // comes back earlier.
+  dates: Dates?,
+
+  // The flag, which holds the dates from before the first move that hasn't been acknowledged.
+  moved_from: Dates?,
+  is_dismissed: Bool,
+}
+
+// A deadline before its first outcome.
+pub const unborn = Standing {
+  revision: 0,
+  status: :not_applicable,
+  version: none,
+  dates: none,
+  moved_from: none,
+  is_dismissed: false,
+}
+
+pub fn Standing.is_flagged(self) -> Bool { @moved_from is not none }
+
+pub fn Standing.is_on_worklist(self) -> Bool {
+  claim if @moved_from is not none { result }
+  claim if @status is :open | :filed_late and not @is_dismissed { result }
+
+  @is_flagged() or (not @is_dismissed and @status is not :met | :met_in_extension | :not_applicable)
+}
+
+pub fn Standing.moves_earlier(self, outcome: Outcome) -> Bool {
+  (some(before), some(after)) = (@dates, outcome.dates) else return false
+  after.ordinary_on < before.ordinary_on or after.last_extendable_on < before.last_extendable_on
+}
+
+pub fn Standing.revised(self, outcome: Outcome) -> Standing {
+  claim result.status == outcome.status and result.version == outcome.version
+  claim result.dates == if outcome.dates is none { @dates } else { outcome.dates }
+
+  // Either date moving earlier raises the flag. Nothing else does, and no recalculation lowers it.
+  claim result.is_flagged()
+    == (@is_flagged()
+      or (@dates is some(before)
+        and result.dates is some(after)
+        and not (before.ordinary_on <= after.ordinary_on
+          and before.last_extendable_on <= after.last_extendable_on)))
+
+  // What an attorney said of one revision doesn't carry over to other dates.
+  claim if result.dates != @dates or result.status != @status {
+    result.revision > @revision and not result.is_dismissed
+  }
+
+  dates = if outcome.dates is none { @dates } else { outcome.dates }
+  is_same = outcome.status == @status and outcome.version == @version and dates == @dates
+  if is_same and @revision > 0 { return self }
+
+  Standing {
+    revision: @revision + 1,
+    status: outcome.status,
+    version: outcome.version,
+    dates,
+    moved_from: if not @is_flagged() and @moves_earlier(outcome) { @dates } else { @moved_from },
+    is_dismissed: false,
+  }
+}
+
+// ## The attorney's decisions
+
+pub type Decision = acknowledge | dismiss | restore
+pub type Refusal = not_responsible | stale_revision | not_flagged | not_outstanding | not_dismissed
+
+// Who is deciding, and the revision that they were looking at.
+pub data Review { attorney_id: Int, revision: Int }
+
+pub fn Standing.decided(self, decision: Decision, review: Review, responsible_id: Int) -> Standing {
+  // Only the responsible attorney decides, and only about the revision that's current.
+  claim if succeeds {
+    review.attorney_id == responsible_id and review.revision == @revision
+  }
+
+  // An acknowledgement is the only decision that lowers a flag, and they can always give one.
+  claim if succeeds {
+    result.is_flagged() == (@is_flagged() and decision is not :acknowledge)
+  }
+
+  claim if decision is :acknowledge
+      and @is_flagged()
+      and review == Review { attorney_id: responsible_id, revision: @revision } {
+    succeeds
+  }
+
+  claim if succeeds { result.dates == @dates and result.status == @status }
+  claim if succeeds and result.is_dismissed { @is_dismissed or decision is :dismiss }
+
+  if review.attorney_id != responsible_id { fail Refusal.not_responsible }
+  if review.revision != @revision { fail Refusal.stale_revision }
+
+  match decision {
+    :acknowledge => {
+      if not @is_flagged() { fail Refusal.not_flagged }
+      Standing { ..self, moved_from: none }
+    }
+    :dismiss => {
+      if @is_dismissed or @status is not :open | :filed_late { fail Refusal.not_outstanding }
+      Standing { ..self, is_dismissed: true }
+    }
+    :restore => {
+      if not @is_dismissed { fail Refusal.not_dismissed }
+      Standing { ..self, is_dismissed: false }
+    }
+  }
+}

@@ -1,0 +1,62 @@
+import ./samples { on }
+
+fn due(ordinary_on: Str, last_on: Str = "2027-09-01") -> Outcome {
+  dates = Dates { ordinary_on: on(ordinary_on), last_extendable_on: on(last_on) }
+  Outcome { status: :open, version: 1, dates }
+}
+
+const gone = Outcome { status: :not_applicable, version: none, dates: none }
+
+fn after(outcomes: [Outcome]) -> Standing {
+  var standing = unborn
+  for outcome in outcomes { standing = standing.revised(outcome) }
+  standing
+}
+
+fn Standing.after_deciding(self, decision: Decision) -> Standing {
+  @decided(decision, Review { attorney_id: 7, revision: @revision }, 7)
+}
+
+test "a new deadline isn't flagged, and the same outcome isn't a revision" {
+  expect not after([gone, due("2027-06-01")]).is_flagged()
+  expect after([gone, gone]).revision == 1
+  expect after([due("2027-06-01"), due("2027-06-01")]).revision == 1
+}
+
+test "the flag outlasts a move back, and keeps the dates from before the first move" {
+  standing = after([due("2027-06-01"), due("2027-05-01"), due("2027-04-01"), due("2027-07-01")])
+  expect standing.moved_from == due("2027-06-01").dates
+}
+
+test "a shorter extension is flagged, even if the ordinary date moves later" {
+  expect after([due("2027-06-01"), due("2027-07-01", "2027-08-31")]).is_flagged()
+}
+
+test "a deadline that goes away and comes back earlier is flagged" {
+  expect after([due("2027-06-01"), gone, due("2027-05-01")]).is_flagged()
+  expect not after([due("2027-06-01"), gone, due("2027-06-01")]).is_flagged()
+}
+
+test "an acknowledgement of an old revision, or by someone else, is refused" {
+  standing = after([due("2027-06-01"), due("2027-05-01"), due("2027-04-01")])
+  expect standing.decided(
+    :acknowledge,
+    Review { attorney_id: 7, revision: 2 },
+    7,
+  ) fails :stale_revision
+  expect standing.decided(
+    :acknowledge,
+    Review { attorney_id: 8, revision: 3 },
+    7,
+  ) fails :not_responsible
+  expect standing.after_deciding(:acknowledge).after_deciding(:acknowledge) fails :not_flagged
+}
+
+test "a dismissal lasts until the deadline changes or is restored" {
+  dismissed = after([due("2027-06-01")]).after_deciding(:dismiss)
+  expect not dismissed.revised(due("2027-06-01")).is_on_worklist()
+  expect dismissed.revised(due("2027-06-02")).is_on_worklist()
+  expect dismissed.after_deciding(:restore).is_on_worklist()
+  expect after([gone]).after_deciding(:dismiss) fails :not_outstanding
+  expect after([due("2027-06-01")]).after_deciding(:restore) fails :not_dismissed
+}
