@@ -6,9 +6,12 @@ import json { Json }
 import keys
 import sql { Row }
 import server/auth
+import server/db { Tx }
 import server/http { SignedIn }
 import server/tables
 import server/verbs
+import ./api { Added }
+import ./calendar { Weekend }
 
 // ## Callers
 
@@ -53,6 +56,18 @@ pub Supervisor is verbs.Caller<Text> {
   }
 }
 
+// ## Turns
+// The writes that concern one office take turns, so a recalculation never works from rules or
+// events that another request is changing. Read what a write depends on only after taking the turn.
+
+pub check Turn { pub office_id: Int }
+
+// Waits for the office's turn, which lasts until the commit. Fails with 404 if there's no such
+// office.
+pub fn take_turn(edit tx: Tx, office_id: Int) -> Turn {
+  Turn { office_id: error.found(tx.find_for_update<Added>(Offices.rows(), office_id)).id }
+}
+
 // ## Tables
 
 pub type Writable<T> = sql.Writable<T, sql.Everyone>
@@ -66,3 +81,52 @@ Accounts is tables.Shared {
 
 pub fn accounts() -> sql.Rows<Accounts> { Accounts.rows().read_only() }
 pub fn editable_accounts(_: Supervisor) -> Writable<Accounts> { Accounts.rows() }
+
+pub type Offices {}
+Offices is tables.Shared { name = "office" }
+
+pub fn offices() -> sql.Rows<Offices> { Offices.rows().read_only() }
+
+pub fn add_office(
+  _: Supervisor,
+  name: Str,
+  weekend: Weekend,
+) -> sql.Statement<sql.Returning<Added>> {
+  """
+    insert into {Offices.rows()} (name, weekend) values ({name}, {weekend}::text[])
+    on conflict (name) do nothing returning id
+    """
+}
+
+pub fn editable_office(_: Supervisor, turn: Turn) -> Writable<Offices> {
+  Offices.rows().where("id = {turn.office_id}")
+}
+
+pub type EventKinds {}
+
+EventKinds is tables.Shared {
+  name = "event_kind"
+  fixed = ["office_id", "code", "category"]
+}
+
+pub fn event_kinds(office_id: Int) -> sql.Rows<EventKinds> {
+  EventKinds.rows().where("office_id = {office_id}").read_only()
+}
+
+// A new kind changes no deadline, so it needs no turn.
+pub fn editable_event_kinds(_: Supervisor) -> Writable<EventKinds> { EventKinds.rows() }
+
+pub type Closures {}
+
+Closures is tables.Shared {
+  name = "closure"
+  fixed = ["office_id", "first_day", "last_day"]
+}
+
+pub fn closures(office_id: Int) -> sql.Rows<Closures> {
+  Closures.rows().where("office_id = {office_id}").read_only()
+}
+
+pub fn editable_closures(_: Supervisor, turn: Turn) -> Writable<Closures> {
+  Closures.rows().where("office_id = {turn.office_id}")
+}

@@ -21,5 +21,28 @@ pub Migrations is db.Schema {
         insert into account (name, role) values ('admin', 'supervisor')
         """,
     ),
+    db.step(
+      "create_office",
+      """
+        create table office (
+          id bigserial primary key,
+          name text not null unique,
+          weekend text[] not null);
+        create table event_kind (
+          id bigserial primary key,
+          office_id bigint not null references office,
+          code text not null,
+          category text not null check (category in ('notice', 'filing')),
+          unique (office_id, code));
+        create table closure (
+          id bigserial primary key,
+          office_id bigint not null references office,
+          first_day date not null,
+          last_day date not null check (last_day >= first_day),
+          reason text not null,
+          is_withdrawn boolean not null default false);
+        create index closure_by_office on closure (office_id, id)
+        """,
+    ),
   ]
 }

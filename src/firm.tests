@@ -36,3 +36,24 @@ pub fn hire(name: Str, role: Str) -> Person {
   )
   Person { id, client: with_token(name, admin().post("/accounts/{id}/token", "").text_at("token")) }
 }
+
+// Adds an office that's closed at weekends, with the kinds of event that the tests use.
+pub fn add_office(name: Str = "Examplia") -> Int {
+  body = json.object().put("name", name).put("weekend", ["saturday", "sunday"]).finish()
+  id = created(admin().post("/offices", body))
+  for (code, category) in [
+    ("office_action", "notice"),
+    ("response", "filing"),
+    ("petition", "filing"),
+  ] {
+    kind = json.object().put("code", code).put("category", category).finish()
+    _ = created(admin().post("/offices/{id}/event-kinds", kind))
+  }
+
+  id
+}
+
+pub fn close_office(office_id: Int, first_day: Str, last_day: Str) -> Reply {
+  body = json.object().put("first_day", first_day).put("last_day", last_day).put("reason", "storm")
+  admin().post("/offices/{office_id}/closures", body.finish())
+}

@@ -12,9 +12,11 @@ import server/http
 import ./access
 import ./accounts
 import ./database
+import ./offices
 
 fn add_routes(edit router: http.Router<Text>) {
   accounts.add_routes(edit router)
+  offices.add_routes(edit router)
   router.health("/healthz", () => true)
 }
 
@@ -33,9 +35,9 @@ pub fn main() {
   // Check the settings first, since a migration can't be undone.
   http_config.validate(host)
 
-  // Transactions behave as if they ran one at a time, across all copies of the server. So what a
-  // handler has checked is still true when it commits.
-  var opened = db.open_from_settings(db.all_serializable())
+  // Writers take turns by office (access.take_turn). At the serializable level, a clerk's small
+  // write could make a whole office's recalculation start again.
+  var opened = db.open_from_settings(db.all_read_committed())
   opened.migrate<database.Migrations>()
 
   // Up to four cores serve requests. They share what's created above, and the database's
