@@ -130,3 +130,26 @@ pub fn closures(office_id: Int) -> sql.Rows<Closures> {
 pub fn editable_closures(_: Supervisor, turn: Turn) -> Writable<Closures> {
   Closures.rows().where("office_id = {turn.office_id}")
 }
+
+pub type Rules {}
+
+Rules is tables.Shared {
+  name = "rule"
+  fixed = ["office_id", "event_kind", "follows_id", "anchor", "met_by"]
+}
+
+pub fn rules() -> sql.Rows<Rules> { Rules.rows().read_only() }
+
+pub fn editable_rules(_: Supervisor, turn: Turn) -> Writable<Rules> {
+  Rules.rows().where("office_id = {turn.office_id}")
+}
+
+pub type Versions {}
+
+Versions is tables.Shared {
+  name = "rule_version"
+  fixed = ["rule_id", "number"]
+}
+
+pub fn versions() -> sql.Rows<Versions> { Versions.rows().read_only() }
+pub fn editable_versions(_: Supervisor, _turn: Turn) -> Writable<Versions> { Versions.rows() }

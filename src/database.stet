@@ -44,5 +44,43 @@ pub Migrations is db.Schema {
         create index closure_by_office on closure (office_id, id)
         """,
     ),
+    db.step(
+      "create_rule",
+      """
+        create table rule (
+          id bigserial primary key,
+          office_id bigint not null references office,
+          code text not null,
+          title text not null,
+          event_kind text not null,
+          follows_id bigint,
+          anchor text,
+          met_by text not null,
+          unique (office_id, code),
+          unique (office_id, event_kind, id),
+          foreign key (office_id, event_kind) references event_kind (office_id, code),
+          foreign key (office_id, met_by) references event_kind (office_id, code),
+          foreign key (office_id, event_kind, follows_id) references rule (office_id, event_kind, id),
+          constraint chains_have_no_loops check (follows_id < id),
+          check ((follows_id is null) = (anchor is null)));
+        create table rule_version (
+          id bigserial primary key,
+          rule_id bigint not null references rule,
+          number bigint not null,
+          effective_on date not null,
+          transition text not null,
+          period_count bigint,
+          period_unit text,
+          extension_count bigint,
+          extension_unit text,
+          citation text not null,
+          is_withdrawn boolean not null default false,
+          entered_by bigint not null references account,
+          entered_at timestamptz not null default now(),
+          unique (rule_id, number),
+          check ((period_count is null) = (period_unit is null)),
+          check ((extension_count is null) = (extension_unit is null)))
+        """,
+    ),
   ]
 }

@@ -5,6 +5,7 @@ import keys { FakeKeys }
 import server/db { Schema }
 import server/scenarios { Reply, TestClient, as_user }
 import server/test_db
+import ./calendar { Period }
 import ./database
 import ./main
 
@@ -56,4 +57,50 @@ pub fn add_office(name: Str = "Examplia") -> Int {
 pub fn close_office(office_id: Int, first_day: Str, last_day: Str) -> Reply {
   body = json.object().put("first_day", first_day).put("last_day", last_day).put("reason", "storm")
   admin().post("/offices/{office_id}/closures", body.finish())
+}
+
+fn in_months(count: Int) -> Period { Period { count, unit: :months } }
+
+pub fn version_body(
+  effective_on: Str,
+  transition: Str,
+  period: Int,
+  extension: Int? = none,
+) -> Text {
+  json.object()
+    .put("effective_on", effective_on)
+    .put("transition", transition)
+    .put("citation", "Order of {effective_on}")
+    .put("period", in_months(period))
+    .put("extension", extension.map(count => in_months(count)))
+    .finish()
+}
+
+pub const after_action: Str = `{"type":"event","kind":"office_action"}`
+
+pub const after_respond: Str =
+  `{"type":"deadline","rule":"respond","anchor":"last_extendable_date"}`
+
+pub fn enter_rule(office_id: Int, code: Str, trigger: Str, met_by: Str, version: Str) -> Reply {
+  admin().post(
+    "/offices/{office_id}/rules",
+    """
+      \{"code": "{code}", "title": "Time to {code}", "met_by": "{met_by}",
+       "trigger": {trigger}, "first_version": {version}}
+      """,
+  )
+}
+
+// Adds the rules "respond" (three months, and three more by extension) and "revive" (two months
+// after that runs out), and returns the id of the first.
+pub fn add_chain(office_id: Int) -> Int {
+  three_and_three = version_body("2020-01-01", "new_events", 3, 3)
+  id = created(enter_rule(office_id, "respond", after_action, "response", three_and_three))
+  two = version_body("2020-01-01", "new_events", 2)
+  _ = created(enter_rule(office_id, "revive", after_respond, "petition", two))
+  id
+}
+
+pub fn enter_version(rule_id: Int, body: Str) -> Reply {
+  admin().post("/rules/{rule_id}/versions", body)
 }

@@ -13,10 +13,12 @@ import ./access
 import ./accounts
 import ./database
 import ./offices
+import ./rules
 
 fn add_routes(edit router: http.Router<Text>) {
   accounts.add_routes(edit router)
   offices.add_routes(edit router)
+  rules.add_routes(edit router)
   router.health("/healthz", () => true)
 }
 

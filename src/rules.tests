@@ -1,0 +1,81 @@
+import keys
+import server/scenarios
+import ./firm {
+  enter_rule, enter_version, admin, after_action, after_respond, created, version_body, with_server,
+}
+
+with scenarios
+with Keys, KeyChecks = firm.server_keys()
+
+test "a rule that follows another joins its chain" {
+  with_server(() => {
+    office = firm.add_office()
+    respond = firm.add_chain(office)
+    rules = admin().get("/offices/{office}/rules")
+    expect rules.text_at("items.1.event_kind") == "office_action"
+    expect rules.int_at("items.1.follows_id") == respond
+  })
+}
+
+test "a rule can only name its own office's kinds and earlier rules" {
+  with_server(() => {
+    _ = firm.add_chain(firm.add_office("Elsewhere"))
+    (office, version) = (firm.add_office(), version_body("2020-01-01", "pending", 1))
+    expect enter_rule(office, "respond", after_respond, "response", version).text_at("field")
+      == "trigger.rule"
+    expect enter_rule(office, "respond", after_action, "office_action", version).text_at("field")
+      == "met_by"
+
+    unknown = `{"type":"event","kind":"summons"}`
+    expect enter_rule(office, "respond", unknown, "response", version).text_at("field")
+      == "trigger.kind"
+    expect enter_rule(office, "respond", after_action, "response", version).status() == 201
+    expect enter_rule(office, "respond", after_action, "response", version).status() == 409
+  })
+}
+
+test "a version needs transition terms, and a period unless it's a repeal" {
+  with_server(() => {
+    rule = firm.add_chain(firm.add_office())
+    head = `{"effective_on":"2027-01-01","citation":"Order 9"`
+    for rest in [
+      `,"period":{"count":1,"unit":"days"}}`,
+      `,"transition":"pending"}`,
+      `,"transition":"pending","period":{"count":0,"unit":"days"}}`,
+      `,"transition":"pending","period":{"count":601,"unit":"months"}}`,
+      `,"transition":"pending","period":{"count":1,"unit":"days"},"is_repeal":true}`,
+    ] {
+      expect enter_version(rule, head + rest).status() == 400
+    }
+
+    expect enter_version(rule, head + `,"transition":"pending","is_repeal":true}`).status() == 201
+    versions = admin().get("/rules/{rule}/versions")
+    expect versions.json_at("items.0.extension") == `{"count":3,"unit":"months"}`
+    expect versions.json_at("items.1.is_repeal") == "true"
+  })
+}
+
+test "a withdrawn version keeps its number" {
+  with_server(() => {
+    rule = firm.add_chain(firm.add_office())
+    expect admin().delete("/rules/{rule}/versions/1").status() == 200
+    expect admin().delete("/rules/{rule}/versions/1").status() == 404
+    _ = created(enter_version(rule, version_body("2020-01-01", "pending", 1)))
+    expect admin().get("/rules/{rule}/versions").int_at("items.1.number") == 2
+  })
+}
+
+test "a chain and a rule's versions have quotas" {
+  with_server(() => {
+    (office, version) = (firm.add_office(), version_body("2020-01-01", "pending", 1))
+    rule = firm.add_chain(office)
+    for n in 2..max_chain {
+      _ = created(enter_rule(office, "rule_{n}", after_respond, "response", version))
+    }
+
+    expect enter_rule(office, "one_more", after_action, "response", version).text_at("code")
+      == "quota"
+    for _ in 1..max_versions { _ = created(enter_version(rule, version)) }
+    expect enter_version(rule, version).text_at("code") == "quota"
+  })
+}
