@@ -56,6 +56,21 @@ pub Supervisor is verbs.Caller<Text> {
   }
 }
 
+// A clerk, or a supervisor standing in for one.
+pub check Recorder { pub id: Int }
+
+pub Recorder is verbs.Caller<Text> {
+  checks = ["not an attorney"]
+
+  fn admit(take by: SignedIn<Text>, _given: (), edit _tx: verbs.NoDatabase) -> Recorder {
+    if by.role != Int(Role.clerk) and by.role != Int(Role.supervisor) {
+      fail error.forbidden("only a clerk or a supervisor may do that")
+    }
+
+    Recorder { id: account_id(by) }
+  }
+}
+
 // ## Turns
 // The writes that concern one office take turns, so a recalculation never works from rules or
 // events that another request is changing. Read what a write depends on only after taking the turn.
@@ -153,3 +168,20 @@ Versions is tables.Shared {
 
 pub fn versions() -> sql.Rows<Versions> { Versions.rows().read_only() }
 pub fn editable_versions(_: Supervisor, _turn: Turn) -> Writable<Versions> { Versions.rows() }
+
+pub type Cases {}
+
+Cases is tables.Shared {
+  name = "patent_case"
+  fixed = ["office_id"]
+}
+
+pub fn cases() -> sql.Rows<Cases> { Cases.rows().read_only() }
+
+pub fn editable_cases(_: Recorder, turn: Turn) -> Writable<Cases> {
+  Cases.rows().where("office_id = {turn.office_id}")
+}
+
+pub fn reassignable_cases(_: Supervisor, turn: Turn) -> Writable<Cases> {
+  Cases.rows().where("office_id = {turn.office_id}")
+}

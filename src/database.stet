@@ -82,5 +82,19 @@ pub Migrations is db.Schema {
           check ((extension_count is null) = (extension_unit is null)))
         """,
     ),
+    db.step(
+      "create_case",
+      """
+        create table patent_case (
+          id bigserial primary key,
+          office_id bigint not null references office,
+          reference text not null unique,
+          title text not null,
+          opened_on date not null,
+          attorney_id bigint not null references account,
+          unique (office_id, id));
+        create index case_by_attorney on patent_case (attorney_id, id)
+        """,
+    ),
   ]
 }

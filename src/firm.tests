@@ -104,3 +104,22 @@ pub fn add_chain(office_id: Int) -> Int {
 pub fn enter_version(rule_id: Int, body: Str) -> Reply {
   admin().post("/rules/{rule_id}/versions", body)
 }
+
+pub fn case_body(office_id: Int, reference: Str, opened_on: Str, attorney_id: Int) -> Text {
+  json.object()
+    .put("office_id", office_id)
+    .put("reference", reference)
+    .put("title", "Self-stirring teapot")
+    .put("opened_on", opened_on)
+    .put("attorney_id", attorney_id)
+    .finish()
+}
+
+// An office with the chain of `add_chain`, and one case there, which is Ann's.
+pub data Firm { office: Int, respond: Int, case: Int, ann: Person, clerk: Person }
+
+pub fn set_up() -> Firm {
+  (office, ann, clerk) = (add_office(), hire("ann", "attorney"), hire("cal", "clerk"))
+  case = created(clerk.client.post("/cases", case_body(office, "P-1", "2026-01-05", ann.id)))
+  Firm { office, respond: add_chain(office), case, ann, clerk }
+}

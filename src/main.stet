@@ -11,6 +11,7 @@ import server/db { Db, Tx }
 import server/http
 import ./access
 import ./accounts
+import ./cases
 import ./database
 import ./offices
 import ./rules
@@ -19,6 +20,7 @@ fn add_routes(edit router: http.Router<Text>) {
   accounts.add_routes(edit router)
   offices.add_routes(edit router)
   rules.add_routes(edit router)
+  cases.add_routes(edit router)
   router.health("/healthz", () => true)
 }
 
