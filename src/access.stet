@@ -185,3 +185,25 @@ pub fn editable_cases(_: Recorder, turn: Turn) -> Writable<Cases> {
 pub fn reassignable_cases(_: Supervisor, turn: Turn) -> Writable<Cases> {
   Cases.rows().where("office_id = {turn.office_id}")
 }
+
+pub type Events {}
+
+Events is tables.Shared {
+  name = "event"
+  fixed = ["office_id", "case_id", "kind", "responds_to"]
+}
+
+pub fn events() -> sql.Rows<Events> { Events.rows().read_only() }
+
+pub fn editable_events(_: Recorder, turn: Turn) -> Writable<Events> {
+  Events.rows().where("office_id = {turn.office_id}")
+}
+
+pub type Corrections {}
+Corrections is tables.Shared { name = "correction" }
+
+pub fn corrections() -> sql.Rows<Corrections> { Corrections.rows().read_only() }
+
+pub fn editable_corrections(_: Recorder, _turn: Turn) -> Writable<Corrections> {
+  Corrections.rows()
+}

@@ -5,6 +5,7 @@ import sql { Row }
 import server/owned
 
 pub type Name = Text where 1 <= it.char_count() <= 200
+pub type Remark = Text where 1 <= it.char_count() <= 2_000
 
 // The name of a kind of event, or of a rule.
 pub type Code = Text

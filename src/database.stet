@@ -96,5 +96,36 @@ pub Migrations is db.Schema {
         create index case_by_attorney on patent_case (attorney_id, id)
         """,
     ),
+    db.step(
+      "create_event",
+      """
+        create table event (
+          id bigserial primary key,
+          office_id bigint not null,
+          case_id bigint not null,
+          kind text not null,
+          date date not null,
+          responds_to bigint,
+          note text,
+          is_void boolean not null default false,
+          recorded_by bigint not null references account,
+          recorded_at timestamptz not null default now(),
+          unique (case_id, id),
+          foreign key (office_id, case_id) references patent_case (office_id, id),
+          foreign key (office_id, kind) references event_kind (office_id, code),
+          foreign key (case_id, responds_to) references event (case_id, id));
+        create index event_by_office on event (office_id, id);
+        create index event_by_response on event (responds_to);
+        create table correction (
+          id bigserial primary key,
+          event_id bigint not null references event,
+          old_date date not null,
+          new_date date,
+          reason text not null,
+          made_by bigint not null references account,
+          made_at timestamptz not null default now());
+        create index correction_by_event on correction (event_id, id)
+        """,
+    ),
   ]
 }

@@ -123,3 +123,17 @@ pub fn set_up() -> Firm {
   case = created(clerk.client.post("/cases", case_body(office, "P-1", "2026-01-05", ann.id)))
   Firm { office, respond: add_chain(office), case, ann, clerk }
 }
+
+pub fn Firm.record(self, kind: Str, date: Str, responds_to: Int? = none) -> Reply {
+  body = json.object().put("kind", kind).put("date", date).put("responds_to", responds_to)
+  @clerk.client.post("/cases/{@case}/events", body.finish())
+}
+
+pub fn Firm.correct(self, event_id: Int, date: Str) -> Reply {
+  body = json.object().put("date", date).put("reason", "misread the stamp")
+  @clerk.client.post("/events/{event_id}/corrections", body.finish())
+}
+
+pub fn Firm.void(self, event_id: Int) -> Reply {
+  @clerk.client.post("/events/{event_id}/void", `{"reason":"wrong case"}`)
+}

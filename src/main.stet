@@ -13,6 +13,7 @@ import ./access
 import ./accounts
 import ./cases
 import ./database
+import ./events
 import ./offices
 import ./rules
 
@@ -21,6 +22,7 @@ fn add_routes(edit router: http.Router<Text>) {
   offices.add_routes(edit router)
   rules.add_routes(edit router)
   cases.add_routes(edit router)
+  events.add_routes(edit router)
   router.health("/healthz", () => true)
 }
 

@@ -1,0 +1,141 @@
+// Clerks record a case's notices and filings, and correct them. Every correction stays on record.
+import error
+import json { Json }
+import sql { Row }
+import time { Date }
+import server/db { Page, Tx }
+import server/http { Created, SignedIn }
+import server/row
+import server/verbs { Verbs }
+import ./access { Recorder, Turn }
+import ./api { Added, Code, Paging, Remark }
+import ./calendar { EnteredDate }
+import ./cases
+import ./offices { Category }
+
+pub fn add_routes(edit router: http.Router<Text>) {
+  router.query("GET /cases/:case_id/events", list_events)
+  router.change("POST /cases/:case_id/events", record)
+  router.query("GET /events/:id/corrections", list_corrections)
+  router.change("POST /events/:id/corrections", correct_date)
+  router.change("POST /events/:id/void", void)
+}
+
+// ## Events
+
+data Event {
+  id: Int,
+  office_id: Int,
+  case_id: Int,
+  kind: Text,
+  date: Date,
+  responds_to: Int?,
+  note: Text?,
+  is_void: Bool,
+  recorded_by: Int,
+  recorded_at: Moment,
+}
+
+Event is Row
+Event is Json { writes_null = true }
+
+fn find(edit tx: Tx, id: Int) -> Event { error.found(tx.find<Event>(access.events(), id)) }
+
+fn list_events(_: SignedIn<Text>, edit tx: Tx, case_id: Int, paging: Paging) -> Page<Event> {
+  events = access.events().where("case_id = {cases.find(edit tx, case_id).id}")
+  tx.page<Event>(events, "id", paging.page())
+}
+
+// A filing that hasn't been made yet would take its deadline off the worklist. The easternmost time
+// zone is 14 hours ahead of UTC. A notice may be postdated.
+fn check_date(category: Category, date: Date) {
+  if category is :filing and date > time.date(Clock.now() + 14h) {
+    fail api.bad_field("date", "is in the future, and a filing is recorded only once it's made")
+  }
+}
+
+data NewEvent is Json {
+  kind: Code,
+  date: EnteredDate,
+  responds_to: Int? = none,
+  note: Remark? = none,
+}
+
+fn check_response(edit tx: Tx, case_id: Int, category: Category, responds_to: Int) {
+  if category is :notice { fail api.bad_field("responds_to", "is only for a filing") }
+  if tx.find<Added>(access.events().where("case_id = {case_id} and not is_void"), responds_to)
+      is none {
+    fail api.bad_field("responds_to", "isn't an event of this case, or is void")
+  }
+}
+
+fn record(recorder: Recorder, edit tx: Tx, case_id: Int, new: NewEvent) -> Created<Added> {
+  office_id = cases.find(edit tx, case_id).office_id
+  category = offices.category_of(edit tx, office_id, new.kind)
+    else fail api.bad_field("kind", "isn't one of the office's kinds of event")
+  check_date(category, new.date)
+
+  turn = access.take_turn(edit tx, office_id)
+  if new.responds_to is some(answered) { check_response(edit tx, case_id, category, answered) }
+  id = row.required(tx.execute_one<Int>("""
+    insert into {access.editable_events(recorder, turn)}
+      (office_id, case_id, kind, date, responds_to, note, recorded_by)
+    values ({office_id}, {case_id}, {new.kind}, {new.date}, {new.responds_to}, {new.note}, {recorder.id})
+    returning id
+    """))
+  Created(Added { id })
+}
+
+// ## Corrections
+
+// One with no new date made its event void.
+data Correction {
+  id: Int,
+  old_date: Date,
+  new_date: Date?,
+  reason: Text,
+  made_by: Int,
+  made_at: Moment,
+}
+
+Correction is Row
+Correction is Json { writes_null = true }
+
+fn list_corrections(_: SignedIn<Text>, edit tx: Tx, id: Int, paging: Paging) -> Page<Correction> {
+  corrections = access.corrections().where("event_id = {find(edit tx, id).id}")
+  tx.page<Correction>(corrections, "id", paging.page())
+}
+
+fn amend(edit tx: Tx, recorder: Recorder, turn: Turn, id: Int, new_date: Date?, reason: Str) {
+  event = find(edit tx, id)
+  if event.is_void { fail error.conflict("the event is void", code: "event_void") }
+
+  amended = Event { ..copy event, date: new_date else event.date, is_void: new_date is none }
+  tx.save(access.editable_events(recorder, turn), event, amended)
+  tx.execute("""
+    insert into {access.editable_corrections(recorder, turn)}
+      (event_id, old_date, new_date, reason, made_by)
+    values ({id}, {event.date}, {new_date}, {reason}, {recorder.id})
+    """)
+}
+
+data NewDate is Json { date: EnteredDate, reason: Remark }
+
+fn correct_date(recorder: Recorder, edit tx: Tx, id: Int, new: NewDate) -> Added {
+  Event { office_id, kind, .. } = find(edit tx, id)
+  category = offices.category_of(edit tx, office_id, kind) else panic("an event's kind is declared")
+  check_date(category, new.date)
+
+  turn = access.take_turn(edit tx, office_id)
+  amend(edit tx, recorder, turn, id, new.date, new.reason)
+  Added { id }
+}
+
+data Voiding is Json { reason: Remark }
+
+fn void(recorder: Recorder, edit tx: Tx, id: Int, voiding: Voiding) -> Added {
+  office_id = find(edit tx, id).office_id
+  turn = access.take_turn(edit tx, office_id)
+  amend(edit tx, recorder, turn, id, none, voiding.reason)
+  Added { id }
+}
