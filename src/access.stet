@@ -207,3 +207,13 @@ pub fn corrections() -> sql.Rows<Corrections> { Corrections.rows().read_only() }
 pub fn editable_corrections(_: Recorder, _turn: Turn) -> Writable<Corrections> {
   Corrections.rows()
 }
+
+pub type Deadlines {}
+
+Deadlines is tables.Shared {
+  name = "deadline"
+  fixed = ["event_id", "rule_id"]
+}
+
+pub fn deadlines() -> sql.Rows<Deadlines> { Deadlines.rows().read_only() }
+pub fn editable_deadlines(_: Turn) -> Writable<Deadlines> { Deadlines.rows() }

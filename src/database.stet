@@ -127,5 +127,25 @@ pub Migrations is db.Schema {
         create index correction_by_event on correction (event_id, id)
         """,
     ),
+    db.step(
+      "create_deadline",
+      """
+        create table deadline (
+          id bigserial primary key,
+          event_id bigint not null references event,
+          rule_id bigint not null references rule,
+          revision bigint not null,
+          status text not null,
+          version bigint,
+          ordinary_on date,
+          last_extendable_on date check (last_extendable_on >= ordinary_on),
+          moved_from_ordinary_on date,
+          moved_from_last_extendable_on date,
+          is_dismissed boolean not null,
+          is_on_worklist boolean not null,
+          reasoning jsonb not null,
+          unique (event_id, rule_id))
+        """,
+    ),
   ]
 }

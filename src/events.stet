@@ -12,6 +12,7 @@ import ./api { Added, Code, Paging, Remark }
 import ./calendar { EnteredDate }
 import ./cases
 import ./offices { Category }
+import ./recalculation { Recalculated }
 
 pub fn add_routes(edit router: http.Router<Text>) {
   router.query("GET /cases/:case_id/events", list_events)
@@ -69,7 +70,7 @@ fn check_response(edit tx: Tx, case_id: Int, category: Category, responds_to: In
   }
 }
 
-fn record(recorder: Recorder, edit tx: Tx, case_id: Int, new: NewEvent) -> Created<Added> {
+fn record(recorder: Recorder, edit tx: Tx, case_id: Int, new: NewEvent) -> Created<Recalculated> {
   office_id = cases.find(edit tx, case_id).office_id
   category = offices.category_of(edit tx, office_id, new.kind)
     else fail api.bad_field("kind", "isn't one of the office's kinds of event")
@@ -83,7 +84,7 @@ fn record(recorder: Recorder, edit tx: Tx, case_id: Int, new: NewEvent) -> Creat
     values ({office_id}, {case_id}, {new.kind}, {new.date}, {new.responds_to}, {new.note}, {recorder.id})
     returning id
     """))
-  Created(Added { id })
+  Created(recalculation.run(edit tx, turn, id, :event(id)))
 }
 
 // ## Corrections
@@ -121,21 +122,21 @@ fn amend(edit tx: Tx, recorder: Recorder, turn: Turn, id: Int, new_date: Date?, 
 
 data NewDate is Json { date: EnteredDate, reason: Remark }
 
-fn correct_date(recorder: Recorder, edit tx: Tx, id: Int, new: NewDate) -> Added {
+fn correct_date(recorder: Recorder, edit tx: Tx, id: Int, new: NewDate) -> Recalculated {
   Event { office_id, kind, .. } = find(edit tx, id)
   category = offices.category_of(edit tx, office_id, kind) else panic("an event's kind is declared")
   check_date(category, new.date)
 
   turn = access.take_turn(edit tx, office_id)
   amend(edit tx, recorder, turn, id, new.date, new.reason)
-  Added { id }
+  recalculation.run(edit tx, turn, id, :event(id))
 }
 
 data Voiding is Json { reason: Remark }
 
-fn void(recorder: Recorder, edit tx: Tx, id: Int, voiding: Voiding) -> Added {
+fn void(recorder: Recorder, edit tx: Tx, id: Int, voiding: Voiding) -> Recalculated {
   office_id = find(edit tx, id).office_id
   turn = access.take_turn(edit tx, office_id)
   amend(edit tx, recorder, turn, id, none, voiding.reason)
-  Added { id }
+  recalculation.run(edit tx, turn, id, :event(id))
 }

@@ -137,3 +137,14 @@ pub fn Firm.correct(self, event_id: Int, date: Str) -> Reply {
 pub fn Firm.void(self, event_id: Int) -> Reply {
   @clerk.client.post("/events/{event_id}/void", `{"reason":"wrong case"}`)
 }
+
+// Each of the case's deadlines, as its rule, status, version and dates, and a "!" if it's flagged.
+pub fn Firm.docket(self) -> List<Text> {
+  reply = @ann.client.get("/cases/{@case}/deadlines")
+  List.filled_by(reply.int_at("items.size"), at => {
+    fields = ["rule", "status", "version", "ordinary_on", "last_extendable_on"].map(
+      field => reply.json_at("items.{at}.{field}").replace("\"", "")
+    )
+    fields.join(" ") + if reply.json_at("items.{at}.is_flagged") == "true" { " !" } else { "" }
+  })
+}

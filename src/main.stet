@@ -13,6 +13,7 @@ import ./access
 import ./accounts
 import ./cases
 import ./database
+import ./deadlines
 import ./events
 import ./offices
 import ./rules
@@ -23,6 +24,7 @@ fn add_routes(edit router: http.Router<Text>) {
   rules.add_routes(edit router)
   cases.add_routes(edit router)
   events.add_routes(edit router)
+  deadlines.add_routes(edit router)
   router.health("/healthz", () => true)
 }
 

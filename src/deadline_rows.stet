@@ -1,0 +1,63 @@
+// A deadline as it's stored. There's one for each event and each rule of the chain that it sets
+// off, even if the rule doesn't apply, so that the docket can say why not. None is ever deleted.
+import json
+import sql { Row }
+import time { Date }
+import ./chains { Status }
+import ./standing { Dates, Standing }
+
+pub data DeadlineRow {
+  event_id: Int,
+  rule_id: Int,
+  revision: Int,
+  status: Status,
+  version: Int?,
+  ordinary_on: Date?,
+  last_extendable_on: Date?,
+  moved_from_ordinary_on: Date?,
+  moved_from_last_extendable_on: Date?,
+  is_dismissed: Bool,
+  is_on_worklist: Bool,
+  reasoning: json.AsText<List<Text>>,
+}
+
+pub DeadlineRow is Row { keyed_by = ["event_id", "rule_id"] }
+
+fn dates_of(ordinary_on: Date?, last_extendable_on: Date?) -> Dates? {
+  Dates { ordinary_on: try ordinary_on, last_extendable_on: try last_extendable_on }
+}
+
+pub fn DeadlineRow.standing(self) -> Standing {
+  Standing {
+    revision: @revision,
+    status: @status,
+    version: @version,
+    dates: dates_of(@ordinary_on, @last_extendable_on),
+    moved_from: dates_of(@moved_from_ordinary_on, @moved_from_last_extendable_on),
+    is_dismissed: @is_dismissed,
+  }
+}
+
+pub fn DeadlineRow.new(
+  event_id: Int,
+  rule_id: Int,
+  state: Standing,
+  take reasoning: List<Text>,
+) -> DeadlineRow {
+  claim result.standing() == state and result.is_on_worklist == state.is_on_worklist()
+
+  DeadlineRow {
+    event_id,
+    rule_id,
+    revision: state.revision,
+    status: state.status,
+    version: state.version,
+    ordinary_on: state.dates?.ordinary_on,
+    last_extendable_on: state.dates?.last_extendable_on,
+    moved_from_ordinary_on: state.moved_from?.ordinary_on,
+    moved_from_last_extendable_on: state.moved_from?.last_extendable_on,
+    is_dismissed: state.is_dismissed,
+    is_on_worklist: state.is_on_worklist(),
+    reasoning: json.AsText(reasoning),
+  }
+}

@@ -1,0 +1,106 @@
+// Shows the deadlines, each with the version that governs it and the reasoning.
+import error
+import json { Json }
+import sql { Row }
+import time { Date }
+import server/db { Page, Tx }
+import server/http { SignedIn }
+import server/verbs { Verbs }
+import ./access
+import ./api { Paging }
+import ./cases
+import ./chains { Status }
+import ./deadline_rows { DeadlineRow }
+import ./standing { Dates }
+
+pub fn add_routes(edit router: http.Router<Text>) {
+  router.query("GET /cases/:case_id/deadlines", list_deadlines)
+  router.query("GET /deadlines/:id", show_deadline)
+}
+
+// A deadline, with what it takes to show one.
+pub data Listed is Row {
+  id: Int,
+  row: DeadlineRow,
+  office_id: Int,
+  case_id: Int,
+  case_reference: Text,
+  attorney_id: Int,
+  rule: Text,
+  title: Text,
+  citation: Text?,
+}
+
+fn listed() -> sql.Rows<Listed> {
+  """
+    select deadline.*, event.office_id, event.case_id, patent_case.reference as case_reference,
+      patent_case.attorney_id, rule.code as rule, rule.title, rule_version.citation
+    from {access.deadlines()}
+      join {access.events()} on event.id = deadline.event_id
+      join {access.cases()} on patent_case.id = event.case_id
+      join {access.rules()} on rule.id = deadline.rule_id
+      left join {access.versions()}
+        on rule_version.rule_id = deadline.rule_id and rule_version.number = deadline.version
+    """
+}
+
+data Deadline {
+  id: Int,
+  revision: Int,
+  case_id: Int,
+  case_reference: Text,
+  attorney_id: Int,
+  event_id: Int,
+  rule_id: Int,
+  rule: Text,
+  title: Text,
+  version: Int?,
+  citation: Text?,
+  status: Status,
+  ordinary_on: Date?,
+  last_extendable_on: Date?,
+  is_flagged: Bool,
+  moved_from: Dates?,
+  is_dismissed: Bool,
+  reasoning: List<Text>,
+}
+
+Deadline is Json { writes_null = true }
+
+fn Listed.view(self) -> Deadline {
+  state = @row.standing()
+  dates = if state.status is :not_applicable { none } else { state.dates }
+  Deadline {
+    id: @id,
+    revision: state.revision,
+    case_id: @case_id,
+    case_reference: @case_reference,
+    attorney_id: @attorney_id,
+    event_id: @row.event_id,
+    rule_id: @row.rule_id,
+    rule: @rule,
+    title: @title,
+    version: state.version,
+    citation: @citation,
+    status: state.status,
+    ordinary_on: dates?.ordinary_on,
+    last_extendable_on: dates?.last_extendable_on,
+    is_flagged: state.is_flagged(),
+    moved_from: state.moved_from,
+    is_dismissed: state.is_dismissed,
+    reasoning: @row.reasoning.value,
+  }
+}
+
+fn views(page: Page<Listed>) -> Page<Deadline> {
+  Page { items: page.items.map(item => item.view()), next: page.next }
+}
+
+pub fn find(edit tx: Tx, id: Int) -> Listed { error.found(tx.find<Listed>(listed(), id)) }
+
+fn show_deadline(_: SignedIn<Text>, edit tx: Tx, id: Int) -> Deadline { find(edit tx, id).view() }
+
+fn list_deadlines(_: SignedIn<Text>, edit tx: Tx, case_id: Int, paging: Paging) -> Page<Deadline> {
+  rows = listed().where("case_id = {cases.find(edit tx, case_id).id}")
+  views(tx.page<Listed>(rows, "event_id, rule_id", paging.page()))
+}

@@ -1,0 +1,150 @@
+// Derives deadlines afresh after a change, and saves those that differ. It runs in the change's own
+// transaction, so nobody sees the change without its consequences.
+import json { Json }
+import sql { Row }
+import time { Date }
+import server/db { Tx }
+import server/row
+import ./access { Events, Turn }
+import ./calendar { Calendar, Closure, Weekend }
+import ./chains { Filing, Finding, Rule, Source }
+import ./deadline_rows { DeadlineRow }
+import ./reasoning
+import ./rule_rows
+import ./standing { Dates, Outcome }
+
+// The events whose chains a change can affect.
+pub type Scope = event(Int)  // that one, and the one that it responds to
+
+// The reply to a change: the id of what was changed, and how many deadlines that affected.
+pub data Recalculated is Json { id: Int, revised: Int = 0, moved_earlier: Int = 0 }
+
+// This bounds the memory that a recalculation takes, however many cases the office has.
+const events_per_batch = 100
+
+data EventRow is Row { id: Int, kind: Text, date: Date, is_void: Bool, opened_on: Date }
+
+fn events_in(turn: Turn, scope: Scope) -> sql.Rows<Events> {
+  events = access.events().where("office_id = {turn.office_id}")
+  match scope {
+    :event(id) => events.where(
+      "id in ({id}, (select filing.responds_to from {access.events()} filing where filing.id = {id}))"
+    )
+  }
+}
+
+pub fn run(edit tx: Tx, turn: Turn, id: Int, scope: Scope) -> Recalculated {
+  var book = Rulebook { office: load_calendar(edit tx, turn) }
+  var tally = Recalculated { id }, after = 0
+  loop {
+    events = tx.all<EventRow>("""
+      select event.*, patent_case.opened_on
+      from {events_in(turn, scope)} join {access.cases()} on patent_case.id = event.case_id
+      where event.id > {after} order by event.id limit {events_per_batch}
+      """)
+    after = events.last()?.id else return tally
+    for event in events {
+      if not book.chains.has(event.kind) {
+        book.chains[event.kind] = rule_rows.load_chain(edit tx, turn.office_id, event.kind)
+      }
+    }
+
+    recalculate_batch(edit tx, turn, book, events, edit tally)
+  }
+}
+
+// An office's calendar, and the chains of the kinds of event that have come up so far.
+data Rulebook { office: Calendar, chains: Map<Text, List<Rule>> = Map() }
+
+data ClosureRow is Row { first_day: Date, last_day: Date, reason: Text }
+
+fn load_calendar(edit tx: Tx, turn: Turn) -> Calendar {
+  weekend = row.required(
+    tx.one<Weekend>("select weekend from {access.offices()} where id = {turn.office_id}")
+  )
+  closures = tx.all<ClosureRow>(
+    "select * from {access.closures(turn.office_id)} where not is_withdrawn order by id"
+  )
+  Calendar(weekend, closures.map(stored => Closure {
+    first: stored.first_day.day_number(),
+    last: stored.last_day.day_number(),
+    reason: stored.reason,
+  }))
+}
+
+data ResponseRow is Row { responds_to: Int?, kind: Text, date: Date }
+
+fn EventRow.source(self, responses: [ResponseRow]) -> Source {
+  Source {
+    kind: @kind,
+    date: @date,
+    is_void: @is_void,
+    opened_on: @opened_on,
+    responses: responses
+      .filter(filing => filing.responds_to == @id)
+      .map(filing => Filing { kind: filing.kind, date: filing.date }),
+  }
+}
+
+fn outcome_of(rule: Rule, found: Finding?) -> Outcome {
+  finding = found else return Outcome { status: :not_applicable, version: none, dates: none }
+  Outcome {
+    status: finding.status(),
+    version: finding.ruling.governing.map(at => rule.versions[at].number),
+    dates: finding.schedule.map(ends => Dates {
+      ordinary_on: ends.ordinary.due,
+      last_extendable_on: ends.last.due,
+    }),
+  }
+}
+
+fn recalculate_batch(
+  edit tx: Tx,
+  turn: Turn,
+  book: Rulebook,
+  events: [EventRow],
+  edit tally: Recalculated,
+) {
+  ids = events.map(event => event.id)
+  responses = tx.all<ResponseRow>(
+    "select * from {access.events()} where responds_to = any({ids}) and not is_void"
+  )
+  rows = tx.all<DeadlineRow>("select * from {access.deadlines()} where event_id = any({ids})")
+  stored = Map.of(rows, deadline => ((deadline.event_id, deadline.rule_id), deadline))
+
+  var changed = List<DeadlineRow>()
+  for event in events {
+    (chain, source) = (book.chains[event.kind], event.source(responses))
+    for at, found in chains.derive(book.office, chain, source) {
+      rule = chain[at]
+      old_row = stored.get((event.id, rule.id))
+      before = old_row?.standing() else standing.unborn
+      outcome = outcome_of(rule, found)
+      after = before.revised(outcome)
+      new_row = DeadlineRow(
+        event.id,
+        rule.id,
+        after,
+        reasoning.explain(book.office, chain, rule, source, found),
+      )
+
+      if after.revision != before.revision { tally.revised += 1 }
+      if before.moves_earlier(outcome) { tally.moved_earlier += 1 }
+      if old_row != new_row { changed.push(new_row) }
+    }
+  }
+
+  save(edit tx, turn, changed)
+}
+
+fn save(edit tx: Tx, turn: Turn, rows: [DeadlineRow]) {
+  _ = tx.insert_all(access.editable_deadlines(turn), rows, on_conflict: """
+    (event_id, rule_id) do update set
+      revision = excluded.revision, status = excluded.status, version = excluded.version,
+      ordinary_on = excluded.ordinary_on, last_extendable_on = excluded.last_extendable_on,
+      moved_from_ordinary_on = excluded.moved_from_ordinary_on,
+      moved_from_last_extendable_on = excluded.moved_from_last_extendable_on,
+      is_dismissed = excluded.is_dismissed, is_on_worklist = excluded.is_on_worklist,
+      reasoning = excluded.reasoning
+    """)
+}
