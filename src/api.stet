@@ -2,6 +2,7 @@
 import error
 import json { Json }
 import sql { Row }
+import server/http
 import server/owned
 
 pub type Name = Text where 1 <= it.char_count() <= 200
@@ -14,6 +15,9 @@ pub type Code = Text
 
 // Reads a list's `after` and `limit` from the query string.
 pub type Paging = owned.Wanted<100>
+
+// For a change that may recalculate every case of an office.
+pub const office_wide = http.Options { time_limit: 10m, cpu: 2s }
 
 pub data Added is Json, Row { id: Int }
 

@@ -9,6 +9,7 @@ import server/verbs { Verbs }
 import ./access { Recorder, Role, Supervisor }
 import ./api { Added, Name, Paging }
 import ./calendar { EnteredDate }
+import ./recalculation { Recalculated }
 
 pub fn add_routes(edit router: http.Router<Text>) {
   router.read("GET /cases", list_cases)
@@ -83,9 +84,10 @@ fn reassign(supervisor: Supervisor, edit tx: Tx, id: Int, new: NewAttorney) {
 
 data NewOpening is Json { opened_on: EnteredDate }
 
-fn correct_opening(recorder: Recorder, edit tx: Tx, id: Int, new: NewOpening) -> Added {
+fn correct_opening(recorder: Recorder, edit tx: Tx, id: Int, new: NewOpening) -> Recalculated {
   office_id = find(edit tx, id).office_id
-  cases = access.editable_cases(recorder, access.take_turn(edit tx, office_id))
+  turn = access.take_turn(edit tx, office_id)
+  cases = access.editable_cases(recorder, turn)
   tx.must_change("update {cases} set opened_on = {new.opened_on} where id = {id}")
-  Added { id }
+  recalculation.run(edit tx, turn, id, :case(id))
 }

@@ -10,6 +10,7 @@ import server/verbs { Verbs }
 import ./access { Supervisor }
 import ./api { Added, Code, Name, Paging }
 import ./calendar { EnteredDate, Weekday, Weekend }
+import ./recalculation { Recalculated }
 
 pub fn add_routes(edit router: http.Router<Text>) {
   router.read("GET /offices", list_offices)
@@ -17,9 +18,11 @@ pub fn add_routes(edit router: http.Router<Text>) {
   router.query("GET /offices/:office_id/event-kinds", list_event_kinds)
   router.change("POST /offices/:office_id/event-kinds", add_event_kind)
   router.query("GET /offices/:office_id/closures", list_closures)
-  router.change("PUT /offices/:office_id/weekend", set_weekend)
-  router.change("POST /offices/:office_id/closures", add_closure)
-  router.change("DELETE /offices/:office_id/closures/:id", withdraw_closure)
+  router.with(api.office_wide, group => {
+    group.change("PUT /offices/:office_id/weekend", set_weekend)
+    group.change("POST /offices/:office_id/closures", add_closure)
+    group.change("DELETE /offices/:office_id/closures/:id", withdraw_closure)
+  })
 }
 
 // ## Offices
@@ -46,11 +49,16 @@ fn add_office(supervisor: Supervisor, edit tx: Tx, new: NewOffice) -> Created<Ad
 
 data NewWeekend is Json { weekend: Weekend }
 
-fn set_weekend(supervisor: Supervisor, edit tx: Tx, office_id: Int, new: NewWeekend) -> Added {
+fn set_weekend(
+  supervisor: Supervisor,
+  edit tx: Tx,
+  office_id: Int,
+  new: NewWeekend,
+) -> Recalculated {
   turn = access.take_turn(edit tx, office_id)
   office = access.editable_office(supervisor, turn)
   tx.must_change("update {office} set weekend = {new.weekend}::text[] where id = {office_id}")
-  Added { id: office_id }
+  recalculation.run(edit tx, turn, office_id, :office)
 }
 
 // ## Kinds of event
@@ -121,7 +129,7 @@ fn add_closure(
   edit tx: Tx,
   office_id: Int,
   new: NewClosure,
-) -> Created<Added> {
+) -> Created<Recalculated> {
   turn = access.take_turn(edit tx, office_id)
   closures = access.editable_closures(supervisor, turn)
   count = row.required(tx.one<Int>("select count(*) from {closures} where not is_withdrawn"))
@@ -129,15 +137,16 @@ fn add_closure(
     fail error.conflict("an office may have {max_closures} closures", code: "quota")
   }
 
-  Created(row.required(tx.execute_one<Added>("""
+  id = row.required(tx.execute_one<Int>("""
     insert into {closures} (office_id, first_day, last_day, reason)
     values ({office_id}, {new.first_day}, {new.last_day}, {new.reason}) returning id
-    """)))
+    """))
+  Created(recalculation.run(edit tx, turn, id, :office))
 }
 
-fn withdraw_closure(supervisor: Supervisor, edit tx: Tx, office_id: Int, id: Int) -> Added {
+fn withdraw_closure(supervisor: Supervisor, edit tx: Tx, office_id: Int, id: Int) -> Recalculated {
   turn = access.take_turn(edit tx, office_id)
   closures = access.editable_closures(supervisor, turn)
   tx.must_change("update {closures} set is_withdrawn = true where id = {id} and not is_withdrawn")
-  Added { id }
+  recalculation.run(edit tx, turn, id, :office)
 }

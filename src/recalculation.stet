@@ -14,7 +14,11 @@ import ./rule_rows
 import ./standing { Dates, Outcome }
 
 // The events whose chains a change can affect.
-pub type Scope = event(Int)  // that one, and the one that it responds to
+pub type Scope =
+  | office
+  | kind(Text)
+  | case(Int)
+  | event(Int)  // that one, and the one that it responds to
 
 // The reply to a change: the id of what was changed, and how many deadlines that affected.
 pub data Recalculated is Json { id: Int, revised: Int = 0, moved_earlier: Int = 0 }
@@ -27,6 +31,9 @@ data EventRow is Row { id: Int, kind: Text, date: Date, is_void: Bool, opened_on
 fn events_in(turn: Turn, scope: Scope) -> sql.Rows<Events> {
   events = access.events().where("office_id = {turn.office_id}")
   match scope {
+    :office => events
+    :kind(code) => events.where("kind = {code}")
+    :case(id) => events.where("case_id = {id}")
     :event(id) => events.where(
       "id in ({id}, (select filing.responds_to from {access.events()} filing where filing.id = {id}))"
     )

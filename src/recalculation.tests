@@ -1,6 +1,6 @@
 import keys
 import server/scenarios
-import ./firm { created, set_up, with_server }
+import ./firm { admin, close_office, created, enter_version, set_up, version_body, with_server }
 
 with scenarios
 with Keys, KeyChecks = firm.server_keys()
@@ -42,5 +42,66 @@ test "a filing meets only the deadline of the notice that it responds to, until 
     expect ours.docket()[0] == "respond open 1 2027-01-01 2027-04-01"
     _ = ours.void(first)
     expect ours.docket()[0] == "respond not_applicable null null null"
+  })
+}
+
+test "a new version moves a pending deadline only if its terms say so" {
+  with_server(() => {
+    ours = set_up()
+    _ = ours.record("office_action", "2026-12-01")
+    before = ours.docket()
+    for transition in ["new_cases", "new_events"] {
+      expect enter_version(ours.respond, version_body("2027-01-01", transition, 2, 1))
+          .int_at("revised")
+        == 0
+      expect ours.docket() == before
+    }
+
+    expect ours.ann.client.get("/deadlines/1").text_at("reasoning.3").contains("doesn't apply")
+    pending = created(enter_version(ours.respond, version_body("2027-01-01", "pending", 2, 1)))
+    expect ours.docket()
+      == ["respond open 4 2027-02-01 2027-03-01 !", "revive open 1 2027-05-03 2027-05-03 !"]
+
+    _ = admin().delete("/rules/{ours.respond}/versions/{pending}")
+    expect ours.docket() == before.map(line => line + " !")
+  })
+}
+
+test "a corrected date can put a case under another version" {
+  with_server(() => {
+    ours = set_up()
+    _ = enter_version(ours.respond, version_body("2026-02-01", "new_cases", 4))
+    _ = enter_version(ours.respond, version_body("2026-12-02", "new_events", 1))
+    action = created(ours.record("office_action", "2026-12-01"))
+    _ = ours.clerk.client.put("/cases/{ours.case}/opened-on", `{"opened_on":"2026-02-01"}`)
+    expect ours.docket()[0] == "respond open 2 2027-04-01 2027-04-01 !"
+    _ = ours.correct(action, "2026-12-02")
+    expect ours.docket()[0] == "respond open 3 2027-01-04 2027-01-04 !"
+  })
+}
+
+test "a closure moves its own office's deadlines, and withdrawing it flags them" {
+  with_server(() => {
+    ours = set_up()
+    _ = ours.record("office_action", "2026-12-01")
+    _ = close_office(firm.add_office("Elsewhere"), "2027-03-01", "2027-12-31")
+    closure = created(close_office(ours.office, "2027-06-01", "2027-06-04"))
+    expect ours.docket()
+      == ["respond open 1 2027-03-01 2027-06-07", "revive open 1 2027-08-09 2027-08-09"]
+
+    _ = admin().delete("/offices/{ours.office}/closures/{closure}")
+    _ = admin().put("/offices/{ours.office}/weekend", `{"weekend":["monday"]}`)
+    expect ours.docket()
+      == ["respond open 1 2027-03-02 2027-06-01 !", "revive open 1 2027-08-01 2027-08-01 !"]
+  })
+}
+
+test "a new rule reaches every event on record, past the end of a batch" {
+  with_server(() => {
+    ours = set_up()
+    for _ in 0..=events_per_batch { _ = created(ours.record("office_action", "2026-12-01")) }
+    version = version_body("2027-01-01", "pending", 2)
+    reply = firm.enter_rule(ours.office, "appeal", firm.after_action, "petition", version)
+    expect reply.int_at("revised") == events_per_batch + 1
   })
 }

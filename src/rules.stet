@@ -8,19 +8,22 @@ import server/http { Created, SignedIn }
 import server/row
 import server/verbs { Verbs }
 import ./access { Supervisor, Turn }
-import ./api { Added, Code, Name, Paging }
+import ./api { Code, Name, Paging }
 import ./calendar { EnteredDate, Period }
 import ./chains { Anchor }
 import ./offices
+import ./recalculation { Recalculated }
 import ./rule_rows { RuleRow, VersionRow }
 import ./transitions { Transition }
 
 pub fn add_routes(edit router: http.Router<Text>) {
   router.query("GET /offices/:office_id/rules", list_rules)
   router.query("GET /rules/:rule_id/versions", list_versions)
-  router.change("POST /offices/:office_id/rules", add_rule)
-  router.change("POST /rules/:rule_id/versions", add_version)
-  router.change("DELETE /rules/:rule_id/versions/:id", withdraw_version)
+  router.with(api.office_wide, group => {
+    group.change("POST /offices/:office_id/rules", add_rule)
+    group.change("POST /rules/:rule_id/versions", add_version)
+    group.change("DELETE /rules/:rule_id/versions/:id", withdraw_version)
+  })
 }
 
 // ## Rules
@@ -67,7 +70,12 @@ fn place_of(edit tx: Tx, turn: Turn, trigger: Trigger) -> Place {
   }
 }
 
-fn add_rule(supervisor: Supervisor, edit tx: Tx, office_id: Int, new: NewRule) -> Created<Added> {
+fn add_rule(
+  supervisor: Supervisor,
+  edit tx: Tx,
+  office_id: Int,
+  new: NewRule,
+) -> Created<Recalculated> {
   turn = access.take_turn(edit tx, office_id)
   place = place_of(edit tx, turn, new.trigger)
   if offices.category_of(edit tx, office_id, new.met_by) != :filing {
@@ -89,7 +97,7 @@ fn add_rule(supervisor: Supervisor, edit tx: Tx, office_id: Int, new: NewRule) -
     """)
     else fail error.conflict("the office has a rule with that code", code: "code_taken")
   _ = insert_version(edit tx, supervisor, turn, id, new.first_version)
-  Created(Added { id })
+  Created(recalculation.run(edit tx, turn, id, :kind(place.event_kind)))
 }
 
 // ## Versions
@@ -184,17 +192,19 @@ fn add_version(
   edit tx: Tx,
   rule_id: Int,
   new: NewVersion,
-) -> Created<Added> {
+) -> Created<Recalculated> {
   rule = find_rule(edit tx, rule_id)
   turn = access.take_turn(edit tx, rule.office_id)
-  Created(Added { id: insert_version(edit tx, supervisor, turn, rule_id, new) })
+  id = insert_version(edit tx, supervisor, turn, rule_id, new)
+  Created(recalculation.run(edit tx, turn, id, :kind(rule.event_kind)))
 }
 
-fn withdraw_version(supervisor: Supervisor, edit tx: Tx, rule_id: Int, id: Int) -> Added {
+fn withdraw_version(supervisor: Supervisor, edit tx: Tx, rule_id: Int, id: Int) -> Recalculated {
   rule = find_rule(edit tx, rule_id)
   turn = access.take_turn(edit tx, rule.office_id)
-  error.found(tx.execute_one<Added>("""
+  _ = error.found(tx.execute_one<Int>("""
     update {access.editable_versions(supervisor, turn)} set is_withdrawn = true
     where rule_id = {rule_id} and id = {id} and not is_withdrawn returning id
     """))
+  recalculation.run(edit tx, turn, id, :kind(rule.event_kind))
 }
