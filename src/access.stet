@@ -217,3 +217,9 @@ Deadlines is tables.Shared {
 
 pub fn deadlines() -> sql.Rows<Deadlines> { Deadlines.rows().read_only() }
 pub fn editable_deadlines(_: Turn) -> Writable<Deadlines> { Deadlines.rows() }
+
+pub type History {}
+History is tables.Shared { name = "history" }
+
+pub fn history() -> sql.Rows<History> { History.rows().read_only() }
+pub fn editable_history(_: Turn) -> Writable<History> { History.rows() }

@@ -9,6 +9,7 @@ import server/verbs { Verbs }
 import ./access { Recorder, Role, Supervisor }
 import ./api { Added, Name, Paging }
 import ./calendar { EnteredDate }
+import ./history { Change }
 import ./recalculation { Recalculated }
 
 pub fn add_routes(edit router: http.Router<Text>) {
@@ -89,5 +90,6 @@ fn correct_opening(recorder: Recorder, edit tx: Tx, id: Int, new: NewOpening) ->
   turn = access.take_turn(edit tx, office_id)
   cases = access.editable_cases(recorder, turn)
   tx.must_change("update {cases} set opened_on = {new.opened_on} where id = {id}")
-  recalculation.run(edit tx, turn, id, :case(id))
+  change = Change { cause: :opening_corrected, subject_id: id, made_by: recorder.id }
+  recalculation.run(edit tx, turn, change, :case(id))
 }

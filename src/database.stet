@@ -1,5 +1,6 @@
 // The tables, and the rules that the database itself keeps.
 import server/db
+import server/db_rules
 import server/idempotency_sql
 
 pub type Migrations {}
@@ -147,5 +148,29 @@ pub Migrations is db.Schema {
           unique (event_id, rule_id))
         """,
     ),
+    db.step(
+      "create_history",
+      """
+        create table history (
+          id bigserial primary key,
+          event_id bigint not null,
+          rule_id bigint not null,
+          cause text not null,
+          subject_id bigint not null,
+          made_by bigint not null references account,
+          made_at timestamptz not null default now(),
+          revision bigint not null,
+          status text not null,
+          version bigint,
+          ordinary_on date,
+          last_extendable_on date,
+          moved_earlier boolean not null,
+          reasoning jsonb not null,
+          foreign key (event_id, rule_id) references deadline (event_id, rule_id));
+        create index history_by_deadline on history (event_id, rule_id, id)
+        """,
+    ),
+    db_rules.on_update("history_is_final", "history", "false"),
+    db_rules.on_delete("history_is_kept", "history", "false"),
   ]
 }

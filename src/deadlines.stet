@@ -69,7 +69,7 @@ Deadline is Json { writes_null = true }
 
 fn Listed.view(self) -> Deadline {
   state = @row.standing()
-  dates = if state.status is :not_applicable { none } else { state.dates }
+  dates = state.current_dates()
   Deadline {
     id: @id,
     revision: state.revision,

@@ -11,6 +11,7 @@ import ./access { Recorder, Turn }
 import ./api { Added, Code, Paging, Remark }
 import ./calendar { EnteredDate }
 import ./cases
+import ./history { Change }
 import ./offices { Category }
 import ./recalculation { Recalculated }
 
@@ -84,7 +85,8 @@ fn record(recorder: Recorder, edit tx: Tx, case_id: Int, new: NewEvent) -> Creat
     values ({office_id}, {case_id}, {new.kind}, {new.date}, {new.responds_to}, {new.note}, {recorder.id})
     returning id
     """))
-  Created(recalculation.run(edit tx, turn, id, :event(id)))
+  change = Change { cause: :event_recorded, subject_id: id, made_by: recorder.id }
+  Created(recalculation.run(edit tx, turn, change, :event(id)))
 }
 
 // ## Corrections
@@ -129,7 +131,8 @@ fn correct_date(recorder: Recorder, edit tx: Tx, id: Int, new: NewDate) -> Recal
 
   turn = access.take_turn(edit tx, office_id)
   amend(edit tx, recorder, turn, id, new.date, new.reason)
-  recalculation.run(edit tx, turn, id, :event(id))
+  change = Change { cause: :event_corrected, subject_id: id, made_by: recorder.id }
+  recalculation.run(edit tx, turn, change, :event(id))
 }
 
 data Voiding is Json { reason: Remark }
@@ -138,5 +141,6 @@ fn void(recorder: Recorder, edit tx: Tx, id: Int, voiding: Voiding) -> Recalcula
   office_id = find(edit tx, id).office_id
   turn = access.take_turn(edit tx, office_id)
   amend(edit tx, recorder, turn, id, none, voiding.reason)
-  recalculation.run(edit tx, turn, id, :event(id))
+  change = Change { cause: :event_voided, subject_id: id, made_by: recorder.id }
+  recalculation.run(edit tx, turn, change, :event(id))
 }

@@ -15,6 +15,7 @@ import ./cases
 import ./database
 import ./deadlines
 import ./events
+import ./history
 import ./offices
 import ./rules
 
@@ -25,6 +26,7 @@ fn add_routes(edit router: http.Router<Text>) {
   cases.add_routes(edit router)
   events.add_routes(edit router)
   deadlines.add_routes(edit router)
+  history.add_routes(edit router)
   router.health("/healthz", () => true)
 }
 

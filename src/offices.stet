@@ -10,6 +10,7 @@ import server/verbs { Verbs }
 import ./access { Supervisor }
 import ./api { Added, Code, Name, Paging }
 import ./calendar { EnteredDate, Weekday, Weekend }
+import ./history { Change }
 import ./recalculation { Recalculated }
 
 pub fn add_routes(edit router: http.Router<Text>) {
@@ -58,7 +59,8 @@ fn set_weekend(
   turn = access.take_turn(edit tx, office_id)
   office = access.editable_office(supervisor, turn)
   tx.must_change("update {office} set weekend = {new.weekend}::text[] where id = {office_id}")
-  recalculation.run(edit tx, turn, office_id, :office)
+  change = Change { cause: :weekend_changed, subject_id: office_id, made_by: supervisor.id }
+  recalculation.run(edit tx, turn, change, :office)
 }
 
 // ## Kinds of event
@@ -141,12 +143,14 @@ fn add_closure(
     insert into {closures} (office_id, first_day, last_day, reason)
     values ({office_id}, {new.first_day}, {new.last_day}, {new.reason}) returning id
     """))
-  Created(recalculation.run(edit tx, turn, id, :office))
+  change = Change { cause: :closure_added, subject_id: id, made_by: supervisor.id }
+  Created(recalculation.run(edit tx, turn, change, :office))
 }
 
 fn withdraw_closure(supervisor: Supervisor, edit tx: Tx, office_id: Int, id: Int) -> Recalculated {
   turn = access.take_turn(edit tx, office_id)
   closures = access.editable_closures(supervisor, turn)
   tx.must_change("update {closures} set is_withdrawn = true where id = {id} and not is_withdrawn")
-  recalculation.run(edit tx, turn, id, :office)
+  change = Change { cause: :closure_withdrawn, subject_id: id, made_by: supervisor.id }
+  recalculation.run(edit tx, turn, change, :office)
 }

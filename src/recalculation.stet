@@ -9,6 +9,7 @@ import ./access { Events, Turn }
 import ./calendar { Calendar, Closure, Weekend }
 import ./chains { Filing, Finding, Rule, Source }
 import ./deadline_rows { DeadlineRow }
+import ./history { Change, NewEntry }
 import ./reasoning
 import ./rule_rows
 import ./standing { Dates, Outcome }
@@ -40,9 +41,9 @@ fn events_in(turn: Turn, scope: Scope) -> sql.Rows<Events> {
   }
 }
 
-pub fn run(edit tx: Tx, turn: Turn, id: Int, scope: Scope) -> Recalculated {
+pub fn run(edit tx: Tx, turn: Turn, change: Change, scope: Scope) -> Recalculated {
   var book = Rulebook { office: load_calendar(edit tx, turn) }
-  var tally = Recalculated { id }, after = 0
+  var tally = Recalculated { id: change.subject_id }, after = 0
   loop {
     events = tx.all<EventRow>("""
       select event.*, patent_case.opened_on
@@ -56,7 +57,9 @@ pub fn run(edit tx: Tx, turn: Turn, id: Int, scope: Scope) -> Recalculated {
       }
     }
 
-    recalculate_batch(edit tx, turn, book, events, edit tally)
+    entries = recalculate_batch(edit tx, turn, change, book, events)
+    tally.revised += entries.size
+    tally.moved_earlier += entries.count(entry => entry.moved_earlier)
   }
 }
 
@@ -105,13 +108,14 @@ fn outcome_of(rule: Rule, found: Finding?) -> Outcome {
   }
 }
 
+// Returns what it added to the history.
 fn recalculate_batch(
   edit tx: Tx,
   turn: Turn,
+  change: Change,
   book: Rulebook,
   events: [EventRow],
-  edit tally: Recalculated,
-) {
+) -> List<NewEntry> {
   ids = events.map(event => event.id)
   responses = tx.all<ResponseRow>(
     "select * from {access.events()} where responds_to = any({ids}) and not is_void"
@@ -119,7 +123,7 @@ fn recalculate_batch(
   rows = tx.all<DeadlineRow>("select * from {access.deadlines()} where event_id = any({ids})")
   stored = Map.of(rows, deadline => ((deadline.event_id, deadline.rule_id), deadline))
 
-  var changed = List<DeadlineRow>()
+  var changed = List<DeadlineRow>(), entries = List<NewEntry>()
   for event in events {
     (chain, source) = (book.chains[event.kind], event.source(responses))
     for at, found in chains.derive(book.office, chain, source) {
@@ -135,13 +139,18 @@ fn recalculate_batch(
         reasoning.explain(book.office, chain, rule, source, found),
       )
 
-      if after.revision != before.revision { tally.revised += 1 }
-      if before.moves_earlier(outcome) { tally.moved_earlier += 1 }
+      if after.revision != before.revision {
+        entries.push(history.entry(change, new_row, before.moves_earlier(outcome)))
+      }
+
+      // The reasoning can change without a revision, as when a new version doesn't apply.
       if old_row != new_row { changed.push(new_row) }
     }
   }
 
   save(edit tx, turn, changed)
+  history.append(edit tx, turn, entries)
+  entries
 }
 
 fn save(edit tx: Tx, turn: Turn, rows: [DeadlineRow]) {

@@ -11,6 +11,7 @@ import ./access { Supervisor, Turn }
 import ./api { Code, Name, Paging }
 import ./calendar { EnteredDate, Period }
 import ./chains { Anchor }
+import ./history { Change }
 import ./offices
 import ./recalculation { Recalculated }
 import ./rule_rows { RuleRow, VersionRow }
@@ -97,7 +98,8 @@ fn add_rule(
     """)
     else fail error.conflict("the office has a rule with that code", code: "code_taken")
   _ = insert_version(edit tx, supervisor, turn, id, new.first_version)
-  Created(recalculation.run(edit tx, turn, id, :kind(place.event_kind)))
+  change = Change { cause: :rule_added, subject_id: id, made_by: supervisor.id }
+  Created(recalculation.run(edit tx, turn, change, :kind(place.event_kind)))
 }
 
 // ## Versions
@@ -196,7 +198,8 @@ fn add_version(
   rule = find_rule(edit tx, rule_id)
   turn = access.take_turn(edit tx, rule.office_id)
   id = insert_version(edit tx, supervisor, turn, rule_id, new)
-  Created(recalculation.run(edit tx, turn, id, :kind(rule.event_kind)))
+  change = Change { cause: :version_added, subject_id: id, made_by: supervisor.id }
+  Created(recalculation.run(edit tx, turn, change, :kind(rule.event_kind)))
 }
 
 fn withdraw_version(supervisor: Supervisor, edit tx: Tx, rule_id: Int, id: Int) -> Recalculated {
@@ -206,5 +209,6 @@ fn withdraw_version(supervisor: Supervisor, edit tx: Tx, rule_id: Int, id: Int) 
     update {access.editable_versions(supervisor, turn)} set is_withdrawn = true
     where rule_id = {rule_id} and id = {id} and not is_withdrawn returning id
     """))
-  recalculation.run(edit tx, turn, id, :kind(rule.event_kind))
+  change = Change { cause: :version_withdrawn, subject_id: id, made_by: supervisor.id }
+  recalculation.run(edit tx, turn, change, :kind(rule.event_kind))
 }

@@ -33,6 +33,10 @@ pub const unborn = Standing {
   is_dismissed: false,
 }
 
+pub fn Standing.current_dates(self) -> Dates? {
+  if @status is :not_applicable { none } else { @dates }
+}
+
 pub fn Standing.is_flagged(self) -> Bool { @moved_from is not none }
 
 pub fn Standing.is_on_worklist(self) -> Bool {
