@@ -71,6 +71,21 @@ pub Recorder is verbs.Caller<Text> {
   }
 }
 
+// Returns the caller's id if they're an attorney.
+pub fn attorney_id(caller: SignedIn<Text>) -> Int? {
+  if caller.role == Int(Role.attorney) { account_id(caller) } else { none }
+}
+
+pub check Attorney { pub id: Int }
+
+pub Attorney is verbs.Caller<Text> {
+  checks = ["attorney"]
+
+  fn admit(take by: SignedIn<Text>, _given: (), edit _tx: verbs.NoDatabase) -> Attorney {
+    Attorney { id: attorney_id(by) else fail error.forbidden("only an attorney may do that") }
+  }
+}
+
 // ## Turns
 // The writes that concern one office take turns, so a recalculation never works from rules or
 // events that another request is changing. Read what a write depends on only after taking the turn.

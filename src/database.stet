@@ -172,5 +172,13 @@ pub Migrations is db.Schema {
     ),
     db_rules.on_update("history_is_final", "history", "false"),
     db_rules.on_delete("history_is_kept", "history", "false"),
+    db.step(
+      "add_worklist",
+      """
+        alter table history add column note text;
+        create index worklist_order on deadline ((moved_from_ordinary_on is null), ordinary_on, id)
+          where is_on_worklist
+        """,
+    ),
   ]
 }

@@ -22,6 +22,7 @@ pub fn add_routes(edit router: http.Router<Text>) {
 pub data Listed is Row {
   id: Int,
   row: DeadlineRow,
+  is_unflagged: Bool,  // so that an ascending order has the flags first
   office_id: Int,
   case_id: Int,
   case_reference: Text,
@@ -31,9 +32,10 @@ pub data Listed is Row {
   citation: Text?,
 }
 
-fn listed() -> sql.Rows<Listed> {
+pub fn listed() -> sql.Rows<Listed> {
   """
-    select deadline.*, event.office_id, event.case_id, patent_case.reference as case_reference,
+    select deadline.*, moved_from_ordinary_on is null as is_unflagged,
+      event.office_id, event.case_id, patent_case.reference as case_reference,
       patent_case.attorney_id, rule.code as rule, rule.title, rule_version.citation
     from {access.deadlines()}
       join {access.events()} on event.id = deadline.event_id
@@ -44,7 +46,7 @@ fn listed() -> sql.Rows<Listed> {
     """
 }
 
-data Deadline {
+pub data Deadline {
   id: Int,
   revision: Int,
   case_id: Int,
@@ -65,7 +67,7 @@ data Deadline {
   reasoning: List<Text>,
 }
 
-Deadline is Json { writes_null = true }
+pub Deadline is Json { writes_null = true }
 
 fn Listed.view(self) -> Deadline {
   state = @row.standing()
@@ -92,7 +94,7 @@ fn Listed.view(self) -> Deadline {
   }
 }
 
-fn views(page: Page<Listed>) -> Page<Deadline> {
+pub fn views(page: Page<Listed>) -> Page<Deadline> {
   Page { items: page.items.map(item => item.view()), next: page.next }
 }
 

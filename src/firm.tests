@@ -148,3 +148,8 @@ pub fn Firm.docket(self) -> List<Text> {
     fields.join(" ") + if reply.json_at("items.{at}.is_flagged") == "true" { " !" } else { "" }
   })
 }
+
+pub fn Person.decide(self, decision: Str, deadline_id: Int, revision: Int) -> Reply {
+  body = json.object().put("revision", revision).put("note", "client told").finish()
+  @client.post("/deadlines/{deadline_id}/{decision}", body)
+}

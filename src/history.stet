@@ -26,11 +26,15 @@ pub type Cause =
   | closure_added
   | closure_withdrawn
   | weekend_changed
+  | acknowledged
+  | dismissed
+  | restored
 
 pub Cause is Json
 pub Cause is Row
 
-// `subject_id` is the id of the event, case, rule, version, closure or office that the cause names.
+// `subject_id` is the id of what the cause names, such as an event, a version or the deadline
+// itself.
 pub data Change is Row { cause: Cause, subject_id: Int, made_by: Int }
 
 pub data NewEntry is Row {
@@ -44,6 +48,7 @@ pub data NewEntry is Row {
   last_extendable_on: Date?,
   moved_earlier: Bool,
   reasoning: json.AsText<List<Text>>,
+  note: Text? = none,
 }
 
 pub fn entry(change: Change, deadline: DeadlineRow, moved_earlier: Bool) -> NewEntry {
@@ -79,6 +84,7 @@ data Entry {
   last_extendable_on: Date?,
   moved_earlier: Bool,
   reasoning: json.AsText<List<Text>>,
+  note: Text?,
 }
 
 Entry is Row

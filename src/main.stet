@@ -18,6 +18,7 @@ import ./events
 import ./history
 import ./offices
 import ./rules
+import ./worklist
 
 fn add_routes(edit router: http.Router<Text>) {
   accounts.add_routes(edit router)
@@ -27,6 +28,7 @@ fn add_routes(edit router: http.Router<Text>) {
   events.add_routes(edit router)
   deadlines.add_routes(edit router)
   history.add_routes(edit router)
+  worklist.add_routes(edit router)
   router.health("/healthz", () => true)
 }
 
