@@ -180,5 +180,33 @@ pub Migrations is db.Schema {
           where is_on_worklist
         """,
     ),
+    db_rules.on_update(
+      "earlier_is_flagged",
+      "deadline",
+      """
+        old.ordinary_on is null or new.moved_from_ordinary_on is not null
+          or (new.ordinary_on >= old.ordinary_on and new.last_extendable_on >= old.last_extendable_on)
+        """,
+    ),
+    db_rules.on_update(
+      "flag_needs_its_attorney",
+      "deadline",
+      """
+        old.moved_from_ordinary_on is null or new.moved_from_ordinary_on is not null or exists (
+          select 1 from history
+            join event on event.id = history.event_id
+            join patent_case on patent_case.id = event.case_id
+          where history.event_id = new.event_id and history.rule_id = new.rule_id
+            and history.cause = 'acknowledged' and history.revision = new.revision
+            and history.made_by = patent_case.attorney_id)
+        """,
+    ),
+    db.step(
+      "keep_flags_listed",
+      """
+        alter table deadline add constraint flag_is_on_worklist
+          check (moved_from_ordinary_on is null or is_on_worklist)
+        """,
+    ),
   ]
 }
