@@ -16,8 +16,8 @@ pub type Code = Text
 // Reads a list's `after` and `limit` from the query string.
 pub type Paging = owned.Wanted<100>
 
-// For a change that may recalculate every case of an office.
-pub const office_wide = http.Options { time_limit: 10m, cpu: 2s }
+// For a change that may recalculate every chain of a case, or of a whole office.
+pub const many_chains = http.Options { time_limit: 10m, cpu: 2s }
 
 pub data Added is Json, Row { id: Int }
 

@@ -17,7 +17,7 @@ pub fn add_routes(edit router: http.Router<Text>) {
   router.query("GET /cases/:id", show_case)
   router.change("POST /cases", open_case)
   router.change("PUT /cases/:id/attorney", reassign)
-  router.change("PUT /cases/:id/opened-on", correct_opening)
+  router.with(api.many_chains, group => group.change("PUT /cases/:id/opened-on", correct_opening))
 }
 
 pub data Case is Json, Row {

@@ -19,7 +19,7 @@ pub fn add_routes(edit router: http.Router<Text>) {
   router.query("GET /offices/:office_id/event-kinds", list_event_kinds)
   router.change("POST /offices/:office_id/event-kinds", add_event_kind)
   router.query("GET /offices/:office_id/closures", list_closures)
-  router.with(api.office_wide, group => {
+  router.with(api.many_chains, group => {
     group.change("PUT /offices/:office_id/weekend", set_weekend)
     group.change("POST /offices/:office_id/closures", add_closure)
     group.change("DELETE /offices/:office_id/closures/:id", withdraw_closure)

@@ -24,8 +24,10 @@ pub type Scope =
 // The reply to a change: the id of what was changed, and how many deadlines that affected.
 pub data Recalculated is Json { id: Int, revised: Int = 0, moved_earlier: Int = 0 }
 
-// This bounds the memory that a recalculation takes, however many cases the office has.
-const events_per_batch = 100
+// These bound the memory that a recalculation takes, and how long it computes between two waits,
+// however many cases the office has and however long its chains are.
+const events_per_read = 200
+const versions_per_batch = 2_500
 
 data EventRow is Row { id: Int, kind: Text, date: Date, is_void: Bool, opened_on: Date }
 
@@ -48,7 +50,7 @@ pub fn run(edit tx: Tx, turn: Turn, change: Change, scope: Scope) -> Recalculate
     events = tx.all<EventRow>("""
       select event.*, patent_case.opened_on
       from {events_in(turn, scope)} join {access.cases()} on patent_case.id = event.case_id
-      where event.id > {after} order by event.id limit {events_per_batch}
+      where event.id > {after} order by event.id limit {events_per_read}
       """)
     after = events.last()?.id else return tally
     for event in events {
@@ -57,14 +59,25 @@ pub fn run(edit tx: Tx, turn: Turn, change: Change, scope: Scope) -> Recalculate
       }
     }
 
-    entries = recalculate_batch(edit tx, turn, change, book, events)
-    tally.revised += entries.size
-    tally.moved_earlier += entries.count(entry => entry.moved_earlier)
+    for batch in events.chunks(book.events_per_batch()) {
+      entries = recalculate_batch(edit tx, turn, change, book, batch)
+      tally.revised += entries.size
+      tally.moved_earlier += entries.count(entry => entry.moved_earlier)
+    }
   }
 }
 
 // An office's calendar, and the chains of the kinds of event that have come up so far.
 data Rulebook { office: Calendar, chains: Map<Text, List<Rule>> = Map() }
+
+fn Rulebook.events_per_batch(self) -> Int {
+  var heaviest = 1
+  for _, chain in @chains {
+    heaviest = max(heaviest, chain.sum(rule => 1 + rule.versions.size))
+  }
+
+  versions_per_batch.ceil_div(heaviest)
+}
 
 data ClosureRow is Row { first_day: Date, last_day: Date, reason: Text }
 

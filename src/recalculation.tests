@@ -96,12 +96,12 @@ test "a closure moves its own office's deadlines, and withdrawing it flags them"
   })
 }
 
-test "a new rule reaches every event on record, past the end of a batch" {
+test "a new rule reaches every event on record, past the end of one read" {
   with_server(() => {
     ours = set_up()
-    for _ in 0..=events_per_batch { _ = created(ours.record("office_action", "2026-12-01")) }
+    for _ in 0..=events_per_read { _ = created(ours.record("office_action", "2026-12-01")) }
     version = version_body("2027-01-01", "pending", 2)
     reply = firm.enter_rule(ours.office, "appeal", firm.after_action, "petition", version)
-    expect reply.int_at("revised") == events_per_batch + 1
+    expect reply.int_at("revised") == events_per_read + 1
   })
 }

@@ -20,7 +20,7 @@ import ./transitions { Transition }
 pub fn add_routes(edit router: http.Router<Text>) {
   router.query("GET /offices/:office_id/rules", list_rules)
   router.query("GET /rules/:rule_id/versions", list_versions)
-  router.with(api.office_wide, group => {
+  router.with(api.many_chains, group => {
     group.change("POST /offices/:office_id/rules", add_rule)
     group.change("POST /rules/:rule_id/versions", add_version)
     group.change("DELETE /rules/:rule_id/versions/:id", withdraw_version)

@@ -1,0 +1,131 @@
+#!/usr/bin/env python3
+"""Runs the built server on a large office, and on the largest chain that the quotas allow.
+
+CASES sets the size of the office. Bulk rows go in through psql, and the server derives the deadlines.
+"""
+import json, os, subprocess, time, urllib.error, urllib.request
+from concurrent.futures import ThreadPoolExecutor
+
+CASES = int(os.environ.get("CASES", 5000))
+TOKEN = "a-token-for-this-script-only"
+
+
+def call(method, path, body=None, status=(200, 201)):
+    request = urllib.request.Request(
+        os.environ["URL"] + path,
+        method=method,
+        data=None if body is None else json.dumps(body).encode(),
+        headers={"authorization": "Bearer " + TOKEN, "content-type": "application/json"},
+    )
+    try:
+        reply = urllib.request.urlopen(request)
+    except urllib.error.HTTPError as refusal:
+        reply = refusal
+    text = reply.read()
+    assert reply.status in status, (method, path, reply.status, text)
+    return json.loads(text)
+
+
+def timed(label, *request):
+    began = time.monotonic()
+    reply = call(*request)
+    print(f"{time.monotonic() - began:7.2f} s  {label}", flush=True)
+    return reply
+
+
+def sql(statement):
+    subprocess.run(["psql", "-qX", "-v", "ON_ERROR_STOP=1", "-c", statement, os.environ["DATABASE_URL"]], check=True)
+
+
+def add_office(name, attorney, cases, notices_each, date):
+    office = call("POST", "/offices", {"name": name, "weekend": ["saturday", "sunday"]})["id"]
+    for code, category in [("action", "notice"), ("response", "filing")]:
+        call("POST", f"/offices/{office}/event-kinds", {"code": code, "category": category})
+    sql(f"""
+        insert into patent_case (office_id, reference, title, opened_on, attorney_id)
+          select {office}, '{name}-' || n, 'Teapot', '2026-01-05', {attorney} from generate_series(1, {cases}) n;
+        insert into event (office_id, case_id, kind, date, recorded_by)
+          select {office}, id, 'action', '{date}', 1 from patent_case, generate_series(1, {notices_each})
+          where office_id = {office};
+        analyze patent_case, event""")
+    return office
+
+
+def version(transition, months, effective_on="2027-01-01"):
+    period = {"count": months, "unit": "months"}
+    return {"effective_on": effective_on, "transition": transition, "citation": "Order", "period": period, "extension": period}
+
+
+def rule(code, follows, first_version):
+    trigger = {"type": "event", "kind": "action"}
+    if follows:
+        trigger = {"type": "deadline", "rule": follows, "anchor": "last_extendable_date"}
+    return {"code": code, "title": code, "trigger": trigger, "met_by": "response", "first_version": first_version}
+
+
+def large_office(attorney):
+    office, events = add_office("large", attorney, CASES, 2, "2026-12-01"), 2 * CASES
+    first = timed(f"a rule for {events} events", "POST", f"/offices/{office}/rules", rule("respond", None, version("pending", 3)))
+    assert first["revised"] == events
+    timed("a rule that follows it", "POST", f"/offices/{office}/rules", rule("revive", "respond", version("pending", 2)))
+
+    # Clerks go on recording while the rule changes, and none of their notices is left behind.
+    notice = {"kind": "action", "date": "2026-12-01"}
+    with ThreadPoolExecutor(9) as pool:
+        recorded = [pool.submit(call, "POST", f"/cases/{n}/events", notice) for n in range(1, 9)]
+        change = pool.submit(timed, "a shorter version", "POST", f"/rules/{first['id']}/versions", version("pending", 2))
+        recorded += [pool.submit(call, "POST", f"/cases/{n}/events", notice) for n in range(9, 41)]
+    assert change.result()["moved_earlier"] >= 2 * events and all(each.result()["revised"] == 2 for each in recorded)
+
+    closure = {"first_day": "2027-12-24", "last_day": "2027-12-26", "reason": "Holidays"}
+    assert timed("a closure that finds nothing stale", "POST", f"/offices/{office}/closures", closure)["revised"] == 0
+    page = timed("a page of the worklist", "GET", f"/worklist?attorney_id={attorney}")
+    assert len(page["items"]) == 100 and all(item["is_flagged"] and item["ordinary_on"] == "2027-02-01" for item in page["items"])
+    timed("the next page", "GET", f"/worklist?after={page['next']}")
+    timed("a case's deadlines", "GET", f"/cases/{CASES}/deadlines")
+    timed("one more notice", "POST", f"/cases/{CASES}/events", notice)
+
+
+def longest_chain(attorney):
+    office, longest = add_office("long", attorney, 0, 0, "2999-12-31"), version("pending", 600)
+    rules = [call("POST", f"/offices/{office}/rules", rule(f"link_{n}", n and f"link_{n - 1}", longest))["id"] for n in range(50)]
+    sql(f"""
+        insert into rule_version (rule_id, number, effective_on, transition, period_count, period_unit,
+            extension_count, extension_unit, citation, entered_by)
+          select id, n, '2027-01-01', 'pending', 600, 'months', 600, 'months', 'Order', 1
+          from rule, generate_series(2, 50) n where office_id = {office};
+        insert into closure (office_id, first_day, last_day, reason)
+          select {office}, date '1900-01-01' + n, date '1900-01-01' + n, 'Strike' from generate_series(1, 4999) n;
+        with added as (
+          insert into patent_case (office_id, reference, title, opened_on, attorney_id)
+          values ({office}, 'long', 'Teapot', '2026-01-05', {attorney}) returning id)
+        insert into event (office_id, case_id, kind, date, recorded_by)
+          select {office}, id, 'action', '2999-12-31', 1 from added, generate_series(1, 101)""")
+
+    closure, path = {"first_day": "1900-01-01", "last_day": "2999-12-31", "reason": "Shut"}, f"/offices/{office}/closures"
+    assert timed("50 rules of 50 versions, 5000 closures", "POST", path, closure)["revised"] == 101 * 50
+    assert call("POST", path, closure, status=(409,))["code"] == "quota"
+    assert timed("the same, all revised", "PUT", f"/offices/{office}/weekend", {"weekend": []})["moved_earlier"] > 0
+    case = call("GET", "/cases?reference=long")["items"][0]["id"]
+    last = timed("a page of them", "GET", f"/cases/{case}/deadlines")["items"][49]
+    assert (last["rule_id"], last["version"], last["last_extendable_on"]) == (rules[-1], 50, "7999-12-31")
+
+
+with open("server.log", "w") as log:
+    server = subprocess.Popen([os.environ["PROGRAM"]], env={**os.environ, "ADMIN_TOKEN": TOKEN}, stderr=log)
+try:
+    for _ in range(300):
+        try:
+            urllib.request.urlopen(os.environ["URL"] + "/healthz")
+            break
+        except OSError:
+            time.sleep(0.1)
+    ann = call("POST", "/accounts", {"name": "ann", "role": "attorney"})["id"]
+    large_office(ann)
+    longest_chain(ann)
+except BaseException:
+    print(*open("server.log").readlines()[-10:])
+    raise
+finally:
+    server.terminate()
+    server.wait()
