@@ -30,7 +30,7 @@ pub fn explain(
   }
 
   lines.append(date_lines(office, finding.start, terms, schedule))
-  if finding.ruling.verdicts[at] is :still_pending(_)
+  if finding.ruling.verdicts[at] is :still_pending(_) | :newly_pending
       and schedule.ordinary.due < version.effective_on {
     lines.push("Take care: the ordinary date is before version {version.number} takes effect.")
   }
@@ -77,7 +77,9 @@ fn version_line(version: Version, verdict: Verdict, governs: Bool, source: Sourc
     :case_is_new | :case_was_underway => "the case was opened on {source.opened_on}"
     :event_is_new | :event_was_earlier => "the {source.kind} is dated {source.date}"
     :still_pending(last) =>
-      "this one is open until {last}, so it's pending then unless it's met before"
+      "the earlier terms ran to {last}, and no filing before {version.effective_on} meets it"
+    :newly_pending =>
+      "no earlier version sets this deadline, and it hasn't been met or run out by then"
     :already_met(date) => "this one was met on {date}"
     :already_expired(last) => "this one ran out on {last}"
     :nothing_to_repeal => "there was no deadline to repeal"

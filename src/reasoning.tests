@@ -34,7 +34,7 @@ test "a date that falls before its version takes effect is pointed out" {
   rule = response_rule([version(2, "2027-02-15", :pending, months(1), days(1))])
   expect reasons([rule], notice("2026-12-07", [("response", "2027-02-16")]))[1..] == [
     "Version 1, for events from 2020-01-01, would govern but for a later version: the office_action is dated 2026-12-07.",
-    "Version 2, for new events and deadlines pending on 2027-02-15, governs: this one is open until 2027-06-07, so it's pending then unless it's met before.",
+    "Version 2, for new events and deadlines pending on 2027-02-15, governs: the earlier terms ran to 2027-06-07, and no filing before 2027-02-15 meets it.",
     "Ordinary date: 1 month from 2026-12-07 is 2027-01-07.",
     "Last extendable date: an extension of 1 day from 2027-01-07 is 2027-01-08.",
     "Take care: the ordinary date is before version 2 takes effect.",

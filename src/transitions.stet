@@ -22,14 +22,17 @@ pub data Facts { opened_on: Date, event_on: Date, met_on: Date? }
 pub type Verdict =
   | case_is_new
   | event_is_new
-  | still_pending(Date)  // until this date
+  | still_pending(Date)  // until this date, under the earlier versions
+  | newly_pending        // The earlier versions set no deadline, and this one's hasn't run out.
   | case_was_underway
   | event_was_earlier
   | already_met(Date)
   | already_expired(Date)
   | nothing_to_repeal
 
-pub fn Verdict.reaches(self) -> Bool { self is :case_is_new | :event_is_new | :still_pending(_) }
+pub fn Verdict.reaches(self) -> Bool {
+  self is :case_is_new | :event_is_new | :still_pending(_) | :newly_pending
+}
 
 // `standing` is the last extendable date under the earlier versions. If they set no deadline, the
 // version's own date says whether one would still be pending.
@@ -55,7 +58,8 @@ fn judge(version: Candidate, facts: Facts, standing: Date?) -> Verdict {
   if facts.met_on is some(met_on) and met_on < version.effective_on { return :already_met(met_on) }
 
   last = standing else version.last_on else return :nothing_to_repeal
-  if last < version.effective_on { :already_expired(last) } else { :still_pending(last) }
+  if last < version.effective_on { return :already_expired(last) }
+  if standing is none { :newly_pending } else { :still_pending(last) }
 }
 
 // The latest version whose terms reach the deadline, as the versions before it left that.

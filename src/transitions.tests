@@ -49,6 +49,7 @@ test "after a repeal, a version is judged by its own date" {
   expect ruling_with([repeal]).governing == 1
   expect ruling_with([repeal, repeal]).verdicts[2] == :nothing_to_repeal
   expect ruling_with([repeal, version("2027-08-01", :pending)]).governing == 2
+  expect ruling_with([repeal, version("2027-08-01", :pending)]).verdicts[2] == :newly_pending
   expect ruling_with([repeal, version("2027-04-01", :pending, "2027-03-31")]).governing == 1
 }
 
