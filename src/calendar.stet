@@ -46,6 +46,8 @@ pub Weekday is Json
 pub Weekday is Row
 
 pub fn weekday_of(day: DayNumber) -> Weekday {
+  claim Int(result) + 1 == Date.from_day_number(day).weekday()
+
   // Day 0, which is 1970-01-01, was a Thursday.
   match day.floor_mod(7) {
     0 => :thursday
