@@ -5,6 +5,10 @@ limits src/main.stet
   may listen on ($HOST or 127.0.0.1):($PORT or 8080)
   may connect to $DATABASE_URL
 
-  // One file says which rows a statement can reach. Plain SQL can reach any (stet doc POSTGRES).
+  // One file says which rows a statement can reach. Plain SQL can reach any.
   only src/access may use server/tables
+
+  // Deadlines change only by a recalculation, or by an attorney's decision.
+  only src/recalculation, src/worklist may use src/access.editable_deadlines
+  only src/history may use src/access.editable_history
   nobody may use db.unchecked
