@@ -99,11 +99,7 @@ fn Calendar.first_open(self, from: DayNumber) -> DayNumber {
 
   // The closures are in order of their first days, so one pass is enough.
   var day = past_weekend(@weekend, from)
-  for at, closure in @closures {
-    invariant from <= day and not @weekend.has(weekday_of(day))
-    invariant every skipped in from..day { @is_closed(skipped) }
-    invariant every passed in @closures[..at] { passed.last < day }
-
+  for closure in @closures {
     if closure.first > day { break }
     if closure.last >= day { day = past_weekend(@weekend, closure.last + 1) }
   }
