@@ -5,6 +5,7 @@
 - **When is a deadline "pending"?** Taken as: not met before the effective date, and its last extendable date under the earlier version isn't before the effective date. So a deadline that's already in its extension is pending.
 - **May a new rule shorten a pending deadline to before the rule takes effect?** Some offices would give a grace period. None is assumed, since a date that's too early does less harm than one that's too late. The reasoning points it out.
 - **From where does an extension in months count?** From the period's start, if the period is in months too: 3 months from 30 November end on 28 February, and a month's extension ends on 30 March. An office that counts from the 28th would end two days sooner.
+- **Should a version that takes effect next month count today?** It does, as soon as it's entered. If the deadline is then met before the effective date, it was never pending, and goes back to the earlier version. So a filing that's made by the ordinary date shown can turn out to be in the extension, though never late.
 
 ## Rules that must always hold
 1. A new rule never changes a pending deadline unless its transition terms say so.
@@ -14,3 +15,22 @@
 5. No deadline is stale: once a change is answered, every deadline that depends on it has been recalculated.
 6. An open deadline never leaves the worklist unless a filing met it in time, it no longer applies, or its attorney dismissed it.
 7. Only supervisors change the rules, and attorneys don't change the record of notices and filings.
+
+## Other rules that a user would notice
+- Versions go in order of effective date, and then of entry. The latest one whose terms reach a deadline governs it.
+- Every link of a chain is judged by the date of the notice or filing at the chain's head, and not by its own start.
+- A `pending` version with no earlier deadline to change, as for a new rule, applies if its own last extendable date isn't before its effective date.
+- If no version governs, or a repeal does, or the event is void, the deadline is `not_applicable`, and so are those that follow it. The case shows why, and the worklist leaves it out unless it's flagged.
+- A deadline counts from the one that it follows after closures have moved that, and moves whenever that does. It stands whether or not that one is met.
+- An extension in another unit than its period counts from the period's end, before closures.
+- Closures and the weekend apply to all dates, past ones too.
+- A filing meets the deadlines, in the chain of the event that it responds to, whose rule names its kind. The earliest such filing counts, unless it's dated before that event. Extension requests and fees aren't tracked.
+- A filing can't be dated in the future, going by the easternmost time zone. A notice can.
+- A void event can't be corrected or restored. To mend a kind or a `responds_to`, void the event and record it again.
+- A rule's trigger and `met_by` never change. To replace a rule, repeal it or withdraw its versions, and add one with another code.
+- A deadline is flagged if either of its dates moves earlier, even if it's met. The flag stays if it moves back. A new deadline isn't flagged, but one that stops applying and comes back earlier is.
+- When a case is reassigned, its flags are the new attorney's to acknowledge.
+- A missed deadline stays `open`. It, or one that was `filed_late`, is on the worklist until its attorney dismisses it. A dismissal ends at the deadline's next revision, and doesn't hide a flag.
+- The worklist has the flagged deadlines first, and then goes by ordinary date. `due_by` hides no flag. An attorney gets their own by default, and others get the whole firm's.
+- A supervisor issues everyone's tokens, and so is trusted not to sign in as an attorney.
+- Entered dates are in the years 1900 to 2999, and a period or an extension is at most 50 years. An office may have 5,000 closures, a kind of event may set off 50 rules, and a rule may have 50 versions, not counting those withdrawn.

@@ -1,3 +1,117 @@
 # Deadlines Under Changing Rules
 
-A patent docket: an HTTP service on Postgres that derives chains of filing deadlines, and shows which version of a rule governs each one and why.
+A patent docket: an HTTP service on Postgres that derives chains of filing deadlines, and shows which version of a rule governs each one and why. Supervisors enter the offices' rules and closures, clerks record notices and filings, and attorneys get a worklist. It comes with no real office's rules.
+
+## Running it
+Build it with `stet build`, which writes tmp/main. It needs Postgres 14 or later, and creates its own tables.
+
+    export ADMIN_TOKEN=$(openssl rand -hex 16)   # signs in the first supervisor
+    DATABASE_URL=postgres://localhost/docket tmp/main
+
+It listens on 127.0.0.1:8080, unless HOST and PORT say otherwise. Set HOSTS to the names that it's called by. Several copies may share a database.
+
+## An example
+This needs curl, jq and an empty database.
+
+```sh
+api() { curl -sS --fail-with-body "127.0.0.1:${PORT:-8080}$2" -H "Authorization: Bearer $1" ${3:+--json "$3"}; echo; }
+A=$ADMIN_TOKEN
+
+# The people, and an office.
+api $A /accounts '{"name": "Ann", "role": "attorney"}'
+api $A /accounts '{"name": "Cal", "role": "clerk"}'
+ANN=$(api $A /accounts/2/token '{}' | jq -r .token)
+CAL=$(api $A /accounts/3/token '{}' | jq -r .token)
+api $A /offices '{"name": "Examplia", "weekend": ["saturday", "sunday"]}'
+api $A /offices/1/closures '{"first_day": "2027-03-01", "last_day": "2027-03-01", "reason": "Founding Day"}'
+api $A /offices/1/event-kinds '{"code": "office_action", "category": "notice"}'
+api $A /offices/1/event-kinds '{"code": "response", "category": "filing"}'
+api $A /offices/1/event-kinds '{"code": "evidence", "category": "filing"}'
+
+# A deadline that counts from a notice, and one that counts from that deadline.
+api $A /offices/1/rules '{"code": "respond", "title": "Respond to the action", "met_by": "response",
+  "trigger": {"type": "event", "kind": "office_action"},
+  "first_version": {"effective_on": "2020-01-01", "transition": "new_events", "citation": "Rule 12",
+    "period": {"count": 4, "unit": "months"}, "extension": {"count": 2, "unit": "months"}}}'
+api $A /offices/1/rules '{"code": "support", "title": "File supporting evidence", "met_by": "evidence",
+  "trigger": {"type": "deadline", "rule": "respond", "anchor": "ordinary_date"},
+  "first_version": {"effective_on": "2020-01-01", "transition": "new_events", "citation": "Rule 13",
+    "period": {"count": 30, "unit": "days"}}}'
+
+# A case gets a notice, and then the rule changes for pending deadlines too.
+api $CAL /cases '{"office_id": 1, "reference": "P-1", "title": "Teapot", "opened_on": "2026-01-05", "attorney_id": 2}'
+api $CAL /cases/1/events '{"kind": "office_action", "date": "2026-11-30"}'
+api $A /rules/1/versions '{"effective_on": "2027-01-01", "transition": "pending", "citation": "Order 7",
+  "period": {"count": 3, "unit": "months"}, "extension": {"count": 1, "unit": "months"}}'
+
+api $ANN /worklist | jq '.items[0] | {version, ordinary_on, last_extendable_on, is_flagged, reasoning}'
+api $ANN /deadlines/1/acknowledge '{"revision": 2}'
+```
+
+The worklist begins with:
+
+```json
+{
+  "version": 2,
+  "ordinary_on": "2027-03-02",
+  "last_extendable_on": "2027-03-30",
+  "is_flagged": true,
+  "reasoning": [
+    "It counts from the office_action of 2026-11-30.",
+    "Version 1, for events from 2020-01-01, would govern but for a later version: the office_action is dated 2026-11-30.",
+    "Version 2, for new events and deadlines pending on 2027-01-01, governs: the earlier terms ran to 2027-05-31, and no filing before 2027-01-01 meets it.",
+    "Ordinary date: 3 months from 2026-11-30 is 2027-02-28, clamped to the month's last day. The office is closed then (a Sunday; Founding Day), and next opens on 2027-03-02.",
+    "Last extendable date: 3 months plus an extension of 1 month from 2026-11-30 is 2027-03-30.",
+    "No response has been filed."
+  ]
+}
+```
+
+## Routes
+Every route but /healthz takes a bearer token. Everyone in the firm may read everything.
+
+| Who | Route | Body |
+|-|-|-|
+| Supervisor | `POST /accounts` | `name`, `role` (`attorney`, `clerk` or `supervisor`) |
+| | `POST` or `DELETE /accounts/:id/token` | |
+| | `POST /offices` | `name`, `weekend` |
+| | `PUT /offices/:id/weekend` | `weekend` |
+| | `POST /offices/:id/event-kinds` | `code`, `category` (`notice` or `filing`) |
+| | `POST /offices/:id/closures` | `first_day`, `last_day`, `reason` |
+| | `POST /offices/:id/rules` | `code`, `title`, `trigger`, `met_by`, `first_version` |
+| | `POST /rules/:id/versions` | `effective_on`, `transition`, `citation`, and either `period` with an optional `extension`, or `"is_repeal": true` |
+| | `DELETE /offices/:id/closures/:id`, `DELETE /rules/:id/versions/:id` | These withdraw one, which stays on record |
+| | `PUT /cases/:id/attorney` | `attorney_id` |
+| Clerk or supervisor | `POST /cases` | `office_id`, `reference`, `title`, `opened_on`, `attorney_id` |
+| | `PUT /cases/:id/opened-on` | `opened_on` |
+| | `POST /cases/:id/events` | `kind`, `date`, an optional `note`, and for a filing that's to meet a deadline, `responds_to`: the deadline's `event_id` |
+| | `POST /events/:id/corrections` | `date`, `reason` |
+| | `POST /events/:id/void` | `reason` |
+| The case's attorney | `POST /deadlines/:id/acknowledge`, `/dismiss` or `/restore` | `revision`, and a `note`, which a dismissal needs |
+| Anyone | `GET /worklist?attorney_id=&due_by=` | |
+| | `GET /cases?reference=&attorney_id=`, `/cases/:id`, and its `/events` and `/deadlines` | |
+| | `GET /deadlines/:id`, `/deadlines/:id/history`, `/events/:id/corrections` | |
+| | `GET /accounts`, `/offices`, an office's `/event-kinds`, `/closures` and `/rules`, and `/rules/:id/versions` | |
+
+- A version's `transition` is `new_cases` (cases opened from its effective date on), `new_events` (notices and filings from then on, in any case) or `pending` (those, and deadlines still pending then).
+- A trigger's `anchor` is `ordinary_date` or `last_extendable_date`.
+- A deadline's `status` is `open`, `met`, `met_in_extension`, `filed_late` or `not_applicable`.
+- A write that recalculates answers with its subject's `id`, and how many deadlines were `revised` and `moved_earlier`.
+- A list has `items`, at most 100 or `limit`. If it has a `next`, pass that as `after`.
+- A write that's repeated with the same `idempotency-key` header is done once.
+
+## What's proved, and what isn't
+**Proved, for every calculation that finishes:**
+- Adding months clamps to the month's last day, and the due date is the first day from then on that the office is open. The last extendable date is never before the ordinary date.
+- Given each version's dates, the one that governs is the latest whose transition terms reach the deadline. A version that takes effect after both the case's opening and the chain's event governs only if it says `pending`.
+- A deadline is never called met unless a filing of the right kind responds to its event by the last extendable date.
+- Revising a deadline flags it if either date moves earlier, and never lowers a flag. Of the attorney's decisions, only an acknowledgement does, by the responsible attorney and of the current revision.
+- A deadline is marked for the worklist if it's flagged, or if it's open or filed late and hasn't been dismissed.
+
+These are about the calculation. Loading its inputs and saving its results are only tested.
+
+**Checked by the database on every write:** a date can't move earlier without a flag, a flag can't be lowered without its attorney's acknowledgement or be marked off the worklist, and the history can't be changed.
+
+**Only tested:** that each link of a chain counts from the right date, that every change recalculates all that it affects (against a slow model, and with races and crashes), the worklist's query, the wording of the reasoning, and the roles.
+
+**Size:** a change to rules or closures recalculates in one transaction. On four cores, one that revised 20,000 deadlines took 2 s, and 200,000 took 26 s. Other writes to that office wait meanwhile, and fail after 30 s. If 16 are waiting, they hold all of a server's connections (SQL_POOL), and reads wait too.
