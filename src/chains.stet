@@ -30,6 +30,11 @@ pub data Filing { kind: Text, date: Date }
 // A notice or filing, with the day that its case was opened, and the filings that respond to it.
 pub data Source { kind: Text, date: Date, is_void: Bool, opened_on: Date, responses: List<Filing> }
 
+// Whether a filing of this kind had answered the event by the end of `day`.
+pub spec fn Source.is_answered_by(self, kind: Str, day: Date) -> Bool {
+  any filing in @responses { filing.kind == kind and @date <= filing.date <= day }
+}
+
 // A filing can't answer what hadn't happened yet, so one that's dated before the event meets
 // nothing.
 fn Source.met_on(self, kind: Str) -> Date? {
@@ -37,6 +42,11 @@ fn Source.met_on(self, kind: Str) -> Date? {
     == not @responses.any(filing => filing.kind == kind and @date <= filing.date)
   claim if result is some(date) {
     @date <= date and any filing in @responses { filing.kind == kind and filing.date == date }
+  }
+
+  // It's the earliest.
+  claim every day: Date {
+    @is_answered_by(kind, day) == (result is some(date) and date <= day)
   }
 
   @responses
@@ -60,6 +70,18 @@ pub fn Finding.status(self) -> Status {
   met_on = @met_on else return :open
   if met_on > schedule.last.due { return :filed_late }
   if met_on > schedule.ordinary.due { :met_in_extension } else { :met }
+}
+
+// The status that the filings on record give a deadline with these dates.
+pub spec fn status_under(schedule: Schedule?, source: Source, met_by: Str) -> Status {
+  ends = schedule else return :not_applicable
+  if source.is_answered_by(met_by, ends.ordinary.due) { return :met }
+  if source.is_answered_by(met_by, ends.last.due) { return :met_in_extension }
+  if any filing in source.responses { filing.kind == met_by and source.date <= filing.date } {
+    :filed_late
+  } else {
+    :open
+  }
 }
 
 fn Version.schedule(self, office: Calendar, start: Date) -> Schedule? {
@@ -87,6 +109,10 @@ fn weigh(office: Calendar, rule: Rule, source: Source, start: Date) -> Finding {
       filing.kind == rule.met_by and source.date <= filing.date <= schedule.last.due
     }
   }
+
+  // A filing in time does meet it, whatever else has been filed.
+  claim result.met_on == source.met_on(rule.met_by)
+  claim result.status() == status_under(result.schedule, source, rule.met_by)
 
   schedules = rule.versions.map(version => version.schedule(office, start))
   candidates = List.filled_by(schedules.size, at => Candidate {
