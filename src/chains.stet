@@ -85,11 +85,32 @@ pub spec fn status_under(schedule: Schedule?, source: Source, met_by: Str) -> St
 }
 
 fn Version.schedule(self, office: Calendar, start: Date) -> Schedule? {
+  claim match @terms {
+    some(terms) => result == some(office.schedule(start, terms.period, terms.extension))
+    none => result is none
+  }
+
   terms = try @terms
   office.schedule(start, terms.period, terms.extension)
 }
 
 fn weigh(office: Calendar, rule: Rule, source: Source, start: Date) -> Finding {
+  // Every version is weighed, by the case's opening and the event at the head of the chain. What
+  // keeps a deadline pending is its last extendable date.
+  claim result.ruling.governing
+    == transitions.governing(
+      rule.versions.map(version => Candidate {
+        effective_on: version.effective_on,
+        transition: version.transition,
+        last_on: version.schedule(office, start)?.last.due,
+      }),
+      Facts {
+        opened_on: source.opened_on,
+        event_on: source.date,
+        met_on: source.met_on(rule.met_by),
+      },
+    )
+
   // The dates are those of the version that's said to govern.
   claim result.start == start
   claim result.schedule == match result.ruling.governing {
@@ -128,6 +149,22 @@ fn weigh(office: Calendar, rule: Rule, source: Source, start: Date) -> Finding {
   Finding { start, met_on, ruling, schedule }
 }
 
+// The event's date, or the named date of the deadline that the rule follows, after closures.
+spec fn counts_from(rule: Rule, source: Source, earlier: [Finding?]) -> Date? {
+  match rule.follows {
+    _ if source.is_void => none
+    none => source.date
+    some(link) => match earlier.get(link.at) {
+      some(some(Finding { schedule: some(ends), .. })) => if link.anchor is :ordinary_date {
+        ends.ordinary.due
+      } else {
+        ends.last.due
+      }
+      else => none
+    }
+  }
+}
+
 fn start_of(rule: Rule, source: Source, earlier: [Finding?]) -> Date? {
   if source.is_void { return none }
 
@@ -143,6 +180,17 @@ fn start_of(rule: Rule, source: Source, earlier: [Finding?]) -> Date? {
 // comes after the one that it follows.
 pub fn derive(office: Calendar, chain: [Rule], source: Source) -> List<Finding?> {
   claim result.size == chain.size
+
+  // A void event gives no deadline.
+  claim if source.is_void {
+    every found in result { found is none }
+  }
+
+  // Each link counts from the right date, and has a finding whenever there's one to count from.
+  claim every at, rule in chain { result[at]?.start == counts_from(rule, source, result[..at]) }
+  claim every at, found in result {
+    if found is some(finding) { finding == weigh(office, chain[at], source, finding.start) }
+  }
 
   var findings = List<Finding?>()
   for rule in chain {

@@ -36,7 +36,7 @@ pub fn Verdict.reaches(self) -> Bool {
 
 // `standing` is the last extendable date under the earlier versions. If they set no deadline, the
 // version's own date says whether one would still be pending.
-spec fn terms_reach(version: Candidate, facts: Facts, standing: Date?) -> Bool {
+pub spec fn terms_reach(version: Candidate, facts: Facts, standing: Date?) -> Bool {
   is_unmet = not (facts.met_on is some(met_on) and met_on < version.effective_on)
   is_unexpired = (standing else version.last_on) is some(last) and version.effective_on <= last
   match version.transition {
@@ -63,7 +63,7 @@ fn judge(version: Candidate, facts: Facts, standing: Date?) -> Verdict {
 }
 
 // The latest version whose terms reach the deadline, as the versions before it left that.
-spec fn governing(versions: [Candidate], facts: Facts) -> Int? {
+pub spec fn governing(versions: [Candidate], facts: Facts) -> Int? {
   claim if result is some(at) { 0 <= at < versions.size }
 
   latest = versions.last() else return none
