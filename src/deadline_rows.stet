@@ -46,6 +46,10 @@ pub fn DeadlineRow.new(
 ) -> DeadlineRow {
   claim result.standing() == state and result.is_on_worklist == state.is_on_worklist()
 
+  // The worklist's query and the database's rules read these columns.
+  claim result.ordinary_on == state.dates?.ordinary_on
+  claim (result.moved_from_ordinary_on is not none) == state.is_flagged()
+
   DeadlineRow {
     event_id,
     rule_id,

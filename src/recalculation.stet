@@ -7,12 +7,11 @@ import server/db { Tx }
 import server/row
 import ./access { Events, Turn }
 import ./calendar { Calendar, Closure, Weekend }
-import ./chains { Filing, Finding, Rule, Source }
+import ./chains { Filing, Rule, Source }
 import ./deadline_rows { DeadlineRow }
 import ./history { Change, NewEntry }
-import ./reasoning
+import ./revisions
 import ./rule_rows
-import ./standing { Dates, Outcome }
 
 // The events whose chains a change can affect.
 pub type Scope =
@@ -109,18 +108,6 @@ fn EventRow.source(self, responses: [ResponseRow]) -> Source {
   }
 }
 
-fn outcome_of(rule: Rule, found: Finding?) -> Outcome {
-  finding = found else return Outcome { status: :not_applicable, version: none, dates: none }
-  Outcome {
-    status: finding.status(),
-    version: finding.ruling.governing.map(at => rule.versions[at].number),
-    dates: finding.schedule.map(ends => Dates {
-      ordinary_on: ends.ordinary.due,
-      last_extendable_on: ends.last.due,
-    }),
-  }
-}
-
 // Returns what it added to the history.
 fn recalculate_batch(
   edit tx: Tx,
@@ -139,25 +126,12 @@ fn recalculate_batch(
   var changed = List<DeadlineRow>(), entries = List<NewEntry>()
   for event in events {
     (chain, source) = (book.chains[event.kind], event.source(responses))
-    for at, found in chains.derive(book.office, chain, source) {
-      rule = chain[at]
-      old_row = stored.get((event.id, rule.id))
-      before = old_row?.standing() else standing.unborn
-      outcome = outcome_of(rule, found)
-      after = before.revised(outcome)
-      new_row = DeadlineRow(
-        event.id,
-        rule.id,
-        after,
-        reasoning.explain(book.office, chain, rule, source, found),
-      )
-
-      if after.revision != before.revision {
-        entries.push(history.entry(change, new_row, before.moves_earlier(outcome)))
+    for update in take revisions.updates(book.office, chain, event.id, source, stored) {
+      if update.is_revision {
+        entries.push(history.entry(change, update.row, update.moved_earlier))
       }
 
-      // The reasoning can change without a revision, as when a new version doesn't apply.
-      if old_row != new_row { changed.push(new_row) }
+      changed.push(update.row)
     }
   }
 

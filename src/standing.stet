@@ -43,6 +43,9 @@ pub fn Standing.is_on_worklist(self) -> Bool {
   claim if @moved_from is not none { result }
   claim if @status is :open | :filed_late and not @is_dismissed { result }
 
+  // Nothing else clutters it.
+  claim if result and @moved_from is none { @status is :open | :filed_late and not @is_dismissed }
+
   @is_flagged() or (not @is_dismissed and @status is not :met | :met_in_extension | :not_applicable)
 }
 
@@ -63,9 +66,23 @@ pub fn Standing.revised(self, outcome: Outcome) -> Standing {
         and not (before.ordinary_on <= after.ordinary_on
           and before.last_extendable_on <= after.last_extendable_on)))
 
+  // The flag holds the dates that the deadline had just before it was raised, however often they
+  // move again.
+  claim if result.is_flagged() {
+    result.moved_from == if @is_flagged() { @moved_from } else { @dates }
+  }
+
   // What an attorney said of one revision doesn't carry over to other dates.
   claim if result.dates != @dates or result.status != @status {
     result.revision > @revision and not result.is_dismissed
+  }
+
+  // A revision ends a dismissal, and without one nothing changes at all.
+  claim if @revision > 0
+      and (result.status, result.version, result.dates) == (@status, @version, @dates) {
+    result == self
+  } else {
+    result.revision == @revision + 1 and not result.is_dismissed
   }
 
   dates = if outcome.dates is none { @dates } else { outcome.dates }
@@ -107,8 +124,13 @@ pub fn Standing.decided(self, decision: Decision, review: Review, responsible_id
     succeeds
   }
 
-  claim if succeeds { result.dates == @dates and result.status == @status }
-  claim if succeeds and result.is_dismissed { @is_dismissed or decision is :dismiss }
+  // A decision changes the flag or the dismissal, and nothing else.
+  claim if succeeds {
+    result == match decision {
+      :acknowledge => Standing { ..self, moved_from: none }
+      :dismiss | :restore => Standing { ..self, is_dismissed: decision is :dismiss }
+    }
+  }
 
   if review.attorney_id != responsible_id { fail Refusal.not_responsible }
   if review.revision != @revision { fail Refusal.stale_revision }

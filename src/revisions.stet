@@ -1,0 +1,128 @@
+// Works out what has to be saved, to bring the stored deadlines of one event up to date.
+import ./calendar { Calendar }
+import ./chains { Finding, Rule, Source }
+import ./deadline_rows { DeadlineRow }
+import ./reasoning
+import ./standing { Dates, Outcome, Standing }
+
+// `found` is what `chains.derive` gave for this rule.
+pub fn outcome_of(rule: Rule, found: Finding?) -> Outcome {
+  // The dates are those after closures, and the version goes by its number and not its position.
+  claim match found?.schedule {
+    some(ends) => result.dates is some(dates)
+      and dates.ordinary_on == ends.ordinary.due
+      and dates.last_extendable_on == ends.last.due
+    none => result.dates is none
+  }
+
+  claim match found?.ruling.governing {
+    some(at) => result.version == some(rule.versions[at].number)
+    none => result.version is none
+  }
+
+  claim result.status == (found?.status() else :not_applicable)
+
+  // A deadline that has dates is never put aside as not applicable.
+  claim (result.status is :not_applicable) == (result.dates is none)
+
+  finding = found else return Outcome { status: :not_applicable, version: none, dates: none }
+  Outcome {
+    status: finding.status(),
+    version: finding.ruling.governing.map(at => rule.versions[at].number),
+    dates: finding.schedule.map(ends => Dates {
+      ordinary_on: ends.ordinary.due,
+      last_extendable_on: ends.last.due,
+    }),
+  }
+}
+
+// Deadlines by their event and their rule.
+pub type Stored = Map<(Int, Int), DeadlineRow>
+
+// A row to save. It isn't a revision if only the reasoning has changed, as when a new version
+// doesn't apply.
+pub data Update { row: DeadlineRow, is_revision: Bool, moved_earlier: Bool }
+
+spec fn standing_in(stored: Stored, event_id: Int, rule_id: Int) -> Standing {
+  if stored.get((event_id, rule_id)) is some(row) { row.standing() } else { standing.unborn }
+}
+
+// Whether `row` is this event's deadline under this rule, as stored and then revised to `outcome`.
+spec fn is_current(
+  row: DeadlineRow,
+  stored: Stored,
+  event_id: Int,
+  rule_id: Int,
+  outcome: Outcome,
+) -> Bool {
+  row.event_id == event_id
+    and row.rule_id == rule_id
+    and row.standing() == standing_in(stored, event_id, rule_id).revised(outcome)
+    and row.is_on_worklist == row.standing().is_on_worklist()
+}
+
+pub fn updates(
+  office: Calendar,
+  chain: [Rule],
+  event_id: Int,
+  source: Source,
+  stored: Stored,
+) -> List<Update> {
+  spec findings = chains.derive(office, chain, source)
+
+  // No deadline of the chain is left stale.
+  claim every at, rule in chain {
+    outcome = outcome_of(rule, findings[at])
+    (stored.get((event_id, rule.id)) is some(row)
+        and is_current(row, stored, event_id, rule.id, outcome))
+      or any update in result { is_current(update.row, stored, event_id, rule.id, outcome) }
+  }
+
+  // Nothing else is saved.
+  claim every update in result {
+    any at, rule in chain {
+      is_current(update.row, stored, event_id, rule.id, outcome_of(rule, findings[at]))
+    }
+  }
+
+  // The history misses no revision.
+  claim every update in result {
+    update.is_revision
+      == (update.row.revision != standing_in(stored, event_id, update.row.rule_id).revision)
+  }
+
+  // In the columns themselves: no date gets earlier unless the row is flagged and on the worklist.
+  claim every update in result {
+    if stored.get((event_id, update.row.rule_id)) is some(before)
+        and (before.ordinary_on, before.last_extendable_on) is (some(ordinary_on), some(last_on)) {
+      (update.row.ordinary_on is some(new_ordinary_on)
+          and update.row.last_extendable_on is some(new_last_on)
+          and ordinary_on <= new_ordinary_on
+          and last_on <= new_last_on)
+        or (update.moved_earlier
+          and update.row.moved_from_ordinary_on is not none
+          and update.row.is_on_worklist)
+    }
+  }
+
+  var changed = List<Update>()
+  for at, found in chains.derive(office, chain, source) {
+    rule = chain[at]
+    old_row = stored.get((event_id, rule.id))
+    before = old_row?.standing() else standing.unborn
+    outcome = outcome_of(rule, found)
+    after = before.revised(outcome)
+    row = DeadlineRow(
+      event_id,
+      rule.id,
+      after,
+      reasoning.explain(office, chain, rule, source, found),
+    )
+    if old_row != row {
+      is_revision = after.revision != before.revision
+      changed.push(Update { row, is_revision, moved_earlier: before.moves_earlier(outcome) })
+    }
+  }
+
+  changed
+}
