@@ -1,4 +1,6 @@
 // Derives the chain of deadlines that one notice or filing sets off.
+part chain_proofs
+
 import json { Json }
 import sql { Row }
 import time { Date }
@@ -94,22 +96,30 @@ fn Version.schedule(self, office: Calendar, start: Date) -> Schedule? {
   office.schedule(start, terms.period, terms.extension)
 }
 
+// What keeps a deadline pending is its last extendable date, after closures.
+spec fn as_candidate(version: Version, schedule: Schedule?) -> Candidate {
+  Candidate {
+    effective_on: version.effective_on,
+    transition: version.transition,
+    last_on: schedule?.last.due,
+  }
+}
+
+// Every link goes by the event at the head of its chain, and not by its own start.
+spec fn facts_of(source: Source, met_on: Date?) -> Facts {
+  Facts { opened_on: source.opened_on, event_on: source.date, met_on }
+}
+
 fn weigh(office: Calendar, rule: Rule, source: Source, start: Date) -> Finding {
-  // Every version is weighed, by the case's opening and the event at the head of the chain. What
-  // keeps a deadline pending is its last extendable date.
-  claim result.ruling.governing
-    == transitions.governing(
-      rule.versions.map(version => Candidate {
-        effective_on: version.effective_on,
-        transition: version.transition,
-        last_on: version.schedule(office, start)?.last.due,
-      }),
-      Facts {
-        opened_on: source.opened_on,
-        event_on: source.date,
-        met_on: source.met_on(rule.met_by),
-      },
-    )
+  // Every version is weighed, and the latest whose terms reach the deadline governs it.
+  spec weighed =
+    rule.versions.map(version => as_candidate(version, version.schedule(office, start)))
+  spec known = facts_of(source, source.met_on(rule.met_by))
+  claim result.ruling.governing == transitions.governing(weighed, known)
+  claim result.ruling.verdicts.size == rule.versions.size
+  claim every at, verdict in result.ruling.verdicts {
+    verdict.reaches() == transitions.is_reached(weighed, at, known)
+  }
 
   // The dates are those of the version that's said to govern.
   claim result.start == start
@@ -122,6 +132,19 @@ fn weigh(office: Calendar, rule: Rule, source: Source, start: Date) -> Finding {
   claim if result.ruling.governing is some(at)
       and max(source.opened_on, source.date) < rule.versions[at].effective_on {
     rule.versions[at].transition is :pending
+  }
+
+  // No version is said to reach a deadline that its own terms spare.
+  claim every at, version in rule.versions {
+    if result.ruling.verdicts[at].reaches() {
+      match version.transition {
+        :new_cases => version.effective_on <= source.opened_on
+        :new_events => version.effective_on <= source.date
+        :pending => every filing in source.responses {
+          not (filing.kind == rule.met_by and source.date <= filing.date < version.effective_on)
+        }
+      }
+    }
   }
 
   // A deadline is never called met unless the right kind of filing was made in time.
@@ -144,6 +167,7 @@ fn weigh(office: Calendar, rule: Rule, source: Source, start: Date) -> Finding {
 
   met_on = source.met_on(rule.met_by)
   facts = Facts { opened_on: source.opened_on, event_on: source.date, met_on }
+  prove candidates == weighed and facts == known
   ruling = transitions.choose(candidates, facts)
   schedule = if ruling.governing is some(at) { schedules[at] } else { none }
   Finding { start, met_on, ruling, schedule }
@@ -189,7 +213,10 @@ pub fn derive(office: Calendar, chain: [Rule], source: Source) -> List<Finding?>
   // Each link counts from the right date, and has a finding whenever there's one to count from.
   claim every at, rule in chain { result[at]?.start == counts_from(rule, source, result[..at]) }
   claim every at, found in result {
-    if found is some(finding) { finding == weigh(office, chain[at], source, finding.start) }
+    if found is some(finding) {
+      weigh(office, chain[at], source, finding.start) returns _
+        and finding == weigh(office, chain[at], source, finding.start)
+    }
   }
 
   var findings = List<Finding?>()

@@ -72,6 +72,27 @@ pub spec fn governing(versions: [Candidate], facts: Facts) -> Int? {
   if terms_reach(latest, facts, standing) { some(versions.size - 1) } else { earlier }
 }
 
+// Whether the terms of the version at `at` reach the deadline, as the versions before it left that.
+pub spec fn is_reached(versions: [Candidate], at: Int, facts: Facts) -> Bool {
+  version = versions.get(at) else return false
+  earlier = governing(versions[..at], facts)
+  terms_reach(version, facts, if earlier is some(chosen) { versions[chosen].last_on } else { none })
+}
+
+// A version that doesn't reach the deadline has no say in which of the others governs.
+pub proof fn unreached_is_ignored(versions: [Candidate], place: Int, facts: Facts) {
+  require 0 <= place < versions.size and not is_reached(versions, place, facts)
+
+  claim match governing(versions.without(place), facts) {
+    some(at) => governing(versions, facts) == some(if at < place { at } else { at + 1 })
+    none => governing(versions, facts) is none
+  }
+
+  if place < versions.size - 1 {
+    unreached_is_ignored(versions[..versions.size - 1], place, facts)
+  }
+}
+
 // Each version's verdict, and the position of the one that governs.
 pub data Ruling { verdicts: List<Verdict>, governing: Int? }
 
@@ -81,6 +102,10 @@ pub fn choose(versions: [Candidate], facts: Facts) -> Ruling {
 
   // The reasons agree with the choice.
   claim result.verdicts.size == versions.size
+  claim every at, verdict in result.verdicts {
+    verdict.reaches() == is_reached(versions, at, facts)
+  }
+
   claim if result.governing is some(at) { result.verdicts[at].reaches() }
   claim every at, verdict in result.verdicts {
     if verdict.reaches() { result.governing is some(chosen) and at <= chosen }
