@@ -119,3 +119,36 @@ proof fn link_is_spared(
   prove fewer == more.without(place)
   transitions.unreached_is_ignored(more, place, known)
 }
+
+// ## A filing
+
+// Filing by the last date that's shown is never late, even if it changes which version governs.
+// This is about one link with one start: a filing that also meets an earlier link can move that.
+pub proof fn filing_as_shown_is_in_time(
+  office: Calendar,
+  rule: Rule,
+  source: Source,
+  answered: Source,
+  start: Date,
+  filed_on: Date,
+) {
+  require every i in 0..rule.versions.size, j in i..rule.versions.size {
+    rule.versions[i].effective_on <= rule.versions[j].effective_on
+  }
+
+  require answered.date == source.date and answered.opened_on == source.opened_on
+  require answered.is_answered_by(rule.met_by, filed_on)
+
+  claim if weigh(office, rule, source, start) returns shown
+      and weigh(office, rule, answered, start) returns after
+      and shown.status() is :open
+      and shown.schedule is some(ends)
+      and filed_on <= ends.last.due {
+    after.status() is not :open | :filed_late
+  } by {
+    weighed = rule.versions.map(version => as_candidate(version, version.schedule(office, start)))
+    if answered.met_on(rule.met_by) is some(met_on) {
+      transitions.filing_leaves_time(weighed, facts_of(source, none), met_on)
+    }
+  }
+}

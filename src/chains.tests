@@ -96,3 +96,14 @@ test "filing by the last date that's shown is never late" (drafts: Drafts, day: 
   source.responses.push(Filing { kind: "response", date })
   expect derive(office, chain, source)[0]?.status() != :filed_late
 }
+
+// This is where `filing_as_shown_is_in_time` stops. NOTES.md has it as an open question.
+test "a filing before a version takes effect can pull the next link into the past" {
+  longer = version(2, "2027-05-01", :pending, months(9))
+  follower = Rule { ..petition_rule(:ordinary_date), met_by: "response" }
+  chain = [response_rule([longer]), follower]
+  expect summary(chain, notice("2026-11-02"))
+    == ["open 2027-08-02 2027-08-02", "open 2027-10-04 2027-10-04"]
+  expect summary(chain, notice("2026-11-02", [("response", "2027-04-20")]))
+    == ["met_in_extension 2027-02-02 2027-05-03", "filed_late 2027-04-02 2027-04-02"]
+}

@@ -93,6 +93,26 @@ pub proof fn unreached_is_ignored(versions: [Candidate], place: Int, facts: Fact
   }
 }
 
+// A filing can put a deadline back under an earlier version, but never one that had run out by the
+// day of the filing.
+pub proof fn filing_leaves_time(versions: [Candidate], facts: Facts, filed_on: Date) {
+  require every i in 0..versions.size, j in i..versions.size {
+    versions[i].effective_on <= versions[j].effective_on
+  }
+
+  require facts.met_on is none and facts.event_on <= filed_on
+
+  spec after = governing(versions, Facts { ..facts, met_on: some(filed_on) })
+  claim after == governing(versions, facts)
+    or (versions.last() is some(latest)
+      and filed_on < latest.effective_on
+      and if after is some(at) and versions[at].last_on is some(last_on) { filed_on < last_on })
+
+  if versions.size > 0 {
+    filing_leaves_time(versions[..versions.size - 1], facts, filed_on)
+  }
+}
+
 // Each version's verdict, and the position of the one that governs.
 pub data Ruling { verdicts: List<Verdict>, governing: Int? }
 
