@@ -193,6 +193,11 @@ Cases is tables.Shared {
 
 pub fn cases() -> sql.Rows<Cases> { Cases.rows().read_only() }
 
+// A new case has no events yet, so opening one needs no recalculation.
+pub fn openable_cases(_: Recorder, turn: Turn) -> Writable<Cases> {
+  Cases.rows().where("office_id = {turn.office_id}")
+}
+
 pub fn editable_cases(_: Recorder, turn: Turn) -> Writable<Cases> {
   Cases.rows().where("office_id = {turn.office_id}")
 }

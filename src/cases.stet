@@ -62,7 +62,7 @@ fn open_case(recorder: Recorder, edit tx: Tx, new: NewCase) -> Created<Added> {
   }
 
   check_is_attorney(edit tx, new.attorney_id)
-  cases = access.editable_cases(recorder, access.take_turn(edit tx, new.office_id))
+  cases = access.openable_cases(recorder, access.take_turn(edit tx, new.office_id))
   Created(
     tx.execute_one<Added>("""
       insert into {cases} (office_id, reference, title, opened_on, attorney_id)

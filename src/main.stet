@@ -17,8 +17,28 @@ import ./deadlines
 import ./events
 import ./history
 import ./offices
+import ./recalculation
 import ./rules
 import ./worklist
+
+// No route commits a change to what deadlines depend on without a recalculation. The router calls
+// `Tx.record` once a handler has succeeded.
+claim before db.Tx.record inside db.change {
+  recalculation.run returned _
+    or not (access.editable_office called
+      or access.editable_closures called
+      or access.editable_rules called
+      or access.editable_versions called
+      or access.editable_cases called
+      or access.editable_events called)
+}
+
+// Those writes need a turn, and none is taken outside the transactions that the claim above covers.
+claim before access.take_turn inside db.change { true }
+
+// These two writes move no deadline.
+claim never uses access.openable_cases except [cases.open_case]
+claim never uses access.reassignable_cases except [cases.reassign]
 
 fn add_routes(edit router: http.Router<Text>) {
   accounts.add_routes(edit router)
