@@ -208,5 +208,54 @@ pub Migrations is db.Schema {
           check (moved_from_ordinary_on is null or is_on_worklist)
         """,
     ),
+
+    // Half a pair of dates would be read as none, and so would hide a deadline or its flag.
+    db.step(
+      "keep_open_deadlines_listed",
+      """
+        alter table deadline
+          add constraint outstanding_is_on_worklist check (
+            is_on_worklist or is_dismissed or status in ('met', 'met_in_extension', 'not_applicable')),
+          add constraint dates_are_whole check (
+            (ordinary_on is null) = (last_extendable_on is null)
+              and (moved_from_ordinary_on is null) = (moved_from_last_extendable_on is null)
+              and (ordinary_on is not null or status = 'not_applicable'))
+        """,
+    ),
+
+    // Otherwise an old acknowledgement or dismissal would count for dates that nobody has seen.
+    db_rules.on_update(
+      "change_is_a_revision",
+      "deadline",
+      """
+        (new.revision, new.status, new.version, new.ordinary_on, new.last_extendable_on)
+            is not distinct from
+            (old.revision, old.status, old.version, old.ordinary_on, old.last_extendable_on)
+          or (new.revision > old.revision and not new.is_dismissed)
+        """,
+    ),
+
+    // To lower a flag or to dismiss, the history's latest entry has to be that decision, by the
+    // responsible attorney. This replaces the rule for flags alone, because each subquery slows
+    // every row of a recalculation, even one that doesn't reach it.
+    db_rules.on_update(
+      "decision_needs_its_attorney",
+      "deadline",
+      """
+        ((old.moved_from_ordinary_on is null or new.moved_from_ordinary_on is not null)
+          and (old.is_dismissed or not new.is_dismissed))
+        or (
+          select history.revision = new.revision and history.made_by = patent_case.attorney_id
+            and (old.moved_from_ordinary_on is null or new.moved_from_ordinary_on is not null
+              or history.cause = 'acknowledged')
+            and (old.is_dismissed or not new.is_dismissed or history.cause = 'dismissed')
+          from history
+            join event on event.id = history.event_id
+            join patent_case on patent_case.id = event.case_id
+          where history.event_id = new.event_id and history.rule_id = new.rule_id
+          order by history.id desc limit 1)
+        """,
+    ),
+    db_rules.drop("flag_needs_its_attorney"),
   ]
 }

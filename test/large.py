@@ -85,6 +85,15 @@ def large_office(attorney):
     timed("a case's deadlines", "GET", f"/cases/{CASES}/deadlines")
     timed("one more notice", "POST", f"/cases/{CASES}/events", notice)
 
+    # The database looks for the filing behind each deadline that's met, which is most of a real docket.
+    sql(f"""
+        insert into event (office_id, case_id, kind, date, responds_to, recorded_by)
+          select office_id, case_id, 'response', '2027-01-04', id, 1 from event where office_id = {office};
+        analyze event, deadline""")
+    met = timed("all of them met", "PUT", f"/offices/{office}/weekend", {"weekend": []})
+    assert met["revised"] == 2 * (events + len(recorded) + 1)
+    assert timed("a filing made void", "POST", f"/events/{events + len(recorded) + 2}/void", {"reason": "Wrong case"})["revised"] == 2
+
 
 def longest_chain(attorney):
     office, longest = add_office("long", attorney, 0, 0, "2999-12-31"), version("pending", 600)
