@@ -1,271 +1,319 @@
-// Runs generated actions on the server and on a slow model, and compares them after each one. The
-// model is written from SPEC.md and NOTES.md, and calls none of the server's code.
-import json
+// Runs generated actions on the server and on the slow model, and compares them after each one.
+import json { Json }
 import keys
 import time { Date }
-import server/scenarios
+import server/scenarios { Reply }
 import ./firm { Firm, admin, created, with_server }
+import ./slow_docket { Case, Deadline, Law, Model, Office, Paper, Reach, Rule, Shut, Span, later }
 
 with scenarios
 with Keys, KeyChecks = firm.server_keys()
 
-// ## The model
+// ## The actions
 
-type Reach = new_cases | new_events | pending
-data Law { id: Int, number: Int, from: Date, reach: Reach, months: Int?, extra_months: Int }
-data Shut { id: Int, first: Date, last: Date }
-data Paper { id: Int, kind: Text, date: Date, answers: Int?, is_void: Bool = false }
-data Due { ordinary: Date, last: Date }
-data Line { rule: Text, status: Text, version: Int? = none, due: Due? = none }
-data Mark { due: Due, is_flagged: Bool = false }
+// A day in the half year from 31 May 2026, or one next to a date on the docket, where a slip of a
+// day would show.
+type Day = Int where 0 <= it <= 182
+type Nudge = Int where -1 <= it <= 1
+type When = on(Day) | near(u8, Nudge)
 
-// Rule 0 is "respond", and rule 1 is "revive". `marks` goes by a deadline's place in the docket.
-data Model {
-  opened_on: Date,
-  laws: [List<Law>; 2],
-  numbers_used: [Int; 2] = [1, 1],
-  shuts: List<Shut> = [],
-  papers: List<Paper> = [],
-  marks: Map<Int, Mark> = Map(),
-}
+type Few = Int where 0 <= it <= 3
+type Length = absent | months(Few) | days(Day)
+data Draft { when: When, reach: Reach, period: Length, extension: Length }
 
-fn later(date: Date, days: Int) -> Date { date.plus_days(days) else panic("it's near 2027") }
+type Filed = response | petition
+type Trigger = notice | filing(Filed) | ordinary_date(u8) | last_extendable_date(u8)
 
-fn Model.due_after(self, start: Date, months: Int) -> Date {
-  index = start.month - 1 + months
-  var day_of_month = start.day
-  loop {
-    var date = Date.of(start.year + index / 12, index % 12 + 1, day_of_month) else {
-      day_of_month -= 1
-      continue
-    }
+// A u8 picks one of the things that there are by then.
+type Action =
+  | notice(u8, When)
+  | filing(u8, Filed, When)
+  | correct(u8, When)
+  | void(u8)
+  | reopen(u8, When)
+  | add_rule(u8, Trigger, Filed, Draft)
+  | enact(u8, Draft)
+  | withdraw(u8, u8)
+  | shut(u8, When, Day)
+  | unshut(u8, u8)
+  | set_weekend(u8, u8)
+  | acknowledge(u8)
 
-    while date.weekday() > 5 or @shuts.any(shut => shut.first <= date <= shut.last) {
-      date = later(date, 1)
-    }
+const today = Date { year: 2027, month: 3, day: 1 }
 
-    return date
+fn among(pick: u8, count: Int) -> Int { Int(pick) % count }
+
+fn Length.span(self) -> Span? {
+  match self {
+    :absent => none
+    :months(more) => Span { count: 1 + more, is_months: true }
+    :days(more) => Span { count: 1 + more, is_months: false }
   }
 }
 
-fn Model.line(self, rule: Int, notice: Paper, start: Date?) -> Line {
-  var line = Line { rule: ["respond", "revive"][rule], status: "not_applicable" }
-  from = start else return line
-  filed = @papers
-    .filter(paper => paper.answers == notice.id and not paper.is_void and paper.date >= notice.date)
-    .filter(paper => paper.kind == ["response", "petition"][rule])
-    .map(paper => paper.date)
+data PeriodBody is Json { count: Int, unit: Text }
 
-  for law in @laws[rule].sorted_by(law => (law.from, law.number)) {
-    due = law.months.map(months => Due {
-      ordinary: @due_after(from, months),
-      last: @due_after(from, months + law.extra_months),
-    })
-
-    was_pending = filed.all(date => date >= law.from)
-      and (line.due else due) is some(standing)
-      and standing.last >= law.from
-    applies = match law.reach {
-      :new_cases => @opened_on >= law.from
-      :new_events => notice.date >= law.from
-      :pending => notice.date >= law.from or was_pending
-    }
-
-    if applies { line = Line { ..line, version: law.number, due } }
-  }
-
-  due = line.due else return line
-  line.status = if filed.any(date => date <= due.ordinary) {
-    "met"
-  } else if filed.any(date => date <= due.last) {
-    "met_in_extension"
-  } else if filed.is_empty() {
-    "open"
-  } else {
-    "filed_late"
-  }
-
-  line
-}
-
-fn Model.notices(self) -> List<Paper> { @papers.filter(paper => paper.answers is none) }
-
-fn Model.lines(self) -> List<Line> {
-  @notices().flat_map(notice => {
-    respond = @line(0, notice, if notice.is_void { none } else { notice.date })
-    both: List<Line> = [respond, @line(1, notice, respond.due?.last)]
-    both
+fn period_body(span: Span?) -> PeriodBody? {
+  span.map(some_span => PeriodBody {
+    count: some_span.count,
+    unit: if some_span.is_months { "months" } else { "days" },
   })
 }
 
-fn Model.mark_moves(edit self) {
-  for at, line in @lines() {
-    due = line.due else continue
-    edit mark = @marks.get_or_insert(at, Mark { due })
-    if due.ordinary < mark.due.ordinary or due.last < mark.due.last { mark.is_flagged = true }
-    mark.due = due
+fn version_body(law: Law) -> Text {
+  json.object()
+    .put("effective_on", law.from)
+    .put("transition", law.reach.name)
+    .put("citation", "Order {law.number}")
+    .put("period", period_body(law.period))
+    .put("extension", period_body(law.extension))
+    .put("is_repeal", law.period is none)
+    .finish()
+}
+
+// ## Taking an action on both sides
+
+data Run { ours: Firm, model: Model, versions_entered: Int = 0 }
+
+fn Run.date(self, when: When) -> Date {
+  match when {
+    :on(day) => later(Date { year: 2026, month: 5, day: 31 }, day)
+    :near(pick, nudge) => {
+      var dates = List<Date>()
+      for due in @model.deadlines.filter_map(deadline => deadline.latest) {
+        dates.extend([due.ordinary, due.last])
+      }
+
+      dates.append(@model.papers.map(paper => paper.date))
+      dates.append(@model.cases.map(case => case.opened_on))
+      dates.append(@model.rules.flat_map(rule => rule.laws.map(law => law.from)))
+      later(dates[among(pick, dates.size)], nudge)
+    }
   }
 }
 
-fn Model.is_flagged(self, at: Int) -> Bool { @marks.get(at)?.is_flagged == true }
-
-// ## The actions
-
-// A day from 31 August 2026 to the test's own date, which is 1 March 2027.
-type Day = Int where 0 <= it <= 182
-type Few = Int where 0 <= it <= 3
-
-type Action =
-  | notice(Day)
-  | filing(Bool, Few, Day)
-  | correct(u8, Day)
-  | void(u8)
-  | reopen(Day)
-  | enact(Bool, Day, Reach, Few, Few)  // No months is a repeal.
-  | withdraw(Bool, Few)
-  | shut(Day, Day)
-  | unshut(Few)
-  | acknowledge(u8)
-
-fn date_of(day: Day) -> Date { later(Date { year: 2026, month: 8, day: 31 }, day) }
-
-fn Model.record(edit self, ours: Firm, kind: Str, day: Day, answers: Int?) {
-  id = created(ours.record(kind, "{date_of(day)}", answers))
-  @papers.push(Paper { id, kind, date: date_of(day), answers })
+// Versions get their ids in the order that they're entered.
+fn Run.law(edit self, draft: Draft, number: Int) -> Law {
+  @versions_entered += 1
+  period = draft.period.span()
+  extension = if period is none { none } else { draft.extension.span() }
+  Law {
+    id: @versions_entered,
+    number,
+    from: @date(draft.when),
+    reach: draft.reach,
+    period,
+    extension,
+  }
 }
 
-fn Model.act(edit self, ours: Firm, action: Action) {
-  match action {
-    :notice(day) => @record(ours, "office_action", day, none)
-    :filing(is_petition, pick, day) => {
-      notices = @notices()
-      notice = notices[pick % notices.size]
-      if not notice.is_void {
-        @record(ours, if is_petition { "petition" } else { "response" }, day, notice.id)
-      }
+fn Run.record(edit self, case: Int, kind: Str, date: Date, answers: Int?) {
+  reply = Firm { ..copy @ours, case: @model.cases[case].id }.record(kind, "{date}", answers)
+  @model.papers.push(Paper { id: created(reply), case, kind, date, answers })
+}
+
+fn Run.add_rule(edit self, office: Int, trigger: Trigger, met_by: Filed, take law: Law) {
+  code = "rule_{@model.rules.size}"
+  var rule = Rule { id: 0, office, code, kind: "office_action", met_by: met_by.name, laws: [] }
+  match trigger {
+    :notice => {}
+    :filing(kind) => rule.kind = kind.name
+    :ordinary_date(pick) | :last_extendable_date(pick) => {
+      rule.follows = among(pick, @model.rules.size)
+      rule.is_from_last = trigger is :last_extendable_date(_)
     }
-    :correct(pick, day) => {
-      edit paper = @papers[Int(pick) % @papers.size]
-      expect ours.correct(paper.id, "{date_of(day)}").status()
-        == if paper.is_void { 409 } else { 200 }
-      if not paper.is_void { paper.date = date_of(day) }
+  }
+
+  var body = json.object().put("type", "event").put("kind", rule.kind).finish()
+  if rule.follows is some(at) {
+    followed = @model.rules[at]
+    rule.office = followed.office
+    rule.kind = followed.kind
+    anchor = if rule.is_from_last { "last_extendable_date" } else { "ordinary_date" }
+    body = json.object()
+      .put("type", "deadline")
+      .put("rule", followed.code)
+      .put("anchor", anchor)
+      .finish()
+  }
+
+  office_id = @model.offices[rule.office].id
+  rule.id = created(firm.enter_rule(office_id, rule.code, body, rule.met_by, version_body(law)))
+  rule.laws.push(law)
+  @model.rules.push(rule)
+}
+
+const weekdays: [Str] = [
+  "monday", "tuesday", "wednesday", "thursday", "friday", "saturday", "sunday",
+]
+
+fn Run.act(edit self, action: Action) {
+  match action {
+    :notice(pick, when) =>
+      @record(among(pick, @model.cases.size), "office_action", @date(when), none)
+    :filing(pick, kind, when) => {
+      answered = copy @model.papers[among(pick, @model.papers.size)]
+      answers = if answered.is_void { none } else { some(answered.id) }
+      @record(answered.case, kind.name, min(@date(when), today), answers)
+    }
+    :correct(pick, when) => {
+      date = @date(when)
+      edit paper = @model.papers[among(pick, @model.papers.size)]
+      is_premature = paper.kind != "office_action" and date > today
+      status = if is_premature { 400 } else if paper.is_void { 409 } else { 200 }
+      expect @ours.correct(paper.id, "{date}").status() == status
+      if status == 200 { paper.date = date }
     }
     :void(pick) => {
-      edit paper = @papers[Int(pick) % @papers.size]
-      expect ours.void(paper.id).status() == if paper.is_void { 409 } else { 200 }
+      edit paper = @model.papers[among(pick, @model.papers.size)]
+      expect @ours.void(paper.id).status() == if paper.is_void { 409 } else { 200 }
       paper.is_void = true
     }
-    :reopen(day) => {
-      @opened_on = date_of(day)
-      body = json.object().put("opened_on", @opened_on).finish()
-      expect ours.clerk.client.put("/cases/{ours.case}/opened-on", body).status() == 200
+    :reopen(pick, when) => {
+      date = @date(when)
+      edit case = @model.cases[among(pick, @model.cases.size)]
+      case.opened_on = date
+      body = json.object().put("opened_on", date).finish()
+      expect @ours.clerk.client.put("/cases/{case.id}/opened-on", body).status() == 200
     }
-    :enact(is_revive, day, reach, months, extra_months) => {
-      (rule, from) = (if is_revive { 1 } else { 0 }, date_of(day))
-      body = if months == 0 {
-        json.object()
-          .put("effective_on", from)
-          .put("transition", reach.name)
-          .put("citation", "Repeal")
-          .put("is_repeal", true)
-          .finish()
-      } else {
-        firm.version_body(
-          "{from}",
-          reach.name,
-          months,
-          if extra_months > 0 { extra_months } else { none },
-        )
-      }
+    :add_rule(pick, trigger, met_by, draft) => {
+      law = @law(draft, 1)
+      @add_rule(among(pick, @model.offices.size), trigger, met_by, law)
+    }
+    :enact(pick, draft) => {
+      at = among(pick, @model.rules.size)
+      law = @law(draft, @model.rules[at].numbers_used + 1)
+      edit rule = @model.rules[at]
+      expect created(firm.enter_version(rule.id, version_body(law))) == law.id
+      rule.numbers_used += 1
+      rule.laws.push(law)
+    }
+    :withdraw(pick, which) => {
+      edit rule = @model.rules[among(pick, @model.rules.size)]
+      if rule.laws.is_empty() { return }
 
-      id = created(firm.enter_version(ours.respond + rule, body))
-      @numbers_used[rule] += 1
-      length: Int? = if months > 0 { months } else { none }
-      @laws[rule].push(Law {
-        id,
-        number: @numbers_used[rule],
-        from,
-        reach,
-        months: length,
-        extra_months,
-      })
+      law = rule.laws.remove(rule.laws.size - 1 - among(which, rule.laws.size))
+      expect admin().delete("/rules/{rule.id}/versions/{law.id}").status() == 200
     }
-    :withdraw(is_revive, pick) => {
-      rule = if is_revive { 1 } else { 0 }
-      if pick >= @laws[rule].size { return }
+    :shut(pick, when, length) => {
+      (first, last) = (@date(when), later(@date(when), length))
+      edit office = @model.offices[among(pick, @model.offices.size)]
+      id = created(firm.close_office(office.id, "{first}", "{last}"))
+      office.shuts.push(Shut { id, first, last })
+    }
+    :unshut(pick, which) => {
+      edit office = @model.offices[among(pick, @model.offices.size)]
+      if office.shuts.is_empty() { return }
 
-      law = @laws[rule].remove(pick)
-      expect admin().delete("/rules/{ours.respond + rule}/versions/{law.id}").status() == 200
+      shut = office.shuts.remove(among(which, office.shuts.size))
+      expect admin().delete("/offices/{office.id}/closures/{shut.id}").status() == 200
     }
-    :shut(day, length) => {
-      (first, last) = (later(date_of(day), 60), later(date_of(day), 60 + length))
-      @shuts.push(Shut {
-        id: created(firm.close_office(ours.office, "{first}", "{last}")),
-        first,
-        last,
-      })
-    }
-    :unshut(pick) => if pick < @shuts.size {
-      expect admin().delete("/offices/{ours.office}/closures/{@shuts.remove(pick).id}").status()
-        == 200
+    :set_weekend(pick, bits) => {
+      edit office = @model.offices[among(pick, @model.offices.size)]
+      days = [1, 2, 3, 4, 5, 6, 7].filter(day => ((Int(bits) >> (day - 1)) & 1) == 1)
+      body = json.object().put("weekend", days.map(day => weekdays[day - 1])).finish()
+      expect admin().put("/offices/{office.id}/weekend", body).status()
+        == if days.size == 7 { 400 } else { 200 }
+      if days.size < 7 { office.weekend = days }
     }
     :acknowledge(pick) => {
-      at = Int(pick) % @lines().size
-      shown = ours.ann.client.get("/cases/{ours.case}/deadlines")
-      reply = ours.ann.decide(
-        "acknowledge",
-        shown.int_at("items.{at}.id"),
-        shown.int_at("items.{at}.revision"),
-      )
-      expect reply.status() == if @is_flagged(at) { 204 } else { 409 }
-      if edit @marks.get(at) is some(mark) { mark.is_flagged = false }
+      edit deadline = @model.deadlines[among(pick, @model.deadlines.size)]
+      (case_id, rule_id) = (@model.cases[deadline.case].id, @model.rules[deadline.rule].id)
+      shown = items(@ours.ann.client.get("/cases/{case_id}/deadlines"))
+        .first_where(item => item.event_id == deadline.paper_id and item.rule_id == rule_id)
+        .map(item => (item.id, item.revision))
+      (id, revision) = shown else panic("the last comparison found it")
+      expect @ours.ann.decide("acknowledge", id, revision).status()
+        == if deadline.is_flagged { 204 } else { 409 }
+      deadline.is_flagged = false
     }
   }
 }
 
-fn Model.compare(self, ours: Firm) {
-  var docket = List<Text>(), to_do = 0
-  for at, line in @lines() {
-    version = line.version.map(number => "{number}") else "null"
-    dates = line.due.map(due => "{due.ordinary} {due.last}") else "null null"
-    docket.push(
-      "{line.rule} {line.status} {version} {dates}" + if @is_flagged(at) { " !" } else { "" }
-    )
-    if @is_flagged(at) or line.status == "open" or line.status == "filed_late" { to_do += 1 }
-  }
+// ## Comparing
 
-  expect ours.docket() == docket
-  expect ours.ann.client.get("/worklist").int_at("items.size") == to_do
+data Shown is Json {
+  id: Int,
+  revision: Int,
+  event_id: Int,
+  rule_id: Int,
+  status: Text,
+  version: Int?,
+  ordinary_on: Date?,
+  last_extendable_on: Date?,
+  is_flagged: Bool,
 }
 
-// The firm of `set_up`, with its two rules.
-fn first_model() -> Model {
-  law = Law {
-    id: 1,
-    number: 1,
-    from: Date { year: 2020, month: 1, day: 1 },
-    reach: :new_events,
-    months: 3,
-    extra_months: 3,
-  }
+data Listing is Json { items: List<Shown> }
 
-  Model {
-    opened_on: Date { year: 2026, month: 1, day: 5 },
-    laws: [[law], [Law { ..law, id: 2, months: 2, extra_months: 0 }]],
+fn items(reply: Reply) -> List<Shown> { json.decode<Listing>(reply.body).items }
+
+fn Run.shown(self, deadline: Deadline) -> Shown {
+  Shown {
+    id: 0,
+    revision: 0,
+    event_id: deadline.paper_id,
+    rule_id: @model.rules[deadline.rule].id,
+    status: deadline.line.status,
+    version: deadline.line.version,
+    ordinary_on: deadline.line.due?.ordinary,
+    last_extendable_on: deadline.line.due?.last,
+    is_flagged: deadline.is_flagged,
   }
 }
 
-test "the server agrees with the model" (first: Day, actions: [Action; 24]) {
+fn Run.compare(self) {
+  ann = @ours.ann.client
+  for at, case in @model.cases {
+    docket =
+      @model.deadlines.filter(deadline => deadline.case == at).map(deadline => @shown(deadline))
+    expect items(ann.get("/cases/{case.id}/deadlines"))
+        .map(item => Shown { ..copy item, id: 0, revision: 0 })
+      == docket.sorted_by(item => (item.event_id, item.rule_id))
+  }
+
+  expect items(ann.get("/worklist")).size == @model.deadlines.count(deadline => deadline.is_to_do())
+}
+
+// Two cases are in one office, and a third is in another. Each office has a rule for its notices.
+// In the first, another rule follows that one, and a response sets off a chain of its own.
+fn first_run() -> Run {
+  (ann, clerk) = (firm.hire("ann", "attorney"), firm.hire("cal", "clerk"))
+  offices = ["Examplia", "Elsewhere"].map(name => Office { id: firm.add_office(name) })
+  opened_on = Date { year: 2026, month: 5, day: 5 }
+  cases = List.filled_by(3, at => {
+    body = firm.case_body(offices[at / 2].id, "P-{at}", "{opened_on}", ann.id)
+    Case { id: created(clerk.client.post("/cases", body)), office: at / 2, opened_on }
+  })
+
+  ours = Firm { office: offices[0].id, respond: 1, case: cases[0].id, ann, clerk }
+  var run = Run { ours, model: Model { offices, cases } }
+  for (office, trigger, met_by, period, extension) in [
+    (0, Trigger.notice, Filed.response, Length.months(1), Length.months(1)),
+    (0, :last_extendable_date(0), :petition, :months(0), :absent),
+    (0, :filing(:response), :petition, :days(29), :months(0)),
+    (1, :notice, :response, :months(2), :days(9)),
+  ] {
+    law = run.law(Draft { when: :on(0), reach: :new_events, period, extension }, 1)
+    run.add_rule(office, trigger, met_by, Law {
+      ..law,
+      from: Date { year: 2020, month: 1, day: 1 },
+    })
+  }
+
+  run
+}
+
+test "the server agrees with the model" (first: [Day; 3], actions: [Action; 32]) {
   set_time_limit(5m)
   with_server(() => {
-    ours = firm.set_up()
-    var model = first_model()
-    model.act(ours, :notice(first))
-    model.mark_moves()
+    var run = first_run()
+    for case, day in first { run.act(:notice(u8(case), :on(day))) }
+    run.model.settle()
     for action in actions {
-      model.act(ours, action)
-      model.mark_moves()
-      model.compare(ours)
+      run.act(action)
+      run.model.settle()
+      run.compare()
     }
   })
 }

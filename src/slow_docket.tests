@@ -1,0 +1,169 @@
+// A slow model of the docket, which model.tests compares with the server. It's written from SPEC.md
+// and NOTES.md, calls none of the server's code, and works out every deadline after every change.
+import time { Date }
+
+// ## What has been entered
+// Each thing has the id that the server gave it. `office` and `case` are positions in the model.
+
+pub data Span { count: Int, is_months: Bool }
+pub type Reach = new_cases | new_events | pending
+
+// One with no period is a repeal.
+pub data Law { id: Int, number: Int, from: Date, reach: Reach, period: Span?, extension: Span? }
+
+// `kind` is the kind of paper that sets off its chain, and `follows` is another rule's position.
+pub data Rule {
+  id: Int,
+  office: Int,
+  code: Text,
+  kind: Text,
+  follows: Int? = none,
+  is_from_last: Bool = false,
+  met_by: Text,
+  laws: List<Law>,
+  numbers_used: Int = 1,
+}
+
+pub data Shut { id: Int, first: Date, last: Date }
+
+// Monday is 1.
+pub data Office { id: Int, weekend: List<Int> = [6, 7], shuts: List<Shut> = [] }
+
+pub data Case { id: Int, office: Int, opened_on: Date }
+
+pub data Paper { id: Int, case: Int, kind: Text, date: Date, answers: Int?, is_void: Bool = false }
+
+// ## What it comes to
+
+pub data Due { ordinary: Date, last: Date }
+pub data Line { status: Text = "not_applicable", version: Int? = none, due: Due? = none }
+
+pub data Deadline {
+  case: Int,
+  paper_id: Int,
+  rule: Int,
+  line: Line = Line {},
+  latest: Due? = none,  // It keeps these while it doesn't apply.
+  is_flagged: Bool = false,
+}
+
+pub data Model {
+  offices: List<Office>,
+  cases: List<Case>,
+  rules: List<Rule> = [],
+  papers: List<Paper> = [],
+  deadlines: List<Deadline> = [],
+}
+
+pub fn later(date: Date, days: Int) -> Date { date.plus_days(days) else panic("it's near 2027") }
+
+fn counted(start: Date, span: Span) -> Date {
+  if not span.is_months { return later(start, span.count) }
+
+  index = start.month - 1 + span.count
+  var day = start.day
+  loop {
+    if Date.of(start.year + index / 12, index % 12 + 1, day) is some(date) { return date }
+    day -= 1
+  }
+}
+
+fn Office.next_open(self, from: Date) -> Date {
+  var date = from
+  while @weekend.has(date.weekday()) or @shuts.any(shut => shut.first <= date <= shut.last) {
+    date = later(date, 1)
+  }
+
+  date
+}
+
+fn Office.due(self, law: Law, start: Date) -> Due? {
+  period = try law.period
+  end = counted(start, period)
+  extended = match law.extension {
+    none => end
+    some(more) if more.is_months and period.is_months =>
+      counted(start, Span { ..period, count: period.count + more.count })
+    some(more) => counted(end, more)
+  }
+
+  Due { ordinary: @next_open(end), last: @next_open(extended) }
+}
+
+fn Model.start(self, rule: Rule, head: Paper) -> Date? {
+  if head.is_void { return none }
+
+  followed = rule.follows else return head.date
+  due = try @line(@rules[followed], head).due
+  if rule.is_from_last { due.last } else { due.ordinary }
+}
+
+fn Model.line(self, rule: Rule, head: Paper) -> Line {
+  var line = Line {}
+  start = @start(rule, head) else return line
+  filed = @papers
+    .filter(paper => paper.answers == head.id and not paper.is_void and paper.date >= head.date)
+    .filter(paper => paper.kind == rule.met_by)
+    .map(paper => paper.date)
+
+  for law in rule.laws.sorted_by(law => (law.from, law.number)) {
+    due = @offices[rule.office].due(law, start)
+    was_pending = filed.all(date => date >= law.from)
+      and (line.due else due) is some(standing)
+      and standing.last >= law.from
+    applies = match law.reach {
+      :new_cases => @cases[head.case].opened_on >= law.from
+      :new_events => head.date >= law.from
+      :pending => head.date >= law.from or was_pending
+    }
+
+    if applies { line = Line { version: law.number, due } }
+  }
+
+  due = line.due else return line
+  line.status = if filed.any(date => date <= due.ordinary) {
+    "met"
+  } else if filed.any(date => date <= due.last) {
+    "met_in_extension"
+  } else if filed.is_empty() {
+    "open"
+  } else {
+    "filed_late"
+  }
+
+  line
+}
+
+fn Deadline.revise(edit self, take line: Line) {
+  if line.due is some(due) {
+    if @latest is some(was) and (due.ordinary < was.ordinary or due.last < was.last) {
+      @is_flagged = true
+    }
+
+    @latest = due
+  }
+
+  @line = line
+}
+
+pub fn Deadline.is_to_do(self) -> Bool {
+  @is_flagged or @line.status == "open" or @line.status == "filed_late"
+}
+
+// The deadlines stay in the order that they came to be, which is that of their ids.
+pub fn Model.settle(edit self) {
+  for head in copy @papers {
+    for at, rule in copy @rules {
+      if rule.office != @cases[head.case].office or rule.kind != head.kind { continue }
+
+      place = @deadlines.find_where(known => known.paper_id == head.id and known.rule == at)
+        else @deadlines.size
+      if place == @deadlines.size {
+        @deadlines.push(Deadline { case: head.case, paper_id: head.id, rule: at })
+      }
+
+      line = @line(rule, head)
+      @deadlines[place].revise(line)
+    }
+  }
+}
