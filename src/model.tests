@@ -2,9 +2,11 @@
 import json { Json }
 import keys
 import time { Date }
-import server/scenarios { Reply }
-import ./firm { Firm, admin, created, with_server }
-import ./slow_docket { Case, Deadline, Law, Model, Office, Paper, Reach, Rule, Shut, Span, later }
+import server/scenarios { Reply, TestClient }
+import ./firm { Firm, Person, admin, created, with_server }
+import ./slow_docket {
+  Case, Deadline, Decision, Law, Model, Office, Paper, Reach, Rule, Shut, Span, Tally, later,
+}
 
 with scenarios
 with Keys, KeyChecks = firm.server_keys()
@@ -24,6 +26,8 @@ data Draft { when: When, reach: Reach, period: Length, extension: Length }
 type Filed = response | petition
 type Trigger = notice | filing(Filed) | ordinary_date(u8) | last_extendable_date(u8)
 
+type Slip = other_attorney | old_revision
+
 // A u8 picks one of the things that there are by then.
 type Action =
   | notice(u8, When)
@@ -37,7 +41,9 @@ type Action =
   | shut(u8, When, Day)
   | unshut(u8, u8)
   | set_weekend(u8, u8)
-  | acknowledge(u8)
+  | reassign(u8)
+  | decide(u8, Decision)
+  | decide_wrongly(u8, Decision, Slip)
 
 const today = Date { year: 2027, month: 3, day: 1 }
 
@@ -73,7 +79,21 @@ fn version_body(law: Law) -> Text {
 
 // ## Taking an action on both sides
 
-data Run { ours: Firm, model: Model, versions_entered: Int = 0 }
+// `ids` has each deadline's id, by its event's and its rule's.
+data Run {
+  ours: Firm,
+  attorneys: List<Person>,
+  model: Model,
+  ids: Map<(Int, Int), Int> = Map(),
+  versions_entered: Int = 0,
+}
+
+// Call this once the model has the change that `reply` answers.
+fn Run.settle(edit self, reply: Reply, status: Int, cause: Str) {
+  expect reply.status() == status
+  expect @model.settle(cause)
+    == Tally { revised: reply.int_at("revised"), moved_earlier: reply.int_at("moved_earlier") }
+}
 
 fn Run.date(self, when: When) -> Date {
   match when {
@@ -110,6 +130,7 @@ fn Run.law(edit self, draft: Draft, number: Int) -> Law {
 fn Run.record(edit self, case: Int, kind: Str, date: Date, answers: Int?) {
   reply = Firm { ..copy @ours, case: @model.cases[case].id }.record(kind, "{date}", answers)
   @model.papers.push(Paper { id: created(reply), case, kind, date, answers })
+  @settle(reply, 201, "event_recorded")
 }
 
 fn Run.add_rule(edit self, office: Int, trigger: Trigger, met_by: Filed, take law: Law) {
@@ -138,9 +159,38 @@ fn Run.add_rule(edit self, office: Int, trigger: Trigger, met_by: Filed, take la
   }
 
   office_id = @model.offices[rule.office].id
-  rule.id = created(firm.enter_rule(office_id, rule.code, body, rule.met_by, version_body(law)))
+  reply = firm.enter_rule(office_id, rule.code, body, rule.met_by, version_body(law))
+  rule.id = created(reply)
   rule.laws.push(law)
   @model.rules.push(rule)
+  @settle(reply, 201, "rule_added")
+}
+
+// It mostly picks a deadline that the decision suits, or nearly every one would be refused.
+fn Run.decide(edit self, pick: u8, decision: Decision, slip: Slip?) {
+  var places = List<Int>()
+  for at, deadline in @model.deadlines {
+    is_apt = match decision {
+      :acknowledge => deadline.moved_from is not none
+      :dismiss => deadline.is_to_do()
+      :restore => deadline.is_dismissed
+    }
+
+    if is_apt { places.push(at) }
+  }
+
+  is_any = places.is_empty() or pick % 4 == 3
+  at = if is_any { among(pick, @model.deadlines.size) } else { places[among(pick, places.size)] }
+  deadline = copy @model.deadlines[at]
+  responsible_id = @model.cases[deadline.case].attorney_id
+  attorney =
+    copy @attorneys.filter(person => (person.id != responsible_id) == (slip == :other_attorney))[0]
+  revision = deadline.revision - if slip == :old_revision { 1 } else { 0 }
+  reply = attorney.decide(decision.name, @id_of(deadline), revision)
+  match @model.decide(at, decision, attorney.id, revision) {
+    some(code) => expect reply.text_at("code") == code
+    none => expect reply.status() == 204
+  }
 }
 
 const weekdays: [Str] = [
@@ -160,21 +210,33 @@ fn Run.act(edit self, action: Action) {
       date = @date(when)
       edit paper = @model.papers[among(pick, @model.papers.size)]
       is_premature = paper.kind != "office_action" and date > today
-      status = if is_premature { 400 } else if paper.is_void { 409 } else { 200 }
-      expect @ours.correct(paper.id, "{date}").status() == status
-      if status == 200 { paper.date = date }
+      reply = @ours.correct(paper.id, "{date}")
+      if is_premature or paper.is_void {
+        expect reply.status() == if is_premature { 400 } else { 409 }
+        return
+      }
+
+      paper.date = date
+      @settle(reply, 200, "event_corrected")
     }
     :void(pick) => {
       edit paper = @model.papers[among(pick, @model.papers.size)]
-      expect @ours.void(paper.id).status() == if paper.is_void { 409 } else { 200 }
+      reply = @ours.void(paper.id)
+      if paper.is_void {
+        expect reply.status() == 409
+        return
+      }
+
       paper.is_void = true
+      @settle(reply, 200, "event_voided")
     }
     :reopen(pick, when) => {
       date = @date(when)
       edit case = @model.cases[among(pick, @model.cases.size)]
       case.opened_on = date
       body = json.object().put("opened_on", date).finish()
-      expect @ours.clerk.client.put("/cases/{case.id}/opened-on", body).status() == 200
+      reply = @ours.clerk.client.put("/cases/{case.id}/opened-on", body)
+      @settle(reply, 200, "opening_corrected")
     }
     :add_rule(pick, trigger, met_by, draft) => {
       law = @law(draft, 1)
@@ -184,110 +246,227 @@ fn Run.act(edit self, action: Action) {
       at = among(pick, @model.rules.size)
       law = @law(draft, @model.rules[at].numbers_used + 1)
       edit rule = @model.rules[at]
-      expect created(firm.enter_version(rule.id, version_body(law))) == law.id
+      reply = firm.enter_version(rule.id, version_body(law))
+      expect created(reply) == law.id
       rule.numbers_used += 1
       rule.laws.push(law)
+      @settle(reply, 201, "version_added")
     }
     :withdraw(pick, which) => {
       edit rule = @model.rules[among(pick, @model.rules.size)]
       if rule.laws.is_empty() { return }
 
       law = rule.laws.remove(rule.laws.size - 1 - among(which, rule.laws.size))
-      expect admin().delete("/rules/{rule.id}/versions/{law.id}").status() == 200
+      reply = admin().delete("/rules/{rule.id}/versions/{law.id}")
+      @settle(reply, 200, "version_withdrawn")
     }
     :shut(pick, when, length) => {
       (first, last) = (@date(when), later(@date(when), length))
       edit office = @model.offices[among(pick, @model.offices.size)]
-      id = created(firm.close_office(office.id, "{first}", "{last}"))
-      office.shuts.push(Shut { id, first, last })
+      reply = firm.close_office(office.id, "{first}", "{last}")
+      office.shuts.push(Shut { id: created(reply), first, last })
+      @settle(reply, 201, "closure_added")
     }
     :unshut(pick, which) => {
       edit office = @model.offices[among(pick, @model.offices.size)]
       if office.shuts.is_empty() { return }
 
       shut = office.shuts.remove(among(which, office.shuts.size))
-      expect admin().delete("/offices/{office.id}/closures/{shut.id}").status() == 200
+      reply = admin().delete("/offices/{office.id}/closures/{shut.id}")
+      @settle(reply, 200, "closure_withdrawn")
     }
     :set_weekend(pick, bits) => {
       edit office = @model.offices[among(pick, @model.offices.size)]
       days = [1, 2, 3, 4, 5, 6, 7].filter(day => ((Int(bits) >> (day - 1)) & 1) == 1)
       body = json.object().put("weekend", days.map(day => weekdays[day - 1])).finish()
-      expect admin().put("/offices/{office.id}/weekend", body).status()
-        == if days.size == 7 { 400 } else { 200 }
-      if days.size < 7 { office.weekend = days }
+      reply = admin().put("/offices/{office.id}/weekend", body)
+      if days.size == 7 {
+        expect reply.status() == 400
+        return
+      }
+
+      office.weekend = days
+      @settle(reply, 200, "weekend_changed")
     }
-    :acknowledge(pick) => {
-      edit deadline = @model.deadlines[among(pick, @model.deadlines.size)]
-      (case_id, rule_id) = (@model.cases[deadline.case].id, @model.rules[deadline.rule].id)
-      shown = items(@ours.ann.client.get("/cases/{case_id}/deadlines"))
-        .first_where(item => item.event_id == deadline.paper_id and item.rule_id == rule_id)
-        .map(item => (item.id, item.revision))
-      (id, revision) = shown else panic("the last comparison found it")
-      expect @ours.ann.decide("acknowledge", id, revision).status()
-        == if deadline.is_flagged { 204 } else { 409 }
-      deadline.is_flagged = false
+    :reassign(pick) => {
+      edit case = @model.cases[among(pick, @model.cases.size)]
+      case.attorney_id = @attorneys.filter(person => person.id != case.attorney_id)[0].id
+      body = json.object().put("attorney_id", case.attorney_id).finish()
+      expect admin().put("/cases/{case.id}/attorney", body).status() == 204
     }
+    :decide(pick, decision) => @decide(pick, decision, none)
+    :decide_wrongly(pick, decision, slip) => @decide(pick, decision, slip)
   }
 }
 
 // ## Comparing
 
+data Dates is Json { ordinary_on: Date, last_extendable_on: Date }
+
 data Shown is Json {
   id: Int,
   revision: Int,
+  case_id: Int,
+  attorney_id: Int,
   event_id: Int,
   rule_id: Int,
+  rule: Text,
+  status: Text,
+  version: Int?,
+  citation: Text?,
+  ordinary_on: Date?,
+  last_extendable_on: Date?,
+  is_flagged: Bool,
+  moved_from: Dates?,
+  is_dismissed: Bool,
+  reasoning: List<Text>,
+}
+
+data Listing is Json { items: List<Shown>, next: Text? = none }
+
+// Reads all of a list's pages. `path` has a query string.
+fn read_all(client: TestClient, path: Str) -> List<Shown> {
+  var page = json.decode<Listing>(client.get(path).body), items = List<Shown>()
+  loop {
+    items.extend(page.items)
+    after = page.next else return items
+    page = json.decode<Listing>(client.get("{path}&after={after}").body)
+  }
+}
+
+fn without_reasoning(items: [Shown]) -> List<Shown> {
+  items.map(item => Shown { ..copy item, reasoning: [] })
+}
+
+fn Run.id_of(self, deadline: Deadline) -> Int {
+  @ids.get((deadline.paper_id, @model.rules[deadline.rule].id)) else 0
+}
+
+fn Run.shown(self, deadline: Deadline) -> Shown {
+  (case, rule, line) = (@model.cases[deadline.case], @model.rules[deadline.rule], deadline.line)
+  Shown {
+    id: @id_of(deadline),
+    revision: deadline.revision,
+    case_id: case.id,
+    attorney_id: case.attorney_id,
+    event_id: deadline.paper_id,
+    rule_id: rule.id,
+    rule: rule.code,
+    status: line.status,
+    version: line.version,
+    citation: line.version.map(number => "Order {number}"),
+    ordinary_on: line.due?.ordinary,
+    last_extendable_on: line.due?.last,
+    is_flagged: deadline.moved_from is not none,
+    moved_from: deadline.moved_from.map(due => Dates {
+      ordinary_on: due.ordinary,
+      last_extendable_on: due.last,
+    }),
+    is_dismissed: deadline.is_dismissed,
+    reasoning: [],
+  }
+}
+
+// The wording is for reasoning.tests. Here it has to name today's dates and versions.
+fn Run.check_reasoning(self, item: Shown) {
+  (some(ordinary_on), some(number)) = (item.ordinary_on, item.version) else return
+  laws = @model.rules.filter(rule => rule.id == item.rule_id)[0].laws
+  versions = item.reasoning.filter(line => line.starts_with("Version "))
+  expect versions.size == laws.size
+  expect versions.filter(line => line.contains(", governs: ")).map(line => line.cut(',').0)
+    == ["Version {number}"]
+  expect item.reasoning.any(
+    line => line.starts_with("Ordinary date") and line.contains("{ordinary_on}")
+  )
+}
+
+fn Run.worklist(self, attorney_id: Int?, due_by: Date? = none) -> List<Shown> {
+  @model.deadlines
+    .filter(deadline => deadline.is_to_do())
+    .filter(
+      deadline => attorney_id is none or @model.cases[deadline.case].attorney_id == attorney_id
+    )
+    .filter(
+      deadline => deadline.moved_from is not none
+        or not ((due_by, deadline.latest) is (some(day), some(due)) and due.ordinary > day)
+    )
+    .sorted_by(
+      deadline => (
+        deadline.moved_from is none,
+        deadline.latest?.ordinary else today,
+        @id_of(deadline),
+      )
+    )
+    .map(deadline => @shown(deadline))
+}
+
+fn Run.compare(edit self) {
+  for at, case in copy @model.cases {
+    items = read_all(@ours.clerk.client, "/cases/{case.id}/deadlines?limit=100")
+    for item in items {
+      _ = @ids.get_or_insert((item.event_id, item.rule_id), item.id)
+      @check_reasoning(item)
+    }
+
+    expect without_reasoning(items)
+      == @model.deadlines
+        .filter(deadline => deadline.case == at)
+        .map(deadline => @shown(deadline))
+        .sorted_by(item => (item.event_id, item.rule_id))
+  }
+
+  for attorney in @attorneys {
+    expect without_reasoning(read_all(attorney.client, "/worklist?limit=100"))
+      == @worklist(attorney.id)
+  }
+}
+
+data ShownEntry is Json {
+  cause: Text,
+  revision: Int,
   status: Text,
   version: Int?,
   ordinary_on: Date?,
   last_extendable_on: Date?,
-  is_flagged: Bool,
+  moved_earlier: Bool,
 }
 
-data Listing is Json { items: List<Shown> }
+data History is Json { items: List<ShownEntry> }
 
-fn items(reply: Reply) -> List<Shown> { json.decode<Listing>(reply.body).items }
-
-fn Run.shown(self, deadline: Deadline) -> Shown {
-  Shown {
-    id: 0,
-    revision: 0,
-    event_id: deadline.paper_id,
-    rule_id: @model.rules[deadline.rule].id,
-    status: deadline.line.status,
-    version: deadline.line.version,
-    ordinary_on: deadline.line.due?.ordinary,
-    last_extendable_on: deadline.line.due?.last,
-    is_flagged: deadline.is_flagged,
+// These take many requests, so they're compared only at the end.
+fn Run.compare_lists(self, due_by: Date) {
+  clerk = @ours.clerk.client
+  expect without_reasoning(read_all(clerk, "/worklist?limit=3")) == @worklist(none)
+  expect without_reasoning(read_all(clerk, "/worklist?due_by={due_by}")) == @worklist(none, due_by)
+  for deadline in @model.deadlines {
+    expect json.decode<History>(clerk.get("/deadlines/{@id_of(deadline)}/history").body).items
+      == deadline.history.map(entry => ShownEntry {
+        cause: entry.cause,
+        revision: entry.revision,
+        status: entry.line.status,
+        version: entry.line.version,
+        ordinary_on: entry.line.due?.ordinary,
+        last_extendable_on: entry.line.due?.last,
+        moved_earlier: entry.moved_earlier,
+      })
   }
-}
-
-fn Run.compare(self) {
-  ann = @ours.ann.client
-  for at, case in @model.cases {
-    docket =
-      @model.deadlines.filter(deadline => deadline.case == at).map(deadline => @shown(deadline))
-    expect items(ann.get("/cases/{case.id}/deadlines"))
-        .map(item => Shown { ..copy item, id: 0, revision: 0 })
-      == docket.sorted_by(item => (item.event_id, item.rule_id))
-  }
-
-  expect items(ann.get("/worklist")).size == @model.deadlines.count(deadline => deadline.is_to_do())
 }
 
 // Two cases are in one office, and a third is in another. Each office has a rule for its notices.
 // In the first, another rule follows that one, and a response sets off a chain of its own.
 fn first_run() -> Run {
-  (ann, clerk) = (firm.hire("ann", "attorney"), firm.hire("cal", "clerk"))
+  attorneys = ["ann", "bo"].map(name => firm.hire(name, "attorney"))
+  clerk = firm.hire("cal", "clerk")
   offices = ["Examplia", "Elsewhere"].map(name => Office { id: firm.add_office(name) })
   opened_on = Date { year: 2026, month: 5, day: 5 }
   cases = List.filled_by(3, at => {
-    body = firm.case_body(offices[at / 2].id, "P-{at}", "{opened_on}", ann.id)
-    Case { id: created(clerk.client.post("/cases", body)), office: at / 2, opened_on }
+    attorney_id = attorneys[at % 2].id
+    body = firm.case_body(offices[at / 2].id, "P-{at}", "{opened_on}", attorney_id)
+    Case { id: created(clerk.client.post("/cases", body)), office: at / 2, opened_on, attorney_id }
   })
 
-  ours = Firm { office: offices[0].id, respond: 1, case: cases[0].id, ann, clerk }
-  var run = Run { ours, model: Model { offices, cases } }
+  ours = Firm { office: offices[0].id, respond: 1, case: cases[0].id, ann: attorneys[0], clerk }
+  var run = Run { ours, attorneys, model: Model { offices, cases } }
   for (office, trigger, met_by, period, extension) in [
     (0, Trigger.notice, Filed.response, Length.months(1), Length.months(1)),
     (0, :last_extendable_date(0), :petition, :months(0), :absent),
@@ -304,16 +483,17 @@ fn first_run() -> Run {
   run
 }
 
-test "the server agrees with the model" (first: [Day; 3], actions: [Action; 32]) {
+test "the server agrees with the model" (first: [Day; 3], actions: [Action; 32], due_by: When) {
   set_time_limit(5m)
   with_server(() => {
     var run = first_run()
     for case, day in first { run.act(:notice(u8(case), :on(day))) }
-    run.model.settle()
+    run.compare()
     for action in actions {
       run.act(action)
-      run.model.settle()
       run.compare()
     }
+
+    run.compare_lists(run.date(due_by))
   })
 }

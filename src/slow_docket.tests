@@ -29,7 +29,7 @@ pub data Shut { id: Int, first: Date, last: Date }
 // Monday is 1.
 pub data Office { id: Int, weekend: List<Int> = [6, 7], shuts: List<Shut> = [] }
 
-pub data Case { id: Int, office: Int, opened_on: Date }
+pub data Case { id: Int, office: Int, opened_on: Date, attorney_id: Int }
 
 pub data Paper { id: Int, case: Int, kind: Text, date: Date, answers: Int?, is_void: Bool = false }
 
@@ -38,13 +38,19 @@ pub data Paper { id: Int, case: Int, kind: Text, date: Date, answers: Int?, is_v
 pub data Due { ordinary: Date, last: Date }
 pub data Line { status: Text = "not_applicable", version: Int? = none, due: Due? = none }
 
+// One line of a deadline's history.
+pub data Entry { cause: Text, revision: Int, line: Line, moved_earlier: Bool = false }
+
 pub data Deadline {
   case: Int,
   paper_id: Int,
   rule: Int,
   line: Line = Line {},
   latest: Due? = none,  // It keeps these while it doesn't apply.
-  is_flagged: Bool = false,
+  moved_from: Due? = none,
+  revision: Int = 0,
+  is_dismissed: Bool = false,
+  history: List<Entry> = [],
 }
 
 pub data Model {
@@ -134,24 +140,27 @@ fn Model.line(self, rule: Rule, head: Paper) -> Line {
   line
 }
 
-fn Deadline.revise(edit self, take line: Line) {
-  if line.due is some(due) {
-    if @latest is some(was) and (due.ordinary < was.ordinary or due.last < was.last) {
-      @is_flagged = true
-    }
+// Returns what it adds to the history.
+fn Deadline.revise(edit self, line: Line, cause: Str) -> Entry? {
+  if @revision > 0 and line == @line { return none }
 
-    @latest = due
-  }
-
+  moved_earlier = (@latest, line.due) is (some(was), some(due))
+    and (due.ordinary < was.ordinary or due.last < was.last)
+  if moved_earlier { @moved_from = @moved_from else @latest }
+  @latest = line.due else @latest
   @line = line
+  @revision += 1
+  @is_dismissed = false
+  entry = Entry { cause, revision: @revision, line, moved_earlier }
+  @history.push(entry)
+  entry
 }
 
-pub fn Deadline.is_to_do(self) -> Bool {
-  @is_flagged or @line.status == "open" or @line.status == "filed_late"
-}
+pub data Tally { revised: Int = 0, moved_earlier: Int = 0 }
 
-// The deadlines stay in the order that they came to be, which is that of their ids.
-pub fn Model.settle(edit self) {
+// The deadlines stay in the order that they came to be.
+pub fn Model.settle(edit self, cause: Str) -> Tally {
+  var tally = Tally {}
   for head in copy @papers {
     for at, rule in copy @rules {
       if rule.office != @cases[head.case].office or rule.kind != head.kind { continue }
@@ -163,7 +172,49 @@ pub fn Model.settle(edit self) {
       }
 
       line = @line(rule, head)
-      @deadlines[place].revise(line)
+      entry = @deadlines[place].revise(line, cause) else continue
+      tally.revised += 1
+      if entry.moved_earlier { tally.moved_earlier += 1 }
     }
   }
+
+  tally
+}
+
+// ## The attorneys
+
+fn Deadline.is_outstanding(self) -> Bool {
+  not @is_dismissed and (@line.status == "open" or @line.status == "filed_late")
+}
+
+pub fn Deadline.is_to_do(self) -> Bool { @moved_from is not none or @is_outstanding() }
+
+pub table Decision | cause: Str     | refusal: Str {
+  acknowledge      | "acknowledged" | "not_flagged"
+  dismiss          | "dismissed"    | "not_outstanding"
+  restore          | "restored"     | "not_dismissed"
+}
+
+// Returns the code of the refusal, if there's one.
+pub fn Model.decide(
+  edit self,
+  at: Int,
+  decision: Decision,
+  attorney_id: Int,
+  revision: Int,
+) -> Text? {
+  if attorney_id != @cases[@deadlines[at].case].attorney_id { return "not_responsible" }
+
+  edit deadline = @deadlines[at]
+  if revision != deadline.revision { return "stale_revision" }
+
+  match decision {
+    :acknowledge if deadline.moved_from is not none => deadline.moved_from = none
+    :dismiss if deadline.is_outstanding() => deadline.is_dismissed = true
+    :restore if deadline.is_dismissed => deadline.is_dismissed = false
+    else => return "{decision.refusal}"
+  }
+
+  deadline.history.push(Entry { cause: decision.cause, revision, line: deadline.line })
+  none
 }
