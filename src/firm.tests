@@ -2,6 +2,7 @@
 // 2027-03-01.
 import json
 import keys { FakeKeys }
+import sql { Sql }
 import server/db { Schema }
 import server/scenarios { Reply, TestClient, as_user }
 import server/test_db
@@ -123,6 +124,35 @@ pub fn set_up() -> Firm {
   case = created(clerk.client.post("/cases", case_body(office, "P-1", "2026-01-05", ann.id)))
   Firm { office, respond: add_chain(office), case, ann, clerk }
 }
+
+// Like `with_server` and `set_up`, but the rows are put in directly, and there's a second attorney,
+// Bo. A simulation tries more faults and orders when each run is short.
+pub fn with_firm(scene: fn(Firm, Person)) {
+  rows: [Sql] = [
+    """
+      insert into account (name, role, token_hash) values
+        ('ann', 'attorney', sha256('ann')), ('cal', 'clerk', sha256('cal')), ('bo', 'attorney', sha256('bo'));
+      insert into office (name, weekend) values ('Examplia', array['saturday', 'sunday']);
+      insert into event_kind (office_id, code, category) values
+        (1, 'office_action', 'notice'), (1, 'response', 'filing'), (1, 'petition', 'filing');
+      insert into patent_case (office_id, reference, title, opened_on, attorney_id) values
+        (1, 'P-1', 'Self-stirring teapot', '2026-01-05', 2);
+      insert into rule (office_id, code, title, event_kind, follows_id, anchor, met_by) values
+        (1, 'respond', 'Time to respond', 'office_action', null, null, 'response'),
+        (1, 'revive', 'Time to revive', 'office_action', 1, 'last_extendable_date', 'petition');
+      insert into rule_version (rule_id, number, effective_on, transition, period_count, period_unit,
+          extension_count, extension_unit, citation, entered_by) values
+        (1, 1, '2020-01-01', 'new_events', 3, 'months', 3, 'months', 'Order', 1),
+        (2, 1, '2020-01-01', 'new_events', 2, 'months', null, null, 'Order', 1)
+      """,
+  ]
+  test_db.run(main.main, database.Migrations.steps, inserts: rows, () => {
+    (ann, clerk) = (seeded(2, "ann"), seeded(3, "cal"))
+    scene(Firm { office: 1, respond: 1, case: 1, ann, clerk }, seeded(4, "bo"))
+  })
+}
+
+fn seeded(id: Int, name: Str) -> Person { Person { id, client: with_token(name, name) } }
 
 pub fn Firm.record(self, kind: Str, date: Str, responds_to: Int? = none) -> Reply {
   body = json.object().put("kind", kind).put("date", date).put("responds_to", responds_to)

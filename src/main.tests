@@ -14,8 +14,7 @@ with Keys, KeyChecks = firm.server_keys()
 // Faults are left out so that every request has an exact answer. The next test has them.
 test "a notice, a correction, a closure and a new version at once leave nothing stale" {
   set_time_limit(5m)
-  with_server(() => {
-    ours = set_up()
+  firm.with_firm((ours, _) => {
     action = created(ours.record("office_action", "2026-12-08"))
     statuses = simulate(only: [], () => tasks.map_index(4, who => match who {
       0 => ours.record("office_action", "2026-12-01").status()
@@ -36,10 +35,10 @@ test "a notice, a correction, a closure and a new version at once leave nothing 
   })
 }
 
+// This samples faults of all kinds together. faults.tests tries each single one.
 test "a version and its deadlines are saved together and once, whatever is lost" {
   set_time_limit(5m)
-  with_server(() => {
-    ours = set_up()
+  firm.with_firm((ours, _) => {
     _ = ours.record("office_action", "2026-12-01")
     (path, body) = ("/rules/{ours.respond}/versions", version_body("2027-01-01", "pending", 2))
     retrying = admin().with_header("idempotency-key", "k")
@@ -62,8 +61,7 @@ test "a version and its deadlines are saved together and once, whatever is lost"
 
 test "an acknowledgement that races a second move doesn't clear its flag" {
   set_time_limit(5m)
-  with_server(() => {
-    ours = set_up()
+  firm.with_firm((ours, _) => {
     action = created(ours.record("office_action", "2026-12-08"))
     _ = ours.correct(action, "2026-12-03")
     statuses = simulate(only: [], () => tasks.map_index(2, who => {
