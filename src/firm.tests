@@ -127,28 +127,50 @@ pub fn set_up() -> Firm {
 
 // Like `with_server` and `set_up`, but the rows are put in directly, and there's a second attorney,
 // Bo. A simulation tries more faults and orders when each run is short.
-pub fn with_firm(scene: fn(Firm, Person)) {
+pub fn with_firm(scene: fn(Firm, Person)) { with_firms(1, (firms, bo) => scene(firms[0], bo)) }
+
+// The same, with `count` copies of the office, its rules and its case.
+pub fn with_firms(count: Int, scene: fn([Firm], Person)) {
   rows: [Sql] = [
     """
       insert into account (name, role, token_hash) values
-        ('ann', 'attorney', sha256('ann')), ('cal', 'clerk', sha256('cal')), ('bo', 'attorney', sha256('bo'));
-      insert into office (name, weekend) values ('Examplia', array['saturday', 'sunday']);
-      insert into event_kind (office_id, code, category) values
-        (1, 'office_action', 'notice'), (1, 'response', 'filing'), (1, 'petition', 'filing');
-      insert into patent_case (office_id, reference, title, opened_on, attorney_id) values
-        (1, 'P-1', 'Self-stirring teapot', '2026-01-05', 2);
-      insert into rule (office_id, code, title, event_kind, follows_id, anchor, met_by) values
-        (1, 'respond', 'Time to respond', 'office_action', null, null, 'response'),
-        (1, 'revive', 'Time to revive', 'office_action', 1, 'last_extendable_date', 'petition');
+        ('ann', 'attorney', sha256('ann')), ('cal', 'clerk', sha256('cal')), ('bo', 'attorney', sha256('bo'))
+      """,
+    """
+      insert into office (name, weekend)
+        select 'Office ' || n, array['saturday', 'sunday'] from generate_series(1, {count}) n
+      """,
+    """
+      insert into event_kind (office_id, code, category)
+        select id, code, category from office,
+          (values ('office_action', 'notice'), ('response', 'filing'), ('petition', 'filing')) kind (code, category);
+      insert into patent_case (office_id, reference, title, opened_on, attorney_id)
+        select id, 'P-' || id, 'Self-stirring teapot', '2026-01-05', 2 from office order by id;
+      insert into rule (office_id, code, title, event_kind, met_by)
+        select id, 'respond', 'Time to respond', 'office_action', 'response' from office order by id;
+      insert into rule (office_id, code, title, event_kind, follows_id, anchor, met_by)
+        select office_id, 'revive', 'Time to revive', 'office_action', id, 'last_extendable_date', 'petition'
+        from rule order by id;
       insert into rule_version (rule_id, number, effective_on, transition, period_count, period_unit,
-          extension_count, extension_unit, citation, entered_by) values
-        (1, 1, '2020-01-01', 'new_events', 3, 'months', 3, 'months', 'Order', 1),
-        (2, 1, '2020-01-01', 'new_events', 2, 'months', null, null, 'Order', 1)
+          extension_count, extension_unit, citation, entered_by)
+        select id, 1, '2020-01-01', 'new_events', 3, 'months', 3, 'months', 'Order', 1
+        from rule where code = 'respond' order by id;
+      insert into rule_version (rule_id, number, effective_on, transition, period_count, period_unit,
+          citation, entered_by)
+        select id, 1, '2020-01-01', 'new_events', 2, 'months', 'Order', 1
+        from rule where code = 'revive' order by id
       """,
   ]
   test_db.run(main.main, database.Migrations.steps, inserts: rows, () => {
-    (ann, clerk) = (seeded(2, "ann"), seeded(3, "cal"))
-    scene(Firm { office: 1, respond: 1, case: 1, ann, clerk }, seeded(4, "bo"))
+    firms = List.filled_by(count, at => Firm {
+      office: at + 1,
+      respond: at + 1,
+      case: at + 1,
+      ann: seeded(2, "ann"),
+      clerk: seeded(3, "cal"),
+    })
+
+    scene(firms, seeded(4, "bo"))
   })
 }
 
