@@ -70,6 +70,18 @@ pub data Deadline {
 pub Deadline is Json { writes_null = true }
 
 fn Listed.view(self) -> Deadline {
+  // What's shown is what's stored, but for the old dates of a deadline that no longer applies.
+  claim result.status == @row.status and result.version == @row.version
+  claim result.revision == @row.revision and result.is_dismissed == @row.is_dismissed
+  claim result.moved_from == @row.standing().moved_from
+  claim result.is_flagged == (result.moved_from is not none)
+  claim if @row.status is not :not_applicable and @row.standing().dates is some(dates) {
+    result.ordinary_on == some(dates.ordinary_on)
+      and result.last_extendable_on == some(dates.last_extendable_on)
+  } else {
+    result.ordinary_on is none and result.last_extendable_on is none
+  }
+
   state = @row.standing()
   dates = state.current_dates()
   Deadline {
