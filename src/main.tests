@@ -91,6 +91,10 @@ fn set_up_team(name: Str) -> Customer {
   repeal =
     `{"effective_on":"2028-01-01","transition":"new_cases","citation":"Repeal","is_repeal":true}`
   _ = enter_version(ours.respond, repeal)
+  pending = `{"effective_on":"2029-01-01","transition":"pending","citation":"Order","is_repeal":false,"period":{"count":9,"unit":"days"}}`
+  _ = created(enter_version(ours.respond, pending))
+  after_ordinary = `{"type":"deadline","rule":"respond","anchor":"ordinary_date"}`
+  _ = created(firm.enter_rule(office, "appeal", after_ordinary, "petition", pending))
   _ = admin().put("/cases/{case}/attorney", json.object().put("attorney_id", ann.id).finish())
   first = ann.client.get("/worklist").int_at("items.0.id")
   for decision in ["dismiss", "restore", "acknowledge"] { _ = ann.decide(decision, first, 2) }
