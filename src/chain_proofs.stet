@@ -86,8 +86,6 @@ proof fn first_links_are_spared(
       if at == link {
         link_is_spared(office, chain[at], amended[at], place, source, x, y)
       }
-
-      prove is_same(chain[at], x, amended[at], y)
     }
   }
 }
