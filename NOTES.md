@@ -5,7 +5,7 @@
 - **When is a deadline "pending"?** Taken as: not met before the effective date, and its last extendable date under the earlier version isn't before the effective date. So a deadline that's already in its extension is pending.
 - **May a new rule shorten a pending deadline to before the rule takes effect?** Some offices would give a grace period. None is assumed, since a date that's too early does less harm than one that's too late. The reasoning points it out.
 - **From where does an extension in months count?** From the period's start, if the period is in months too: 3 months from 30 November end on 28 February, and a month's extension ends on 30 March. An office that counts from the 28th would end two days sooner.
-- **Should a version that takes effect next month count today?** It does, as soon as it's entered. If the deadline is then met before the effective date, it was never pending, and goes back to the earlier version. So a filing that's made by the ordinary date shown can turn out to be in the extension. The deadlines that follow it go back too, possibly to a date that has passed, and are flagged.
+- **Should a version that takes effect next month count today?** It does, as soon as it's entered. If the deadline is then met before the effective date, it was never pending, and goes back to the earlier version. So a filing that's made by the ordinary date shown can turn out to be in the extension. The deadlines that follow it go back too, possibly to a date that has passed, and are flagged. If that same filing is also the one that meets a following deadline, it can be `filed_late` there, though it was made before the date shown.
 
 ## Rules that must always hold
 1. A new rule never changes a pending deadline unless its transition terms say so.

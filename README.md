@@ -103,15 +103,31 @@ Every route but /healthz takes a bearer token. Everyone in the firm may read eve
 ## What's proved, and what isn't
 **Proved, for every calculation that finishes:**
 - Adding months clamps to the month's last day, and the due date is the first day from then on that the office is open. The last extendable date is never before the ordinary date.
-- Given each version's dates, the one that governs is the latest whose transition terms reach the deadline. A version that takes effect after both the case's opening and the chain's event governs only if it says `pending`.
-- A deadline is never called met unless a filing of the right kind responds to its event by the last extendable date.
-- Revising a deadline flags it if either date moves earlier, and never lowers a flag. Of the attorney's decisions, only an acknowledgement does, by the responsible attorney and of the current revision.
-- A deadline is marked for the worklist if it's flagged, or if it's open or filed late and hasn't been dismissed.
+- Each link of a chain counts from its event, or from the named date of the deadline that it follows, after closures. A void event gives no deadline, and nor does a link that follows one that doesn't apply.
+- The version that governs is the latest whose transition terms reach the deadline, and "pending" is judged by the last extendable date. A version that takes effect after both the case's opening and the chain's event governs only if it says `pending`.
+- Adding or withdrawing a version whose terms don't reach a deadline leaves the dates, the status and the governing version of every link in that chain as they were.
+- The earliest filing of the right kind, not dated before its event, decides the status: `met` by the ordinary date, `met_in_extension` by the last extendable date, `filed_late` after that, and `open` if there's none.
+- A filing by an open deadline's last extendable date is never late, even if it changes which version governs. This stops where the same filing also moves the deadline that this one counts from (see NOTES.md).
+- For each event that a recalculation goes through, the rows that it picks to save bring every deadline of the chain to that status, version and pair of dates. A deadline is shown with what its row holds.
+- Revising a deadline flags it if either date moves earlier, and never lowers a flag. `moved_from` has the dates from just before the flag was raised. Of the attorney's decisions, only an acknowledgement lowers it, by the responsible attorney and of the current revision.
+- A deadline is marked for the worklist exactly when it's flagged, or is open or filed late and hasn't been dismissed. A revision ends a dismissal.
 
-These are about the calculation. Loading its inputs and saving its results are only tested.
+Those proofs stop at the SQL. That the right rows are loaded, with the versions in order, and that the results are saved, is only tested.
 
-**Checked by the database on every write:** a date can't move earlier without a flag, a flag can't be lowered without its attorney's acknowledgement or be marked off the worklist, and the history can't be changed.
+**Proved, for every route:** a change to a weekend, a closure, a rule, a version, a case's opening or an event is committed only if the same request has run a recalculation. That it runs after the change, and covers every deadline that the change affects, is only tested.
 
-**Only tested:** that each link of a chain counts from the right date, that every change recalculates all that it affects (against a slow model, and with races and crashes), the worklist's query, the wording of the reasoning, and the roles.
+**Checked by the database as it runs, whoever writes:**
+- A deadline that's flagged, or that's open or filed late and not dismissed, can't be marked off the worklist.
+- An update can't change a status, a version or a date without a new revision, or move a date earlier without a flag.
+- An update can't lower a flag or dismiss a deadline unless the history has that decision, by the responsible attorney and of the current revision.
+- An entry in the history can't be updated or deleted, and a deadline that has one can't be deleted.
 
-**Size:** a change to rules or closures recalculates in one transaction. On four cores, one that revised 20,000 deadlines took 2 s, and 200,000 took 26 s. Other writes to that office wait meanwhile, and fail after 30 s. If 16 are waiting, they hold all of a server's connections (SQL_POOL), and reads wait too.
+The database doesn't check that a status or a date is the right one, or who really wrote an entry in the history.
+
+**Only tested:**
+- That every change recalculates all that it affects, and what the worklist and the history list. Generated actions on two offices are compared with a slow model (src/model.tests).
+- That writes take turns. Every two of 14 kinds of write are overlapped, with the second beginning at each of the first's trips to the database (src/races.tests). For more than two at once, only about ten orders of four writes are tried, and a burst of notices during a rule change.
+- That a write is saved whole and once. Every single fault that the simulator offers is tried during a new version, a notice and an acknowledgement (src/faults.tests). Faults in combination are only sampled, and other writes get none.
+- The wording of the reasoning, and the roles.
+
+**Size:** a change to rules or closures recalculates in one transaction. On four cores, one that revised 20,000 deadlines took 2 to 3 s, and 200,000 took 28 s. Other writes to that office wait meanwhile, and fail after 30 s. If 16 are waiting, they hold all of a server's connections (SQL_POOL), and reads wait too.
