@@ -1,6 +1,8 @@
 import keys
 import server/scenarios { Reply }
-import ./firm { Firm, admin, case_body, created, hire, set_up, with_server }
+import ./firm {
+  Firm, admin, case_body, created, enter_version, hire, set_up, version_body, with_server,
+}
 
 with scenarios
 with Keys, KeyChecks = firm.server_keys()
@@ -80,5 +82,26 @@ test "a late filing stays on the worklist until it's dismissed, with a reason" {
     expect ours.ann.client.get("/deadlines/1/history").text_at("items.2.note") == "client told"
     expect ours.ann.decide("restore", 1, 2).status() == 204
     expect ids(ours.ann.client.get("/worklist")) == [1, 2]
+  })
+}
+
+test "a deadline that's acknowledged while it doesn't apply is flagged if it comes back earlier" {
+  with_server(() => {
+    ours = set_up()
+    _ = ours.record("office_action", "2026-12-01")
+    _ = enter_version(ours.respond, version_body("2027-01-01", "pending", 2))
+    repeal = created(
+      enter_version(
+        ours.respond,
+        `{"effective_on":"2027-01-02","transition":"pending","citation":"Repeal","is_repeal":true}`,
+      )
+    )
+    expect ours.docket()[0] == "respond not_applicable 3 null null !"
+    expect ours.ann.decide("acknowledge", 1, 3).status() == 204
+    expect ours.docket()[0] == "respond not_applicable 3 null null"
+
+    _ = admin().delete("/rules/{ours.respond}/versions/{repeal}")
+    expect ours.docket()[0] == "respond open 2 2027-02-01 2027-02-01 !"
+    expect ours.ann.client.get("/deadlines/1").text_at("moved_from.ordinary_on") == "2027-03-01"
   })
 }
