@@ -54,7 +54,18 @@ pub fn Standing.moves_earlier(self, outcome: Outcome) -> Bool {
   after.ordinary_on < before.ordinary_on or after.last_extendable_on < before.last_extendable_on
 }
 
+// The dates that the attorney may be relying on. A move to before them has to be flagged.
+spec fn Standing.relied_on(self) -> Dates? { @moved_from else @dates }
+
+spec fn is_no_earlier(after: Dates?, before: Dates?) -> Bool {
+  was = before else return true
+  after is some(now)
+    and was.ordinary_on <= now.ordinary_on
+    and was.last_extendable_on <= now.last_extendable_on
+}
+
 pub fn Standing.revised(self, outcome: Outcome) -> Standing {
+  claim is_no_earlier(result.relied_on(), @relied_on())
   claim result.status == outcome.status and result.version == outcome.version
   claim result.dates == if outcome.dates is none { @dates } else { outcome.dates }
 
@@ -108,6 +119,14 @@ pub type Refusal = not_responsible | stale_revision | not_flagged | not_outstand
 pub data Review { attorney_id: Int, revision: Int }
 
 pub fn Standing.decided(self, decision: Decision, review: Review, responsible_id: Int) -> Standing {
+  // Nobody is taken to have accepted earlier dates than before, unless they were shown those.
+  claim if succeeds and @dates is not none {
+    is_no_earlier(result.relied_on(), @relied_on())
+      or (decision is :acknowledge
+        and @current_dates() is some(shown)
+        and result.relied_on() == some(shown))
+  }
+
   // Only the responsible attorney decides, and only about the revision that's current.
   claim if succeeds {
     review.attorney_id == responsible_id and review.revision == @revision
