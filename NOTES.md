@@ -29,6 +29,7 @@
 - A void event can't be corrected or restored. To mend a kind or a `responds_to`, void the event and record it again.
 - A rule's trigger and `met_by` never change. To replace a rule, repeal it or withdraw its versions, and add one with another code.
 - A deadline is flagged if either of its dates moves earlier, even if it's met. The flag stays if it moves back. A new deadline isn't flagged, but one that stops applying and comes back earlier is.
+- Acknowledging a deadline that doesn't apply accepts no dates, since it shows none. It's flagged again if it comes back earlier than it was before the flag. Such an acknowledgement may be a revision of its own.
 - When a case is reassigned, its flags are the new attorney's to acknowledge.
 - A missed deadline stays `open`. It, or one that was `filed_late`, is on the worklist until its attorney dismisses it. A dismissal ends at the deadline's next revision, and doesn't hide a flag.
 - The worklist has the flagged deadlines first, and then goes by ordinary date. `due_by` hides no flag. An attorney gets their own by default, and others get the whole firm's.

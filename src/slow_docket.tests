@@ -189,6 +189,21 @@ fn Deadline.is_outstanding(self) -> Bool {
 
 pub fn Deadline.is_to_do(self) -> Bool { @moved_from is not none or @is_outstanding() }
 
+// With no dates on show, the attorney still goes by those from before the move.
+fn Deadline.acknowledge(edit self) {
+  if (@line.due, @latest, @moved_from) is (none, some(hidden), some(known))
+      and (hidden.ordinary < known.ordinary or hidden.last < known.last) {
+    @latest = Due {
+      ordinary: max(hidden.ordinary, known.ordinary),
+      last: max(hidden.last, known.last),
+    }
+
+    @revision += 1
+  }
+
+  @moved_from = none
+}
+
 pub table Decision | cause: Str     | refusal: Str {
   acknowledge      | "acknowledged" | "not_flagged"
   dismiss          | "dismissed"    | "not_outstanding"
@@ -209,12 +224,17 @@ pub fn Model.decide(
   if revision != deadline.revision { return "stale_revision" }
 
   match decision {
-    :acknowledge if deadline.moved_from is not none => deadline.moved_from = none
+    :acknowledge if deadline.moved_from is not none => deadline.acknowledge()
     :dismiss if deadline.is_outstanding() => deadline.is_dismissed = true
     :restore if deadline.is_dismissed => deadline.is_dismissed = false
     else => return "{decision.refusal}"
   }
 
-  deadline.history.push(Entry { cause: decision.cause, revision, line: deadline.line })
+  deadline.history.push(Entry {
+    cause: decision.cause,
+    revision: deadline.revision,
+    line: deadline.line,
+  })
+
   none
 }

@@ -6,6 +6,13 @@ import ./chains { Status }
 
 pub data Dates is Json { ordinary_on: Date, last_extendable_on: Date }
 
+fn Dates.no_earlier_than(self, other: Dates) -> Dates {
+  Dates {
+    ordinary_on: max(@ordinary_on, other.ordinary_on),
+    last_extendable_on: max(@last_extendable_on, other.last_extendable_on),
+  }
+}
+
 // What the rules and the record come to now. `version` is the one that governs.
 pub data Outcome { status: Status, version: Int?, dates: Dates? }
 
@@ -14,8 +21,7 @@ pub data Standing {
   status: Status,
   version: Int?,
 
-  // The latest dates that it had. They're kept while it doesn't apply, so that it's flagged if it
-  // comes back earlier.
+  // While it doesn't apply, these are the dates that it's flagged for coming back earlier than.
   dates: Dates?,
 
   // The flag, which holds the dates from before the first move that hasn't been acknowledged.
@@ -143,9 +149,15 @@ pub fn Standing.decided(self, decision: Decision, review: Review, responsible_id
     succeeds
   }
 
-  // A decision changes the flag or the dismissal, and nothing else.
+  // A decision changes the flag or the dismissal, and nothing else but dates that aren't shown.
   claim if succeeds {
     result == match decision {
+      :acknowledge if @status is :not_applicable and result.dates != @dates => Standing {
+        ..self,
+        revision: @revision + 1,
+        dates: result.dates,
+        moved_from: none,
+      }
       :acknowledge => Standing { ..self, moved_from: none }
       :dismiss | :restore => Standing { ..self, is_dismissed: decision is :dismiss }
     }
@@ -156,8 +168,13 @@ pub fn Standing.decided(self, decision: Decision, review: Review, responsible_id
 
   match decision {
     :acknowledge => {
-      if not @is_flagged() { fail Refusal.not_flagged }
-      Standing { ..self, moved_from: none }
+      accepted = @moved_from else fail Refusal.not_flagged
+      if @status is not :not_applicable { return Standing { ..self, moved_from: none } }
+
+      // It shows no dates, so its move isn't accepted, and is flagged again if it comes back.
+      dates = @dates.map(unseen => unseen.no_earlier_than(accepted))
+      revision = if dates == @dates { @revision } else { @revision + 1 }
+      Standing { ..self, revision, dates, moved_from: none }
     }
     :dismiss => {
       if @is_dismissed or @status is not :open | :filed_late { fail Refusal.not_outstanding }
