@@ -23,3 +23,11 @@ test "a revoked token stops working" {
     expect ann.client.get("/accounts").status() == 401
   })
 }
+
+test "the first supervisor's token is a setting, so no route says that it has ended" {
+  with_server(() => {
+    sue = hire("sue", "supervisor").client
+    expect sue.delete("/accounts/1/token").status() == 409
+    expect sue.post("/accounts/1/token", "").text_at("code") == "token_is_a_setting"
+  })
+}
