@@ -1,6 +1,6 @@
 import keys
 import server/scenarios { anonymous }
-import ./firm { admin, hire, with_server }
+import ./firm { Person, admin, hire, with_server }
 
 with scenarios
 with Keys, keys.KeyChecks = firm.server_keys()
@@ -29,5 +29,19 @@ test "the first supervisor's token is a setting, so no route says that it has en
     sue = hire("sue", "supervisor").client
     expect sue.delete("/accounts/1/token").status() == 409
     expect sue.post("/accounts/1/token", "").text_at("code") == "token_is_a_setting"
+  })
+}
+
+test "a token ends exactly when revoking or replacing it succeeds, whoever has it" {
+  with_server(() => {
+    var people: List<Person> = [Person { id: 1, client: admin() }]
+    for role in Role.all { people.push(hire(role.name, role.name)) }
+
+    (sue, is_revoking) = (hire("sue", "supervisor").client, each(true, false))
+    for person in people {
+      path = "/accounts/{person.id}/token"
+      reply = if is_revoking { sue.delete(path) } else { sue.post(path, "") }
+      expect person.client.get("/accounts").status() == if reply.status() < 300 { 401 } else { 200 }
+    }
   })
 }
