@@ -73,7 +73,7 @@ Every route but /healthz takes a bearer token. Everyone in the firm may read eve
 | Who | Route | Body |
 |-|-|-|
 | Supervisor | `POST /accounts` | `name`, `role` (`attorney`, `clerk` or `supervisor`) |
-| | `POST` or `DELETE /accounts/:id/token` | |
+| | `POST` or `DELETE /accounts/:id/token` | Not for account 1. To end its token, change ADMIN_TOKEN and restart |
 | | `POST /offices` | `name`, `weekend` |
 | | `PUT /offices/:id/weekend` | `weekend` |
 | | `POST /offices/:id/event-kinds` | `code`, `category` (`notice` or `filing`) |
@@ -98,7 +98,7 @@ Every route but /healthz takes a bearer token. Everyone in the firm may read eve
 - A deadline's `status` is `open`, `met`, `met_in_extension`, `filed_late` or `not_applicable`.
 - A write that recalculates answers with its subject's `id`, and how many deadlines were `revised` and `moved_earlier`.
 - A list has `items`, at most 100 or `limit`. If it has a `next`, pass that as `after`.
-- A write that's repeated with the same `idempotency-key` header is done once.
+- A write that's repeated with the same `idempotency-key` header is done once, except that a repeated request for a token gets a new one.
 
 ## What's proved, and what isn't
 **Proved, for every calculation that finishes:**

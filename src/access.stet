@@ -112,6 +112,18 @@ Accounts is tables.Shared {
 pub fn accounts() -> sql.Rows<Accounts> { Accounts.rows().read_only() }
 pub fn editable_accounts(_: Supervisor) -> Writable<Accounts> { Accounts.rows() }
 
+// Fails with 409 for the admin, whose token no change to a row can end.
+pub fn token_holder(_: Supervisor, id: Int) -> Writable<Accounts> {
+  if "{id}" == admin_id {
+    fail error.conflict(
+      "that account signs in with ADMIN_TOKEN, so change the setting and restart",
+      code: "token_is_a_setting",
+    )
+  }
+
+  Accounts.rows().where("id = {id}")
+}
+
 pub type Offices {}
 Offices is tables.Shared { name = "office" }
 

@@ -35,13 +35,13 @@ fn add_account(supervisor: Supervisor, edit tx: Tx, new: NewAccount) -> Created<
 
 // The account's last token stops working.
 fn replace_token(supervisor: Supervisor, edit tx: Tx, id: Int) -> http.Response {
-  accounts = access.editable_accounts(supervisor)
+  account = access.token_holder(supervisor, id)
   token = auth.new_token()
-  tx.must_change("update {accounts} set token_hash = {token.hash} where id = {id}")
+  tx.must_change("update {account} set token_hash = {token.hash}")
   http.json_with_token(201, "token", token)
 }
 
 fn revoke_token(supervisor: Supervisor, edit tx: Tx, id: Int) {
-  accounts = access.editable_accounts(supervisor)
-  tx.must_change("update {accounts} set token_hash = null where id = {id}")
+  account = access.token_holder(supervisor, id)
+  tx.must_change("update {account} set token_hash = null")
 }

@@ -257,5 +257,15 @@ pub Migrations is db.Schema {
         """,
     ),
     db_rules.drop("flag_needs_its_attorney"),
+
+    // No route could revoke a stored token of the admin's.
+    db.step(
+      "admin_has_no_stored_token",
+      """
+        update account set token_hash = null where id = 1;
+        alter table account add constraint admin_has_no_stored_token
+          check (id <> 1 or token_hash is null)
+        """,
+    ),
   ]
 }
