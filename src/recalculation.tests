@@ -1,6 +1,8 @@
 import keys
 import server/scenarios
-import ./firm { admin, close_office, created, enter_version, set_up, version_body, with_server }
+import ./firm {
+  Firm, admin, close_office, created, enter_version, set_up, version_body, with_server,
+}
 
 with scenarios
 with Keys, KeyChecks = firm.server_keys()
@@ -103,5 +105,35 @@ test "a new rule reaches every event on record, past the end of one read" {
     version = version_body("2027-01-01", "pending", 2)
     reply = firm.enter_rule(ours.office, "appeal", firm.after_action, "petition", version)
     expect reply.int_at("revised") == events_per_read + 1
+  })
+}
+
+// Returns an office action of 2026-10-01. The response is due on 1 January, or 1 April by
+// extension, and the deadline at position 2 is due on 1 February.
+fn with_follower(ours: Firm) -> Int {
+  after_ordinary = `{"type":"deadline","rule":"respond","anchor":"ordinary_date"}`
+  terms = version_body("2020-01-01", "new_events", 1)
+  _ = created(firm.enter_rule(ours.office, "support", after_ordinary, "petition", terms))
+  created(ours.record("office_action", "2026-10-01"))
+}
+
+test "a version doesn't put off or repeal a later link that's due before it takes effect" {
+  with_server(() => {
+    ours = set_up()
+    _ = with_follower(ours)
+    repeal =
+      `{"effective_on":"2027-03-15","transition":"pending","citation":"Repeal","is_repeal":true}`
+    _ = enter_version(ours.respond, each(version_body("2027-03-15", "pending", 9), "{repeal}"))
+    expect ours.docket()[2] == "support open 1 2027-02-01 2027-02-01"
+  })
+}
+
+test "a version doesn't make a later link late that was met before it took effect" {
+  with_server(() => {
+    ours = set_up()
+    _ = ours.record("petition", "2027-01-20", with_follower(ours))
+    _ = enter_version(ours.respond, version_body("2027-01-25", "pending", 2, 4))
+    expect ours.docket()[0] == "respond open 2 2026-12-01 2027-04-01 !"
+    expect ours.docket()[2] == "support met 1 2027-02-01 2027-02-01"
   })
 }
