@@ -1,0 +1,110 @@
+// The harms that a new version or a filing must never do, tried on drawn chains of three links.
+// They're drawn evenly from a seed, since generated values seldom make this many dates overlap.
+import random { Rng }
+import time { Date }
+import ./calendar { Calendar, Period, Schedule }
+import ./chains { Anchor, Filing, Link, Rule, Source, Status, Terms, Version }
+import ./samples { days, notice, on }
+import ./transitions { Transition }
+
+const chains_per_seed = 40
+
+// The notice is of day 0.
+fn date_of(day: Int) -> Date { Date.from_day_number(on("2027-01-04").day_number() + day) }
+
+fn draw_period(edit rng: Rng) -> Period { days(1 + rng.below(8)) }
+
+fn draw_kind(edit rng: Rng) -> Text {
+  if rng.below(2) == 0 { "petition" } else { "response" }
+}
+
+fn draw_version(edit rng: Rng, number: Int, day: Int, transition: Transition) -> Version {
+  extension = if rng.below(2) == 0 { none } else { some(draw_period(edit rng)) }
+  terms = if rng.below(8) == 0 {
+    none
+  } else {
+    some(Terms { period: draw_period(edit rng), extension })
+  }
+
+  Version { number, effective_on: date_of(day), transition, terms }
+}
+
+fn draw_chain(edit rng: Rng) -> List<Rule> {
+  var chain = List<Rule>()
+  for at in 0..3 {
+    var versions = List<Version>()
+    if rng.below(8) > 0 { versions.push(draw_version(edit rng, 1, 0, :new_events)) }
+    for number in 2..2 + rng.below(3) {
+      transition = Transition.all[min(rng.below(8), 2)]
+      versions.push(draw_version(edit rng, number, rng.below(13), transition))
+    }
+
+    versions.sort_by(version => version.effective_on)
+    follows = if at == 0 {
+      none
+    } else {
+      some(Link { at: rng.below(at), anchor: Anchor.all[rng.below(2)] })
+    }
+
+    chain.push(Rule { id: at, code: "link_{at}", follows, met_by: draw_kind(edit rng), versions })
+  }
+
+  chain
+}
+
+fn draw_filing(edit rng: Rng) -> Filing {
+  Filing { kind: draw_kind(edit rng), date: date_of(rng.below(13)) }
+}
+
+fn draw_source(edit rng: Rng) -> Source {
+  var source = notice("2027-01-04")
+  for _ in 0..rng.below(3) { source.responses.push(draw_filing(edit rng)) }
+  source
+}
+
+// The chain as it stood on the eve of `day`.
+fn before(chain: [Rule], day: Date) -> List<Rule> {
+  chain.map(rule => Rule {
+    ..copy rule,
+    versions: rule.versions.filter(version => version.effective_on < day),
+  })
+}
+
+data Shown { status: Status, met_on: Date?, ends: Schedule }
+
+fn shown(chain: [Rule], source: Source) -> List<Shown?> {
+  chains.derive(Calendar([:sunday], []), chain, source).map(found => {
+    finding = try found
+    Shown { status: finding.status(), met_on: finding.met_on, ends: try finding.schedule }
+  })
+}
+
+test "a version changes no link that was met or had run out before it takes effect" (seed: u64) {
+  var rng = random.new(seed)
+  for _ in 0..chains_per_seed {
+    (chain, source, day) = (draw_chain(edit rng), draw_source(edit rng), date_of(1 + rng.below(12)))
+    for at, deadline in shown(before(chain, day), source) {
+      was = deadline else continue
+      if was.ends.last.due < day or (was.met_on is some(met_on) and met_on < day) {
+        expect shown(chain, source)[at] == was
+      }
+    }
+  }
+}
+
+test "filing by the last date that any link shows is never late" (seed: u64) {
+  var rng = random.new(seed)
+  for _ in 0..chains_per_seed {
+    (chain, source) = (draw_chain(edit rng), draw_source(edit rng))
+    for at, deadline in shown(chain, source) {
+      some(Shown { status: :open, ends, .. }) = deadline else continue
+      for day in 0..13 {
+        if date_of(day) > ends.last.due { break }
+
+        var answered = copy source
+        answered.responses.push(Filing { kind: chain[at].met_by, date: date_of(day) })
+        expect shown(chain, answered)[at]?.status != :filed_late
+      }
+    }
+  }
+}
