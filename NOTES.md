@@ -2,13 +2,14 @@
 
 ## Open questions about the spec
 - **What can transition terms say?** The spec only says that a rule states whether it affects cases underway. A version has one of three terms: `new_cases` (cases opened on or after its effective date), `new_events` (notices and filings dated on or after it, in any case) and `pending` (those, and also deadlines still pending on that date).
-- **When is a deadline "pending"?** Taken as: not met before the effective date, and its last extendable date under the earlier version isn't before the effective date. So a deadline that's already in its extension is pending.
+- **When is a deadline "pending"?** Taken as: not met before the effective date, and its last extendable date as it stood until then isn't before the effective date. So a deadline that's already in its extension is pending.
 - **May a new rule shorten a pending deadline to before the rule takes effect?** Some offices would give a grace period. None is assumed, since a date that's too early does less harm than one that's too late. The reasoning points it out.
 - **From where does an extension in months count?** From the period's start, if the period is in months too: 3 months from 30 November end on 28 February, and a month's extension ends on 30 March. An office that counts from the 28th would end two days sooner.
-- **Should a version that takes effect next month count today?** It does, as soon as it's entered. If the deadline is then met before the effective date, it was never pending, and goes back to the earlier version. So a filing that's made by the ordinary date shown can turn out to be in the extension. The deadlines that follow it go back too, possibly to a date that has passed, and are flagged. If that same filing is also the one that meets a following deadline, it can be `filed_late` there, though it was made before the date shown.
+- **Should a version that takes effect next month count today?** It does, as soon as it's entered. If the deadline is then met before the effective date, it was never pending, and goes back to the earlier version. So a filing that's made by the ordinary date shown can turn out to be in the extension. That may cost a fee. The deadlines that follow it go back too, and are flagged. One that has its dates only from such a version can go back to before the filing.
+- **Should a new rule reopen a later link that has already run out?** It doesn't. If a version lengthens a response that's in its extension, evidence that was due before the version takes effect stays due on its old date.
 
 ## Rules that must always hold
-1. A new rule never changes a pending deadline unless its transition terms say so.
+1. A new rule never changes a deadline unless its transition terms reach that deadline, even by way of the one that it follows.
 2. Adding months clamps to the month's last day first. Only then does a closure move the date, to the first day that the office is open.
 3. The last extendable date is never before the ordinary date.
 4. A deadline that moves earlier stays flagged, and on the worklist, until the responsible attorney acknowledges the dates that it has now.
@@ -17,11 +18,11 @@
 7. Only supervisors change the rules, and attorneys don't change the record of notices and filings.
 
 ## Other rules that a user would notice
-- Versions go in order of effective date, and then of entry. The latest one whose terms reach a deadline governs it.
+- The versions of all a chain's rules go in order of effective date, then of their rules, and then of entry. The latest one whose terms reach a deadline governs it.
 - Every link of a chain is judged by the date of the notice or filing at the chain's head, and not by its own start.
-- A `pending` version with no earlier deadline to change, as for a new rule, applies if its own last extendable date isn't before its effective date.
-- If no version governs, or a repeal does, or the event is void, the deadline is `not_applicable`, and so are those that follow it. The case shows why, and the worklist leaves it out unless it's flagged.
-- A deadline counts from the one that it follows after closures have moved that, and moves whenever that does. It stands whether or not that one is met.
+- A `pending` version with no earlier deadline to change, as for a new rule, applies if its own last extendable date isn't before its effective date. It also applies to a link that has nothing to count from on that date.
+- If no version governs, or a repeal does, or the event is void, the deadline is `not_applicable`, and so are those that follow it, unless the repeal spares them. The case shows why, and the worklist leaves it out unless it's flagged.
+- A deadline counts from the one that it follows after closures have moved that, and moves with it. But a version spares a later link that was met or had run out before its effective date, and the reasoning says so. A link stands whether or not the one that it follows is met.
 - An extension in another unit than its period counts from the period's end, before closures.
 - Closures and the weekend apply to all dates, past ones too.
 - A filing meets the deadlines, in the chain of the event that it responds to, whose rule names its kind. The earliest such filing counts, unless it's dated before that event. Extension requests and fees aren't tracked.

@@ -103,16 +103,17 @@ Every route but /healthz takes a bearer token. Everyone in the firm may read eve
 ## What's proved, and what isn't
 **Proved, for every calculation that finishes:**
 - Adding months clamps to the month's last day, and the due date is the first day from then on that the office is open. The last extendable date is never before the ordinary date.
-- Each link of a chain counts from its event, or from the named date of the deadline that it follows, after closures. A void event gives no deadline, and nor does a link that follows one that doesn't apply.
+- Each link of a chain counts from its event, or from the named date of the deadline that it follows, after closures. The exception is a link that was met or had run out before the version which moved that date, and so keeps its start. A void event gives no deadline.
 - The version that governs is the latest whose transition terms reach the deadline, and "pending" is judged by the last extendable date. A version that takes effect after both the case's opening and the chain's event governs only if it says `pending`.
+- A version changes a deadline's dates only if its terms reach that very deadline. So once a deadline has been met or has run out, no version that takes effect after that, and after the case's opening, changes it, even by way of an earlier link.
 - Adding or withdrawing a version whose terms don't reach a deadline leaves the dates, the status and the governing version of every link in that chain as they were.
 - The earliest filing of the right kind, not dated before its event, decides the status: `met` by the ordinary date, `met_in_extension` by the last extendable date, `filed_late` after that, and `open` if there's none.
-- A filing by an open deadline's last extendable date is never late, even if it changes which version governs. This stops where the same filing also moves the deadline that this one counts from (see NOTES.md).
+- A filing by the last extendable date that's shown is never late, even if it changes which versions govern this link and the earlier ones. This leaves out a filing from before the case was opened, and a later link that has dates only because of a version that isn't in effect yet.
 - For each event that a recalculation goes through, the rows that it picks to save bring every deadline of the chain to that status, version and pair of dates. A deadline is shown with what its row holds.
 - Revising a deadline flags it if either date moves earlier, and never lowers a flag. `moved_from` has the dates from just before the flag was raised. Of the attorney's decisions, only an acknowledgement lowers it, by the responsible attorney and of the current revision.
 - A deadline is marked for the worklist exactly when it's flagged, or is open or filed late and hasn't been dismissed. A revision ends a dismissal.
 
-Those proofs stop at the SQL. That the right rows are loaded, with the versions in order, and that the results are saved, is only tested.
+Those proofs stop at the SQL. That the right rows are loaded, with one day's versions in order, and that the results are saved, is only tested.
 
 **Proved, for every route:** a change to a weekend, a closure, a rule, a version, a case's opening or an event is committed only if the same request has run a recalculation. That it runs after the change, and covers every deadline that the change affects, is only tested.
 

@@ -3,8 +3,8 @@
 import random { Rng }
 import time { Date }
 import ./calendar { Calendar, Period, Schedule }
-import ./chains { Anchor, Filing, Link, Rule, Source, Status, Terms, Version }
-import ./samples { days, notice, on }
+import ./chains { Anchor, Filing, Link, Source, Status, Terms, Version }
+import ./samples { Sketch, chain_of, days, notice, on }
 import ./transitions { Transition }
 
 const chains_per_seed = 40
@@ -29,8 +29,8 @@ fn draw_version(edit rng: Rng, number: Int, day: Int, transition: Transition) ->
   Version { number, effective_on: date_of(day), transition, terms }
 }
 
-fn draw_chain(edit rng: Rng) -> List<Rule> {
-  var chain = List<Rule>()
+fn draw_chain(edit rng: Rng) -> List<Sketch> {
+  var chain = List<Sketch>()
   for at in 0..3 {
     var versions = List<Version>()
     if rng.below(8) > 0 { versions.push(draw_version(edit rng, 1, 0, :new_events)) }
@@ -39,14 +39,13 @@ fn draw_chain(edit rng: Rng) -> List<Rule> {
       versions.push(draw_version(edit rng, number, rng.below(13), transition))
     }
 
-    versions.sort_by(version => version.effective_on)
     follows = if at == 0 {
       none
     } else {
       some(Link { at: rng.below(at), anchor: Anchor.all[rng.below(2)] })
     }
 
-    chain.push(Rule { id: at, code: "link_{at}", follows, met_by: draw_kind(edit rng), versions })
+    chain.push(Sketch { code: "link_{at}", follows, met_by: draw_kind(edit rng), versions })
   }
 
   chain
@@ -63,8 +62,8 @@ fn draw_source(edit rng: Rng) -> Source {
 }
 
 // The chain as it stood on the eve of `day`.
-fn before(chain: [Rule], day: Date) -> List<Rule> {
-  chain.map(rule => Rule {
+fn before(chain: [Sketch], day: Date) -> List<Sketch> {
+  chain.map(rule => Sketch {
     ..copy rule,
     versions: rule.versions.filter(version => version.effective_on < day),
   })
@@ -72,9 +71,8 @@ fn before(chain: [Rule], day: Date) -> List<Rule> {
 
 data Shown { status: Status, met_on: Date?, ends: Schedule }
 
-fn shown(chain: [Rule], source: Source) -> List<Shown?> {
-  chains.derive(Calendar([:sunday], []), chain, source).map(found => {
-    finding = try found
+fn shown(chain: [Sketch], source: Source) -> List<Shown?> {
+  chains.derive(Calendar([:sunday], []), chain_of(chain), source).findings.map(finding => {
     Shown { status: finding.status(), met_on: finding.met_on, ends: try finding.schedule }
   })
 }

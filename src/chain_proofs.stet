@@ -3,150 +3,230 @@ part of chains
 
 // ## A new version
 
-// Whether `amended` is `chain` with one more version, at `place` among those of the rule at `link`.
-spec fn adds_version(chain: [Rule], amended: [Rule], link: Int, place: Int) -> Bool {
-  chain.size == amended.size
-    and 0 <= link < chain.size
-    and 0 <= place < amended[link].versions.size
-    and chain[link].versions == amended[link].versions.without(place)
-    and every at, rule in chain {
-      rule.follows == amended[at].follows
-        and rule.met_by == amended[at].met_by
-        and (at == link or rule.versions == amended[at].versions)
-    }
-}
-
-spec fn Rule.governor(self, finding: Finding) -> Version? {
-  @versions.get(try finding.ruling.governing)
-}
-
-// Whether a link has the same start, filing, dates and governing version in two chains.
-spec fn is_same(a: Rule, under_a: Finding?, b: Rule, under_b: Finding?) -> Bool {
-  (some(x), some(y)) = (under_a, under_b) else return under_a is none and under_b is none
-  x.start == y.start
-    and x.met_on == y.met_on
-    and x.schedule == y.schedule
-    and a.governor(x) == b.governor(y)
-}
-
 // A version whose terms don't reach its own deadline leaves every link of the chain as it was,
-// wherever it falls among the rule's versions. Read backward, so does withdrawing one.
+// wherever it falls among the others. Read backward, so does withdrawing one.
 pub proof fn unreached_version_changes_nothing(
   office: Calendar,
-  chain: [Rule],
-  amended: [Rule],
-  link: Int,
+  chain: Chain,
+  amended: Chain,
   place: Int,
   source: Source,
 ) {
-  require adds_version(chain, amended, link, place)
+  require 0 <= place < amended.amendments.size
+  require chain.rules == amended.rules and chain.amendments == amended.amendments.without(place)
 
   claim if derive(office, chain, source) returns before
       and derive(office, amended, source) returns after
-      and not (after[link] is some(finding)
-        and finding.ruling.verdicts.get(place)?.reaches() == true) {
-    every at, rule in chain { is_same(rule, before[at], amended[at], after[at]) }
+      and not after.verdicts[place].reaches() {
+    before.findings == after.findings
   } by {
-    first_links_are_spared(office, chain, amended, link, place, source, chain.size)
+    prove amended.amendments[..place + 1][..place] == amended.amendments[..place]
+    idle_version_is_ignored(amended.amendments, place, office, chain.rules, source)
   }
 }
 
-proof fn first_links_are_spared(
-  office: Calendar,
-  chain: [Rule],
-  amended: [Rule],
-  link: Int,
+proof fn idle_version_is_ignored(
+  amendments: [Amendment],
   place: Int,
+  office: Calendar,
+  rules: [Rule],
   source: Source,
-  count: Int,
 ) {
-  require adds_version(chain, amended, link, place) and 0 <= count <= chain.size
-  require derive(office, chain, source) returns _ and derive(office, amended, source) returns _
-  require if derive(office, amended, source)[link] is some(finding) {
-    not finding.ruling.verdicts[place].reaches()
+  require 0 <= place < amendments.size
+  require as_left_by(amendments[..place + 1], office, rules, source)
+    == as_left_by(amendments[..place], office, rules, source)
+
+  claim as_left_by(amendments.without(place), office, rules, source)
+    == as_left_by(amendments, office, rules, source)
+
+  if place < amendments.size - 1 {
+    earlier = amendments[..amendments.size - 1]
+    idle_version_is_ignored(earlier, place, office, rules, source)
+    prove amendments.without(place)[..amendments.size - 2] == earlier.without(place)
+  }
+}
+
+// Once a deadline of a case underway has been met or has run out, no version that takes effect
+// later changes it, whichever of the chain's rules that's of. `earlier` lacks those versions.
+pub proof fn later_versions_leave_what_is_over(
+  office: Calendar,
+  earlier: Chain,
+  chain: Chain,
+  day: Date,
+  source: Source,
+) {
+  require earlier.rules == chain.rules and earlier.amendments.is_prefix_of(chain.amendments)
+  require every place in earlier.amendments.size..chain.amendments.size {
+    day <= chain.amendments[place].version.effective_on
   }
 
-  claim every at in 0..count {
-    is_same(
-      chain[at],
-      derive(office, chain, source)[at],
-      amended[at],
-      derive(office, amended, source)[at],
-    )
-  }
+  require max(source.opened_on, source.date) < day
 
-  if count > 0 {
-    at = count - 1
-    before = derive(office, chain, source)
-    after = derive(office, amended, source)
-    first_links_are_spared(office, chain, amended, link, place, source, at)
-    prove counts_from(chain[at], source, before[..at])
-      == counts_from(amended[at], source, after[..at])
-    if before[at] is some(x) and after[at] is some(y) {
-      if at == link {
-        link_is_spared(office, chain[at], amended[at], place, source, x, y)
+  claim if derive(office, earlier, source) returns before
+      and derive(office, chain, source) returns after {
+    every at, was in before.findings {
+      if was.is_over_before(day) {
+        after.findings[at].is_like(was) and after.findings[at].status() == was.status()
       }
     }
+  } by {
+    prove chain.amendments[..earlier.amendments.size] == earlier.amendments
+    what_is_over_stays(chain.amendments, earlier.amendments.size, day, office, chain.rules, source)
   }
 }
 
-proof fn link_is_spared(
+proof fn what_is_over_stays(
+  amendments: [Amendment],
+  count: Int,
+  day: Date,
   office: Calendar,
-  rule: Rule,
-  amended: Rule,
-  place: Int,
+  rules: [Rule],
   source: Source,
-  before: Finding,
-  after: Finding,
 ) {
-  require 0 <= place < amended.versions.size
-  require rule.met_by == amended.met_by and rule.versions == amended.versions.without(place)
-  require before.start == after.start
-  require weigh(office, rule, source, before.start) returns _
-  require weigh(office, rule, source, before.start) == before
-  require weigh(office, amended, source, after.start) returns _
-  require weigh(office, amended, source, after.start) == after
-  require not after.ruling.verdicts[place].reaches()
+  require 0 <= count <= amendments.size and max(source.opened_on, source.date) < day
+  require every place in count..amendments.size { day <= amendments[place].version.effective_on }
 
-  claim is_same(rule, before, amended, after)
+  claim if as_left_by(amendments, office, rules, source) is some(after) {
+    as_left_by(amendments[..count], office, rules, source) is some(before)
+      and every at, was in before {
+        is_met_head = rules[at].follows is none
+          and not source.is_void
+          and was.met_on is some(met_on)
+          and met_on < day
+        if was.is_over_before(day) or is_met_head { after[at].is_like(was) }
+      }
+  }
 
-  start = before.start
-  known = facts_of(source, source.met_on(rule.met_by))
-  fewer = rule.versions.map(version => as_candidate(version, version.schedule(office, start)))
-  more = amended.versions.map(version => as_candidate(version, version.schedule(office, start)))
-  prove fewer == more.without(place)
-  transitions.unreached_is_ignored(more, place, known)
+  if count < amendments.size {
+    what_is_over_stays(amendments[..amendments.size - 1], count, day, office, rules, source)
+  }
 }
 
 // ## A filing
 
-// Filing by the last date that's shown is never late, even if it changes which version governs.
-// This is about one link with one start: a filing that also meets an earlier link can move that.
+// Whether the two are one event, and have the same filings from before `day`.
+spec fn agree_before(a: Source, b: Source, day: Date) -> Bool {
+  a.date == b.date
+    and a.opened_on == b.opened_on
+    and a.is_void == b.is_void
+    and every kind: Text, earlier: Date {
+      if earlier < day {
+        a.is_answered_by(kind, earlier) == b.is_answered_by(kind, earlier)
+      }
+    }
+}
+
+// Filing by the last date that's shown is never late, even if the filing changes which versions
+// govern this link and those before it. The first `count` versions are in effect on its day.
 pub proof fn filing_as_shown_is_in_time(
   office: Calendar,
-  rule: Rule,
+  chain: Chain,
+  at: Int,
   source: Source,
   answered: Source,
-  start: Date,
   filed_on: Date,
+  count: Int,
 ) {
-  require every i in 0..rule.versions.size, j in i..rule.versions.size {
-    rule.versions[i].effective_on <= rule.versions[j].effective_on
+  require 0 <= at < chain.rules.size and 0 <= count <= chain.amendments.size
+  require every place, amendment in chain.amendments {
+    (place < count) == (amendment.version.effective_on <= filed_on)
   }
 
-  require answered.date == source.date and answered.opened_on == source.opened_on
-  require answered.is_answered_by(rule.met_by, filed_on)
+  require source.opened_on <= filed_on and agree_before(source, answered, filed_on)
+  require answered.is_answered_by(chain.rules[at].met_by, filed_on)
 
-  claim if weigh(office, rule, source, start) returns shown
-      and weigh(office, rule, answered, start) returns after
-      and shown.status() is :open
-      and shown.schedule is some(ends)
+  // This leaves out a later link that has dates only under versions that aren't in effect yet.
+  require chain.rules[at].follows is none
+    or (as_left_by(chain.amendments[..count], office, chain.rules, source) is some(that_day)
+      and that_day[at].schedule is not none)
+
+  claim if derive(office, chain, source) returns shown
+      and derive(office, chain, answered) returns after
+      and shown.findings[at].schedule is some(ends)
       and filed_on <= ends.last.due {
-    after.status() is not :open | :filed_late
+    after.findings[at].status() is not :open | :filed_late
   } by {
-    weighed = rule.versions.map(version => as_candidate(version, version.schedule(office, start)))
-    if answered.met_on(rule.met_by) is some(met_on) {
-      transitions.filing_leaves_time(weighed, facts_of(source, none), met_on)
+    filing_leaves_the_past(
+      chain.amendments[..count],
+      filed_on,
+      office,
+      chain.rules,
+      source,
+      answered,
+    )
+    if count < chain.amendments.size {
+      next_day = chain.amendments[count].version.effective_on
+      what_is_over_stays(chain.amendments, count, next_day, office, chain.rules, source)
+      what_is_over_stays(chain.amendments, count, next_day, office, chain.rules, answered)
     }
+  }
+}
+
+proof fn filing_leaves_the_past(
+  amendments: [Amendment],
+  filed_on: Date,
+  office: Calendar,
+  rules: [Rule],
+  source: Source,
+  answered: Source,
+) {
+  require agree_before(source, answered, filed_on)
+  require every amendment in amendments { amendment.version.effective_on <= filed_on }
+
+  claim if as_left_by(amendments, office, rules, source) is some(a)
+      and as_left_by(amendments, office, rules, answered) is some(b) {
+    every at in 0..rules.size { a[at].is_like(b[at]) }
+  }
+
+  latest = amendments.last() else return
+  earlier = amendments[..amendments.size - 1]
+  filing_leaves_the_past(earlier, filed_on, office, rules, source, answered)
+  if as_left_by(amendments, office, rules, source) is not none
+      and as_left_by(amendments, office, rules, answered) is not none
+      and as_left_by(earlier, office, rules, source) is some(a_before)
+      and as_left_by(earlier, office, rules, answered) is some(b_before) {
+    prove every at in 0..rules.size, last_on: Date? {
+      a_before[at].is_reached(source, latest.version, last_on)
+        == b_before[at].is_reached(answered, latest.version, last_on)
+    }
+
+    first_links_agree(office, rules, source, answered, a_before, b_before, latest, rules.size)
+  }
+}
+
+proof fn first_links_agree(
+  office: Calendar,
+  rules: [Rule],
+  source: Source,
+  answered: Source,
+  a: [Finding],
+  b: [Finding],
+  amendment: Amendment,
+  count: Int,
+) {
+  require 0 <= count <= rules.size and is_linked(rules)
+  require source.date == answered.date and source.is_void == answered.is_void
+  require are_sound(a, office, rules, source) and are_sound(b, office, rules, answered)
+  require every at in 0..rules.size { a[at].is_like(b[at]) }
+  require every at in 0..rules.size, last_on: Date? {
+    a[at].is_reached(source, amendment.version, last_on)
+      == b[at].is_reached(answered, amendment.version, last_on)
+  }
+
+  require enact(office, rules, source, a, amendment) returns _
+  require enact(office, rules, answered, b, amendment) returns _
+
+  spec x = enact(office, rules, source, a, amendment)
+  spec y = enact(office, rules, answered, b, amendment)
+  claim every at in 0..count { x.1[at].is_like(y.1[at]) }
+
+  if count > 0 {
+    at = count - 1
+    first_links_agree(office, rules, source, answered, a, b, amendment, at)
+    prove x.0.reaches() == y.0.reaches()
+    prove counts_from(rules[at], source, a) == counts_from(rules[at], answered, b)
+    prove counts_from(rules[at], source, x.1) == counts_from(rules[at], answered, y.1)
+    prove x.1[at].start == y.1[at].start
+    prove x.1[at].governor == y.1[at].governor
   }
 }

@@ -1,11 +1,13 @@
-// Derives the chain of deadlines that one notice or filing sets off.
+// Derives the chain of deadlines that one notice or filing sets off. It goes through the versions
+// of all the chain's rules as they take effect, so each is judged by how the deadlines stood that
+// day.
 part chain_proofs
 
 import json { Json }
 import sql { Row }
 import time { Date }
 import ./calendar { Calendar, Period, Schedule }
-import ./transitions { Candidate, Facts, Ruling, Transition }
+import ./transitions { Candidate, Facts, Transition, Verdict }
 
 // ## Rules
 
@@ -21,9 +23,38 @@ pub Anchor is Row
 // The earlier deadline that a rule counts from, by its position in the chain.
 pub data Link { at: Size, anchor: Anchor }
 
-// A rule that follows no other counts from the event. Its versions are in the order that they take
-// effect, and `met_by` is a kind of filing.
-pub data Rule { id: Int, code: Text, follows: Link?, met_by: Text, versions: List<Version> }
+// A rule that follows no other counts from the event. `met_by` is a kind of filing.
+pub data Rule { id: Int, code: Text, follows: Link?, met_by: Text }
+
+// A version, with its rule's position in the chain.
+pub data Amendment { link: Size, version: Version }
+
+pub type Chain { pub readonly rules: List<Rule>, pub readonly amendments: List<Amendment> }
+  claim is_linked(@rules) and is_in_order(@amendments)
+
+// A rule comes after the one that it follows.
+spec fn is_linked(rules: [Rule]) -> Bool {
+  every at, rule in rules {
+    if rule.follows is some(link) { link.at < at }
+  }
+}
+
+spec fn is_in_order(amendments: [Amendment]) -> Bool {
+  every i in 0..amendments.size, j in i..amendments.size {
+    amendments[i].version.effective_on <= amendments[j].version.effective_on
+  }
+}
+
+// Versions that take effect on one day stay in the order that they're given.
+pub fn Chain.new(rules: [Rule], amendments: [Amendment]) -> Chain {
+  require every at, rule in rules {
+    if rule.follows is some(link) { link.at < at }
+  }
+
+  claim result.rules == rules and is_permutation(result.amendments, amendments)
+
+  Chain { rules, amendments: amendments.sorted_by(amendment => amendment.version.effective_on) }
+}
 
 // ## Events
 
@@ -63,9 +94,18 @@ pub type Status = open | met | met_in_extension | filed_late | not_applicable
 pub Status is Json
 pub Status is Row
 
-// What one rule comes to for one event. It has a schedule unless no version governs, or a repeal
-// does.
-pub data Finding { start: Date, met_on: Date?, ruling: Ruling, schedule: Schedule? }
+// A version that moved the deadline which this one follows, and why its terms spare this one.
+pub data Sparing { amendment: Amendment, verdict: Verdict }
+
+// What one rule comes to for one event. It has a schedule unless there's nothing to count from, no
+// version governs, or a repeal does.
+pub data Finding {
+  met_on: Date?,
+  start: Date?,
+  governor: Version? = none,
+  schedule: Schedule? = none,
+  spared: Sparing? = none,
+}
 
 pub fn Finding.status(self) -> Status {
   schedule = @schedule else return :not_applicable
@@ -86,100 +126,96 @@ pub spec fn status_under(schedule: Schedule?, source: Source, met_by: Str) -> St
   }
 }
 
-fn Version.schedule(self, office: Calendar, start: Date) -> Schedule? {
-  claim match @terms {
-    some(terms) => result == some(office.schedule(start, terms.period, terms.extension))
-    none => result is none
+fn Version.schedule(self, office: Calendar, start: Date?) -> Schedule? {
+  claim match (@terms, start) {
+    (some(terms), some(date)) =>
+      result == some(office.schedule(date, terms.period, terms.extension))
+    else => result is none
   }
 
   terms = try @terms
-  office.schedule(start, terms.period, terms.extension)
+  office.schedule(try start, terms.period, terms.extension)
 }
 
-// What keeps a deadline pending is its last extendable date, after closures.
-spec fn as_candidate(version: Version, schedule: Schedule?) -> Candidate {
-  Candidate {
-    effective_on: version.effective_on,
-    transition: version.transition,
-    last_on: schedule?.last.due,
-  }
+spec fn Finding.is_like(self, other: Finding) -> Bool {
+  @start == other.start and @governor == other.governor and @schedule == other.schedule
 }
 
-// Every link goes by the event at the head of its chain, and not by its own start.
-spec fn facts_of(source: Source, met_on: Date?) -> Facts {
-  Facts { opened_on: source.opened_on, event_on: source.date, met_on }
+// Whether the dates are those of the version that's said to govern.
+spec fn Finding.has_its_dates(self, office: Calendar) -> Bool {
+  version = @governor else return @schedule is none
+  version.schedule(office, @start) returns _ and @schedule == version.schedule(office, @start)
 }
 
-fn weigh(office: Calendar, rule: Rule, source: Source, start: Date) -> Finding {
-  // Every version is weighed, and the latest whose terms reach the deadline governs it.
-  spec weighed =
-    rule.versions.map(version => as_candidate(version, version.schedule(office, start)))
-  spec known = facts_of(source, source.met_on(rule.met_by))
-  claim result.ruling.governing == transitions.governing(weighed, known)
-  claim result.ruling.verdicts.size == rule.versions.size
-  claim every at, verdict in result.ruling.verdicts {
-    verdict.reaches() == transitions.is_reached(weighed, at, known)
+fn Finding.recounted(self, office: Calendar, start: Date?, governor: Version?) -> Finding {
+  claim result.met_on == @met_on and result.start == start and result.governor == governor
+  claim result.has_its_dates(office) and result.spared is none
+
+  schedule = if governor is some(version) { version.schedule(office, start) } else { none }
+  Finding { met_on: @met_on, start, governor, schedule }
+}
+
+// Every link goes by the event at the head of its chain, and not by its own start. What keeps it
+// pending is its last extendable date, after closures.
+spec fn Finding.is_reached(self, source: Source, version: Version, last_on: Date?) -> Bool {
+  transitions.terms_reach(
+    Candidate { effective_on: version.effective_on, transition: version.transition, last_on },
+    Facts {
+      opened_on: source.opened_on,
+      event_on: source.date,
+      met_on: @met_on,
+      has_start: @start is not none,
+    },
+    @schedule?.last.due,
+  )
+}
+
+// `last_on` is the last extendable date that the version would give this deadline.
+fn Finding.verdict(self, source: Source, version: Version, last_on: Date?) -> Verdict {
+  claim result.reaches() == @is_reached(source, version, last_on)
+
+  Version { effective_on, transition, .. } = version
+  facts = Facts {
+    opened_on: source.opened_on,
+    event_on: source.date,
+    met_on: @met_on,
+    has_start: @start is not none,
   }
 
-  // The dates are those of the version that's said to govern.
-  claim result.start == start
-  claim result.schedule == match result.ruling.governing {
-    some(at) => rule.versions[at].schedule(office, start)
-    none => none
+  transitions.judge(Candidate { effective_on, transition, last_on }, facts, @schedule?.last.due)
+}
+
+// A deadline moves with the one that it follows only if the version's terms reach it too. One that
+// has no dates has none to keep.
+fn Finding.followed(
+  self,
+  office: Calendar,
+  source: Source,
+  amendment: Amendment,
+  start: Date?,
+) -> Finding {
+  claim result.met_on == @met_on and result.governor == @governor
+  claim if @schedule is none or @is_reached(source, amendment.version, none) {
+    result.start == start and result.has_its_dates(office) and result.spared is none
+  } else {
+    result.start == @start
+      and result.schedule == @schedule
+      and result.spared is some(sparing)
+      and if @spared is some(first) { sparing == first } else { sparing.amendment == amendment }
   }
 
-  // Only a version that says "pending" reaches back to what was already on the docket.
-  claim if result.ruling.governing is some(at)
-      and max(source.opened_on, source.date) < rule.versions[at].effective_on {
-    rule.versions[at].transition is :pending
-  }
-
-  // No version is said to reach a deadline that its own terms spare.
-  claim every at, version in rule.versions {
-    if result.ruling.verdicts[at].reaches() {
-      match version.transition {
-        :new_cases => version.effective_on <= source.opened_on
-        :new_events => version.effective_on <= source.date
-        :pending => every filing in source.responses {
-          not (filing.kind == rule.met_by and source.date <= filing.date < version.effective_on)
-        }
-      }
-    }
-  }
-
-  // A deadline is never called met unless the right kind of filing was made in time.
-  claim if result.status() is :met | :met_in_extension {
-    result.schedule is some(schedule) and any filing in source.responses {
-      filing.kind == rule.met_by and source.date <= filing.date <= schedule.last.due
-    }
-  }
-
-  // A filing in time does meet it, whatever else has been filed.
-  claim result.met_on == source.met_on(rule.met_by)
-  claim result.status() == status_under(result.schedule, source, rule.met_by)
-
-  schedules = rule.versions.map(version => version.schedule(office, start))
-  candidates = List.filled_by(schedules.size, at => Candidate {
-    effective_on: rule.versions[at].effective_on,
-    transition: rule.versions[at].transition,
-    last_on: schedules[at]?.last.due,
-  })
-
-  met_on = source.met_on(rule.met_by)
-  facts = Facts { opened_on: source.opened_on, event_on: source.date, met_on }
-  prove candidates == weighed and facts == known
-  ruling = transitions.choose(candidates, facts)
-  schedule = if ruling.governing is some(at) { schedules[at] } else { none }
-  Finding { start, met_on, ruling, schedule }
+  verdict = @verdict(source, amendment.version, none)
+  if @schedule is none or verdict.reaches() { return @recounted(office, start, @governor) }
+  Finding { ..self, spared: @spared else Sparing { amendment, verdict } }
 }
 
 // The event's date, or the named date of the deadline that the rule follows, after closures.
-spec fn counts_from(rule: Rule, source: Source, earlier: [Finding?]) -> Date? {
+spec fn counts_from(rule: Rule, source: Source, findings: [Finding]) -> Date? {
   match rule.follows {
     _ if source.is_void => none
     none => source.date
-    some(link) => match earlier.get(link.at) {
-      some(some(Finding { schedule: some(ends), .. })) => if link.anchor is :ordinary_date {
+    some(link) => match findings.get(link.at) {
+      some(Finding { schedule: some(ends), .. }) => if link.anchor is :ordinary_date {
         ends.ordinary.due
       } else {
         ends.last.due
@@ -189,41 +225,228 @@ spec fn counts_from(rule: Rule, source: Source, earlier: [Finding?]) -> Date? {
   }
 }
 
-fn start_of(rule: Rule, source: Source, earlier: [Finding?]) -> Date? {
+// Whether the deadline had been met, or had run out, before `day`.
+spec fn Finding.is_over_before(self, day: Date) -> Bool {
+  @schedule is some(ends) and (ends.last.due < day or (@met_on is some(met_on) and met_on < day))
+}
+
+fn start_of(rule: Rule, source: Source, earlier: [Finding]) -> Date? {
+  claim result == counts_from(rule, source, earlier)
+
   if source.is_void { return none }
 
   link = rule.follows else return source.date
-  schedule = try earlier[link.at]?.schedule
+  schedule = try earlier[link.at].schedule
   match link.anchor {
     :ordinary_date => schedule.ordinary.due
     :last_extendable_date => schedule.last.due
   }
 }
 
-// Returns a finding for each rule of the chain, or none where there's nothing to count from. A rule
-// comes after the one that it follows.
-pub fn derive(office: Calendar, chain: [Rule], source: Source) -> List<Finding?> {
-  claim result.size == chain.size
+// Whether the link counts from the right date, or else was spared by the version that moved that.
+spec fn Finding.starts_right(self, rule: Rule, source: Source, findings: [Finding]) -> Bool {
+  sparing = @spared else return @start == counts_from(rule, source, findings)
+  rule.follows is not none
+    and not source.is_void
+    and not @is_reached(source, sparing.amendment.version, none)
+    and @is_over_before(sparing.amendment.version.effective_on)
+}
 
-  // A void event gives no deadline.
-  claim if source.is_void {
-    every found in result { found is none }
+// What's true of a chain's findings on every day.
+spec fn are_sound(findings: [Finding], office: Calendar, rules: [Rule], source: Source) -> Bool {
+  findings.size == rules.size and every at, finding in findings {
+    finding.met_on == source.met_on(rules[at].met_by)
+      and finding.has_its_dates(office)
+      and finding.starts_right(rules[at], source, findings)
+  }
+}
+
+// The chain before any version.
+fn outset(rules: [Rule], source: Source) -> List<Finding> {
+  claim result.size == rules.size
+  claim every at, rule in rules {
+    result[at]
+      == Finding { met_on: source.met_on(rule.met_by), start: counts_from(rule, source, []) }
   }
 
-  // Each link counts from the right date, and has a finding whenever there's one to count from.
-  claim every at, rule in chain { result[at]?.start == counts_from(rule, source, result[..at]) }
-  claim every at, found in result {
-    if found is some(finding) {
-      weigh(office, chain[at], source, finding.start) returns _
-        and finding == weigh(office, chain[at], source, finding.start)
+  rules.map(rule => Finding {
+    met_on: source.met_on(rule.met_by),
+    start: if source.is_void or rule.follows is not none { none } else { source.date },
+  })
+}
+
+// Returns the version's verdict on its own rule's deadline, and the chain as it leaves it.
+fn enact(
+  office: Calendar,
+  rules: [Rule],
+  source: Source,
+  before: [Finding],
+  amendment: Amendment,
+) -> (Verdict, List<Finding>) {
+  spec is_sound = is_linked(rules) and are_sound(before, office, rules, source)
+  claim if is_sound { are_sound(result.1, office, rules, source) }
+
+  // The version comes to govern its own deadline exactly if its terms reach that. Otherwise it
+  // changes nothing.
+  spec own_start = counts_from(rules[amendment.link], source, before)
+  claim amendment.link < rules.size and amendment.version.schedule(office, own_start) returns _
+  claim result.0.reaches() == before[amendment.link].is_reached(
+    source,
+    amendment.version,
+    amendment.version.schedule(office, own_start)?.last.due,
+  )
+
+  claim if not result.0.reaches() { result.1 == before }
+  claim every at, finding in result.1 {
+    finding.governor
+      == if at == amendment.link and result.0.reaches() {
+        some(amendment.version)
+      } else {
+        before[at].governor
+      }
+  }
+
+  // A link moves with the one that it follows exactly if it has no dates, or the terms reach it
+  // too.
+  claim if is_sound and result.0.reaches() {
+    every at, finding in result.1 {
+      (was, start) = (before[at], counts_from(rules[at], source, result.1))
+      is_moved = start != counts_from(rules[at], source, before)
+        and (was.schedule is none or was.is_reached(source, amendment.version, none))
+      finding.start == if at == amendment.link or is_moved { start } else { was.start }
     }
   }
 
-  var findings = List<Finding?>()
-  for rule in chain {
-    start = start_of(rule, source, findings)
-    findings.push(start.map(date => weigh(office, rule, source, date)))
+  // No deadline changes unless the version's terms reach that very deadline.
+  claim every at, finding in result.1 {
+    if before[at].schedule is not none
+        and not before[at].is_reached(source, amendment.version, none) {
+      finding.is_like(before[at])
+    }
   }
 
-  findings
+  Amendment { link, version } = amendment
+  amended = before[link].recounted(office, start_of(rules[link], source, before), version)
+  verdict = before[link].verdict(source, version, amended.schedule?.last.due)
+  if not verdict.reaches() { return (verdict, before) }
+
+  var after = List<Finding>()
+  for at, rule in rules {
+    invariant after.size == at
+    invariant if is_sound {
+      every i in 0..min(at, link) { after[i] == before[i] }
+    }
+
+    invariant if is_sound {
+      every finding in after { finding.has_its_dates(office) }
+    }
+
+    invariant if is_sound {
+      every i, finding in after { finding.starts_right(rules[i], source, after) }
+    }
+
+    start = start_of(rule, source, after)
+    after.push(
+      if at == link {
+        amended
+      } else if start == start_of(rule, source, before) {
+        before[at]
+      } else {
+        before[at].followed(office, source, amendment, start)
+      }
+    )
+  }
+
+  (verdict, after)
+}
+
+// The chain as these versions leave it. It's none only if a calculation doesn't finish.
+spec fn as_left_by(
+  amendments: [Amendment],
+  office: Calendar,
+  rules: [Rule],
+  source: Source,
+) -> List<Finding>? {
+  claim if result is some(findings) {
+    is_linked(rules) and are_sound(findings, office, rules, source)
+  }
+
+  if not is_linked(rules) { return none }
+  latest = amendments.last()
+    else return if outset(rules, source) returns _ { some(outset(rules, source)) } else { none }
+  before = as_left_by(amendments[..amendments.size - 1], office, rules, source) else return none
+  if enact(office, rules, source, before, latest) returns _ {
+    some(enact(office, rules, source, before, latest).1)
+  } else {
+    none
+  }
+}
+
+spec fn latest_to_reach(link: Int, amendments: [Amendment], verdicts: [Verdict]) -> Version? {
+  (some(latest), some(verdict)) = (amendments.last(), verdicts.last()) else return none
+  if latest.link == link and verdict.reaches() { return latest.version }
+  latest_to_reach(link, amendments[..amendments.size - 1], verdicts[..verdicts.size - 1])
+}
+
+// A finding for each of the chain's rules, and a verdict for each of its amendments.
+pub data Ruling { findings: List<Finding>, verdicts: List<Verdict> }
+
+pub fn derive(office: Calendar, chain: Chain, source: Source) -> Ruling {
+  claim as_left_by(chain.amendments, office, chain.rules, source) == some(result.findings)
+  claim are_sound(result.findings, office, chain.rules, source)
+
+  // A void event gives no deadline.
+  claim if source.is_void {
+    every finding in result.findings { finding.schedule is none }
+  }
+
+  // The earliest filing of the right kind decides the status.
+  claim every at, finding in result.findings {
+    finding.status() == status_under(finding.schedule, source, chain.rules[at].met_by)
+  }
+
+  // A deadline is never called met unless the right kind of filing was made in time.
+  claim every at, finding in result.findings {
+    if finding.status() is :met | :met_in_extension {
+      finding.schedule is some(schedule) and any filing in source.responses {
+        filing.kind == chain.rules[at].met_by and source.date <= filing.date <= schedule.last.due
+      }
+    }
+  }
+
+  // Each version is judged by the chain as the earlier ones left it.
+  claim result.verdicts.size == chain.amendments.size
+  claim every place, amendment in chain.amendments {
+    as_left_by(chain.amendments[..place], office, chain.rules, source) is some(before)
+      and enact(office, chain.rules, source, before, amendment) returns _
+      and result.verdicts[place] == enact(office, chain.rules, source, before, amendment).0
+  }
+
+  // The latest version whose terms reach a deadline governs it.
+  claim every at, finding in result.findings {
+    finding.governor == latest_to_reach(at, chain.amendments, result.verdicts)
+  }
+
+  // Only a version that says "pending" reaches back to what was already on the docket.
+  claim every finding in result.findings {
+    if finding.governor is some(version)
+        and max(source.opened_on, source.date) < version.effective_on {
+      version.transition is :pending
+    }
+  }
+
+  var findings = outset(chain.rules, source), verdicts = List<Verdict>()
+  for place, amendment in chain.amendments {
+    invariant as_left_by(chain.amendments[..place], office, chain.rules, source) == some(findings)
+    invariant verdicts.size == place
+    invariant every at, finding in findings {
+      finding.governor == latest_to_reach(at, chain.amendments[..place], verdicts)
+    }
+
+    (verdict, after) = enact(office, chain.rules, source, findings, amendment)
+    verdicts.push(verdict)
+    findings = after
+  }
+
+  Ruling { findings, verdicts }
 }

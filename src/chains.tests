@@ -1,8 +1,9 @@
-import ./samples { months, notice, petition_rule, response_rule, version }
+import ./samples { Sketch, chain_of, months, notice, petition_rule, response_rule, version }
 
-fn summary(chain: [Rule], source: Source) -> List<Text> {
-  derive(Calendar([:saturday, :sunday], []), chain, source).map(found => {
-    finding = found else return "no start"
+fn summary(chain: [Sketch], source: Source) -> List<Text> {
+  derive(Calendar([:saturday, :sunday], []), chain_of(chain), source).findings.map(finding => {
+    if finding.start is none { return "no start" }
+
     schedule = finding.schedule else return "{finding.status()}"
     "{finding.status()} {schedule.ordinary.due} {schedule.last.due}"
   })
@@ -34,8 +35,65 @@ test "a repeal or a void event ends the whole chain" {
     == ["no start", "no start"]
 }
 
-fn status_after(responses: [(Str, Str)]) -> Status? {
-  derive(Calendar([], []), [response_rule()], notice("2026-12-01", responses))[0]?.status()
+test "a link that a version spares keeps the one that follows it where it was" {
+  repeal = version(2, "2027-06-01", :pending, none)
+  third = Sketch {
+    ..petition_rule(:ordinary_date),
+    follows: Link { at: 1, anchor: :ordinary_date },
+  }
+
+  chain = [response_rule([repeal]), petition_rule(:ordinary_date), third]
+  expect summary(chain, notice("2026-12-01"))
+    == ["not_applicable", "open 2027-05-03 2027-05-03", "open 2027-07-05 2027-07-05"]
+}
+
+test "a link whose rule is the older gets its dates once the one that it follows applies" {
+  respond = Sketch { ..response_rule(), versions: [version(1, "2027-02-01", :pending, months(3))] }
+  var petition = petition_rule(:ordinary_date)
+  petition.versions.push(version(2, "2027-01-15", :pending, months(1)))
+  expect summary([respond, petition], notice("2026-12-01", [("petition", "2027-01-04")]))
+    == ["open 2027-03-01 2027-03-01", "met 2027-04-01 2027-04-01"]
+}
+
+// The notice is of 1 February. Under the first version, the last day to answer is 1 August.
+fn ruling_with(later: [Version]) -> Ruling {
+  derive(Calendar([], []), chain_of([response_rule(later)]), notice("2027-02-01"))
+}
+
+fn governing(later: [Version]) -> Int? { ruling_with(later).findings[0].governor?.number }
+
+test "one version can keep a deadline pending for the next" {
+  third = version(3, "2027-10-01", :pending, months(10))
+  expect governing([version(2, "2027-03-01", :pending, months(10)), third]) == 3
+  expect governing([version(2, "2027-03-01", :new_events, months(10)), third]) == 1
+}
+
+test "of two versions with one effective date, the later governs if both reach" {
+  second = version(2, "2027-03-01", :pending, months(10))
+  expect governing([second, version(3, "2027-03-01", :pending, months(10))]) == 3
+  expect governing([second, version(3, "2027-03-01", :new_cases, months(10))]) == 2
+}
+
+test "after a repeal, a version is judged by its own date" {
+  repeal = version(2, "2027-03-01", :pending, none)
+  expect governing([repeal]) == 2
+  expect ruling_with([repeal, version(3, "2027-03-01", :pending, none)]).verdicts[2]
+    == :nothing_to_repeal
+
+  third = version(3, "2027-10-01", :pending, months(10))
+  expect governing([repeal, third]) == 3
+  expect ruling_with([repeal, third]).verdicts[2] == :newly_pending
+  expect governing([repeal, version(3, "2027-04-02", :pending, months(2))]) == 2
+}
+
+test "with no versions, none governs" (source: Source) {
+  chain = chain_of([Sketch { ..response_rule(), versions: [] }])
+  expect derive(Calendar([], []), chain, source).findings[0].governor is none
+}
+
+fn status_after(responses: [(Str, Str)]) -> Status {
+  derive(Calendar([], []), chain_of([response_rule()]), notice("2026-12-01", responses)).findings[0]
+    .status()
 }
 
 test "the earliest filing of the right kind decides the status" {
@@ -55,7 +113,7 @@ type Count = Int where 1 <= it <= 9
 data Draft { day: Day, transition: Transition, period: Count?, extension: Count? }
 type Drafts = List<Draft> where it.size <= 5
 
-fn drafted_chain(drafts: [Draft]) -> List<Rule> {
+fn drafted_chain(drafts: [Draft]) -> List<Sketch> {
   versions = drafts.sorted_by(draft => draft.day).map(draft => {
     extension = draft.extension.map(count => months(count))
     terms = draft.period.map(count => Terms { period: months(count), extension })
@@ -68,7 +126,7 @@ fn drafted_chain(drafts: [Draft]) -> List<Rule> {
   })
 
   first = response_rule(versions)
-  [first, Rule { ..first, follows: Link { at: 0, anchor: :ordinary_date } }]
+  [first, Sketch { ..first, follows: Link { at: 0, anchor: :ordinary_date } }]
 }
 
 fn notice_on(day: Day) -> Source {
@@ -87,23 +145,22 @@ test "a version that spares cases underway moves nothing in an earlier chain" (
 }
 
 test "filing by the last date that's shown is never late" (drafts: Drafts, day: Day, filed: Day) {
-  (office, chain) = (Calendar([:saturday, :sunday], []), drafted_chain(drafts))
+  (office, chain) = (Calendar([:saturday, :sunday], []), chain_of(drafted_chain(drafts)))
   var source = notice_on(day)
   date = Date.from_day_number(filed)
-  shown = derive(office, chain, source)[0]?.schedule else return
+  shown = derive(office, chain, source).findings[0].schedule else return
   if date < source.date or date > shown.last.due { return }
 
   source.responses.push(Filing { kind: "response", date })
-  expect derive(office, chain, source)[0]?.status() != :filed_late
+  expect derive(office, chain, source).findings[0].status() != :filed_late
 }
 
-// This is where `filing_as_shown_is_in_time` stops. NOTES.md has it as an open question.
-test "a filing before a version takes effect can pull the next link into the past" {
+test "a filing before a version takes effect doesn't pull the next link into the past" {
   longer = version(2, "2027-05-01", :pending, months(9))
-  follower = Rule { ..petition_rule(:ordinary_date), met_by: "response" }
+  follower = Sketch { ..petition_rule(:ordinary_date), met_by: "response" }
   chain = [response_rule([longer]), follower]
   expect summary(chain, notice("2026-11-02"))
-    == ["open 2027-08-02 2027-08-02", "open 2027-10-04 2027-10-04"]
-  expect summary(chain, notice("2026-11-02", [("response", "2027-04-20")]))
-    == ["met_in_extension 2027-02-02 2027-05-03", "filed_late 2027-04-02 2027-04-02"]
+    == ["open 2027-08-02 2027-08-02", "open 2027-04-02 2027-04-02"]
+  expect summary(chain, notice("2026-11-02", [("response", "2027-04-02")]))
+    == ["met_in_extension 2027-02-02 2027-05-03", "met 2027-04-02 2027-04-02"]
 }

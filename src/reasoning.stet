@@ -1,37 +1,43 @@
 // Puts a finding into sentences, for the attorney who has to rely on it.
 import time { Date }
 import ./calendar { Calendar, End, Period, Schedule }
-import ./chains { Finding, Rule, Source, Terms, Version }
+import ./chains { Amendment, Chain, Finding, Rule, Ruling, Source, Sparing, Terms, Version }
 import ./transitions { Verdict }
 
-// `found` is what `chains.derive` gave for this rule of the chain.
+// Explains the link at `at`. `ruling` is what `chains.derive` gave for the chain.
 pub fn explain(
   office: Calendar,
-  chain: [Rule],
-  rule: Rule,
+  chain: Chain,
+  at: Size,
   source: Source,
-  found: Finding?,
+  ruling: Ruling,
 ) -> List<Text> {
-  finding = found else return [why_no_start(chain, rule, source)]
-  var lines: List<Text> = [start_line(chain, rule, source, finding.start)]
-  for at, verdict in finding.ruling.verdicts {
-    lines.push(version_line(rule.versions[at], verdict, finding.ruling.governing == at, source))
+  (rule, finding) = (chain.rules[at], ruling.findings[at])
+  start = finding.start else return [why_no_start(chain.rules, rule, source)]
+  var lines: List<Text> = [start_line(chain.rules, rule, source, start)]
+  if finding.spared is some(sparing) { lines.push(sparing_line(chain.rules, sparing, source)) }
+
+  var is_midway = false
+  for place, amendment in chain.amendments {
+    if amendment.link != at { continue }
+
+    (verdict, governs) = (ruling.verdicts[place], finding.governor == amendment.version)
+    lines.push(version_line(amendment.version, verdict, governs, source))
+    if governs { is_midway = verdict is not :case_is_new | :event_is_new }
   }
 
-  at = finding.ruling.governing else {
+  version = finding.governor else {
     lines.push("No version governs, so there's no deadline.")
     return lines
   }
 
-  version = rule.versions[at]
   (some(terms), some(schedule)) = (version.terms, finding.schedule) else {
     lines.push("Version {version.number} repeals the rule, so there's no deadline.")
     return lines
   }
 
-  lines.append(date_lines(office, finding.start, terms, schedule))
-  if finding.ruling.verdicts[at] is :still_pending(_) | :newly_pending
-      and schedule.ordinary.due < version.effective_on {
+  lines.append(date_lines(office, start, terms, schedule))
+  if is_midway and schedule.ordinary.due < version.effective_on {
     lines.push("Take care: the ordinary date is before version {version.number} takes effect.")
   }
 
@@ -58,13 +64,12 @@ fn start_line(chain: [Rule], rule: Rule, source: Source, start: Date) -> Text {
   "It counts from {start}, the {anchor} of the {chain[link.at].code} deadline that follows {event}."
 }
 
-fn version_line(version: Version, verdict: Verdict, governs: Bool, source: Source) -> Text {
-  scope = match version.transition {
-    :new_cases => "cases opened from"
-    :new_events => "events from"
-    :pending => "new events and deadlines pending on"
-  }
+fn sparing_line(chain: [Rule], sparing: Sparing, source: Source) -> Text {
+  Amendment { link, version } = sparing.amendment
+  "That's as it stood before {version.effective_on}. Version {version.number} of the {chain[link].code} rule, {scope(version)}, doesn't move this deadline: {because(version, sparing.verdict, source)}."
+}
 
+fn version_line(version: Version, verdict: Verdict, governs: Bool, source: Source) -> Text {
   outcome = if governs {
     "governs"
   } else if verdict.reaches() {
@@ -73,19 +78,30 @@ fn version_line(version: Version, verdict: Verdict, governs: Bool, source: Sourc
     "doesn't apply"
   }
 
-  because = match verdict {
+  "Version {version.number}, {scope(version)}, {outcome}: {because(version, verdict, source)}."
+}
+
+fn scope(version: Version) -> Text {
+  match version.transition {
+    :new_cases => "for cases opened from {version.effective_on}"
+    :new_events => "for events from {version.effective_on}"
+    :pending => "for new events and deadlines pending on {version.effective_on}"
+  }
+}
+
+fn because(version: Version, verdict: Verdict, source: Source) -> Text {
+  match verdict {
     :case_is_new | :case_was_underway => "the case was opened on {source.opened_on}"
     :event_is_new | :event_was_earlier => "the {source.kind} is dated {source.date}"
     :still_pending(last) =>
       "the earlier terms ran to {last}, and no filing before {version.effective_on} meets it"
     :newly_pending =>
       "no earlier version sets this deadline, and it hasn't been met or run out by then"
+    :not_begun => "the deadline that this one follows didn't apply then, so its time hadn't begun"
     :already_met(date) => "this one was met on {date}"
     :already_expired(last) => "this one ran out on {last}"
     :nothing_to_repeal => "there was no deadline to repeal"
   }
-
-  "Version {version.number}, for {scope} {version.effective_on}, {outcome}: {because}."
 }
 
 fn length(period: Period) -> Text {

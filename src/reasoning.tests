@@ -1,15 +1,17 @@
 import ./calendar { Closure }
-import ./samples { days, months, notice, on, petition_rule, response_rule, version }
+import ./samples {
+  Sketch, chain_of, days, months, notice, on, petition_rule, response_rule, version,
+}
 
 fn closure(date: Str, reason: Str) -> Closure {
   Closure { first: on(date).day_number(), last: on(date).day_number(), reason }
 }
 
 // The reasoning for the chain's last rule.
-fn reasons(chain: [Rule], source: Source, closures: [Closure] = []) -> List<Text> {
+fn reasons(rules: [Sketch], source: Source, closures: [Closure] = []) -> List<Text> {
   office = Calendar([:saturday, :sunday], closures)
-  at = chain.size - 1
-  explain(office, chain, chain[at], source, chains.derive(office, chain, source)[at])
+  chain = chain_of(rules)
+  explain(office, chain, rules.size - 1, source, chains.derive(office, chain, source))
 }
 
 test "the reasoning gives each version's fate, the clamp and the closures" {
@@ -52,6 +54,18 @@ test "a later link names the deadline that it follows" {
     "No extension is allowed.",
     "The petition on record is dated before the office_action, so it doesn't count.",
   ]
+}
+
+test "a link that a version doesn't move says why" {
+  longer = version(2, "2027-06-01", :pending, months(9))
+  expect reasons(
+    [response_rule([longer]), petition_rule(:ordinary_date)],
+    notice("2026-12-01"),
+  )[..2]
+    == [
+      "It counts from 2027-03-01, the ordinary date of the respond deadline that follows the office_action of 2026-12-01.",
+      "That's as it stood before 2027-06-01. Version 2 of the respond rule, for new events and deadlines pending on 2027-06-01, doesn't move this deadline: this one ran out on 2027-05-03.",
+    ]
 }
 
 test "the reasoning says why there's no deadline" {

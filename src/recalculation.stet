@@ -7,7 +7,7 @@ import server/db { Tx }
 import server/row
 import ./access { Events, Turn }
 import ./calendar { Calendar, Closure, Weekend }
-import ./chains { Filing, Rule, Source }
+import ./chains { Chain, Filing, Source }
 import ./deadline_rows { DeadlineRow }
 import ./history { Change, NewEntry }
 import ./revisions
@@ -67,12 +67,12 @@ pub fn run(edit tx: Tx, turn: Turn, change: Change, scope: Scope) -> Recalculate
 }
 
 // An office's calendar, and the chains of the kinds of event that have come up so far.
-data Rulebook { office: Calendar, chains: Map<Text, List<Rule>> = Map() }
+data Rulebook { office: Calendar, chains: Map<Text, Chain> = Map() }
 
 fn Rulebook.events_per_batch(self) -> Int {
   var heaviest = 1
   for _, chain in @chains {
-    heaviest = max(heaviest, chain.sum(rule => 1 + rule.versions.size))
+    heaviest = max(heaviest, chain.rules.size + chain.amendments.size)
   }
 
   versions_per_batch.ceil_div(heaviest)

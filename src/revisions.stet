@@ -1,34 +1,33 @@
 // Works out what has to be saved, to bring the stored deadlines of one event up to date.
 import ./calendar { Calendar }
-import ./chains { Finding, Rule, Source }
+import ./chains { Chain, Finding, Source }
 import ./deadline_rows { DeadlineRow }
 import ./reasoning
 import ./standing { Dates, Outcome, Standing }
 
-// `found` is what `chains.derive` gave for this rule.
-pub fn outcome_of(rule: Rule, found: Finding?) -> Outcome {
-  // The dates are those after closures, and the version goes by its number and not its position.
-  claim match found?.schedule {
+pub fn outcome_of(finding: Finding) -> Outcome {
+  // The dates are those after closures.
+  claim match finding.schedule {
     some(ends) => result.dates is some(dates)
       and dates.ordinary_on == ends.ordinary.due
       and dates.last_extendable_on == ends.last.due
     none => result.dates is none
   }
 
-  claim match found?.ruling.governing {
-    some(at) => result.version == some(rule.versions[at].number)
-    none => result.version is none
+  // No version is named for a deadline that has nothing to count from.
+  claim match (finding.start, finding.governor) {
+    (some(_), some(version)) => result.version == some(version.number)
+    else => result.version is none
   }
 
-  claim result.status == (found?.status() else :not_applicable)
+  claim result.status == finding.status()
 
   // A deadline that has dates is never put aside as not applicable.
   claim (result.status is :not_applicable) == (result.dates is none)
 
-  finding = found else return Outcome { status: :not_applicable, version: none, dates: none }
   Outcome {
     status: finding.status(),
-    version: finding.ruling.governing.map(at => rule.versions[at].number),
+    version: if finding.start is none { none } else { finding.governor?.number },
     dates: finding.schedule.map(ends => Dates {
       ordinary_on: ends.ordinary.due,
       last_extendable_on: ends.last.due,
@@ -63,16 +62,16 @@ spec fn is_current(
 
 pub fn updates(
   office: Calendar,
-  chain: [Rule],
+  chain: Chain,
   event_id: Int,
   source: Source,
   stored: Stored,
 ) -> List<Update> {
-  spec findings = chains.derive(office, chain, source)
+  spec findings = chains.derive(office, chain, source).findings
 
   // No deadline of the chain is left stale.
-  claim every at, rule in chain {
-    outcome = outcome_of(rule, findings[at])
+  claim every at, rule in chain.rules {
+    outcome = outcome_of(findings[at])
     (stored.get((event_id, rule.id)) is some(row)
         and is_current(row, stored, event_id, rule.id, outcome))
       or any update in result { is_current(update.row, stored, event_id, rule.id, outcome) }
@@ -80,8 +79,8 @@ pub fn updates(
 
   // Nothing else is saved.
   claim every update in result {
-    any at, rule in chain {
-      is_current(update.row, stored, event_id, rule.id, outcome_of(rule, findings[at]))
+    any at, rule in chain.rules {
+      is_current(update.row, stored, event_id, rule.id, outcome_of(findings[at]))
     }
   }
 
@@ -105,18 +104,18 @@ pub fn updates(
     }
   }
 
+  ruling = chains.derive(office, chain, source)
   var changed = List<Update>()
-  for at, found in chains.derive(office, chain, source) {
-    rule = chain[at]
+  for at, rule in chain.rules {
     old_row = stored.get((event_id, rule.id))
     before = old_row?.standing() else standing.unborn
-    outcome = outcome_of(rule, found)
+    outcome = outcome_of(ruling.findings[at])
     after = before.revised(outcome)
     row = DeadlineRow(
       event_id,
       rule.id,
       after,
-      reasoning.explain(office, chain, rule, source, found),
+      reasoning.explain(office, chain, at, source, ruling),
     )
     if old_row != row {
       is_revision = after.revision != before.revision

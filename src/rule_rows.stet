@@ -5,7 +5,7 @@ import time { Date }
 import server/db { Tx }
 import ./access
 import ./calendar { Period, Unit }
-import ./chains { Anchor, Link, Rule, Terms, Version }
+import ./chains { Amendment, Anchor, Chain, Link, Rule, Terms, Version }
 import ./transitions { Transition }
 
 // `event_kind` is the kind of event at the head of the rule's chain, even if it follows another
@@ -54,29 +54,36 @@ fn VersionRow.version(self) -> Version {
   Version { number: @number, effective_on: @effective_on, transition: @transition, terms }
 }
 
-// Returns the rules that one kind of event sets off, each after the rule that it follows. Of two
-// versions that take effect on one day, the one that was entered later comes later.
-pub fn load_chain(edit tx: Tx, office_id: Int, event_kind: Str) -> List<Rule> {
+// Returns the rules that one kind of event sets off, each after the rule that it follows. Versions
+// that take effect on one day go in the order of their rules, and then of their entry.
+pub fn load_chain(edit tx: Tx, office_id: Int, event_kind: Str) -> Chain {
   rows = tx.all<RuleRow>("""
     select * from {access.rules()} where office_id = {office_id} and event_kind = {event_kind}
     order by id
     """)
   versions = tx.all<VersionRow>("""
     select * from {access.versions()} where rule_id = any({rows.map(row => row.id)}) and not is_withdrawn
-    order by effective_on, number
+    order by rule_id, number
     """)
-  rows.map(row => Rule {
-    id: row.id,
-    code: row.code,
-    follows: row.link(rows),
-    met_by: row.met_by,
-    versions: versions.filter(stored => stored.rule_id == row.id).map(stored => stored.version()),
-  })
+  Chain(
+    rows.map(row => Rule {
+      id: row.id,
+      code: row.code,
+      follows: row.link(rows),
+      met_by: row.met_by,
+    }),
+    versions.map(stored => Amendment {
+      link: position(rows, stored.rule_id),
+      version: stored.version(),
+    }),
+  )
+}
+
+fn position(chain: [RuleRow], id: Int) -> Size {
+  chain.find_where(rule => rule.id == id)
+    else panic("a chain has each rule that its links and versions name")
 }
 
 fn RuleRow.link(self, chain: [RuleRow]) -> Link? {
-  (id, anchor) = (try @follows_id, try @anchor)
-  at = chain.find_where(rule => rule.id == id)
-    else panic("a foreign key keeps a link inside its chain")
-  Link { at, anchor }
+  Link { at: position(chain, try @follows_id), anchor: try @anchor }
 }

@@ -96,36 +96,74 @@ fn Office.due(self, law: Law, start: Date) -> Due? {
   Due { ordinary: @next_open(end), last: @next_open(extended) }
 }
 
-fn Model.start(self, rule: Rule, head: Paper) -> Date? {
+// One link of a chain, on some day.
+data Link { start: Date? = none, law: Law? = none, due: Due? = none }
+
+fn Model.start(self, rule: Rule, head: Paper, links: [Link]) -> Date? {
   if head.is_void { return none }
 
   followed = rule.follows else return head.date
-  due = try @line(@rules[followed], head).due
+  due = try links[followed].due
   if rule.is_from_last { due.last } else { due.ordinary }
 }
 
-fn Model.line(self, rule: Rule, head: Paper) -> Line {
-  var line = Line {}
-  start = @start(rule, head) else return line
-  filed = @papers
+fn Model.filed(self, rule: Rule, head: Paper) -> List<Date> {
+  @papers
     .filter(paper => paper.answers == head.id and not paper.is_void and paper.date >= head.date)
     .filter(paper => paper.kind == rule.met_by)
     .map(paper => paper.date)
+}
 
-  for law in rule.laws.sorted_by(law => (law.from, law.number)) {
-    due = @offices[rule.office].due(law, start)
-    was_pending = filed.all(date => date >= law.from)
-      and (line.due else due) is some(standing)
-      and standing.last >= law.from
-    applies = match law.reach {
-      :new_cases => @cases[head.case].opened_on >= law.from
-      :new_events => head.date >= law.from
-      :pending => head.date >= law.from or was_pending
+fn Model.link(self, rule: Rule, start: Date?, law: Law?) -> Link {
+  (some(date), some(terms)) = (start, law) else return Link { start, law }
+  Link { start, law, due: @offices[rule.office].due(terms, date) }
+}
+
+// Whether `law` covers a deadline of `rule` that has these dates.
+fn Model.covers(self, law: Law, rule: Rule, head: Paper, due: Due?) -> Bool {
+  was_pending = @filed(rule, head).all(date => date >= law.from)
+    and due is some(standing)
+    and standing.last >= law.from
+  match law.reach {
+    :new_cases => @cases[head.case].opened_on >= law.from
+    :new_events => head.date >= law.from
+    :pending => head.date >= law.from or was_pending
+  }
+}
+
+// Lives through every law of the paper's chain, and returns a link for each of the model's rules.
+fn Model.links(self, head: Paper) -> List<Link> {
+  var links = List<Link>(), laws = List<(Int, Law)>()
+  for at, rule in @rules {
+    links.push(Link { start: @start(rule, head, links) })
+    if rule.office == @cases[head.case].office and rule.kind == head.kind {
+      laws.append(rule.laws.map(law => (at, law)))
     }
-
-    if applies { line = Line { version: law.number, due } }
   }
 
+  for (amended, law) in laws.sorted_by(((at, law)) => (law.from, at, law.number)) {
+    was = copy links
+    for at, rule in @rules {
+      start = @start(rule, head, links)
+      if at == amended {
+        new = @link(rule, start, law)
+        is_waiting = was[at].start is none and law.reach is :pending
+        if is_waiting or @covers(law, rule, head, was[at].due else new.due) { links[at] = new }
+      } else if start != @start(rule, head, was)
+          and (was[at].due is none or @covers(law, rule, head, was[at].due)) {
+        links[at] = @link(rule, start, was[at].law)
+      }
+    }
+  }
+
+  links
+}
+
+fn Model.line(self, rule: Rule, head: Paper, link: Link) -> Line {
+  if link.start is none { return Line {} }
+
+  filed = @filed(rule, head)
+  var line = Line { version: link.law?.number, due: link.due }
   due = line.due else return line
   line.status = if filed.any(date => date <= due.ordinary) {
     "met"
@@ -162,6 +200,7 @@ pub data Tally { revised: Int = 0, moved_earlier: Int = 0 }
 pub fn Model.settle(edit self, cause: Str) -> Tally {
   var tally = Tally {}
   for head in copy @papers {
+    links = @links(head)
     for at, rule in copy @rules {
       if rule.office != @cases[head.case].office or rule.kind != head.kind { continue }
 
@@ -171,7 +210,7 @@ pub fn Model.settle(edit self, cause: Str) -> Tally {
         @deadlines.push(Deadline { case: head.case, paper_id: head.id, rule: at })
       }
 
-      line = @line(rule, head)
+      line = @line(rule, head, links[at])
       entry = @deadlines[place].revise(line, cause) else continue
       tally.revised += 1
       if entry.moved_earlier { tally.moved_earlier += 1 }
