@@ -1,4 +1,4 @@
-import ./samples { Sketch, chain_of, months, notice, petition_rule, response_rule, version }
+import ./samples { Sketch, chain_of, days, months, notice, petition_rule, response_rule, version }
 
 fn summary(chain: [Sketch], source: Source) -> List<Text> {
   derive(Calendar([:saturday, :sunday], []), chain_of(chain), source).findings.map(finding => {
@@ -72,6 +72,19 @@ test "of two versions with one effective date, the later governs if both reach" 
   second = version(2, "2027-03-01", :pending, months(10))
   expect governing([second, version(3, "2027-03-01", :pending, months(10))]) == 3
   expect governing([second, version(3, "2027-03-01", :new_cases, months(10))]) == 2
+}
+
+test "a deadline that's pending on a day comes under every version of that day" {
+  // One order shortens the response, and gives more time for the petition.
+  shorter = version(2, "2027-03-01", :pending, months(1), months(5))
+  var petition = petition_rule(:ordinary_date)
+  petition.versions.push(version(2, "2027-03-01", :pending, months(4)))
+  expect summary([response_rule([shorter]), petition], notice("2026-11-02"))[1]
+    == "open 2027-04-02 2027-04-02"
+
+  // A supervisor enters days for months, and then enters the version again.
+  slip = version(2, "2027-03-01", :pending, days(4))
+  expect governing([slip, version(3, "2027-03-01", :pending, months(4))]) == 3
 }
 
 test "after a repeal, a version is judged by its own date" {
