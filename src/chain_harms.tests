@@ -71,6 +71,10 @@ fn before(chain: [Sketch], day: Date) -> List<Sketch> {
 
 data Shown { status: Status, met_on: Date?, ends: Schedule }
 
+fn Shown.is_over_before(self, day: Date) -> Bool {
+  @ends.last.due < day or (@met_on is some(met_on) and met_on < day)
+}
+
 fn shown(chain: [Sketch], source: Source) -> List<Shown?> {
   chains.derive(Calendar([:sunday], []), chain_of(chain), source).findings.map(finding => {
     Shown { status: finding.status(), met_on: finding.met_on, ends: try finding.schedule }
@@ -83,9 +87,7 @@ test "a version changes no link that was met or had run out before it takes effe
     (chain, source, day) = (draw_chain(edit rng), draw_source(edit rng), date_of(1 + rng.below(12)))
     for at, deadline in shown(before(chain, day), source) {
       was = deadline else continue
-      if was.ends.last.due < day or (was.met_on is some(met_on) and met_on < day) {
-        expect shown(chain, source)[at] == was
-      }
+      if was.is_over_before(day) { expect shown(chain, source)[at] == was }
     }
   }
 }
@@ -102,6 +104,30 @@ test "filing by the last date that any link shows is never late" (seed: u64) {
         var answered = copy source
         answered.responses.push(Filing { kind: chain[at].met_by, date: date_of(day) })
         expect shown(chain, answered)[at]?.status != :filed_late
+      }
+    }
+  }
+}
+
+test "a deadline that's pending on a day comes under its rule's last version of that day" (
+  seed: u64,
+) {
+  var rng = random.new(seed)
+  for _ in 0..chains_per_seed {
+    (chain, source, day) = (draw_chain(edit rng), draw_source(edit rng), 1 + rng.below(12))
+    eve = before(chain, date_of(day))
+    var amended = copy eve
+    for edit rule in amended {
+      for number in 10..10 + rng.below(3) {
+        rule.versions.push(draw_version(edit rng, number, day, :pending))
+      }
+    }
+
+    findings = chains.derive(Calendar([:sunday], []), chain_of(amended), source).findings
+    for at, deadline in shown(eve, source) {
+      was = deadline else continue
+      if amended[at] != eve[at] and not was.is_over_before(date_of(day)) {
+        expect findings[at].governor == amended[at].versions.last()
       }
     }
   }
