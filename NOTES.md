@@ -2,7 +2,7 @@
 
 ## Open questions about the spec
 - **What can transition terms say?** The spec only says that a rule states whether it affects cases underway. A version has one of three terms: `new_cases` (cases opened on or after its effective date), `new_events` (notices and filings dated on or after it, in any case) and `pending` (those, and also deadlines still pending on that date).
-- **When is a deadline "pending"?** Taken as: not met before the effective date, and its last extendable date as it stood until then isn't before the effective date. So a deadline that's already in its extension is pending.
+- **When is a deadline "pending"?** Taken as: not met before the effective date, and its last extendable date as it stood until then isn't before the effective date. So a deadline that's already in its extension is pending. It's then pending for every version of that date, wherever the first of them moves it.
 - **May a new rule shorten a pending deadline to before the rule takes effect?** Some offices would give a grace period. None is assumed, since a date that's too early does less harm than one that's too late. The reasoning points it out.
 - **From where does an extension in months count?** From the period's start, if the period is in months too: 3 months from 30 November end on 28 February, and a month's extension ends on 30 March. An office that counts from the 28th would end two days sooner.
 - **Should a version that takes effect next month count today?** It does, as soon as it's entered. If the deadline is then met before the effective date, it was never pending, and goes back to the earlier version. So a filing that's made by the ordinary date shown can turn out to be in the extension. That may cost a fee. The deadlines that follow it go back too, and are flagged. One that has its dates only from such a version can go back to before the filing.

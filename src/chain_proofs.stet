@@ -56,8 +56,8 @@ pub proof fn later_versions_leave_what_is_over(
   source: Source,
 ) {
   require earlier.rules == chain.rules and earlier.amendments.is_prefix_of(chain.amendments)
-  require every place in earlier.amendments.size..chain.amendments.size {
-    day <= chain.amendments[place].version.effective_on
+  require every place, amendment in chain.amendments {
+    (place < earlier.amendments.size) == (amendment.version.effective_on < day)
   }
 
   require max(source.opened_on, source.date) < day
@@ -84,7 +84,9 @@ proof fn what_is_over_stays(
   source: Source,
 ) {
   require 0 <= count <= amendments.size and max(source.opened_on, source.date) < day
-  require every place in count..amendments.size { day <= amendments[place].version.effective_on }
+  require every place, amendment in amendments {
+    (place < count) == (amendment.version.effective_on < day)
+  }
 
   claim if as_left_by(amendments, office, rules, source) is some(after) {
     as_left_by(amendments[..count], office, rules, source) is some(before)

@@ -97,6 +97,9 @@ pub Status is Row
 // A version that moved the deadline which this one follows, and why its terms spare this one.
 pub data Sparing { amendment: Amendment, verdict: Verdict }
 
+// The last extendable date that a deadline had on the eve of the day when it last changed.
+pub data Pendency { day: Date, last_on: Date } where day <= last_on
+
 // What one rule comes to for one event. It has a schedule unless there's nothing to count from, no
 // version governs, or a repeal does.
 pub data Finding {
@@ -105,6 +108,17 @@ pub data Finding {
   governor: Version? = none,
   schedule: Schedule? = none,
   spared: Sparing? = none,
+  was_pending: Pendency? = none,
+}
+
+// The date that says whether it's pending on `day`. If it was, it stays so for all of that day's
+// versions, wherever the first of them move it.
+fn Finding.last_on_eve_of(self, day: Date) -> Date? {
+  if @was_pending is some(pendency) and pendency.day == day {
+    pendency.last_on
+  } else {
+    @schedule?.last.due
+  }
 }
 
 pub fn Finding.status(self) -> Status {
@@ -137,8 +151,16 @@ fn Version.schedule(self, office: Calendar, start: Date?) -> Schedule? {
   office.schedule(try start, terms.period, terms.extension)
 }
 
+fn Finding.pendency(self, day: Date) -> Pendency? {
+  last_on = try @last_on_eve_of(day)
+  if day <= last_on { Pendency { day, last_on } } else { none }
+}
+
 spec fn Finding.is_like(self, other: Finding) -> Bool {
-  @start == other.start and @governor == other.governor and @schedule == other.schedule
+  @start == other.start
+    and @governor == other.governor
+    and @schedule == other.schedule
+    and @was_pending == other.was_pending
 }
 
 // Whether the dates are those of the version that's said to govern.
@@ -147,12 +169,20 @@ spec fn Finding.has_its_dates(self, office: Calendar) -> Bool {
   version.schedule(office, @start) returns _ and @schedule == version.schedule(office, @start)
 }
 
-fn Finding.recounted(self, office: Calendar, start: Date?, governor: Version?) -> Finding {
+fn Finding.recounted(
+  self,
+  office: Calendar,
+  day: Date,
+  start: Date?,
+  governor: Version?,
+) -> Finding {
   claim result.met_on == @met_on and result.start == start and result.governor == governor
-  claim result.has_its_dates(office) and result.spared is none
+  claim result.has_its_dates(office)
+    and result.spared is none
+    and result.was_pending == @pendency(day)
 
   schedule = if governor is some(version) { version.schedule(office, start) } else { none }
-  Finding { met_on: @met_on, start, governor, schedule }
+  Finding { met_on: @met_on, start, governor, schedule, was_pending: @pendency(day) }
 }
 
 // Every link goes by the event at the head of its chain, and not by its own start. What keeps it
@@ -166,7 +196,7 @@ spec fn Finding.is_reached(self, source: Source, version: Version, last_on: Date
       met_on: @met_on,
       has_start: @start is not none,
     },
-    @schedule?.last.due,
+    @last_on_eve_of(version.effective_on),
   )
 }
 
@@ -182,7 +212,11 @@ fn Finding.verdict(self, source: Source, version: Version, last_on: Date?) -> Ve
     has_start: @start is not none,
   }
 
-  transitions.judge(Candidate { effective_on, transition, last_on }, facts, @schedule?.last.due)
+  transitions.judge(
+    Candidate { effective_on, transition, last_on },
+    facts,
+    @last_on_eve_of(effective_on),
+  )
 }
 
 // A deadline moves with the one that it follows only if the version's terms reach it too. One that
@@ -196,16 +230,21 @@ fn Finding.followed(
 ) -> Finding {
   claim result.met_on == @met_on and result.governor == @governor
   claim if @schedule is none or @is_reached(source, amendment.version, none) {
-    result.start == start and result.has_its_dates(office) and result.spared is none
+    result.start == start
+      and result.has_its_dates(office)
+      and result.spared is none
+      and result.was_pending == @pendency(amendment.version.effective_on)
   } else {
-    result.start == @start
-      and result.schedule == @schedule
+    result.is_like(self)
       and result.spared is some(sparing)
       and if @spared is some(first) { sparing == first } else { sparing.amendment == amendment }
   }
 
   verdict = @verdict(source, amendment.version, none)
-  if @schedule is none or verdict.reaches() { return @recounted(office, start, @governor) }
+  if @schedule is none or verdict.reaches() {
+    return @recounted(office, amendment.version.effective_on, start, @governor)
+  }
+
   Finding { ..self, spared: @spared else Sparing { amendment, verdict } }
 }
 
@@ -313,8 +352,26 @@ fn enact(
       (was, start) = (before[at], counts_from(rules[at], source, result.1))
       is_moved = start != counts_from(rules[at], source, before)
         and (was.schedule is none or was.is_reached(source, amendment.version, none))
-      finding.start == if at == amendment.link or is_moved { start } else { was.start }
+      if at == amendment.link or is_moved {
+        finding.start == start
+          and finding.was_pending == was.pendency(amendment.version.effective_on)
+      } else {
+        finding.is_like(was)
+      }
     }
+  }
+
+  // A deadline that's pending on a day stays so, for the other versions of that day.
+  spec day = amendment.version.effective_on
+  claim every at, finding in result.1 {
+    if before[at].last_on_eve_of(day) is some(last_on) and day <= last_on {
+      finding.last_on_eve_of(day) == some(last_on)
+    }
+  }
+
+  claim every at, finding in result.1 {
+    finding.was_pending == before[at].was_pending
+      or if finding.was_pending is some(pendency) { pendency.day == day }
   }
 
   // No deadline changes unless the version's terms reach that very deadline.
@@ -326,7 +383,12 @@ fn enact(
   }
 
   Amendment { link, version } = amendment
-  amended = before[link].recounted(office, start_of(rules[link], source, before), version)
+  amended = before[link].recounted(
+    office,
+    version.effective_on,
+    start_of(rules[link], source, before),
+    version,
+  )
   verdict = before[link].verdict(source, version, amended.schedule?.last.due)
   if not verdict.reaches() { return (verdict, before) }
 
@@ -369,6 +431,14 @@ spec fn as_left_by(
 ) -> List<Finding>? {
   claim if result is some(findings) {
     is_linked(rules) and are_sound(findings, office, rules, source)
+  }
+
+  claim if result is some(findings) {
+    every finding in findings {
+      if finding.was_pending is some(pendency) {
+        any amendment in amendments { amendment.version.effective_on == pendency.day }
+      }
+    }
   }
 
   if not is_linked(rules) { return none }

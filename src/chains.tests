@@ -90,7 +90,7 @@ test "a deadline that's pending on a day comes under every version of that day" 
 test "after a repeal, a version is judged by its own date" {
   repeal = version(2, "2027-03-01", :pending, none)
   expect governing([repeal]) == 2
-  expect ruling_with([repeal, version(3, "2027-03-01", :pending, none)]).verdicts[2]
+  expect ruling_with([repeal, version(3, "2027-03-02", :pending, none)]).verdicts[2]
     == :nothing_to_repeal
 
   third = version(3, "2027-10-01", :pending, months(10))

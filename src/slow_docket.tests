@@ -141,16 +141,20 @@ fn Model.links(self, head: Paper) -> List<Link> {
     }
   }
 
+  // The links that have been found pending, each with the day and its dates then.
+  var pending = Map<(Int, Date), Due>()
   for (amended, law) in laws.sorted_by(((at, law)) => (law.from, at, law.number)) {
     was = copy links
     for at, rule in @rules {
+      if was[at].due is some(due) and due.last >= law.from { pending[(at, law.from)] = due }
+      stood = copy (pending.get((at, law.from)) else was[at].due)
       start = @start(rule, head, links)
       if at == amended {
         new = @link(rule, start, law)
         is_waiting = was[at].start is none and law.reach is :pending
-        if is_waiting or @covers(law, rule, head, was[at].due else new.due) { links[at] = new }
+        if is_waiting or @covers(law, rule, head, stood else new.due) { links[at] = new }
       } else if start != @start(rule, head, was)
-          and (was[at].due is none or @covers(law, rule, head, was[at].due)) {
+          and (was[at].due is none or @covers(law, rule, head, stood)) {
         links[at] = @link(rule, start, was[at].law)
       }
     }
