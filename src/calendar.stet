@@ -64,25 +64,72 @@ pub fn weekday_of(day: DayNumber) -> Weekday {
 pub type Weekend = List<Weekday> where it.size <= 6, "may have at most 6 days"
 
 // The office is closed on both of these days, and on those between them.
-pub data Closure { first: DayNumber, last: DayNumber, reason: Text }
+pub data Closure { first: DayNumber, last: DayNumber, reason: Text } where first <= last
 
-pub type Calendar { pub readonly weekend: Weekend, pub readonly closures: List<Closure> }
+// The office is closed from `first` on, and next opens on `reopens`.
+data Shutdown { first: DayNumber, reopens: DayNumber }
+
+// `shutdowns` joins up the closures and the weekends between them, so that a day can be looked up.
+pub type Calendar {
+  pub readonly weekend: Weekend,
+  pub readonly closures: List<Closure>,
+  shutdowns: List<Shutdown>,
+}
   claim every i in 0..@closures.size, j in i..@closures.size {
     @closures[i].first <= @closures[j].first
   }
 
+  claim are_shutdowns(@shutdowns, @weekend, @closures) and covers(@shutdowns, @closures)
+
+spec fn is_closed(weekend: Weekend, closures: [Closure], day: DayNumber) -> Bool {
+  weekend.has(weekday_of(day)) or any closure in closures { closure.first <= day <= closure.last }
+}
+
+spec fn are_shutdowns(shutdowns: [Shutdown], weekend: Weekend, closures: [Closure]) -> Bool {
+  (every i in 0..shutdowns.size, j in i + 1..shutdowns.size {
+    shutdowns[i].reopens < shutdowns[j].first
+  })
+    and (every shutdown in shutdowns {
+      shutdown.first <= shutdown.reopens and not weekend.has(weekday_of(shutdown.reopens))
+    })
+    and every shutdown in shutdowns, day in shutdown.first..shutdown.reopens {
+      is_closed(weekend, closures, day)
+    }
+}
+
+spec fn covers(shutdowns: [Shutdown], closures: [Closure]) -> Bool {
+  every closure in closures {
+    any shutdown in shutdowns {
+      shutdown.first <= closure.first and closure.last < shutdown.reopens
+    }
+  }
+}
+
 pub fn Calendar.new(weekend: Weekend, closures: [Closure]) -> Calendar {
   claim result.weekend == weekend and is_permutation(result.closures, closures)
 
-  Calendar { weekend, closures: closures.sorted_by(closure => closure.first) }
-}
+  sorted = closures.sorted_by(closure => closure.first)
+  var shutdowns = List<Shutdown>()
+  for at, closure in sorted {
+    invariant are_shutdowns(shutdowns, weekend, sorted)
+    invariant covers(shutdowns, sorted[..at])
+    invariant every shutdown in shutdowns, later in sorted[at..] { shutdown.first <= later.first }
 
-pub spec fn Calendar.is_closed(self, day: DayNumber) -> Bool {
-  @weekend.has(weekday_of(day)) or any closure in @closures { closure.first <= day <= closure.last }
+    reopens = past_weekend(weekend, closure.last + 1)
+    if shutdowns.last() is some(latest) and closure.first <= latest.reopens {
+      shutdowns[shutdowns.size - 1].reopens = max(latest.reopens, reopens)
+    } else {
+      shutdowns.push(Shutdown { first: closure.first, reopens })
+    }
+  }
+
+  Calendar { weekend, closures: sorted, shutdowns }
 }
 
 pub spec fn Calendar.is_first_open(self, day: DayNumber, from: DayNumber) -> Bool {
-  from <= day and not @is_closed(day) and every skipped in from..day { @is_closed(skipped) }
+  from <= day
+    and not is_closed(@weekend, @closures, day)
+    and every skipped in from..day { is_closed(@weekend, @closures, skipped) }
 }
 
 fn past_weekend(weekend: Weekend, from: DayNumber) -> DayNumber {
@@ -97,14 +144,9 @@ fn past_weekend(weekend: Weekend, from: DayNumber) -> DayNumber {
 fn Calendar.first_open(self, from: DayNumber) -> DayNumber {
   claim @is_first_open(result, from)
 
-  // The closures are in order of their first days, so one pass is enough.
-  var day = past_weekend(@weekend, from)
-  for closure in @closures {
-    if closure.first > day { break }
-    if closure.last >= day { day = past_weekend(@weekend, closure.last + 1) }
-  }
-
-  day
+  day = past_weekend(@weekend, from)
+  begun = @shutdowns.partition_point(shutdown => shutdown.first <= day)
+  if begun == 0 { day } else { max(day, @shutdowns[begun - 1].reopens) }
 }
 
 // ## Due dates

@@ -17,10 +17,12 @@ import ./recalculation { Recalculated }
 
 pub fn add_routes(edit router: http.Router<Text>) {
   router.query("GET /cases/:case_id/events", list_events)
-  router.change("POST /cases/:case_id/events", record)
   router.query("GET /events/:id/corrections", list_corrections)
-  router.change("POST /events/:id/corrections", correct_date)
-  router.change("POST /events/:id/void", void)
+  router.with(api.one_chain, group => {
+    group.change("POST /cases/:case_id/events", record)
+    group.change("POST /events/:id/corrections", correct_date)
+    group.change("POST /events/:id/void", void)
+  })
 }
 
 // ## Events

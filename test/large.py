@@ -120,6 +120,24 @@ def longest_chain(attorney):
     assert (last["rule_id"], last["version"], last["last_extendable_on"]) == (rules[-1], 50, "7999-12-31")
 
 
+def busiest_chain(attorney):
+    """Every version takes effect while the whole chain is pending, and moves all the links after its own."""
+    office, first = add_office("busy", attorney, 1, 0, "2026-12-01"), version("new_events", 600, "2020-01-01")
+    for n in range(50):
+        call("POST", f"/offices/{office}/rules", rule(f"link_{n}", n and f"link_{n - 1}", first))
+    sql(f"""
+        insert into rule_version (rule_id, number, effective_on, transition, period_count, period_unit,
+            extension_count, extension_unit, citation, entered_by)
+          select id, n, date '2027-01-01' + (50 * n + id % 50)::int, 'pending', 600 - n, 'months', 600, 'months', 'Order', 1
+          from rule, generate_series(2, 50) n where office_id = {office};
+        insert into closure (office_id, first_day, last_day, reason)
+          select {office}, date '2027-01-01' + 7 * n, date '2027-01-01' + 7 * n + 3, 'Strike' from generate_series(1, 5000) n""")
+
+    case, notice = call("GET", "/cases?reference=busy-1")["items"][0]["id"], {"kind": "action", "date": "2026-12-01"}
+    assert timed("a notice that 2450 versions move", "POST", f"/cases/{case}/events", notice)["revised"] == 50
+    assert all(item["version"] == 50 for item in call("GET", f"/cases/{case}/deadlines")["items"])
+
+
 with open("server.log", "w") as log:
     server = subprocess.Popen([os.environ["PROGRAM"]], env={**os.environ, "ADMIN_TOKEN": TOKEN}, stderr=log)
 try:
@@ -132,6 +150,7 @@ try:
     ann = call("POST", "/accounts", {"name": "ann", "role": "attorney"})["id"]
     large_office(ann)
     longest_chain(ann)
+    busiest_chain(ann)
 except BaseException:
     print(*open("server.log").readlines()[-10:])
     raise
