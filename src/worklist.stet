@@ -35,9 +35,10 @@ fn show_worklist(
     rows = rows.where("attorney_id = {id}")
   }
 
-  // A flag is shown however far off its deadline is.
+  // A flag is shown however far off its deadline is. This bounds the worklist's own order, so that
+  // Postgres reads one page of the index, even just after a change has flagged most rows.
   if filter.due_by is some(day) {
-    rows = rows.where("not is_unflagged or ordinary_on <= {day}")
+    rows = rows.where("(is_unflagged, ordinary_on) <= (true, {day}::date)")
   }
 
   deadlines.views(tx.page<Listed>(rows, "is_unflagged, ordinary_on, id", paging.page()))

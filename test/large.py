@@ -81,11 +81,12 @@ def large_office(attorney):
     assert timed("a closure that finds nothing stale", "POST", f"/offices/{office}/closures", closure)["revised"] == 0
     page = timed("a page of the worklist", "GET", f"/worklist?attorney_id={attorney}")
     assert len(page["items"]) == 100 and all(item["is_flagged"] and item["ordinary_on"] == "2027-02-01" for item in page["items"])
+    assert timed("its flags alone", "GET", f"/worklist?attorney_id={attorney}&due_by=2026-01-01")["items"] == page["items"]
     timed("the next page", "GET", f"/worklist?after={page['next']}")
     timed("a case's deadlines", "GET", f"/cases/{CASES}/deadlines")
     timed("one more notice", "POST", f"/cases/{CASES}/events", notice)
 
-    # The database looks for the filing behind each deadline that's met, which is most of a real docket.
+    # Most of a real docket's deadlines are met.
     sql(f"""
         insert into event (office_id, case_id, kind, date, responds_to, recorded_by)
           select office_id, case_id, 'response', '2027-01-04', id, 1 from event where office_id = {office};
