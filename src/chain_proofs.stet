@@ -20,7 +20,6 @@ pub proof fn unreached_version_changes_nothing(
       and not after.verdicts[place].reaches() {
     before.findings == after.findings
   } by {
-    prove amended.amendments[..place + 1][..place] == amended.amendments[..place]
     idle_version_is_ignored(amended.amendments, place, office, chain.rules, source)
   }
 }
@@ -42,7 +41,6 @@ proof fn idle_version_is_ignored(
   if place < amendments.size - 1 {
     earlier = amendments[..amendments.size - 1]
     idle_version_is_ignored(earlier, place, office, rules, source)
-    prove amendments.without(place)[..amendments.size - 2] == earlier.without(place)
   }
 }
 
@@ -70,7 +68,6 @@ pub proof fn later_versions_leave_what_is_over(
       }
     }
   } by {
-    prove chain.amendments[..earlier.amendments.size] == earlier.amendments
     what_is_over_stays(chain.amendments, earlier.amendments.size, day, office, chain.rules, source)
   }
 }
