@@ -97,7 +97,17 @@ proof fn what_is_over_stays(
   }
 
   if count < amendments.size {
-    what_is_over_stays(amendments[..amendments.size - 1], count, day, office, rules, source)
+    (earlier, latest) = (amendments[..amendments.size - 1], amendments[amendments.size - 1])
+    what_is_over_stays(earlier, count, day, office, rules, source)
+
+    // What's over isn't pending, so the latest version doesn't reach it.
+    prove earlier[..count] == amendments[..count]
+    if as_left_by(earlier, office, rules, source) is some(eve)
+        and as_left_by(amendments[..count], office, rules, source) is some(before) {
+      prove every at, was in before {
+        if was.is_over_before(day) { not eve[at].is_reached(source, latest.version, none) }
+      }
+    }
   }
 }
 
