@@ -5,8 +5,10 @@
 - **When is a deadline "pending"?** Taken as: not met before the effective date, and its last extendable date as it stood until then isn't before the effective date. So a deadline that's already in its extension is pending. It's then pending for every version of that date, wherever the first of them moves it.
 - **May a new rule shorten a pending deadline to before the rule takes effect?** Some offices would give a grace period. None is assumed, since a date that's too early does less harm than one that's too late. The reasoning points it out.
 - **From where does an extension in months count?** From the period's start, if the period is in months too: 3 months from 30 November end on 28 February, and a month's extension ends on 30 March. An office that counts from the 28th would end two days sooner.
-- **Should a version that takes effect next month count today?** It does, as soon as it's entered. If the deadline is then met before the effective date, it was never pending, and goes back to the earlier version. So a filing that's made by the ordinary date shown can turn out to be in the extension. That may cost a fee. The deadlines that follow it go back too, and are flagged. One that has its dates only from such a version can go back to before the filing.
+- **Should a version that takes effect next month count today?** It does, as soon as it's entered. If the deadline is then met before the effective date, it was never pending, and goes back to the earlier version. So a filing that's made by the ordinary date shown can turn out to be in the extension. That may cost a fee. The deadlines that follow it go back too, and are flagged if that makes them earlier. One that has its dates only from such a version can go back to before the filing.
 - **Should a new rule reopen a later link that has already run out?** It doesn't. If a version lengthens a response that's in its extension, evidence that was due before the version takes effect stays due on its old date.
+- **Should a deadline that stops applying be flagged?** It isn't. So if a clerk corrects a notice from 2026 to 2016 by mistake, and no version reaches that far back, or voids the wrong notice, the chain leaves the worklist and its attorney isn't told. A flag would tell them, at the cost of an acknowledgement for each deadline that a void or a repeal ends.
+- **May one filing meet several links of a chain?** It does, if their rules name its kind, however early it's made. So if two renewal fees are both `met_by` "fee", the first payment meets the second as well. For now, give each its own kind of filing.
 
 ## Rules that must always hold
 1. A new rule never changes a deadline unless its transition terms reach that deadline, even by way of the one that it follows.

@@ -10,6 +10,8 @@ Build it with `stet build`, which writes tmp/main. It needs Postgres 14 or later
 
 It listens on 127.0.0.1:8080, unless HOST and PORT say otherwise. Set HOSTS to the names that it's called by. Several copies may share a database.
 
+A stored deadline changes only when it's recalculated. So after an upgrade that changes how dates are derived, `PUT` each office's weekend as it is, which recalculates the whole office.
+
 ## An example
 This needs curl, jq and an empty database.
 
@@ -110,7 +112,7 @@ Every route but /healthz takes a bearer token. Everyone in the firm may read eve
 - The earliest filing of the right kind, not dated before its event, decides the status: `met` by the ordinary date, `met_in_extension` by the last extendable date, `filed_late` after that, and `open` if there's none.
 - A filing by the last extendable date that's shown is never late, even if it changes which versions govern this link and the earlier ones. This leaves out a filing from before the case was opened, and a later link that has dates only because of a version that isn't in effect yet.
 - For each event that a recalculation goes through, the rows that it picks to save bring every deadline of the chain to that status, version and pair of dates. A deadline is shown with what its row holds.
-- Revising a deadline flags it if either date moves earlier, and never lowers a flag. `moved_from` has the dates from just before the flag was raised. Of the attorney's decisions, only an acknowledgement lowers it, by the responsible attorney and of the current revision.
+- Revising a deadline flags it if either date moves earlier, and never lowers a flag. `moved_from` has the dates from just before the flag was raised. Of the attorney's decisions, only an acknowledgement lowers it, by the responsible attorney and of the current revision. It accepts earlier dates only if the deadline shows them.
 - A deadline is marked for the worklist exactly when it's flagged, or is open or filed late and hasn't been dismissed. A revision ends a dismissal.
 
 Those proofs stop at the SQL. That the right rows are loaded, with one day's versions in order, and that the results are saved, is only tested.
@@ -127,8 +129,9 @@ The database doesn't check that a status or a date is the right one, or who real
 
 **Only tested:**
 - That every change recalculates all that it affects, and what the worklist and the history list. Generated actions on two offices are compared with a slow model (src/model.tests).
+- That a deadline which is pending on a day ends up under its rule's last version of that day. Drawn chains are tried (src/chain_harms.tests).
 - That writes take turns. Every two of 14 kinds of write are overlapped, with the second beginning at each of the first's trips to the database (src/races.tests). For more than two at once, only about ten orders of four writes are tried, and a burst of notices during a rule change.
 - That a write is saved whole and once. Every single fault that the simulator offers is tried during a new version, a notice and an acknowledgement (src/faults.tests). Faults in combination are only sampled, and other writes get none.
 - The wording of the reasoning, and the roles.
 
-**Size:** a change to rules or closures recalculates in one transaction. On four cores, one that revised 20,000 deadlines took 2 to 3 s, and 200,000 took 28 s. Other writes to that office wait meanwhile, and fail after 30 s. If 16 are waiting, they hold all of a server's connections (SQL_POOL), and reads wait too.
+**Size:** a change to rules or closures recalculates in one transaction. On four cores, one that revised 20,000 deadlines took 2 to 4 s, and 200,000 took 30 to 45 s. Other writes to that office wait meanwhile, and fail after 30 s. If 16 are waiting, they hold all of a server's connections (SQL_POOL), and reads wait too.
