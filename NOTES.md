@@ -1,12 +1,6 @@
 # Notes
 
 ## Open questions about the spec
-- **What can transition terms say?** The spec only says that a rule states whether it affects cases underway. A version has one of three terms: `new_cases` (cases opened on or after its effective date), `new_events` (notices and filings dated on or after it, in any case) and `pending` (those, and also deadlines still pending on that date).
-- **When is a deadline "pending"?** Taken as: not met before the effective date, and its last extendable date as it stood until then isn't before the effective date. So a deadline that's already in its extension is pending. It's then pending for every version of that date, wherever the first of them moves it.
-- **May a new rule shorten a pending deadline to before the rule takes effect?** Some offices would give a grace period. None is assumed, since a date that's too early does less harm than one that's too late. The reasoning points it out.
-- **From where does an extension in months count?** From the period's start, if the period is in months too: 3 months from 30 November end on 28 February, and a month's extension ends on 30 March. An office that counts from the 28th would end two days sooner.
-- **Should a version that takes effect next month count today?** It does, as soon as it's entered. If the deadline is then met before the effective date, it was never pending, and goes back to the earlier version. So a filing that's made by the ordinary date shown can turn out to be in the extension. That may cost a fee. The deadlines that follow it go back too, and are flagged if that makes them earlier. One that has its dates only from such a version can go back to before the filing.
-- **Should a new rule reopen a later link that has already run out?** It doesn't. If a version lengthens a response that's in its extension, evidence that was due before the version takes effect stays due on its old date.
 - **Should a deadline that stops applying be flagged?** It isn't. So if a clerk corrects a notice from 2026 to 2016 by mistake, and no version reaches that far back, or voids the wrong notice, the chain leaves the worklist and its attorney isn't told. A flag would tell them, at the cost of an acknowledgement for each deadline that a void or a repeal ends.
 - **May one filing meet several links of a chain?** It does, if their rules name its kind, however early it's made. So if two renewal fees are both `met_by` "fee", the first payment meets the second as well. For now, give each its own kind of filing.
 
@@ -20,12 +14,18 @@
 7. Only supervisors change the rules, and attorneys don't change the record of notices and filings.
 
 ## Other rules that a user would notice
+- A version has one of three terms: `new_cases` (cases opened on or after its effective date), `new_events` (notices and filings dated on or after it, in any case) and `pending` (those, and also deadlines still pending on that date).
+- A deadline is pending on a date if it wasn't met before it, and its last extendable date as it stood until then isn't before it. So one that's in its extension is pending. It's then pending for every version of that date, wherever the first of them moves it.
+- There's no grace period: a version may shorten a pending deadline to before its effective date. The reasoning points that out.
+- A version counts as soon as it's entered, even if it isn't in effect yet. If the deadline is then met before the effective date, it was never pending, and goes back to the earlier version. The deadlines that follow it go back too, and each is flagged if that makes it earlier.
+- When `pending` versions that take effect after the chain's event move either date of an open deadline later, directly or through an earlier link, its reasoning has a "Take care" line. That gives their effective date, and the two dates by which an earlier filing is judged. There's a line for each of the latest five such days, whatever today's date is.
+- A change of wording alone is no revision.
 - The versions of all a chain's rules go in order of effective date, then of their rules, and then of entry. The latest one whose terms reach a deadline governs it.
 - Every link of a chain is judged by the date of the notice or filing at the chain's head, and not by its own start.
 - A `pending` version with no earlier deadline to change, as for a new rule, applies if its own last extendable date isn't before its effective date. It also applies to a link that has nothing to count from on that date.
 - If no version governs, or a repeal does, or the event is void, the deadline is `not_applicable`, and so are those that follow it, unless the repeal spares them. The case shows why, and the worklist leaves it out unless it's flagged.
-- A deadline counts from the one that it follows after closures have moved that, and moves with it. But a version spares a later link that was met or had run out before its effective date, and the reasoning says so. A link stands whether or not the one that it follows is met.
-- An extension in another unit than its period counts from the period's end, before closures.
+- A deadline counts from the one that it follows after closures have moved that, and moves with it. But a version spares a later link that was met or had run out before its effective date, and the reasoning says so. So a link that has run out isn't reopened. A link stands whether or not the one that it follows is met.
+- An extension in its period's own unit counts from the period's start: 3 months from 30 November end on 28 February, and a month's extension ends on 30 March. One in another unit counts from the period's end, before closures.
 - Closures and the weekend apply to all dates, past ones too.
 - A filing meets the deadlines, in the chain of the event that it responds to, whose rule names its kind. The earliest such filing counts, unless it's dated before that event. Extension requests and fees aren't tracked.
 - A filing can't be dated in the future, going by the easternmost time zone. A notice can.
