@@ -1,0 +1,91 @@
+// The owner's worked examples, in an office with two chains: a response and the evidence that
+// follows it, and two renewals that are both met by a fee.
+import json
+import keys
+import server/scenarios
+import ./firm { Firm, admin, case_body, created, enter_rule, hire, version_body, with_server }
+
+with scenarios
+with Keys, KeyChecks = firm.server_keys()
+
+fn after_event(kind: Str) -> Text {
+  json.object().put("type", "event").put("kind", kind).finish()
+}
+
+// Returns the office's first case.
+fn set_up() -> Firm {
+  (office, ann, clerk) = (firm.add_office(), hire("ann", "attorney"), hire("cal", "clerk"))
+  for (code, category) in [
+    ("action", "notice"),
+    ("grant", "notice"),
+    ("evidence", "filing"),
+    ("fee", "filing"),
+  ] {
+    kind = json.object().put("code", code).put("category", category).finish()
+    _ = created(admin().post("/offices/{office}/event-kinds", kind))
+  }
+
+  three_and_three = version_body("2020-01-01", "new_events", 3, 3)
+  respond =
+    created(enter_rule(office, "respond", after_event("action"), "response", three_and_three))
+  after_ordinary: Text = `{"type":"deadline","rule":"respond","anchor":"ordinary_date"}`
+  for (code, trigger, met_by, months) in [
+    ("support", after_ordinary, "evidence", 1),
+    ("renew_1", after_event("grant"), "fee", 12),
+    ("renew_2", after_event("grant"), "fee", 24),
+  ] {
+    terms = version_body("2020-01-01", "new_events", months)
+    _ = created(enter_rule(office, code, trigger, met_by, terms))
+  }
+
+  case = created(clerk.client.post("/cases", case_body(office, "P-1", "2024-01-05", ann.id)))
+  Firm { office, respond, case, ann, clerk }
+}
+
+// The rule of each deadline on Ann's worklist.
+fn worklist(ours: Firm, query: Str = "") -> List<Text> {
+  reply = ours.ann.client.get("/worklist{query}")
+  List.filled_by(reply.int_at("items.size"), at => reply.text_at("items.{at}.rule"))
+}
+
+fn moved_from(ours: Firm, at: Int) -> Text {
+  reply = ours.ann.client.get("/cases/{ours.case}/deadlines")
+  ["ordinary_on", "last_extendable_on"]
+    .map(field => reply.text_at("items.{at}.moved_from.{field}"))
+    .join(" ")
+}
+
+// ## A deadline that stops applying
+
+test "a slip of the year leaves the chain flagged and on the worklist" {
+  with_server(() => {
+    ours = set_up()
+    action = created(ours.record("action", "2026-11-16"))
+    expect ours.correct(action, "2016-11-16").body == `{"id":1,"revised":2,"moved_earlier":0}`
+    expect ours.docket()
+      == ["respond not_applicable null null null !", "support not_applicable null null null !"]
+    expect worklist(ours) == ["respond", "support"]
+    expect worklist(ours, "?due_by=2020-01-01") == ["respond", "support"]
+    expect moved_from(ours, 0) == "2027-02-16 2027-05-17"
+    expect moved_from(ours, 1) == "2027-03-16 2027-03-16"
+
+    expect ours.ann.decide("acknowledge", 2, 2).status() == 204
+    expect worklist(ours) == ["respond"]
+    _ = ours.correct(action, "2026-11-16")
+    expect ours.docket()
+      == ["respond open 1 2027-02-16 2027-05-17 !", "support open 1 2027-03-16 2027-03-16"]
+  })
+}
+
+test "a void flags what was still to do, and not what was met" {
+  with_server(() => {
+    ours = set_up()
+    action = created(ours.record("action", "2026-11-16"))
+    _ = created(ours.record("response", "2026-12-01", action))
+    expect ours.docket()[0] == "respond met 1 2027-02-16 2027-05-17"
+    _ = ours.void(action)
+    expect ours.docket()
+      == ["respond not_applicable null null null", "support not_applicable null null null !"]
+    expect worklist(ours) == ["support"]
+  })
+}
