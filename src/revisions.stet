@@ -104,6 +104,14 @@ pub fn updates(
     }
   }
 
+  // Nor does a row leave the worklist, unless it's been met in time.
+  claim every update in result {
+    before = standing_in(stored, event_id, update.row.rule_id)
+    if before.dates is not none and before.is_on_worklist() {
+      update.row.is_on_worklist or update.row.status is :met | :met_in_extension
+    }
+  }
+
   ruling = chains.derive(office, chain, source)
   var changed = List<Update>()
   for at, rule in chain.rules {

@@ -75,6 +75,11 @@ pub fn Standing.revised(self, outcome: Outcome) -> Standing {
   claim result.status == outcome.status and result.version == outcome.version
   claim result.dates == if outcome.dates is none { @dates } else { outcome.dates }
 
+  // No recalculation takes a deadline off the worklist, unless a filing met it in time.
+  claim if @dates is not none and @is_on_worklist() {
+    result.is_on_worklist() or result.status is :met | :met_in_extension
+  }
+
   // Either date moving earlier raises the flag. Nothing else does, and no recalculation lowers it.
   claim result.is_flagged()
     == (@is_flagged()
@@ -147,6 +152,11 @@ pub fn Standing.decided(self, decision: Decision, review: Review, responsible_id
       and @is_flagged()
       and review == Review { attorney_id: responsible_id, revision: @revision } {
     succeeds
+  }
+
+  // An open deadline stays on the worklist through any decision but its dismissal.
+  claim if succeeds and @status is :open | :filed_late and not @is_dismissed {
+    result.is_on_worklist() or decision is :dismiss
   }
 
   // A decision changes the flag or the dismissal, and nothing else but dates that aren't shown.
