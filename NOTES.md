@@ -1,7 +1,6 @@
 # Notes
 
 ## Open questions about the spec
-- **Should a deadline that stops applying be flagged?** It isn't. So if a clerk corrects a notice from 2026 to 2016 by mistake, and no version reaches that far back, or voids the wrong notice, the chain leaves the worklist and its attorney isn't told. A flag would tell them, at the cost of an acknowledgement for each deadline that a void or a repeal ends.
 - **May one filing meet several links of a chain?** It does, if their rules name its kind, however early it's made. So if two renewal fees are both `met_by` "fee", the first payment meets the second as well. For now, give each its own kind of filing.
 
 ## Rules that must always hold
@@ -10,7 +9,7 @@
 3. The last extendable date is never before the ordinary date.
 4. A deadline that moves earlier stays flagged, and on the worklist, until the responsible attorney acknowledges the dates that it has now.
 5. No deadline is stale: once a change is answered, every deadline that depends on it has been recalculated.
-6. An open deadline never leaves the worklist unless a filing met it in time, it no longer applies, or its attorney dismissed it.
+6. An open deadline leaves the worklist only because a filing met it in time, or its responsible attorney acknowledged that it no longer applies, or dismissed it.
 7. Only supervisors change the rules, and attorneys don't change the record of notices and filings.
 
 ## Other rules that a user would notice
@@ -32,6 +31,7 @@
 - A void event can't be corrected or restored. To mend a kind or a `responds_to`, void the event and record it again.
 - A rule's trigger and `met_by` never change. To replace a rule, repeal it or withdraw its versions, and add one with another code.
 - A deadline is flagged if either of its dates moves earlier, even if it's met. The flag stays if it moves back. A new deadline isn't flagged, but one that stops applying and comes back earlier is.
+- A deadline that's open or filed late, and isn't dismissed, is flagged when it becomes `not_applicable`, for any cause. `moved_from` has the dates that it had, unless it's already flagged. That doesn't count in `moved_earlier`. One that's already stored as `not_applicable` gets no such flag.
 - Acknowledging a deadline that doesn't apply accepts no dates, since it shows none. It's flagged again if it comes back earlier than it was before the flag. Such an acknowledgement may be a revision of its own.
 - When a case is reassigned, its flags are the new attorney's to acknowledge.
 - A missed deadline stays `open`. It, or one that was `filed_late`, is on the worklist until its attorney dismisses it. A dismissal ends at the deadline's next revision, and doesn't hide a flag.

@@ -98,7 +98,7 @@ Every route but /healthz takes a bearer token. Everyone in the firm may read eve
 - A version's `transition` is `new_cases` (cases opened from its effective date on), `new_events` (notices and filings from then on, in any case) or `pending` (those, and deadlines still pending then).
 - A trigger's `anchor` is `ordinary_date` or `last_extendable_date`.
 - A deadline's `status` is `open`, `met`, `met_in_extension`, `filed_late` or `not_applicable`.
-- A write that recalculates answers with its subject's `id`, and how many deadlines were `revised` and `moved_earlier`.
+- A write that recalculates answers with its subject's `id`, and how many deadlines were `revised` and `moved_earlier`. A deadline that stops applying may be flagged, but hasn't moved earlier.
 - A list has `items`, at most 100 or `limit`. If it has a `next`, pass that as `after`.
 - A write that's repeated with the same `idempotency-key` header is done once, except that a repeated request for a token gets a new one.
 
@@ -112,7 +112,7 @@ Every route but /healthz takes a bearer token. Everyone in the firm may read eve
 - The earliest filing of the right kind, not dated before its event, decides the status: `met` by the ordinary date, `met_in_extension` by the last extendable date, `filed_late` after that, and `open` if there's none.
 - A filing by the last extendable date that's shown is never late, even if it changes which versions govern this link and the earlier ones. This leaves out a filing from before the case was opened, and a later link that has dates only because of a version that isn't in effect yet.
 - For each event that a recalculation goes through, the rows that it picks to save bring every deadline of the chain to that status, version and pair of dates. A deadline is shown with what its row holds.
-- Revising a deadline flags it if either date moves earlier, and never lowers a flag. `moved_from` has the dates from just before the flag was raised. Of the attorney's decisions, only an acknowledgement lowers it, by the responsible attorney and of the current revision. It accepts earlier dates only if the deadline shows them.
+- Revising a deadline flags it if either date moves earlier, or if it stops applying while it's open or filed late and not dismissed. It never lowers a flag, and takes a deadline off the worklist only if that's been met in time. `moved_from` has the dates from just before the flag was raised. Of the attorney's decisions, only an acknowledgement lowers it, by the responsible attorney and of the current revision. It accepts earlier dates only if the deadline shows them.
 - A deadline is marked for the worklist exactly when it's flagged, or is open or filed late and hasn't been dismissed. A revision ends a dismissal.
 
 Those proofs stop at the SQL. That the right rows are loaded, with one day's versions in order, and that the results are saved, is only tested.
@@ -121,7 +121,7 @@ Those proofs stop at the SQL. That the right rows are loaded, with one day's ver
 
 **Checked by the database as it runs, whoever writes:**
 - A deadline that's flagged, or that's open or filed late and not dismissed, can't be marked off the worklist.
-- An update can't change a status, a version or a date without a new revision, or move a date earlier without a flag.
+- An update can't change a status, a version or a date without a new revision, or move a date earlier without a flag. Nor can it make a deadline `not_applicable` without one, if that's open or filed late and not dismissed.
 - An update can't lower a flag or dismiss a deadline unless the history has that decision, by the responsible attorney and of the current revision.
 - An entry in the history can't be updated or deleted, and a deadline that has one can't be deleted.
 

@@ -267,5 +267,13 @@ pub Migrations is db.Schema {
           check (id <> 1 or token_hash is null)
         """,
     ),
+    db_rules.on_update(
+      "ceasing_to_apply_is_flagged",
+      "deadline",
+      """
+        new.status <> 'not_applicable' or new.moved_from_ordinary_on is not null
+          or old.is_dismissed or old.status in ('met', 'met_in_extension', 'not_applicable')
+        """,
+    ),
   ]
 }

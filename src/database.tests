@@ -17,6 +17,7 @@ type Mischief =
   | hide_flag
   | hide_open
   | hide_late
+  | end_unflagged
   | dismiss
   | stay_dismissed
   | erase_deadline
@@ -48,6 +49,7 @@ fn commit(mischief: Mischief, signed: Signature? = none) {
       :hide_flag => "update {deadlines} set is_on_worklist = false where id = 1"
       :hide_open => "update {deadlines} set is_on_worklist = false where id = 2"
       :hide_late => "update {deadlines} set revision = revision + 1, status = 'filed_late', is_on_worklist = false where id = 2"
+      :end_unflagged => "update {deadlines} set revision = revision + 1, status = 'not_applicable', is_on_worklist = false where id = 2"
       :dismiss => "update {deadlines} set is_dismissed = true where id = 1"
       :stay_dismissed => "update {deadlines} set revision = revision + 1, last_extendable_on = last_extendable_on + 2 where id = 1"
       :erase_deadline => "delete from {deadlines} where id = 2"
@@ -99,6 +101,7 @@ test "the database keeps an outstanding deadline on the worklist" {
     ann = with_one_flag().ann
     expect refusal(:hide_open) == "outstanding_is_on_worklist"
     expect refusal(:hide_late) == "outstanding_is_on_worklist"
+    expect refusal(:end_unflagged) == "ceasing_to_apply_is_flagged"
     expect refusal(:erase_deadline) == "foreign_key"
     expect refusal(:dismiss) == "decision_needs_its_attorney"
 

@@ -43,7 +43,7 @@ test "a filing meets only the deadline of the notice that it responds to, until 
     _ = ours.void(filing)
     expect ours.docket()[0] == "respond open 1 2027-01-01 2027-04-01"
     _ = ours.void(first)
-    expect ours.docket()[0] == "respond not_applicable null null null"
+    expect ours.docket()[0] == "respond not_applicable null null null !"
   })
 }
 

@@ -188,7 +188,8 @@ fn Deadline.revise(edit self, line: Line, cause: Str) -> Entry? {
 
   moved_earlier = (@latest, line.due) is (some(was), some(due))
     and (due.ordinary < was.ordinary or due.last < was.last)
-  if moved_earlier { @moved_from = @moved_from else @latest }
+  stops_applying = @is_outstanding() and line.status == "not_applicable"
+  if moved_earlier or stops_applying { @moved_from = @moved_from else @latest }
   @latest = line.due else @latest
   @line = line
   @revision += 1

@@ -1,5 +1,5 @@
-// How a deadline changes over its life: its revisions, the flag that it gets when it moves earlier,
-// and what its attorney may do about it.
+// How a deadline changes over its life: its revisions, the flag that it gets when it moves earlier
+// or stops applying, and what its attorney may do about it.
 import json { Json }
 import time { Date }
 import ./chains { Status }
@@ -24,7 +24,7 @@ pub data Standing {
   // While it doesn't apply, these are the dates that it's flagged for coming back earlier than.
   dates: Dates?,
 
-  // The flag, which holds the dates from before the first move that hasn't been acknowledged.
+  // The flag, which holds the dates from before the first change that hasn't been acknowledged.
   moved_from: Dates?,
   is_dismissed: Bool,
 }
@@ -45,6 +45,8 @@ pub fn Standing.current_dates(self) -> Dates? {
 
 pub fn Standing.is_flagged(self) -> Bool { @moved_from is not none }
 
+fn Standing.is_outstanding(self) -> Bool { @status is :open | :filed_late and not @is_dismissed }
+
 pub fn Standing.is_on_worklist(self) -> Bool {
   claim if @moved_from is not none { result }
   claim if @status is :open | :filed_late and not @is_dismissed { result }
@@ -52,7 +54,7 @@ pub fn Standing.is_on_worklist(self) -> Bool {
   // Nothing else clutters it.
   claim if result and @moved_from is none { @status is :open | :filed_late and not @is_dismissed }
 
-  @is_flagged() or (not @is_dismissed and @status is not :met | :met_in_extension | :not_applicable)
+  @is_flagged() or @is_outstanding()
 }
 
 pub fn Standing.moves_earlier(self, outcome: Outcome) -> Bool {
@@ -80,13 +82,18 @@ pub fn Standing.revised(self, outcome: Outcome) -> Standing {
     result.is_on_worklist() or result.status is :met | :met_in_extension
   }
 
-  // Either date moving earlier raises the flag. Nothing else does, and no recalculation lowers it.
+  // Either date moving earlier raises the flag, and so does ceasing to apply while it's still to be
+  // dealt with. Nothing else does, and no recalculation lowers it.
   claim result.is_flagged()
     == (@is_flagged()
       or (@dates is some(before)
         and result.dates is some(after)
         and not (before.ordinary_on <= after.ordinary_on
-          and before.last_extendable_on <= after.last_extendable_on)))
+          and before.last_extendable_on <= after.last_extendable_on))
+      or (@dates is not none
+        and @status is :open | :filed_late
+        and not @is_dismissed
+        and outcome.status is :not_applicable))
 
   // The flag holds the dates that the deadline had just before it was raised, however often they
   // move again.
@@ -111,12 +118,13 @@ pub fn Standing.revised(self, outcome: Outcome) -> Standing {
   is_same = outcome.status == @status and outcome.version == @version and dates == @dates
   if is_same and @revision > 0 { return self }
 
+  needs_flag = @moves_earlier(outcome) or (@is_outstanding() and outcome.status is :not_applicable)
   Standing {
     revision: @revision + 1,
     status: outcome.status,
     version: outcome.version,
     dates,
-    moved_from: if not @is_flagged() and @moves_earlier(outcome) { @dates } else { @moved_from },
+    moved_from: if needs_flag and not @is_flagged() { @dates } else { @moved_from },
     is_dismissed: false,
   }
 }
@@ -187,7 +195,7 @@ pub fn Standing.decided(self, decision: Decision, review: Review, responsible_id
       Standing { ..self, revision, dates, moved_from: none }
     }
     :dismiss => {
-      if @is_dismissed or @status is not :open | :filed_late { fail Refusal.not_outstanding }
+      if not @is_outstanding() { fail Refusal.not_outstanding }
       Standing { ..self, is_dismissed: true }
     }
     :restore => {

@@ -33,8 +33,30 @@ test "a shorter extension is flagged, even if the ordinary date moves later" {
 }
 
 test "a deadline that goes away and comes back earlier is flagged" {
-  expect after([due("2027-06-01"), gone, due("2027-05-01")]).is_flagged()
-  expect not after([due("2027-06-01"), gone, due("2027-06-01")]).is_flagged()
+  away = after([due("2027-06-01"), gone]).after_deciding(:acknowledge)
+  expect away.revised(due("2027-05-01")).is_flagged()
+  expect not away.revised(due("2027-06-01")).is_flagged()
+}
+
+test "a deadline that goes away is flagged, unless it was met or dismissed" {
+  status = each(Status.open, :filed_late, :met, :met_in_extension)
+  standing = after([Outcome { ..due("2027-06-01"), status }])
+  if status is :open | :filed_late {
+    expect standing.revised(gone).moved_from == standing.dates
+    expect not standing.after_deciding(:dismiss).revised(gone).is_on_worklist()
+  } else {
+    expect not standing.revised(gone).is_on_worklist()
+  }
+}
+
+test "a flag keeps its dates when the deadline goes away" {
+  expect after([due("2027-06-01"), due("2027-05-01"), gone]).moved_from == due("2027-06-01").dates
+}
+
+test "a deadline that's stored as not applicable, with no flag, doesn't get one" {
+  stored = Standing { ..after([due("2027-06-01"), gone]), moved_from: none }
+  expect stored.revised(gone) == stored
+  expect not stored.revised(Outcome { ..gone, version: 2 }).is_flagged()
 }
 
 test "an acknowledgement of an old revision, or by someone else, is refused" {
