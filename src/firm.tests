@@ -181,6 +181,12 @@ pub fn Firm.record(self, kind: Str, date: Str, responds_to: Int? = none) -> Repl
   @clerk.client.post("/cases/{@case}/events", body.finish())
 }
 
+// Records a filing that names the rules whose deadlines it meets.
+pub fn Firm.file(self, kind: Str, date: Str, responds_to: Int?, meets: [Text]) -> Reply {
+  body = json.object().put("kind", kind).put("date", date).put("responds_to", responds_to)
+  @clerk.client.post("/cases/{@case}/events", body.put("meets", meets).finish())
+}
+
 pub fn Firm.correct(self, event_id: Int, date: Str) -> Reply {
   body = json.object().put("date", date).put("reason", "misread the stamp")
   @clerk.client.post("/events/{event_id}/corrections", body.finish())

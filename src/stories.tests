@@ -89,3 +89,41 @@ test "a void flags what was still to do, and not what was met" {
     expect worklist(ours) == ["support"]
   })
 }
+
+// ## One kind of filing for two rules
+
+test "a fee has to say which renewal it pays, and meets only that" {
+  with_server(() => {
+    ours = set_up()
+    (grant, events) = (created(ours.record("grant", "2025-06-16")), "/cases/{ours.case}/events")
+    refusal = ours.record("fee", "2026-06-01", grant)
+    expect refusal.status() == 400 and refusal.text_at("field") == "meets"
+    expect refusal.text_at("error").contains("renew_1, renew_2")
+    expect ours.ann.client.get(events).int_at("items.size") == 1
+
+    _ = created(ours.file("fee", "2026-06-01", grant, ["renew_1"]))
+    expect ours.ann.client.get(events).json_at("items.0.meets") == "null"
+    expect ours.ann.client.get(events).json_at("items.1.meets") == `["renew_1"]`
+    expect ours.docket()
+      == ["renew_1 met 1 2026-06-16 2026-06-16", "renew_2 open 1 2027-06-16 2027-06-16"]
+    expect worklist(ours) == ["renew_2"]
+  })
+}
+
+test "a fee may pay both renewals, but nothing outside its event's chain" {
+  with_server(() => {
+    ours = set_up()
+    grant = created(ours.record("grant", "2025-06-16"))
+    for refusal in [
+      ours.file("fee", "2026-06-01", grant, []),
+      ours.file("fee", "2026-06-01", grant, ["respond"]),
+      ours.file("fee", "2026-06-01", none, ["renew_1"]),
+    ] {
+      expect refusal.status() == 400 and refusal.text_at("field") == "meets"
+    }
+
+    _ = created(ours.file("fee", "2026-06-01", grant, ["renew_1", "renew_2"]))
+    expect ours.docket()
+      == ["renew_1 met 1 2026-06-16 2026-06-16", "renew_2 met 1 2027-06-16 2027-06-16"]
+  })
+}
