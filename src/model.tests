@@ -26,12 +26,15 @@ data Draft { when: When, reach: Reach, period: Length, extension: Length }
 type Filed = response | petition
 type Trigger = notice | filing(Filed) | ordinary_date(u8) | last_extendable_date(u8)
 
+// Which rules a filing names: none, or of those that it could meet one or any few, or any rule.
+type Naming = unsaid | one(u8) | few(u8) | stray(u8)
+
 type Slip = other_attorney | old_revision
 
 // A u8 picks one of the things that there are by then.
 type Action =
   | notice(u8, When)
-  | filing(u8, Filed, When)
+  | filing(u8, Filed, When, Naming)
   | correct(u8, When)
   | void(u8)
   | reopen(u8, When)
@@ -127,9 +130,35 @@ fn Run.law(edit self, draft: Draft, number: Int) -> Law {
   }
 }
 
-fn Run.record(edit self, case: Int, kind: Str, date: Date, answers: Int?) {
-  reply = Firm { ..copy @ours, case: @model.cases[case].id }.record(kind, "{date}", answers)
-  @model.papers.push(Paper { id: created(reply), case, kind, date, answers })
+fn Run.meets(self, kind: Str, answers: Int?, naming: Naming) -> List<Text>? {
+  choices = @model.could_meet(kind, answers)
+  var codes = List<Text>()
+  match naming {
+    :one(pick) if not choices.is_empty() => codes.push(choices[among(pick, choices.size)])
+    :unsaid | :one(_) => return none
+    :few(bits) => for at, code in choices {
+      if ((Int(bits) >> (at % 8)) & 1) == 1 { codes.push(code) }
+    }
+    :stray(pick) => codes.push(@model.rules[among(pick, @model.rules.size)].code)
+  }
+
+  codes
+}
+
+fn Run.record(edit self, case: Int, kind: Str, date: Date, answers: Int?, naming: Naming) {
+  (ours, meets) =
+    (Firm { ..copy @ours, case: @model.cases[case].id }, @meets(kind, answers, naming))
+  reply = match meets {
+    some(codes) => ours.file(kind, "{date}", answers, codes)
+    none => ours.record(kind, "{date}", answers)
+  }
+
+  if not @model.takes(kind, answers, meets) {
+    expect reply.status() == 400 and reply.text_at("field") == "meets"
+    return
+  }
+
+  @model.papers.push(Paper { id: created(reply), case, kind, date, answers, meets })
   @settle(reply, 201, "event_recorded")
 }
 
@@ -200,11 +229,11 @@ const weekdays: [Str] = [
 fn Run.act(edit self, action: Action) {
   match action {
     :notice(pick, when) =>
-      @record(among(pick, @model.cases.size), "office_action", @date(when), none)
-    :filing(pick, kind, when) => {
+      @record(among(pick, @model.cases.size), "office_action", @date(when), none, :unsaid)
+    :filing(pick, kind, when, naming) => {
       answered = copy @model.papers[among(pick, @model.papers.size)]
       answers = if answered.is_void { none } else { some(answered.id) }
-      @record(answered.case, kind.name, min(@date(when), today), answers)
+      @record(answered.case, kind.name, min(@date(when), today), answers, naming)
     }
     :correct(pick, when) => {
       date = @date(when)
@@ -453,7 +482,8 @@ fn Run.compare_lists(self, due_by: Date) {
 }
 
 // Two cases are in one office, and a third is in another. Each office has a rule for its notices.
-// In the first, another rule follows that one, and a response sets off a chain of its own.
+// In the first, another rule follows that one, a third is met by a response too, and a response
+// sets off a chain of its own.
 fn first_run() -> Run {
   attorneys = ["ann", "bo"].map(name => firm.hire(name, "attorney"))
   clerk = firm.hire("cal", "clerk")
@@ -472,6 +502,7 @@ fn first_run() -> Run {
     (0, :last_extendable_date(0), :petition, :months(0), :absent),
     (0, :filing(:response), :petition, :days(29), :months(0)),
     (1, :notice, :response, :months(2), :days(9)),
+    (0, :notice, :response, :months(3), :absent),
   ] {
     law = run.law(Draft { when: :on(0), reach: :new_events, period, extension }, 1)
     run.add_rule(office, trigger, met_by, Law {

@@ -31,7 +31,16 @@ pub data Office { id: Int, weekend: List<Int> = [6, 7], shuts: List<Shut> = [] }
 
 pub data Case { id: Int, office: Int, opened_on: Date, attorney_id: Int }
 
-pub data Paper { id: Int, case: Int, kind: Text, date: Date, answers: Int?, is_void: Bool = false }
+// `meets` has the codes of rules.
+pub data Paper {
+  id: Int,
+  case: Int,
+  kind: Text,
+  date: Date,
+  answers: Int?,
+  meets: List<Text>?,
+  is_void: Bool = false,
+}
 
 // ## What it comes to
 
@@ -111,6 +120,7 @@ fn Model.filed(self, rule: Rule, head: Paper) -> List<Date> {
   @papers
     .filter(paper => paper.answers == head.id and not paper.is_void and paper.date >= head.date)
     .filter(paper => paper.kind == rule.met_by)
+    .filter(paper => paper.meets?.has(rule.code) else true)
     .map(paper => paper.date)
 }
 
@@ -223,6 +233,23 @@ pub fn Model.settle(edit self, cause: Str) -> Tally {
   }
 
   tally
+}
+
+// ## The clerks
+
+// The codes of the rules that a filing of this kind could meet, if it answers that paper.
+pub fn Model.could_meet(self, kind: Str, answers: Int?) -> List<Text> {
+  head = @papers.first_where(paper => paper.id == answers) else return []
+  @rules
+    .filter(rule => rule.office == @cases[head.case].office and rule.kind == head.kind)
+    .filter(rule => rule.met_by == kind)
+    .map(rule => rule.code)
+}
+
+pub fn Model.takes(self, kind: Str, answers: Int?, meets: List<Text>?) -> Bool {
+  choices = @could_meet(kind, answers)
+  codes = meets else return choices.size < 2
+  codes.size > 0 and codes.all(code => choices.has(code))
 }
 
 // ## The attorneys
