@@ -1,7 +1,7 @@
 # Notes
 
 ## Open questions about the spec
-- **May one filing meet several links of a chain?** It does, if their rules name its kind, however early it's made. So if two renewal fees are both `met_by` "fee", the first payment meets the second as well. For now, give each its own kind of filing.
+None.
 
 ## Rules that must always hold
 1. A new rule never changes a deadline unless its transition terms reach that deadline, even by way of the one that it follows.
@@ -11,6 +11,7 @@
 5. No deadline is stale: once a change is answered, every deadline that depends on it has been recalculated.
 6. An open deadline leaves the worklist only because a filing met it in time, or its responsible attorney acknowledged that it no longer applies, or dismissed it.
 7. Only supervisors change the rules, and attorneys don't change the record of notices and filings.
+8. A filing never meets a deadline that its `meets` leaves out.
 
 ## Other rules that a user would notice
 - A version has one of three terms: `new_cases` (cases opened on or after its effective date), `new_events` (notices and filings dated on or after it, in any case) and `pending` (those, and also deadlines still pending on that date).
@@ -26,10 +27,10 @@
 - A deadline counts from the one that it follows after closures have moved that, and moves with it. But a version spares a later link that was met or had run out before its effective date, and the reasoning says so. So a link that has run out isn't reopened. A link stands whether or not the one that it follows is met.
 - An extension in its period's own unit counts from the period's start: 3 months from 30 November end on 28 February, and a month's extension ends on 30 March. One in another unit counts from the period's end, before closures.
 - Closures and the weekend apply to all dates, past ones too.
-- A filing meets the deadlines, in the chain of the event that it responds to, whose rule names its kind. The earliest such filing counts, unless it's dated before that event. Extension requests and fees aren't tracked.
+- A filing meets the deadlines, in the chain of the event that it responds to, whose rule names its kind. If it has `meets`, it meets only the rules listed there, and counts for nothing for the others, even in judging what's pending. The earliest such filing counts, unless it's dated before that event. Extension requests and fees aren't tracked.
 - A filing can't be dated in the future, going by the easternmost time zone. A notice can.
-- A void event can't be corrected or restored. To mend a kind or a `responds_to`, void the event and record it again.
-- A rule's trigger and `met_by` never change. To replace a rule, repeal it or withdraw its versions, and add one with another code.
+- A void event can't be corrected or restored. To mend a kind, a `responds_to` or a `meets`, void the event and record it again.
+- A rule's code, trigger and `met_by` never change. To replace a rule, repeal it or withdraw its versions, and add one with another code.
 - A deadline is flagged if either of its dates moves earlier, even if it's met. The flag stays if it moves back. A new deadline isn't flagged, but one that stops applying and comes back earlier is.
 - A deadline that's open or filed late, and isn't dismissed, is flagged when it becomes `not_applicable`, for any cause. `moved_from` has the dates that it had, unless it's already flagged. That doesn't count in `moved_earlier`. One that's already stored as `not_applicable` gets no such flag.
 - Acknowledging a deadline that doesn't apply accepts no dates, since it shows none. It's flagged again if it comes back earlier than it was before the flag. Such an acknowledgement may be a revision of its own.

@@ -86,7 +86,7 @@ Every route but /healthz takes a bearer token. Everyone in the firm may read eve
 | | `PUT /cases/:id/attorney` | `attorney_id` |
 | Clerk or supervisor | `POST /cases` | `office_id`, `reference`, `title`, `opened_on`, `attorney_id` |
 | | `PUT /cases/:id/opened-on` | `opened_on` |
-| | `POST /cases/:id/events` | `kind`, `date`, an optional `note`, and for a filing that's to meet a deadline, `responds_to`: the deadline's `event_id` |
+| | `POST /cases/:id/events` | `kind`, `date`, an optional `note`, and for a filing that's to meet a deadline, `responds_to`: the deadline's `event_id`, with an optional `meets` |
 | | `POST /events/:id/corrections` | `date`, `reason` |
 | | `POST /events/:id/void` | `reason` |
 | The case's attorney | `POST /deadlines/:id/acknowledge`, `/dismiss` or `/restore` | `revision`, and a `note`, which a dismissal needs |
@@ -96,6 +96,8 @@ Every route but /healthz takes a bearer token. Everyone in the firm may read eve
 | | `GET /accounts`, `/offices`, an office's `/event-kinds`, `/closures` and `/rules`, and `/rules/:id/versions` | |
 
 - A version's `transition` is `new_cases` (cases opened from its effective date on), `new_events` (notices and filings from then on, in any case) or `pending` (those, and deadlines still pending then).
+- A filing's `meets` lists the codes of the rules whose deadlines it meets. Each has to be in the chain of the event that it responds to, with the filing's kind as its `met_by`. The list can't be empty, and is needed if two or more of that chain's rules name the kind, whether or not they apply. A case's events show it, or null.
+- **A filing that's stored without `meets` meets every rule of that chain that names its kind, even one that's added later.** So an older fee may still have met two renewals. To narrow it, void it and record it again with `meets`.
 - A trigger's `anchor` is `ordinary_date` or `last_extendable_date`.
 - A deadline's `status` is `open`, `met`, `met_in_extension`, `filed_late` or `not_applicable`.
 - A write that recalculates answers with its subject's `id`, and how many deadlines were `revised` and `moved_earlier`. A deadline that stops applying may be flagged, but hasn't moved earlier.
@@ -109,7 +111,7 @@ Every route but /healthz takes a bearer token. Everyone in the firm may read eve
 - The version that governs is the latest whose transition terms reach the deadline, and "pending" is judged by the last extendable date. A version that takes effect after both the case's opening and the chain's event governs only if it says `pending`.
 - A version changes a deadline's dates only if its terms reach that very deadline. So once a deadline has been met or has run out, no version that takes effect after that, and after the case's opening, changes it, even by way of an earlier link.
 - Adding or withdrawing a version whose terms don't reach a deadline leaves the dates, the status and the governing version of every link in that chain as they were.
-- The earliest filing of the right kind, not dated before its event, decides the status: `met` by the ordinary date, `met_in_extension` by the last extendable date, `filed_late` after that, and `open` if there's none.
+- A filing never meets a deadline that its `meets` leaves out. Of the others of the right kind, the earliest that isn't dated before its event decides the status: `met` by the ordinary date, `met_in_extension` by the last extendable date, `filed_late` after that, and `open` if there's none.
 - A filing by the last extendable date that's shown is never late, even if it changes which versions govern this link and the earlier ones. This leaves out a filing from before the case was opened, and a later link that has dates only because of a version that isn't in effect yet.
 - For each event that a recalculation goes through, the rows that it picks to save bring every deadline of the chain to that status, version and pair of dates. A deadline is shown with what its row holds.
 - Revising a deadline flags it if either date moves earlier, or if it stops applying while it's open or filed late and not dismissed. It never lowers a flag, and takes a deadline off the worklist only if that's been met in time. `moved_from` has the dates from just before the flag was raised. Of the attorney's decisions, only an acknowledgement lowers it, by the responsible attorney and of the current revision. It accepts earlier dates only if the deadline shows them.
@@ -130,7 +132,7 @@ The database doesn't check that a status or a date is the right one, or who real
 **Only tested:**
 - That every change recalculates all that it affects, and what the worklist and the history list. Generated actions on two offices are compared with a slow model (src/model.tests).
 - That a deadline which is pending on a day ends up under its rule's last version of that day. Drawn chains are tried (src/chain_harms.tests).
-- That writes take turns. Every two of 14 kinds of write are overlapped, with the second beginning at each of the first's trips to the database (src/races.tests). For more than two at once, only about ten orders of four writes are tried, and a burst of notices during a rule change.
+- That writes take turns. Every two of 15 kinds of write are overlapped, with the second beginning at each of the first's trips to the database (src/races.tests). For more than two at once, only about ten orders of four writes are tried, and a burst of notices during a rule change.
 - That a write is saved whole and once. Every single fault that the simulator offers is tried during a new version, a notice and an acknowledgement (src/faults.tests). Faults in combination are only sampled, and other writes get none.
 - The wording of the reasoning, and the roles.
 

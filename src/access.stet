@@ -177,7 +177,7 @@ pub type Rules {}
 
 Rules is tables.Shared {
   name = "rule"
-  fixed = ["office_id", "event_kind", "follows_id", "anchor", "met_by"]
+  fixed = ["office_id", "code", "event_kind", "follows_id", "anchor", "met_by"]
 }
 
 pub fn rules() -> sql.Rows<Rules> { Rules.rows().read_only() }
@@ -222,7 +222,7 @@ pub type Events {}
 
 Events is tables.Shared {
   name = "event"
-  fixed = ["office_id", "case_id", "kind", "responds_to"]
+  fixed = ["office_id", "case_id", "kind", "responds_to", "meets"]
 }
 
 pub fn events() -> sql.Rows<Events> { Events.rows().read_only() }

@@ -118,9 +118,9 @@ spec fn agree_before(a: Source, b: Source, day: Date) -> Bool {
   a.date == b.date
     and a.opened_on == b.opened_on
     and a.is_void == b.is_void
-    and every kind: Text, earlier: Date {
+    and every rule: Rule, earlier: Date {
       if earlier < day {
-        a.is_answered_by(kind, earlier) == b.is_answered_by(kind, earlier)
+        a.is_answered_by(rule, earlier) == b.is_answered_by(rule, earlier)
       }
     }
 }
@@ -142,7 +142,7 @@ pub proof fn filing_as_shown_is_in_time(
   }
 
   require source.opened_on <= filed_on and agree_before(source, answered, filed_on)
-  require answered.is_answered_by(chain.rules[at].met_by, filed_on)
+  require answered.is_answered_by(chain.rules[at], filed_on)
 
   // This leaves out a later link that has dates only under versions that aren't in effect yet.
   require chain.rules[at].follows is none

@@ -58,32 +58,41 @@ pub fn Chain.new(rules: [Rule], amendments: [Amendment]) -> Chain {
 
 // ## Events
 
-pub data Filing { kind: Text, date: Date }
+// `meets` has the codes of the rules that it's for, if it names any.
+pub data Filing { kind: Text, date: Date, meets: List<Text>? = none }
+
+pub fn Filing.is_for(self, rule: Rule) -> Bool {
+  // It's for no rule that it leaves out, and for every other that names its kind.
+  spec is_left_out = @meets is some(codes) and every code in codes { code != rule.code }
+  claim result == (@kind == rule.met_by and not is_left_out)
+
+  @kind == rule.met_by and (@meets?.has(rule.code) else true)
+}
 
 // A notice or filing, with the day that its case was opened, and the filings that respond to it.
 pub data Source { kind: Text, date: Date, is_void: Bool, opened_on: Date, responses: List<Filing> }
 
-// Whether a filing of this kind had answered the event by the end of `day`.
-pub spec fn Source.is_answered_by(self, kind: Str, day: Date) -> Bool {
-  any filing in @responses { filing.kind == kind and @date <= filing.date <= day }
+// Whether a filing for this rule had answered the event by the end of `day`.
+pub spec fn Source.is_answered_by(self, rule: Rule, day: Date) -> Bool {
+  any filing in @responses { filing.is_for(rule) and @date <= filing.date <= day }
 }
 
 // A filing can't answer what hadn't happened yet, so one that's dated before the event meets
 // nothing.
-fn Source.met_on(self, kind: Str) -> Date? {
+fn Source.met_on(self, rule: Rule) -> Date? {
   claim (result is none)
-    == not @responses.any(filing => filing.kind == kind and @date <= filing.date)
+    == not @responses.any(filing => filing.is_for(rule) and @date <= filing.date)
   claim if result is some(date) {
-    @date <= date and any filing in @responses { filing.kind == kind and filing.date == date }
+    @date <= date and any filing in @responses { filing.is_for(rule) and filing.date == date }
   }
 
   // It's the earliest.
   claim every day: Date {
-    @is_answered_by(kind, day) == (result is some(date) and date <= day)
+    @is_answered_by(rule, day) == (result is some(date) and date <= day)
   }
 
   @responses
-    .filter(filing => filing.kind == kind and @date <= filing.date)
+    .filter(filing => filing.is_for(rule) and @date <= filing.date)
     .map(filing => filing.date)
     .min()
 }
@@ -129,11 +138,11 @@ pub fn Finding.status(self) -> Status {
 }
 
 // The status that the filings on record give a deadline with these dates.
-pub spec fn status_under(schedule: Schedule?, source: Source, met_by: Str) -> Status {
+pub spec fn status_under(schedule: Schedule?, source: Source, rule: Rule) -> Status {
   ends = schedule else return :not_applicable
-  if source.is_answered_by(met_by, ends.ordinary.due) { return :met }
-  if source.is_answered_by(met_by, ends.last.due) { return :met_in_extension }
-  if any filing in source.responses { filing.kind == met_by and source.date <= filing.date } {
+  if source.is_answered_by(rule, ends.ordinary.due) { return :met }
+  if source.is_answered_by(rule, ends.last.due) { return :met_in_extension }
+  if any filing in source.responses { filing.is_for(rule) and source.date <= filing.date } {
     :filed_late
   } else {
     :open
@@ -294,7 +303,7 @@ spec fn Finding.starts_right(self, rule: Rule, source: Source, findings: [Findin
 // What's true of a chain's findings on every day.
 spec fn are_sound(findings: [Finding], office: Calendar, rules: [Rule], source: Source) -> Bool {
   findings.size == rules.size and every at, finding in findings {
-    finding.met_on == source.met_on(rules[at].met_by)
+    finding.met_on == source.met_on(rules[at])
       and finding.has_its_dates(office)
       and finding.starts_right(rules[at], source, findings)
   }
@@ -304,12 +313,11 @@ spec fn are_sound(findings: [Finding], office: Calendar, rules: [Rule], source: 
 fn outset(rules: [Rule], source: Source) -> List<Finding> {
   claim result.size == rules.size
   claim every at, rule in rules {
-    result[at]
-      == Finding { met_on: source.met_on(rule.met_by), start: counts_from(rule, source, []) }
+    result[at] == Finding { met_on: source.met_on(rule), start: counts_from(rule, source, []) }
   }
 
   rules.map(rule => Finding {
-    met_on: source.met_on(rule.met_by),
+    met_on: source.met_on(rule),
     start: if source.is_void or rule.follows is not none { none } else { source.date },
   })
 }
@@ -470,16 +478,19 @@ pub fn derive(office: Calendar, chain: Chain, source: Source) -> Ruling {
     every finding in result.findings { finding.schedule is none }
   }
 
-  // The earliest filing of the right kind decides the status.
+  // The earliest filing for its rule decides the status.
   claim every at, finding in result.findings {
-    finding.status() == status_under(finding.schedule, source, chain.rules[at].met_by)
+    finding.status() == status_under(finding.schedule, source, chain.rules[at])
   }
 
-  // A deadline is never called met unless the right kind of filing was made in time.
+  // A deadline is never called met unless the right kind of filing was made in time, and didn't
+  // leave it out.
   claim every at, finding in result.findings {
     if finding.status() is :met | :met_in_extension {
       finding.schedule is some(schedule) and any filing in source.responses {
-        filing.kind == chain.rules[at].met_by and source.date <= filing.date <= schedule.last.due
+        filing.kind == chain.rules[at].met_by
+          and source.date <= filing.date <= schedule.last.due
+          and if filing.meets is some(codes) { codes.has(chain.rules[at].code) }
       }
     }
   }

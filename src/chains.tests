@@ -118,6 +118,15 @@ test "the earliest filing of the right kind decides the status" {
   expect status_after([("response", "2027-06-02")]) == :filed_late
 }
 
+test "a filing that leaves a deadline out doesn't keep it from being pending" {
+  chain = [response_rule([version(2, "2027-02-01", :pending, months(4))])]
+  var source = notice("2026-12-01", [("response", "2027-01-04")])
+  source.responses[0].meets = ["respond"]
+  expect summary(chain, source) == ["met 2027-03-01 2027-06-01"]
+  source.responses[0].meets = ["another"]
+  expect summary(chain, source) == ["open 2027-04-01 2027-04-01"]
+}
+
 // ## The harm that must never happen
 // These draw from the same two years, so that versions and deadlines overlap.
 

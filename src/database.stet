@@ -275,5 +275,13 @@ pub Migrations is db.Schema {
           or old.is_dismissed or old.status in ('met', 'met_in_extension', 'not_applicable')
         """,
     ),
+    db.step(
+      "add_meets",
+      """
+        alter table event add column meets text[],
+          add constraint meets_is_of_a_response
+            check (meets is null or (cardinality(meets) > 0 and responds_to is not null))
+        """,
+    ),
   ]
 }

@@ -8,7 +8,7 @@ import server/http { Created, SignedIn }
 import server/row
 import server/verbs { Verbs }
 import ./access { Recorder, Turn }
-import ./api { Added, Code, Paging, Remark }
+import ./api { Code, Paging, Remark }
 import ./calendar { EnteredDate }
 import ./cases
 import ./history { Change }
@@ -34,6 +34,7 @@ data Event {
   kind: Text,
   date: Date,
   responds_to: Int?,
+  meets: List<Text>?,
   note: Text?,
   is_void: Bool,
   recorded_by: Int,
@@ -62,14 +63,47 @@ data NewEvent is Json {
   kind: Code,
   date: EnteredDate,
   responds_to: Int? = none,
+  meets: List<Text>? = none,
   note: Remark? = none,
 }
 
-fn check_response(edit tx: Tx, case_id: Int, category: Category, responds_to: Int) {
+fn check_response(edit tx: Tx, case_id: Int, category: Category, new: NewEvent) {
+  responds_to = new.responds_to else {
+    if new.meets is none { return }
+    fail api.bad_field("meets", "is only for a filing that has responds_to")
+  }
+
   if category is :notice { fail api.bad_field("responds_to", "is only for a filing") }
-  if tx.find<Added>(access.events().where("case_id = {case_id} and not is_void"), responds_to)
-      is none {
-    fail api.bad_field("responds_to", "isn't an event of this case, or is void")
+  answered = tx.find<Event>(
+    access.events().where("case_id = {case_id} and not is_void"),
+    responds_to,
+  ) else fail api.bad_field("responds_to", "isn't an event of this case, or is void")
+  check_meets(new.meets, tx.all<Text>("""
+    select code from {access.rules()}
+    where office_id = {answered.office_id} and event_kind = {answered.kind} and met_by = {new.kind}
+    order by id
+    """))
+}
+
+// `choices` has the codes of the rules that the filing could meet, whether or not they apply.
+fn check_meets(meets: List<Text>?, choices: [Text]) {
+  claim succeeds == match meets {
+    some(codes) => codes.size > 0 and every code in codes { choices.has(code) }
+    none => choices.size <= 1
+  }
+
+  codes = meets else {
+    if choices.size <= 1 { return }
+
+    // Each code is a plain word, since it was entered as a Code.
+    var reason: LogLine = "has to say which of these rules the filing meets: {choices[0]}"
+    for code in choices[1..] { reason.add(", {code}") }
+    fail api.bad_field("meets", error.any_text(reason))
+  }
+
+  if codes.is_empty() { fail api.bad_field("meets", "can't be empty") }
+  if not codes.all(code => choices.has(code)) {
+    fail api.bad_field("meets", "may only name rules of that event's chain that this kind meets")
   }
 }
 
@@ -80,11 +114,12 @@ fn record(recorder: Recorder, edit tx: Tx, case_id: Int, new: NewEvent) -> Creat
   check_date(category, new.date)
 
   turn = access.take_turn(edit tx, office_id)
-  if new.responds_to is some(answered) { check_response(edit tx, case_id, category, answered) }
+  check_response(edit tx, case_id, category, new)
   id = row.required(tx.execute_one<Int>("""
     insert into {access.editable_events(recorder, turn)}
-      (office_id, case_id, kind, date, responds_to, note, recorded_by)
-    values ({office_id}, {case_id}, {new.kind}, {new.date}, {new.responds_to}, {new.note}, {recorder.id})
+      (office_id, case_id, kind, date, responds_to, meets, note, recorded_by)
+    values ({office_id}, {case_id}, {new.kind}, {new.date}, {new.responds_to},
+      nullif({new.meets else []}::text[], array[]::text[]), {new.note}, {recorder.id})
     returning id
     """))
   change = Change { cause: :event_recorded, subject_id: id, made_by: recorder.id }

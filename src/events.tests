@@ -1,6 +1,8 @@
 import keys
 import server/scenarios { wait }
-import ./firm { Firm, case_body, created, set_up, with_server }
+import ./firm {
+  Firm, after_action, case_body, created, enter_rule, set_up, version_body, with_server,
+}
 
 with scenarios
 with Keys, KeyChecks = firm.server_keys()
@@ -46,5 +48,42 @@ test "corrections stay on record, and a void event is final" {
     expect corrections.text_at("items.1.old_date") == "2026-11-01"
     expect corrections.json_at("items.1.new_date") == "null"
     expect corrections.int_at("items.1.made_by") == ours.clerk.id
+  })
+}
+
+test "a filing that names no rule meets one that's added later, and one that names some doesn't" {
+  with_server(() => {
+    ours = set_up()
+    actions = List.filled_by(2, _ => created(ours.record("office_action", "2026-12-01")))
+    _ = created(ours.record("response", "2027-01-04", actions[0]))
+    named = created(ours.file("response", "2027-01-04", actions[1], ["respond"]))
+    terms = version_body("2020-01-01", "new_events", 2)
+    _ = created(enter_rule(ours.office, "appeal", after_action, "response", terms))
+    _ = ours.correct(named, "2027-01-05")
+    expect ours.docket()[2] == "appeal met 1 2027-02-01 2027-02-01"
+    expect ours.docket()[3] == "respond met 1 2027-03-01 2027-06-01"
+    expect ours.docket()[5] == "appeal open 1 2027-02-01 2027-02-01"
+  })
+}
+
+test "a filing has to choose among its chain's rules, even if only one of them applies" {
+  with_server(() => {
+    ours = set_up()
+    action = created(ours.record("office_action", "2026-12-01"))
+    terms = version_body("2030-01-01", "new_events", 2)
+    after_petition = `{"type":"event","kind":"petition"}`
+    _ = created(enter_rule(ours.office, "reply", after_petition, "response", terms))
+    _ = created(enter_rule(firm.add_office("Elsewhere"), "other", after_action, "response", terms))
+    _ = created(ours.record("response", "2027-01-04", action))
+
+    _ = created(enter_rule(ours.office, "appeal", after_action, "response", terms))
+    expect ours.record("response", "2027-01-04", action).text_at("error")
+      == "meets: has to say which of these rules the filing meets: respond, appeal"
+    for code in ["revive", "reply", "other", "Not a code", ""] {
+      expect ours.file("response", "2027-01-04", action, ["respond", code]).text_at("field")
+        == "meets"
+    }
+
+    _ = created(ours.file("response", "2027-01-04", action, ["appeal"]))
   })
 }

@@ -84,7 +84,7 @@ fn set_up_team(name: Str) -> Customer {
   case = created(clerk.client.post("/cases", firm.case_body(office, name, "2026-01-05", ann.id)))
   ours = Firm { office, respond: firm.add_chain(office), case, ann, clerk }
   action = created(ours.record("office_action", "2026-12-08"))
-  _ = ours.record("petition", "2027-01-04", action)
+  _ = created(ours.file("petition", "2027-01-04", action, ["revive"]))
   _ = ours.correct(action, "2026-12-01")
   _ = firm.close_office(office, "2027-12-24", "2027-12-26")
   _ = enter_version(ours.respond, version_body("2027-01-01", "new_cases", 2, 1))

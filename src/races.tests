@@ -18,6 +18,7 @@ type Write =
   | voiding
   | opening
   | rule
+  | rival_rule  // After it, the filing is refused for not saying which rule it meets.
   | version
   | withdrawal
   | closure
@@ -51,6 +52,10 @@ fn Trial.send(self, write: Write) -> Reply {
     :rule => {
       terms = version_body("2020-01-01", "pending", 1)
       firm.enter_rule(office, "appeal", firm.after_respond, "petition", terms)
+    }
+    :rival_rule => {
+      terms = version_body("2020-01-01", "pending", 1)
+      firm.enter_rule(office, "rival", firm.after_action, "response", terms)
     }
     :version => firm.enter_version(respond, version_body("2027-01-01", "pending", 2, 1))
 

@@ -164,7 +164,7 @@ fn why_closed(office: Calendar, end: End) -> Text {
 
 fn filing_line(rule: Rule, source: Source, finding: Finding) -> Text {
   met_on = finding.met_on else {
-    if source.responses.any(filing => filing.kind == rule.met_by) {
+    if source.responses.any(filing => filing.is_for(rule)) {
       return "The {rule.met_by} on record is dated before the {source.kind}, so it doesn't count."
     }
 

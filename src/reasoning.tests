@@ -56,6 +56,12 @@ test "a later link names the deadline that it follows" {
   ]
 }
 
+test "a filing for another rule has no part in the reasoning" {
+  var source = notice("2026-12-01", [("response", "2027-01-04")])
+  source.responses[0].meets = ["another"]
+  expect reasons([response_rule()], source) == reasons([response_rule()], notice("2026-12-01"))
+}
+
 test "a link that a version doesn't move says why" {
   longer = version(2, "2027-06-01", :pending, months(9))
   expect reasons(

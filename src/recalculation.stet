@@ -94,7 +94,7 @@ fn load_calendar(edit tx: Tx, turn: Turn) -> Calendar {
   }))
 }
 
-data ResponseRow is Row { responds_to: Int?, kind: Text, date: Date }
+data ResponseRow is Row { responds_to: Int?, kind: Text, date: Date, meets: List<Text>? }
 
 fn EventRow.source(self, responses: [ResponseRow]) -> Source {
   Source {
@@ -104,7 +104,7 @@ fn EventRow.source(self, responses: [ResponseRow]) -> Source {
     opened_on: @opened_on,
     responses: responses
       .filter(filing => filing.responds_to == @id)
-      .map(filing => Filing { kind: filing.kind, date: filing.date }),
+      .map(filing => Filing { kind: filing.kind, date: filing.date, meets: filing.meets }),
   }
 }
 

@@ -131,7 +131,7 @@ test "a version doesn't put off or repeal a later link that's due before it take
 test "a version doesn't make a later link late that was met before it took effect" {
   with_server(() => {
     ours = set_up()
-    _ = ours.record("petition", "2027-01-20", with_follower(ours))
+    _ = created(ours.file("petition", "2027-01-20", with_follower(ours), ["support"]))
     _ = enter_version(ours.respond, version_body("2027-01-25", "pending", 2, 4))
     expect ours.docket()[0] == "respond open 2 2026-12-01 2027-04-01 !"
     expect ours.docket()[2] == "support met 1 2027-02-01 2027-02-01"
