@@ -1,7 +1,7 @@
 # Notes
 
 ## Open questions about the spec
-None.
+- **Should a repeal that's undone on a later day get a "Take care" line?** It doesn't, since neither day moves a date later. So if one `pending` version repeals a rule from 1 March, and another brings it back longer from 2 March, a filing in February is judged by the old dates, with no warning. A repeal that's undone on the same day does get the line.
 
 ## Rules that must always hold
 1. A new rule never changes a deadline unless its transition terms reach that deadline, even by way of the one that it follows.
@@ -18,7 +18,7 @@ None.
 - A deadline is pending on a date if it wasn't met before it, and its last extendable date as it stood until then isn't before it. So one that's in its extension is pending. It's then pending for every version of that date, wherever the first of them moves it.
 - There's no grace period: a version may shorten a pending deadline to before its effective date. The reasoning points that out.
 - A version counts as soon as it's entered, even if it isn't in effect yet. If the deadline is then met before the effective date, it was never pending, and goes back to the earlier version. The deadlines that follow it go back too, and each is flagged if that makes it earlier.
-- When `pending` versions that take effect after the chain's event move either date of an open deadline later, directly or through an earlier link, its reasoning has a "Take care" line. That gives their effective date, and the two dates by which an earlier filing is judged. There's a line for each of the latest five such days, whatever today's date is.
+- When `pending` versions that take effect after the chain's event move either date of an open deadline later, directly or through an earlier link, its reasoning has a "Take care" line. That gives their effective date, and the two dates by which an earlier filing is judged. There's a line for each of the latest five such days, whatever today's date is. If a `new_cases` version takes effect from that day on and by the case's opening, the line adds that it may change those dates.
 - A change of wording alone is no revision.
 - The versions of all a chain's rules go in order of effective date, then of their rules, and then of entry. The latest one whose terms reach a deadline governs it.
 - Every link of a chain is judged by the date of the notice or filing at the chain's head, and not by its own start.

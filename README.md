@@ -10,7 +10,7 @@ Build it with `stet build`, which writes tmp/main. It needs Postgres 14 or later
 
 It listens on 127.0.0.1:8080, unless HOST and PORT say otherwise. Set HOSTS to the names that it's called by. Several copies may share a database.
 
-A stored deadline changes only when it's recalculated. So after an upgrade that changes how dates are derived, `PUT` each office's weekend as it is, which recalculates the whole office.
+A stored deadline changes only when it's recalculated. So after an upgrade that changes how dates are derived or explained, `PUT` each office's weekend as it is, which recalculates the whole office.
 
 ## An example
 This needs curl, jq and an empty database.
@@ -98,6 +98,7 @@ Every route but /healthz takes a bearer token. Everyone in the firm may read eve
 - A version's `transition` is `new_cases` (cases opened from its effective date on), `new_events` (notices and filings from then on, in any case) or `pending` (those, and deadlines still pending then).
 - A filing's `meets` lists the codes of the rules whose deadlines it meets. Each has to be in the chain of the event that it responds to, with the filing's kind as its `met_by`. The list can't be empty, and is needed if two or more of that chain's rules name the kind, whether or not they apply. A case's events show it, or null.
 - **A filing that's stored without `meets` meets every rule of that chain that names its kind, even one that's added later.** So an older fee may still have met two renewals. To narrow it, void it and record it again with `meets`.
+- A version counts as soon as it's entered. If it moves an open deadline later, a "Take care" line in the reasoning gives its effective date, and the dates that stood before it. An earlier filing is judged by those. With several such lines, each has the dates for a filing on the eve of its own day.
 - A trigger's `anchor` is `ordinary_date` or `last_extendable_date`.
 - A deadline's `status` is `open`, `met`, `met_in_extension`, `filed_late` or `not_applicable`.
 - A write that recalculates answers with its subject's `id`, and how many deadlines were `revised` and `moved_earlier`. A deadline that stops applying may be flagged, but hasn't moved earlier.
@@ -132,6 +133,7 @@ The database doesn't check that a status or a date is the right one, or who real
 **Only tested:**
 - That every change recalculates all that it affects, and what the worklist and the history list. Generated actions on two offices are compared with a slow model (src/model.tests).
 - That a deadline which is pending on a day ends up under its rule's last version of that day. Drawn chains are tried (src/chain_harms.tests).
+- That each day which moves an open deadline later has its "Take care" line, with the dates by which a filing on its eve is judged. Drawn chains are tried for that too.
 - That writes take turns. Every two of 15 kinds of write are overlapped, with the second beginning at each of the first's trips to the database (src/races.tests). For more than two at once, only about ten orders of four writes are tried, and a burst of notices during a rule change.
 - That a write is saved whole and once. Every single fault that the simulator offers is tried during a new version, a notice and an acknowledgement (src/faults.tests). Faults in combination are only sampled, and other writes get none.
 - The wording of the reasoning, and the roles.

@@ -4,6 +4,7 @@ import random { Rng }
 import time { Date }
 import ./calendar { Calendar, Period, Schedule }
 import ./chains { Anchor, Filing, Link, Source, Status, Terms, Version }
+import ./reasoning
 import ./samples { Sketch, chain_of, days, notice, on }
 import ./transitions { Transition }
 
@@ -128,6 +129,46 @@ test "a deadline that's pending on a day comes under its rule's last version of 
       was = deadline else continue
       if amended[at] != eve[at] and not was.is_over_before(date_of(day)) {
         expect findings[at].governor == amended[at].versions.last()
+      }
+    }
+  }
+}
+
+fn warnings(chain: [Sketch], source: Source, at: Size) -> List<Text> {
+  (office, whole) = (Calendar([:sunday], []), chain_of(chain))
+  reasoning.explain(office, whole, at, source, chains.derive(office, whole, source))
+    .filter(line => line.starts_with("Take care: this deadline moves later"))
+}
+
+// The event with one more filing, which meets that link alone.
+fn with_filing(source: Source, rule: Sketch, day: Int) -> Source {
+  filing = Filing { kind: rule.met_by, date: date_of(day), meets: [rule.code] }
+  Source { ..copy source, responses: source.responses + [filing] }
+}
+
+test "each day that moves an open link later has a warning, with the dates for a filing on its eve" (
+  seed: u64,
+) {
+  var rng = random.new(seed)
+  for _ in 0..chains_per_seed {
+    (chain, source) = (draw_chain(edit rng), draw_source(edit rng))
+    eves = List.filled_by(14, day => shown(before(chain, date_of(day)), source))
+    for at, deadline in shown(chain, source) {
+      var moved_later = List<Int>()
+      for day in 1..13 {
+        (some(was), some(now)) = (eves[day][at]?.ends, eves[day + 1][at]?.ends) else continue
+        is_later = was.ordinary.due < now.ordinary.due or was.last.due < now.last.due
+        if is_later and deadline?.status == :open { moved_later.push(day) }
+      }
+
+      lines = warnings(chain, source, at)
+      expect lines.size == min(moved_later.size, 5)
+      for place, day in moved_later.last_items(5) {
+        judged = shown(chain, with_filing(source, chain[at], day - 1))[at]?.ends
+          else panic("a filing doesn't take away the dates that stood when it was made")
+        expect lines[place].contains("pending on {date_of(day)}.")
+        expect lines[place].contains("ordinary date of {judged.ordinary.due},")
+        expect lines[place].contains("last extendable date of {judged.last.due}.")
       }
     }
   }

@@ -466,8 +466,24 @@ spec fn latest_to_reach(link: Int, amendments: [Amendment], verdicts: [Verdict])
   latest_to_reach(link, amendments[..amendments.size - 1], verdicts[..verdicts.size - 1])
 }
 
-// A finding for each of the chain's rules, and a verdict for each of its amendments.
-pub data Ruling { findings: List<Finding>, verdicts: List<Verdict> }
+// What one day's `pending` versions, taken together, did to a deadline that was already underway.
+pub data Move { day: Date, before: Schedule?, after: Schedule? }
+
+fn add_moves(edit moves: [List<Move>], day: Date, before: [Finding], after: [Finding]) {
+  for at, finding in after {
+    if finding.schedule == before[at].schedule { continue }
+
+    edit own = moves[at]
+    if own.last()?.day == day {
+      own[own.size - 1].after = finding.schedule
+    } else {
+      own.push(Move { day, before: before[at].schedule, after: finding.schedule })
+    }
+  }
+}
+
+// A finding and the moves for each of the chain's rules, and a verdict for each of its amendments.
+pub data Ruling { findings: List<Finding>, moves: List<List<Move>>, verdicts: List<Verdict> }
 
 pub fn derive(office: Calendar, chain: Chain, source: Source) -> Ruling {
   claim as_left_by(chain.amendments, office, chain.rules, source) == some(result.findings)
@@ -517,6 +533,7 @@ pub fn derive(office: Calendar, chain: Chain, source: Source) -> Ruling {
   }
 
   var findings = outset(chain.rules, source), verdicts = List<Verdict>()
+  var moves = List.filled(chain.rules.size, List<Move>())
   for place, amendment in chain.amendments {
     invariant as_left_by(chain.amendments[..place], office, chain.rules, source) == some(findings)
     invariant verdicts.size == place
@@ -525,9 +542,14 @@ pub fn derive(office: Calendar, chain: Chain, source: Source) -> Ruling {
     }
 
     (verdict, after) = enact(office, chain.rules, source, findings, amendment)
+    Version { effective_on, transition, .. } = amendment.version
+    if transition is :pending and source.date < effective_on {
+      add_moves(edit moves, effective_on, findings, after)
+    }
+
     verdicts.push(verdict)
     findings = after
   }
 
-  Ruling { findings, verdicts }
+  Ruling { findings, moves, verdicts }
 }

@@ -399,7 +399,14 @@ fn Run.shown(self, deadline: Deadline) -> Shown {
 // The wording is for reasoning.tests. Here it has to name today's dates and versions.
 fn Run.check_reasoning(self, item: Shown) {
   (some(ordinary_on), some(number)) = (item.ordinary_on, item.version) else return
-  laws = @model.rules.filter(rule => rule.id == item.rule_id)[0].laws
+  at = @model.rules.find_where(rule => rule.id == item.rule_id) else panic("the model has the rule")
+  (laws, warnings) = (@model.rules[at].laws, @model.warnings(item.event_id, at))
+  lines = item.reasoning.filter(line => line.starts_with("Take care: this deadline moves later"))
+  expect lines.size == warnings.size
+  for place, (day, due) in warnings {
+    expect [day, due.ordinary, due.last].all(date => lines[place].contains("{date}"))
+  }
+
   versions = item.reasoning.filter(line => line.starts_with("Version "))
   expect versions.size == laws.size
   expect versions.filter(line => line.contains(", governs: ")).map(line => line.cut(',').0)

@@ -1,7 +1,7 @@
 // Puts a finding into sentences, for the attorney who has to rely on it.
 import time { Date }
 import ./calendar { Calendar, End, Period, Schedule }
-import ./chains { Amendment, Chain, Finding, Rule, Ruling, Source, Sparing, Terms, Version }
+import ./chains { Amendment, Chain, Finding, Move, Rule, Ruling, Source, Sparing, Terms, Version }
 import ./transitions { Verdict }
 
 // Explains the link at `at`. `ruling` is what `chains.derive` gave for the chain.
@@ -41,6 +41,7 @@ pub fn explain(
     lines.push("Take care: the ordinary date is before version {version.number} takes effect.")
   }
 
+  if finding.status() is :open { lines.append(warnings(chain, source, ruling.moves[at])) }
   lines.push(filing_line(rule, source, finding))
   lines
 }
@@ -160,6 +161,36 @@ fn why_closed(office: Calendar, end: End) -> Text {
 
   if closures > most_closures_named { reasons.push("and {closures - most_closures_named} more") }
   reasons.join("; ")
+}
+
+const most_warnings = 5
+
+// A deadline that's met before a version takes effect was never pending, so it loses the later
+// dates that are on show.
+fn warnings(chain: Chain, source: Source, moves: [Move]) -> List<Text> {
+  var postponed = List<(Date, Schedule)>()
+  for move in moves {
+    (some(before), some(after)) = (move.before, move.after) else continue
+    if before.ordinary.due < after.ordinary.due or before.last.due < after.last.due {
+      postponed.push((move.day, before))
+    }
+  }
+
+  postponed.last_items(most_warnings).map(((day, before)) => warning(chain, source, day, before))
+}
+
+fn warning(chain: Chain, source: Source, day: Date, before: Schedule) -> Text {
+  var line = "Take care: this deadline moves later only if it's still pending on {day}. An earlier filing is judged by the dates that stood before: an ordinary date of {before.ordinary.due}, and a last extendable date of {before.last.due}."
+
+  // Such a version rotheres a deadline even if that's been met.
+  if chain.amendments.any(
+    other => other.version.transition is :new_cases
+      and day <= other.version.effective_on <= source.opened_on
+  ) {
+    line.add(" A version for new cases may still change those.")
+  }
+
+  line
 }
 
 fn filing_line(rule: Rule, source: Source, finding: Finding) -> Text {

@@ -86,6 +86,39 @@ test "the reasoning says why there's no deadline" {
     == ["The office_action of 2026-12-01 is void."]
 }
 
+fn warned(rules: [Sketch], source: Source) -> List<Text> {
+  reasons(rules, source).filter(line => line.starts_with("Take care: this deadline moves later"))
+}
+
+test "a version that moves an open deadline later gives the dates that stood before it" {
+  rule = response_rule([version(2, "2027-02-01", :pending, months(2), months(6))])
+  expect warned([rule], notice("2026-12-01")) == [
+    "Take care: this deadline moves later only if it's still pending on 2027-02-01. An earlier filing is judged by the dates that stood before: an ordinary date of 2027-03-01, and a last extendable date of 2027-06-01.",
+  ]
+  expect warned([rule], notice("2027-02-01")).is_empty()
+  for filed_on in ["2027-01-04", "2027-02-01", "2027-07-01", "2027-09-01"] {
+    expect warned([rule], notice("2026-12-01", [("response", filed_on)])).is_empty()
+  }
+}
+
+test "the latest five days that move a deadline later have a warning each" {
+  versions = List.filled_by(7, at => version(at + 2, "2027-01-1{at}", :pending, months(7 + at)))
+  shorter = version(9, "2027-01-20", :pending, months(6))
+  lines = warned([response_rule(versions + [shorter])], notice("2026-12-01"))
+  expect lines.size == 5
+  for at, line in lines { expect line.contains("pending on 2027-01-1{at + 2}.") }
+}
+
+test "a version for new cases gets no warning, and may change the dates in one" {
+  source = Source { ..notice("2026-12-01"), opened_on: on("2027-02-01") }
+  for_new_cases = version(3, "2027-02-01", :new_cases, months(9))
+  expect warned([response_rule([for_new_cases])], source).is_empty()
+
+  rule = response_rule([version(2, "2027-01-01", :pending, months(7)), for_new_cases])
+  expect warned([rule], source)[0].ends_with("A version for new cases may still change those.")
+  expect warned([rule], notice("2026-12-01"))[0].ends_with("2027-06-01.")
+}
+
 test "a long run of closures is cut short" {
   closures = List.filled_by(5, at => closure("2027-03-0{at + 1}", "storm {at + 1}"))
   expect reasons([response_rule()], notice("2026-12-01"), closures)[2]

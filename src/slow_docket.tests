@@ -105,8 +105,11 @@ fn Office.due(self, law: Law, start: Date) -> Due? {
   Due { ordinary: @next_open(end), last: @next_open(extended) }
 }
 
+// A `pending` law from after the paper changed a link's dates.
+data Shift { day: Date, from: Due?, to: Due? }
+
 // One link of a chain, on some day.
-data Link { start: Date? = none, law: Law? = none, due: Due? = none }
+data Link { start: Date? = none, law: Law? = none, due: Due? = none, shifts: List<Shift> = [] }
 
 fn Model.start(self, rule: Rule, head: Paper, links: [Link]) -> Date? {
   if head.is_void { return none }
@@ -167,10 +170,30 @@ fn Model.links(self, head: Paper) -> List<Link> {
           and (was[at].due is none or @covers(law, rule, head, stood)) {
         links[at] = @link(rule, start, was[at].law)
       }
+
+      links[at].shifts = was[at].shifts
+      if law.reach is :pending and law.from > head.date and links[at].due != was[at].due {
+        links[at].shifts.push(Shift { day: law.from, from: was[at].due, to: links[at].due })
+      }
     }
   }
 
   links
+}
+
+// The day and the two dates of each warning that the deadline should have.
+pub fn Model.warnings(self, paper_id: Int, rule: Int) -> List<(Date, Due)> {
+  head = @papers.filter(paper => paper.id == paper_id)[0]
+  link = copy @links(head)[rule]
+  var warnings = List<(Date, Due)>()
+  if @line(@rules[rule], head, link).status != "open" { return warnings }
+
+  for day, shifts in link.shifts.group_by(shift => shift.day) {
+    (some(from), some(to)) = (shifts[0].from, shifts[shifts.size - 1].to) else continue
+    if to.ordinary > from.ordinary or to.last > from.last { warnings.push((day, from)) }
+  }
+
+  copy warnings.last_items(5)
 }
 
 fn Model.line(self, rule: Rule, head: Paper, link: Link) -> Line {

@@ -42,6 +42,11 @@ fn set_up() -> Firm {
   Firm { office, respond, case, ann, clerk }
 }
 
+fn another_case(ours: Firm, reference: Str) -> Firm {
+  body = case_body(ours.office, reference, "2024-01-05", ours.ann.id)
+  Firm { ..copy ours, case: created(ours.clerk.client.post("/cases", body)) }
+}
+
 // The rule of each deadline on Ann's worklist.
 fn worklist(ours: Firm, query: Str = "") -> List<Text> {
   reply = ours.ann.client.get("/worklist{query}")
@@ -125,5 +130,58 @@ test "a fee may pay both renewals, but nothing outside its event's chain" {
     _ = created(ours.file("fee", "2026-06-01", grant, ["renew_1", "renew_2"]))
     expect ours.docket()
       == ["renew_1 met 1 2026-06-16 2026-06-16", "renew_2 met 1 2027-06-16 2027-06-16"]
+  })
+}
+
+// ## A version that isn't in effect yet
+
+// The dates in each "Take care" line of one of the case's deadlines.
+fn warnings(ours: Firm, at: Int) -> List<Text> {
+  reply = ours.ann.client.get("/cases/{ours.case}/deadlines")
+  json.decode<List<Text>>(reply.json_at("items.{at}.reasoning"))
+    .filter(line => line.starts_with("Take care"))
+    .map(line => {
+      line.words()
+        .filter(word => word.starts_with("20"))
+        .map(word => word.first_bytes(10))
+        .join(" ")
+    })
+}
+
+test "a version that moves a deadline later warns of the dates for an earlier filing" {
+  with_server(() => {
+    a = set_up()
+    (e, f) = (another_case(a, "E"), another_case(a, "F"))
+    _ = created(a.record("action", "2026-11-16"))
+    action = created(e.record("action", "2026-09-15"))
+    _ = created(firm.enter_version(a.respond, version_body("2027-03-01", "pending", 6, 3)))
+    expect e.docket()
+      == ["respond open 2 2027-03-15 2027-06-15", "support open 1 2027-01-15 2027-01-15"]
+    expect warnings(e, 0) == ["2027-03-01 2026-12-15 2027-03-15"]
+    expect warnings(e, 1).is_empty()
+
+    expect a.docket()[1] == "support open 1 2027-06-17 2027-06-17"
+    expect warnings(a, 1) == ["2027-03-01 2027-03-16 2027-03-16"]
+    _ = created(f.record("action", "2027-03-02"))
+    expect warnings(f, 0).is_empty() and warnings(f, 1).is_empty()
+
+    _ = created(e.record("response", "2027-01-07", action))
+    expect e.docket()[0] == "respond met_in_extension 1 2026-12-15 2027-03-15 !"
+    expect warnings(e, 0).is_empty()
+  })
+}
+
+test "a new warning is no revision, and doesn't end a dismissal" {
+  with_server(() => {
+    ours = set_up()
+    _ = created(ours.record("action", "2026-11-16"))
+    _ = created(firm.enter_version(ours.respond, version_body("2027-03-01", "pending", 6, 3)))
+    expect ours.ann.decide("dismiss", 1, 2).status() == 204
+
+    earlier = firm.enter_version(ours.respond, version_body("2027-02-01", "pending", 4, 3))
+    expect earlier.int_at("revised") == 0
+    expect warnings(ours, 0)
+      == ["2027-02-01 2027-02-16 2027-05-17", "2027-03-01 2027-03-16 2027-06-16"]
+    expect worklist(ours) == ["support"]
   })
 }

@@ -136,7 +136,23 @@ def busiest_chain(attorney):
 
     case, notice = call("GET", "/cases?reference=busy-1")["items"][0]["id"], {"kind": "action", "date": "2026-12-01"}
     assert timed("a notice that 2450 versions move", "POST", f"/cases/{case}/events", notice)["revised"] == 50
-    assert all(item["version"] == 50 for item in call("GET", f"/cases/{case}/deadlines")["items"])
+    items = call("GET", f"/cases/{case}/deadlines")["items"]
+    assert all(item["version"] == 50 for item in items)
+
+    # Each version above shortens its link. These lengthen the first, and so move every link later.
+    sql(f"""
+        update rule_version set period_count = 500 + number, effective_on = effective_on + 3000
+        where rule_id = {items[0]["rule_id"]} and number > 1""")
+    timed("the same, with warnings", "PUT", f"/offices/{office}/weekend", {"weekend": ["sunday"]})
+    for item in call("GET", f"/cases/{case}/deadlines")["items"]:
+        assert sum(line.startswith("Take care") for line in item["reasoning"]) == 5
+
+    # All 50 rules are met by a response.
+    codes, path = [item["rule"] for item in items], f"/cases/{case}/events"
+    filing = {"kind": "response", "date": "2026-12-02", "responds_to": items[0]["event_id"]}
+    assert call("POST", path, filing, status=(400,))["error"].endswith(", ".join(codes))
+    timed("a filing that names all but one, 100 times over", "POST", path, {**filing, "meets": codes[:-1] * 100})
+    assert [item["status"] for item in call("GET", f"/cases/{case}/deadlines")["items"]] == ["met"] * 49 + ["open"]
 
 
 with open("server.log", "w") as log:
