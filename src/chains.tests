@@ -177,6 +177,24 @@ test "filing by the last date that's shown is never late" (drafts: Drafts, day: 
   expect derive(office, chain, source).findings[0].status() != :filed_late
 }
 
+test "a link that's met before its rule takes effect isn't made late by a repeal that's undone" {
+  respond = response_rule([
+    version(2, "2027-05-10", :pending, none),
+    version(3, "2027-05-12", :pending, months(1), months(6)),
+  ])
+  petition = Sketch {
+    ..petition_rule(:ordinary_date),
+    versions: [
+      version(1, "2027-02-01", :pending, months(2)),
+      version(2, "2027-05-11", :pending, days(10)),
+    ],
+  }
+
+  expect summary([respond, petition], notice("2026-12-01"))[1] == "open 2027-05-03 2027-05-03"
+  expect summary([respond, petition], notice("2026-12-01", [("petition", "2027-01-20")]))[1]
+    == "not_applicable"
+}
+
 test "a filing before a version takes effect doesn't pull the next link into the past" {
   longer = version(2, "2027-05-01", :pending, months(9))
   follower = Sketch { ..petition_rule(:ordinary_date), met_by: "response" }
