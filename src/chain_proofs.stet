@@ -125,6 +125,14 @@ spec fn agree_before(a: Source, b: Source, day: Date) -> Bool {
     }
 }
 
+// Whether the two meet each link that this one follows, directly or not, on the same day or never.
+spec fn agree_above(a: Source, b: Source, rules: [Rule], at: Int) -> Bool {
+  link = rules.get(at)?.follows else return true
+  link.at < at
+    and a.met_on(rules[link.at]) == b.met_on(rules[link.at])
+    and agree_above(a, b, rules, link.at)
+}
+
 // Filing by the last date that's shown is never late, even if the filing changes which versions
 // govern this link and those before it. The first `count` versions are in effect on its day.
 pub proof fn filing_as_shown_is_in_time(
@@ -141,13 +149,20 @@ pub proof fn filing_as_shown_is_in_time(
     (place < count) == (amendment.version.effective_on <= filed_on)
   }
 
-  require source.opened_on <= filed_on and agree_before(source, answered, filed_on)
+  require agree_before(source, answered, filed_on)
   require answered.is_answered_by(chain.rules[at], filed_on)
 
-  // This leaves out a later link that has dates only under versions that aren't in effect yet.
-  require chain.rules[at].follows is none
+  // This leaves out a `new_cases` version that takes effect after the filing and by the opening.
+  require every amendment in chain.amendments[count..] {
+    if amendment.version.transition is :new_cases {
+      source.opened_on < amendment.version.effective_on
+    }
+  }
+
+  // And a link with nothing to count from on that day, if the filing meets an earlier link too.
+  require agree_above(source, answered, chain.rules, at)
     or (as_left_by(chain.amendments[..count], office, chain.rules, source) is some(that_day)
-      and that_day[at].schedule is not none)
+      and that_day[at].start is not none)
 
   claim if derive(office, chain, source) returns shown
       and derive(office, chain, answered) returns after
