@@ -24,7 +24,7 @@
 - Every link of a chain is judged by the date of the notice or filing at the chain's head, and not by its own start.
 - A `pending` version with no earlier deadline to change, as for a new rule, applies if its own last extendable date isn't before its effective date. It also applies to a link that has nothing to count from on that date.
 - If no version governs, or a repeal does, or the event is void, the deadline is `not_applicable`, and so are those that follow it, unless the repeal spares them. The case shows why, and the worklist leaves it out unless it's flagged.
-- A deadline counts from the one that it follows after closures have moved that, and moves with it. But a version spares a later link that was met or had run out before its effective date, and the reasoning says so. So a link that has run out isn't reopened. A link stands whether or not the one that it follows is met.
+- A deadline counts from the one that it follows after closures have moved that, and moves with it. But a version spares a later link that was met or had run out before its effective date, and the reasoning says so. So a link that has run out isn't reopened. One that's been met keeps its start even if no version gives it dates. A link stands whether or not the one that it follows is met.
 - An extension in its period's own unit counts from the period's start: 3 months from 30 November end on 28 February, and a month's extension ends on 30 March. One in another unit counts from the period's end, before closures.
 - Closures and the weekend apply to all dates, past ones too.
 - A filing meets the deadlines, in the chain of the event that it responds to, whose rule names its kind. If it has `meets`, it meets only the rules listed there, and counts for nothing for the others, even in judging what's pending. The earliest such filing counts, unless it's dated before that event. Extension requests and fees aren't tracked.

@@ -113,7 +113,7 @@ Every route but /healthz takes a bearer token. Everyone in the firm may read eve
 - A version changes a deadline's dates only if its terms reach that very deadline. So once a deadline has been met or has run out, no version that takes effect after that, and after the case's opening, changes it, even by way of an earlier link.
 - Adding or withdrawing a version whose terms don't reach a deadline leaves the dates, the status and the governing version of every link in that chain as they were.
 - A filing never meets a deadline that its `meets` leaves out. Of the others of the right kind, the earliest that isn't dated before its event decides the status: `met` by the ordinary date, `met_in_extension` by the last extendable date, `filed_late` after that, and `open` if there's none.
-- A filing by the last extendable date that's shown is never late, even if it changes which versions govern this link and the earlier ones. This leaves out a filing from before the case was opened, and a later link that has dates only because of a version that isn't in effect yet.
+- A filing by the last extendable date that's shown is never late, even if it changes which versions govern this link and the earlier ones. This leaves out two cases, and each can turn out late. One is a filing from before the case was opened, where a `new_cases` version takes effect after the filing and by the opening. The other is a link with nothing to count from on the day of the filing, where that filing also meets a link that it follows.
 - For each event that a recalculation goes through, the rows that it picks to save bring every deadline of the chain to that status, version and pair of dates. A deadline is shown with what its row holds.
 - Revising a deadline flags it if either date moves earlier, or if it stops applying while it's open or filed late and not dismissed. It never lowers a flag, and takes a deadline off the worklist only if that's been met in time. `moved_from` has the dates from just before the flag was raised. Of the attorney's decisions, only an acknowledgement lowers it, by the responsible attorney and of the current revision. It accepts earlier dates only if the deadline shows them.
 - A deadline is marked for the worklist exactly when it's flagged, or is open or filed late and hasn't been dismissed. A revision ends a dismissal.

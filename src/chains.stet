@@ -228,8 +228,14 @@ fn Finding.verdict(self, source: Source, version: Version, last_on: Date?) -> Ve
   )
 }
 
+// Whether its time had begun, and it had been met, before `day`. It needn't have dates.
+fn Finding.is_met_before(self, day: Date) -> Bool {
+  @start is not none and @met_on is some(met_on) and met_on < day
+}
+
 // A deadline moves with the one that it follows only if the version's terms reach it too. One that
-// has no dates has none to keep.
+// has no dates has none to keep, but keeps its start once it's met. If a repeal took that away, a
+// later version would reach it as not yet begun, and could make its filing late.
 fn Finding.followed(
   self,
   office: Calendar,
@@ -238,7 +244,7 @@ fn Finding.followed(
   start: Date?,
 ) -> Finding {
   claim result.met_on == @met_on and result.governor == @governor
-  claim if @schedule is none or @is_reached(source, amendment.version, none) {
+  claim if @moves_under(source, amendment.version) {
     result.start == start
       and result.has_its_dates(office)
       and result.spared is none
@@ -249,9 +255,9 @@ fn Finding.followed(
       and if @spared is some(first) { sparing == first } else { sparing.amendment == amendment }
   }
 
-  verdict = @verdict(source, amendment.version, none)
-  if @schedule is none or verdict.reaches() {
-    return @recounted(office, amendment.version.effective_on, start, @governor)
+  (verdict, day) = (@verdict(source, amendment.version, none), amendment.version.effective_on)
+  if verdict.reaches() or (@schedule is none and not @is_met_before(day)) {
+    return @recounted(office, day, start, @governor)
   }
 
   Finding { ..self, spared: @spared else Sparing { amendment, verdict } }
@@ -275,7 +281,14 @@ spec fn counts_from(rule: Rule, source: Source, findings: [Finding]) -> Date? {
 
 // Whether the deadline had been met, or had run out, before `day`.
 spec fn Finding.is_over_before(self, day: Date) -> Bool {
-  @schedule is some(ends) and (ends.last.due < day or (@met_on is some(met_on) and met_on < day))
+  (@schedule is some(ends) and ends.last.due < day)
+    or (@start is not none and @met_on is some(met_on) and met_on < day)
+}
+
+// Whether it goes along, if this version moves the deadline that it follows.
+spec fn Finding.moves_under(self, source: Source, version: Version) -> Bool {
+  @is_reached(source, version, none)
+    or (@schedule is none and not @is_over_before(version.effective_on))
 }
 
 fn start_of(rule: Rule, source: Source, earlier: [Finding]) -> Date? {
@@ -353,13 +366,13 @@ fn enact(
       }
   }
 
-  // A link moves with the one that it follows exactly if it has no dates, or the terms reach it
-  // too.
+  // A link moves with the one that it follows exactly if the terms reach it too, or it has no
+  // dates and hasn't been met.
   claim if is_sound and result.0.reaches() {
     every at, finding in result.1 {
       (was, start) = (before[at], counts_from(rules[at], source, result.1))
       is_moved = start != counts_from(rules[at], source, before)
-        and (was.schedule is none or was.is_reached(source, amendment.version, none))
+        and was.moves_under(source, amendment.version)
       if at == amendment.link or is_moved {
         finding.start == start
           and finding.was_pending == was.pendency(amendment.version.effective_on)

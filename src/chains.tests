@@ -204,3 +204,40 @@ test "a filing before a version takes effect doesn't pull the next link into the
   expect summary(chain, notice("2026-11-02", [("response", "2027-04-02")]))
     == ["met_in_extension 2027-02-02 2027-05-03", "met 2027-04-02 2027-04-02"]
 }
+
+// The next two are what `filing_as_shown_is_in_time` leaves out.
+
+test "a filing before the opening can be late as shown, under a version for new cases" {
+  chain = [
+    response_rule([
+      version(2, "2027-02-10", :new_cases, months(1)),
+      version(3, "2027-02-10", :pending, months(6)),
+    ]),
+  ]
+  var source = Source { ..notice("2026-12-01"), opened_on: samples.on("2027-03-01") }
+  expect summary(chain, source) == ["open 2027-06-01 2027-06-01"]
+  source.responses.push(Filing { kind: "response", date: samples.on("2027-02-01") })
+  expect summary(chain, source) == ["filed_late 2027-01-01 2027-01-01"]
+}
+
+test "a link that hasn't begun can be late as shown, if its filing meets an earlier link too" {
+  respond = response_rule([version(2, "2027-04-01", :pending, months(6))])
+  petition = Sketch {
+    ..petition_rule(:ordinary_date),
+    versions: [version(1, "2027-04-02", :pending, days(1), months(6))],
+  }
+
+  third = Sketch {
+    code: "third",
+    follows: Link { at: 1, anchor: :ordinary_date },
+    met_by: "response",
+    versions: [version(1, "2020-01-01", :new_events, days(1))],
+  }
+
+  chain = [respond, petition, third]
+  expect summary(chain, notice("2026-12-01"))[2] == "open 2027-06-03 2027-06-03"
+  var source = notice("2026-12-01", [("response", "2027-03-15")])
+  expect summary(chain, source)[2] == "filed_late 2027-03-03 2027-03-03"
+  source.responses[0].meets = ["third"]
+  expect summary(chain, source)[2] == "met 2027-06-03 2027-06-03"
+}

@@ -162,12 +162,13 @@ fn Model.links(self, head: Paper) -> List<Link> {
       if was[at].due is some(due) and due.last >= law.from { pending[(at, law.from)] = due }
       stood = copy (pending.get((at, law.from)) else was[at].due)
       start = @start(rule, head, links)
+      is_met = was[at].start is not none and @filed(rule, head).any(date => date < law.from)
       if at == amended {
         new = @link(rule, start, law)
         is_waiting = was[at].start is none and law.reach is :pending
         if is_waiting or @covers(law, rule, head, stood else new.due) { links[at] = new }
       } else if start != @start(rule, head, was)
-          and (was[at].due is none or @covers(law, rule, head, stood)) {
+          and ((was[at].due is none and not is_met) or @covers(law, rule, head, stood)) {
         links[at] = @link(rule, start, was[at].law)
       }
 
