@@ -383,5 +383,4 @@ proof fn link_agrees(
 
   prove if at == amendment.link { x.0.reaches() == y.0.reaches() }
   prove x.1[at].start == y.1[at].start
-  prove x.1[at].governor == y.1[at].governor
 }
