@@ -10,7 +10,7 @@ Build it with `stet build`, which writes tmp/main. It needs Postgres 14 or later
 
 It listens on 127.0.0.1:8080, unless HOST and PORT say otherwise. Set HOSTS to the names that it's called by. Several copies may share a database.
 
-A stored deadline changes only when it's recalculated. So after an upgrade that changes how dates are derived or explained, `PUT` each office's weekend as it is, which recalculates the whole office.
+A stored deadline changes only when it's recalculated. So after an upgrade that changes how dates are derived or explained, `PUT` each office's weekend as it is, which recalculates the whole office. Stop every older copy before you upgrade, since one from before `meets` would ignore it when it recalculates.
 
 ## An example
 This needs curl, jq and an empty database.
@@ -136,6 +136,6 @@ The database doesn't check that a status or a date is the right one, or who real
 - That each day which moves an open deadline later has its "Take care" line, with the dates by which a filing on its eve is judged. Drawn chains are tried for that too.
 - That writes take turns. Every two of 15 kinds of write are overlapped, with the second beginning at each of the first's trips to the database (src/races.tests). For more than two at once, only about ten orders of four writes are tried, and a burst of notices during a rule change.
 - That a write is saved whole and once. Every single fault that the simulator offers is tried during a new version, a notice and an acknowledgement (src/faults.tests). Faults in combination are only sampled, and other writes get none.
-- The wording of the reasoning, and the roles.
+- Which rules a filing has to choose among, the wording of the reasoning, and the roles.
 
 **Size:** a change to rules or closures recalculates in one transaction. On four cores, one that revised 20,000 deadlines took 2 to 4 s, and 200,000 took 30 to 45 s. Other writes to that office wait meanwhile, and fail after 30 s. If 16 are waiting, they hold all of a server's connections (SQL_POOL), and reads wait too.
