@@ -99,6 +99,7 @@ Every route but /healthz takes a bearer token. Everyone in the firm may read eve
 - A filing's `meets` lists the codes of the rules whose deadlines it meets. Each has to be in the chain of the event that it responds to, with the filing's kind as its `met_by`. The list can't be empty, and is needed if two or more of that chain's rules name the kind, whether or not they apply. A case's events show it, or null.
 - **A filing that's stored without `meets` meets every rule of that chain that names its kind, even one that's added later.** So an older fee may still have met two renewals. To narrow it, void it and record it again with `meets`.
 - A version counts as soon as it's entered. If it moves an open deadline later, a "Take care" line in the reasoning gives its effective date, and the dates that stood before it. An earlier filing is judged by those. With several such lines, each has the dates for a filing on the eve of its own day.
+- **A repeal that's undone on a later day gets no "Take care" line,** since neither day moves a date later. So if one `pending` version repeals a rule from 1 March, and another brings it back longer from 2 March, a filing in February is judged by the old dates, with no warning.
 - A trigger's `anchor` is `ordinary_date` or `last_extendable_date`.
 - A deadline's `status` is `open`, `met`, `met_in_extension`, `filed_late` or `not_applicable`.
 - A write that recalculates answers with its subject's `id`, and how many deadlines were `revised` and `moved_earlier`. A deadline that stops applying may be flagged, but hasn't moved earlier.
