@@ -283,5 +283,15 @@ pub Migrations is db.Schema {
             check (meets is null or (cardinality(meets) > 0 and responds_to is not null))
         """,
     ),
+    db.step(
+      "add_conditions",
+      """
+        alter table rule_version
+          add column only_if_missed boolean not null default false,
+          add column ended_by text[] not null default array[]::text[],
+          add constraint repeal_has_no_conditions
+            check (period_count is not null or (not only_if_missed and cardinality(ended_by) = 0))
+        """,
+    ),
   ]
 }

@@ -48,11 +48,15 @@ pub fn add_office(name: Str = "Examplia") -> Int {
     ("response", "filing"),
     ("petition", "filing"),
   ] {
-    kind = json.object().put("code", code).put("category", category).finish()
-    _ = created(admin().post("/offices/{id}/event-kinds", kind))
+    add_kind(id, code, category)
   }
 
   id
+}
+
+pub fn add_kind(office_id: Int, code: Str, category: Str) {
+  kind = json.object().put("code", code).put("category", category).finish()
+  _ = created(admin().post("/offices/{office_id}/event-kinds", kind))
 }
 
 pub fn close_office(office_id: Int, first_day: Str, last_day: Str) -> Reply {
@@ -76,6 +80,9 @@ pub fn version_body(
     .put("extension", extension.map(count => in_months(count)))
     .finish()
 }
+
+// Adds fields, such as `"only_if_missed":true`, to a version's body.
+pub fn with_fields(version: Str, fields: Str) -> Text { "\{{fields},{version[1..]}" }
 
 pub const after_action: Str = `{"type":"event","kind":"office_action"}`
 

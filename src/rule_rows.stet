@@ -35,6 +35,8 @@ pub data VersionRow is Row {
   period_unit: Unit?,
   extension_count: Int?,
   extension_unit: Unit?,
+  only_if_missed: Bool,
+  ended_by: List<Text>,
   citation: Text,
   is_withdrawn: Bool,
   entered_by: Int,

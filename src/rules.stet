@@ -90,15 +90,16 @@ fn add_rule(
     fail error.conflict("one kind of event may set off {max_chain} rules", code: "quota")
   }
 
-  id = tx.execute_one<Int>("""
+  rule = tx.execute_one<RuleRow>("""
     insert into {rules} (office_id, code, title, event_kind, follows_id, anchor, met_by)
     values ({office_id}, {new.code}, {new.title}, {place.event_kind}, {place.follows_id},
       {place.anchor}, {new.met_by})
-    on conflict (office_id, code) do nothing returning id
+    on conflict (office_id, code) do nothing returning *
     """)
     else fail error.conflict("the office has a rule with that code", code: "code_taken")
-  _ = insert_version(edit tx, supervisor, turn, id, new.first_version)
-  change = Change { cause: :rule_added, subject_id: id, made_by: supervisor.id }
+  check_conditions(edit tx, rule, new.first_version, "first_version.")
+  _ = insert_version(edit tx, supervisor, turn, rule.id, new.first_version)
+  change = Change { cause: :rule_added, subject_id: rule.id, made_by: supervisor.id }
   Created(recalculation.run(edit tx, turn, change, :kind(place.event_kind)))
 }
 
@@ -115,6 +116,8 @@ data VersionView {
   is_repeal: Bool,
   period: Period?,
   extension: Period?,
+  only_if_missed: Bool,
+  ended_by: List<Text>,
   citation: Text,
   is_withdrawn: Bool,
   entered_by: Int,
@@ -132,6 +135,8 @@ fn view(version: VersionRow) -> VersionView {
     is_repeal: version.period() is none,
     period: version.period(),
     extension: version.extension(),
+    only_if_missed: version.only_if_missed,
+    ended_by: version.ended_by,
     citation: version.citation,
     is_withdrawn: version.is_withdrawn,
     entered_by: version.entered_by,
@@ -152,6 +157,8 @@ fn list_versions(
   Page { items: page.items.map(view), next: page.next }
 }
 
+type EndingKinds = List<Code> where it.size <= 20, "may have at most 20 kinds"
+
 // A repeal has to say so, or a forgotten period would take deadlines off the docket.
 data NewVersion {
   effective_on: EnteredDate,
@@ -160,11 +167,32 @@ data NewVersion {
   period: Period? = none,
   extension: Period? = none,
   is_repeal: Bool = false,
+  only_if_missed: Bool = false,
+  ended_by: EndingKinds = [],
 }
   where if is_repeal { period is none and extension is none } else { period is not none },
-    "needs a period, unless it's a repeal, which has no period and no extension"
+    "needs a period, unless it's a repeal, which has no period and no extension",
+    not is_repeal or (not only_if_missed and ended_by.is_empty()),
+    "can't have a condition if it's a repeal"
 
 NewVersion is Json
+
+// `prefix` is the version's path in the request's body.
+fn check_conditions(edit tx: Tx, rule: RuleRow, new: NewVersion, prefix: Str = "") {
+  if new.only_if_missed and rule.follows_id is none {
+    fail api.bad_field("{prefix}only_if_missed", "is only for a rule that follows a deadline")
+  }
+
+  for kind in new.ended_by {
+    if kind == rule.met_by {
+      fail api.bad_field("{prefix}ended_by", "can't have the kind of filing that meets the rule")
+    }
+
+    if offices.category_of(edit tx, rule.office_id, kind) is none {
+      fail api.bad_field("{prefix}ended_by", "may only have the office's kinds of event")
+    }
+  }
+}
 
 fn insert_version(
   edit tx: Tx,
@@ -182,9 +210,10 @@ fn insert_version(
   number = row.required(tx.one<Int>("select count(*) + 1 from {versions}"))
   row.required(tx.execute_one<Int>("""
     insert into {versions} (rule_id, number, effective_on, transition, period_count, period_unit,
-      extension_count, extension_unit, citation, entered_by)
+      extension_count, extension_unit, only_if_missed, ended_by, citation, entered_by)
     values ({rule_id}, {number}, {new.effective_on}, {new.transition}, {new.period?.count},
-      {new.period?.unit}, {new.extension?.count}, {new.extension?.unit}, {new.citation}, {supervisor.id})
+      {new.period?.unit}, {new.extension?.count}, {new.extension?.unit}, {new.only_if_missed},
+      {new.ended_by}::text[], {new.citation}, {supervisor.id})
     returning id
     """))
 }
@@ -197,6 +226,7 @@ fn add_version(
 ) -> Created<Recalculated> {
   rule = find_rule(edit tx, rule_id)
   turn = access.take_turn(edit tx, rule.office_id)
+  check_conditions(edit tx, rule, new)
   id = insert_version(edit tx, supervisor, turn, rule_id, new)
   change = Change { cause: :version_added, subject_id: id, made_by: supervisor.id }
   Created(recalculation.run(edit tx, turn, change, :kind(rule.event_kind)))

@@ -1,7 +1,8 @@
 import keys
 import server/scenarios
 import ./firm {
-  enter_rule, enter_version, admin, after_action, after_respond, created, version_body, with_server,
+  enter_rule, enter_version, admin, after_action, after_respond, created, version_body, with_fields,
+  with_server,
 }
 
 with scenarios
@@ -52,6 +53,63 @@ test "a version needs transition terms, and a period unless it's a repeal" {
     versions = admin().get("/rules/{rule}/versions")
     expect versions.json_at("items.0.extension") == `{"count":3,"unit":"months"}`
     expect versions.json_at("items.1.is_repeal") == "true"
+  })
+}
+
+test "a version shows its conditions, and inherits none" {
+  with_server(() => {
+    (office, plain) = (firm.add_office(), version_body("2020-01-01", "new_events", 2))
+    _ = firm.add_chain(office)
+    first = with_fields(plain, `"only_if_missed":true,"ended_by":["response","office_action"]`)
+    rule = created(enter_rule(office, "appeal", after_respond, "petition", first))
+    _ = created(enter_version(rule, plain))
+    versions = admin().get("/rules/{rule}/versions")
+    expect versions.json_at("items.0.only_if_missed") == "true"
+    expect versions.json_at("items.0.ended_by") == `["response","office_action"]`
+    expect versions.json_at("items.1.only_if_missed") == "false"
+    expect versions.json_at("items.1.ended_by") == "[]"
+  })
+}
+
+test "a condition that doesn't suit its rule is refused, and nothing is recorded" {
+  with_server(() => {
+    (office, plain) = (firm.add_office(), version_body("2020-01-01", "new_events", 2))
+    respond = firm.add_chain(office)
+    firm.add_kind(firm.add_office("Elsewhere"), "summons", "notice")
+    for (field, value) in [
+      ("only_if_missed", "true"),
+      ("ended_by", `["petition","response"]`),
+      ("ended_by", `["petition","nonesuch"]`),
+      ("ended_by", `["summons"]`),
+      ("ended_by", json.encode(List.filled(21, "petition"))),
+    ] {
+      version = with_fields(plain, "\"{field}\":{value}")
+      refusal = enter_version(respond, version)
+      expect refusal.status() == 400 and refusal.text_at("field") == field
+
+      as_first = enter_rule(office, "appeal", after_action, "response", version)
+      expect as_first.status() == 400 and as_first.text_at("field") == "first_version.{field}"
+    }
+
+    expect admin().get("/offices/{office}/rules").int_at("items.size") == 2
+    expect admin().get("/rules/{respond}/versions").int_at("items.size") == 1
+
+    twenty = json.encode(List.filled(20, "petition"))
+    _ = created(enter_version(respond, with_fields(plain, "\"ended_by\":{twenty}")))
+  })
+}
+
+test "a repeal has no conditions" {
+  with_server(() => {
+    revive = firm.add_chain(firm.add_office()) + 1
+    repeal =
+      `{"effective_on":"2027-01-01","transition":"pending","citation":"Repeal","is_repeal":true}`
+    for condition in [`"only_if_missed":true`, `"ended_by":["office_action"]`] {
+      expect enter_version(revive, with_fields(repeal, condition)).status() == 400
+    }
+
+    expect admin().get("/rules/{revive}/versions").int_at("items.size") == 1
+    _ = created(enter_version(revive, with_fields(repeal, `"only_if_missed":false,"ended_by":[]`)))
   })
 }
 

@@ -21,8 +21,7 @@ fn set_up() -> Firm {
     ("evidence", "filing"),
     ("fee", "filing"),
   ] {
-    kind = json.object().put("code", code).put("category", category).finish()
-    _ = created(admin().post("/offices/{office}/event-kinds", kind))
+    firm.add_kind(office, code, category)
   }
 
   three_and_three = version_body("2020-01-01", "new_events", 3, 3)
