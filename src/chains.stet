@@ -99,7 +99,8 @@ fn Source.met_on(self, rule: Rule) -> Date? {
 
 // ## Deadlines
 
-pub type Status = open | met | met_in_extension | filed_late | not_applicable
+// No finding is `not_needed`. That's judged afterward, from the finished chain.
+pub type Status = open | met | met_in_extension | filed_late | not_applicable | not_needed
 pub Status is Json
 pub Status is Row
 

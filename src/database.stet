@@ -293,5 +293,41 @@ pub Migrations is db.Schema {
             check (period_count is not null or (not only_if_missed and cardinality(ended_by) = 0))
         """,
     ),
+
+    // A deadline that has never been needed has no dates, and may be flagged even so.
+    db.step(
+      "add_not_needed",
+      """
+        alter table deadline
+          drop constraint outstanding_is_on_worklist,
+          add constraint outstanding_is_on_worklist check (
+            is_on_worklist or is_dismissed
+              or status in ('met', 'met_in_extension', 'not_applicable', 'not_needed')),
+          drop constraint dates_are_whole,
+          add constraint dates_are_whole check (
+            (ordinary_on is null) = (last_extendable_on is null)
+              and (moved_from_ordinary_on is null) = (moved_from_last_extendable_on is null)
+              and (ordinary_on is not null or status in ('not_applicable', 'not_needed')));
+        drop index worklist_order;
+        create index worklist_order
+          on deadline ((moved_from_ordinary_on is null), coalesce(ordinary_on, moved_from_ordinary_on), id)
+          where is_on_worklist
+        """,
+    ),
+
+    // An outstanding deadline that stops applying is flagged, as in the rule that this replaces,
+    // and so is one that comes back from not being needed.
+    db_rules.on_update(
+      "going_or_coming_back_is_flagged",
+      "deadline",
+      """
+        new.moved_from_ordinary_on is not null or (
+          (new.status <> 'not_applicable' or old.is_dismissed
+              or old.status in ('met', 'met_in_extension', 'not_applicable', 'not_needed'))
+            and (old.status <> 'not_needed'
+              or new.status in ('met', 'met_in_extension', 'not_applicable', 'not_needed')))
+        """,
+    ),
+    db_rules.drop("ceasing_to_apply_is_flagged"),
   ]
 }

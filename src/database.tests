@@ -18,6 +18,8 @@ type Mischief =
   | hide_open
   | hide_late
   | end_unflagged
+  | retire
+  | reopen_unflagged
   | dismiss
   | stay_dismissed
   | erase_deadline
@@ -50,6 +52,8 @@ fn commit(mischief: Mischief, signed: Signature? = none) {
       :hide_open => "update {deadlines} set is_on_worklist = false where id = 2"
       :hide_late => "update {deadlines} set revision = revision + 1, status = 'filed_late', is_on_worklist = false where id = 2"
       :end_unflagged => "update {deadlines} set revision = revision + 1, status = 'not_applicable', is_on_worklist = false where id = 2"
+      :retire => "update {deadlines} set revision = revision + 1, status = 'not_needed', is_on_worklist = false where id = 2"
+      :reopen_unflagged => "update {deadlines} set revision = revision + 1, status = 'open', is_on_worklist = true where id = 2"
       :dismiss => "update {deadlines} set is_dismissed = true where id = 1"
       :stay_dismissed => "update {deadlines} set revision = revision + 1, last_extendable_on = last_extendable_on + 2 where id = 1"
       :erase_deadline => "delete from {deadlines} where id = 2"
@@ -101,7 +105,7 @@ test "the database keeps an outstanding deadline on the worklist" {
     ann = with_one_flag().ann
     expect refusal(:hide_open) == "outstanding_is_on_worklist"
     expect refusal(:hide_late) == "outstanding_is_on_worklist"
-    expect refusal(:end_unflagged) == "ceasing_to_apply_is_flagged"
+    expect refusal(:end_unflagged) == "going_or_coming_back_is_flagged"
     expect refusal(:erase_deadline) == "foreign_key"
     expect refusal(:dismiss) == "decision_needs_its_attorney"
 
@@ -110,6 +114,15 @@ test "the database keeps an outstanding deadline on the worklist" {
     expect refusal(:stay_dismissed) == "change_is_a_revision"
     expect ann.decide("restore", 1, 2).status() == 204
     expect refusal(:dismiss) == "decision_needs_its_attorney"
+  })
+}
+
+test "the database lets a retired deadline come back only with a flag" {
+  with_server(() => {
+    _ = with_one_flag()
+    expect refusal(:retire) is none
+    expect refusal(:reopen_unflagged) == "going_or_coming_back_is_flagged"
+    expect refusal(:end_unflagged) is none
   })
 }
 

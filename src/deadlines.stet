@@ -23,6 +23,7 @@ pub data Listed is Row {
   id: Int,
   row: DeadlineRow,
   is_unflagged: Bool,  // so that an ascending order has the flags first
+  listed_on: Date?,    // One that's flagged before it has shown any dates goes by its flag's.
   office_id: Int,
   case_id: Int,
   case_reference: Text,
@@ -35,6 +36,7 @@ pub data Listed is Row {
 pub fn listed() -> sql.Rows<Listed> {
   """
     select deadline.*, moved_from_ordinary_on is null as is_unflagged,
+      coalesce(ordinary_on, moved_from_ordinary_on) as listed_on,
       event.office_id, event.case_id, patent_case.reference as case_reference,
       patent_case.attorney_id, rule.code as rule, rule.title, rule_version.citation
     from {access.deadlines()}
@@ -70,12 +72,13 @@ pub data Deadline {
 pub Deadline is Json { writes_null = true }
 
 fn Listed.view(self) -> Deadline {
-  // What's shown is what's stored, but for the old dates of a deadline that no longer applies.
+  // What's shown is what's stored, but for the old dates of one that doesn't apply or isn't needed.
   claim result.status == @row.status and result.version == @row.version
   claim result.revision == @row.revision and result.is_dismissed == @row.is_dismissed
   claim result.moved_from == @row.standing().moved_from
   claim result.is_flagged == (result.moved_from is not none)
-  claim if @row.status is not :not_applicable and @row.standing().dates is some(dates) {
+  claim if @row.status is not :not_applicable | :not_needed
+      and @row.standing().dates is some(dates) {
     result.ordinary_on == some(dates.ordinary_on)
       and result.last_extendable_on == some(dates.last_extendable_on)
   } else {

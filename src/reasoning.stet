@@ -206,7 +206,8 @@ fn filing_line(rule: Rule, source: Source, finding: Finding) -> Text {
     :met => "by the ordinary date"
     :met_in_extension => "after the ordinary date but within the extension"
     :filed_late => "after the last extendable date"
-    :open | :not_applicable => panic("a deadline that has dates and a filing is met or late")
+    :open | :not_applicable | :not_needed =>
+      panic("a deadline that has dates and a filing is met or late")
   }
 
   "The {rule.met_by} was filed on {met_on}, {timing}."

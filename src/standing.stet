@@ -1,5 +1,5 @@
-// How a deadline changes over its life: its revisions, the flag that it gets when it moves earlier
-// or stops applying, and what its attorney may do about it.
+// How a deadline changes over its life: its revisions, the flag that it gets when it moves earlier,
+// stops applying, is retired or comes back, and what its attorney may do about it.
 import json { Json }
 import time { Date }
 import ./chains { Status }
@@ -13,15 +13,28 @@ fn Dates.no_earlier_than(self, other: Dates) -> Dates {
   }
 }
 
-// What the rules and the record come to now. `version` is the one that governs.
-pub data Outcome { status: Status, version: Int?, dates: Dates? }
+// What the rules and the record come to now. `version` is the one that governs, and `dates` are
+// those that it gives, even if the deadline isn't needed.
+pub data Outcome {
+  status: Status,
+  version: Int?,
+  dates: Dates?,
+
+  // The filings that respond to its chain's event are enough to make it `not_needed`.
+  is_retired_by_responses: Bool = false,
+} where (status is :not_applicable) == (dates is none)
+
+fn Outcome.shown_dates(self) -> Dates? {
+  if @status is :not_needed { none } else { @dates }
+}
 
 pub data Standing {
   revision: Int,  // It goes up whenever the status, the version or the dates change.
   status: Status,
   version: Int?,
 
-  // While it doesn't apply, these are the dates that it's flagged for coming back earlier than.
+  // While it shows no dates, these are the ones that it has moved earlier if it comes back before.
+  // They're none if it has never shown any.
   dates: Dates?,
 
   // The flag, which holds the dates from before the first change that hasn't been acknowledged.
@@ -39,8 +52,10 @@ pub const unborn = Standing {
   is_dismissed: false,
 }
 
+fn Standing.shows_dates(self) -> Bool { @status is not :not_applicable | :not_needed }
+
 pub fn Standing.current_dates(self) -> Dates? {
-  if @status is :not_applicable { none } else { @dates }
+  if @shows_dates() { @dates } else { none }
 }
 
 pub fn Standing.is_flagged(self) -> Bool { @moved_from is not none }
@@ -58,8 +73,18 @@ pub fn Standing.is_on_worklist(self) -> Bool {
 }
 
 pub fn Standing.moves_earlier(self, outcome: Outcome) -> Bool {
-  (some(before), some(after)) = (@dates, outcome.dates) else return false
+  (some(before), some(after)) = (@dates, outcome.shown_dates()) else return false
   after.ordinary_on < before.ordinary_on or after.last_extendable_on < before.last_extendable_on
+}
+
+fn Standing.needs_flag(self, outcome: Outcome) -> Bool {
+  match outcome.status {
+    :not_applicable => @is_outstanding()
+    :not_needed =>
+      @status is not :not_needed and not outcome.is_retired_by_responses and not @is_dismissed
+    :open | :filed_late => @status is :not_needed or @moves_earlier(outcome)
+    :met | :met_in_extension => @moves_earlier(outcome)
+  }
 }
 
 // The dates that the attorney may be relying on. A move to before them has to be flagged.
@@ -75,15 +100,25 @@ spec fn is_no_earlier(after: Dates?, before: Dates?) -> Bool {
 pub fn Standing.revised(self, outcome: Outcome) -> Standing {
   claim is_no_earlier(result.relied_on(), @relied_on())
   claim result.status == outcome.status and result.version == outcome.version
-  claim result.dates == if outcome.dates is none { @dates } else { outcome.dates }
+  claim result.dates
+    == if outcome.status is :not_applicable | :not_needed { @dates } else { outcome.dates }
 
-  // No recalculation takes a deadline off the worklist, unless a filing met it in time.
+  // No recalculation takes a deadline off the worklist, unless a filing met it in time or retired
+  // it.
   claim if @dates is not none and @is_on_worklist() {
-    result.is_on_worklist() or result.status is :met | :met_in_extension
+    result.is_on_worklist()
+      or result.status is :met | :met_in_extension
+      or (result.status is :not_needed and outcome.is_retired_by_responses)
+  }
+
+  // One that turns out to be needed after all doesn't come back unseen.
+  claim if @status is :not_needed and result.status is :open | :filed_late {
+    result.is_flagged() and result.is_on_worklist()
   }
 
   // Either date moving earlier raises the flag, and so does ceasing to apply while it's still to be
-  // dealt with. Nothing else does, and no recalculation lowers it.
+  // dealt with, being retired by more than its responses, and coming back from that. Nothing else
+  // does, and no recalculation lowers it.
   claim result.is_flagged()
     == (@is_flagged()
       or (@dates is some(before)
@@ -93,12 +128,17 @@ pub fn Standing.revised(self, outcome: Outcome) -> Standing {
       or (@dates is not none
         and @status is :open | :filed_late
         and not @is_dismissed
-        and outcome.status is :not_applicable))
+        and outcome.status is :not_applicable)
+      or (@status is not :not_needed
+        and outcome.status is :not_needed
+        and not outcome.is_retired_by_responses
+        and not @is_dismissed)
+      or (@status is :not_needed and outcome.status is :open | :filed_late))
 
   // The flag holds the dates that the deadline had just before it was raised, however often they
-  // move again.
+  // move again. If it had none, it holds those that its version gives it.
   claim if result.is_flagged() {
-    result.moved_from == if @is_flagged() { @moved_from } else { @dates }
+    result.moved_from == if @is_flagged() { @moved_from } else { @dates else outcome.dates }
   }
 
   // What an attorney said of one revision doesn't carry over to other dates.
@@ -114,17 +154,17 @@ pub fn Standing.revised(self, outcome: Outcome) -> Standing {
     result.revision == @revision + 1 and not result.is_dismissed
   }
 
-  dates = if outcome.dates is none { @dates } else { outcome.dates }
+  dates = outcome.shown_dates() else @dates
   is_same = outcome.status == @status and outcome.version == @version and dates == @dates
   if is_same and @revision > 0 { return self }
 
-  needs_flag = @moves_earlier(outcome) or (@is_outstanding() and outcome.status is :not_applicable)
+  raises_flag = @needs_flag(outcome) and not @is_flagged()
   Standing {
     revision: @revision + 1,
     status: outcome.status,
     version: outcome.version,
     dates,
-    moved_from: if needs_flag and not @is_flagged() { @dates } else { @moved_from },
+    moved_from: if raises_flag { @dates else outcome.dates } else { @moved_from },
     is_dismissed: false,
   }
 }
@@ -167,15 +207,19 @@ pub fn Standing.decided(self, decision: Decision, review: Review, responsible_id
     result.is_on_worklist() or decision is :dismiss
   }
 
+  // One that isn't needed can't be dismissed.
+  claim if @status is :not_needed and decision is :dismiss { fails }
+
   // A decision changes the flag or the dismissal, and nothing else but dates that aren't shown.
   claim if succeeds {
     result == match decision {
-      :acknowledge if @status is :not_applicable and result.dates != @dates => Standing {
-        ..self,
-        revision: @revision + 1,
-        dates: result.dates,
-        moved_from: none,
-      }
+      :acknowledge
+        if @status is :not_applicable | :not_needed and result.dates != @dates => Standing {
+          ..self,
+          revision: @revision + 1,
+          dates: result.dates,
+          moved_from: none,
+        }
       :acknowledge => Standing { ..self, moved_from: none }
       :dismiss | :restore => Standing { ..self, is_dismissed: decision is :dismiss }
     }
@@ -187,7 +231,7 @@ pub fn Standing.decided(self, decision: Decision, review: Review, responsible_id
   match decision {
     :acknowledge => {
       accepted = @moved_from else fail Refusal.not_flagged
-      if @status is not :not_applicable { return Standing { ..self, moved_from: none } }
+      if @shows_dates() { return Standing { ..self, moved_from: none } }
 
       // It shows no dates, so its move isn't accepted, and is flagged again if it comes back.
       dates = @dates.map(unseen => unseen.no_earlier_than(accepted))

@@ -82,3 +82,55 @@ test "a dismissal lasts until the deadline changes or is restored" {
   expect after([gone]).after_deciding(:dismiss) fails :not_outstanding
   expect after([due("2027-06-01")]).after_deciding(:restore) fails :not_dismissed
 }
+
+// ## Deadlines that aren't needed
+
+fn retired(ordinary_on: Str, is_retired_by_responses: Bool = false) -> Outcome {
+  Outcome { ..due(ordinary_on), status: :not_needed, is_retired_by_responses }
+}
+
+test "a retired deadline is flagged, unless its responses retired it or it was dismissed" {
+  status = each(Status.open, :filed_late, :met, :met_in_extension)
+  standing = after([Outcome { ..due("2027-06-01"), status }])
+  expect standing.revised(retired("2027-05-01")).moved_from == standing.dates
+  expect not standing.revised(retired("2027-05-01", true)).is_on_worklist()
+  if status is :open | :filed_late {
+    expect not standing.after_deciding(:dismiss).revised(retired("2027-05-01")).is_on_worklist()
+  }
+}
+
+test "a retired deadline shows no dates, doesn't move, and can't be dismissed" {
+  standing = after([due("2027-06-01"), retired("2027-06-01")])
+  expect standing.current_dates() is none
+  expect not standing.moves_earlier(retired("2027-05-01"))
+  expect standing.revised(retired("2027-05-01")) == standing
+  expect standing.after_deciding(:dismiss) fails :not_outstanding
+}
+
+test "a retired deadline is flagged if it comes back outstanding, or earlier" {
+  standing = after([due("2027-06-01"), retired("2027-06-01", true)])
+  for status in [Status.open, :filed_late] {
+    expect standing.revised(Outcome { ..due("2027-07-01"), status }).moved_from == standing.dates
+  }
+
+  expect not standing.revised(gone).is_flagged()
+  expect not standing.revised(Outcome { ..due("2027-06-01"), status: :met }).is_flagged()
+  expect standing.revised(Outcome { ..due("2027-05-01"), status: :met }).is_flagged()
+}
+
+test "a deadline that has never shown dates is flagged with its version's, and hasn't moved" {
+  standing = after([retired("2027-06-01")])
+  expect standing.moved_from == due("2027-06-01").dates
+  expect not standing.moves_earlier(due("2027-05-01"))
+  expect standing.revised(due("2027-05-01")).moved_from == due("2027-06-01").dates
+  expect standing.after_deciding(:acknowledge).revised(due("2027-05-01")).moved_from
+    == due("2027-05-01").dates
+}
+
+test "acknowledging a retired deadline doesn't accept a move from before that" {
+  standing = after([due("2027-06-01"), due("2027-05-01"), retired("2027-05-01", true)])
+    .after_deciding(:acknowledge)
+  expect not standing.is_on_worklist()
+  expect standing.moves_earlier(due("2027-05-01"))
+  expect standing.revised(due("2027-05-01")).moved_from == due("2027-06-01").dates
+}

@@ -38,10 +38,10 @@ fn show_worklist(
   // A flag is shown however far off its deadline is. This bounds the worklist's own order, so that
   // Postgres reads one page of the index, even just after a change has flagged most rows.
   if filter.due_by is some(day) {
-    rows = rows.where("(is_unflagged, ordinary_on) <= (true, {day}::date)")
+    rows = rows.where("(is_unflagged, listed_on) <= (true, {day}::date)")
   }
 
-  deadlines.views(tx.page<Listed>(rows, "is_unflagged, ordinary_on, id", paging.page()))
+  deadlines.views(tx.page<Listed>(rows, "is_unflagged, listed_on, id", paging.page()))
 }
 
 // `revision` is the one that the attorney has read, so they can't sign off on dates they haven't
