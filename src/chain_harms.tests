@@ -4,6 +4,7 @@ import random { Rng }
 import time { Date }
 import ./calendar { Calendar, Period, Schedule }
 import ./chains { Anchor, Filing, Link, Source, Status, Terms, Version }
+import ./conditions { Need }
 import ./reasoning
 import ./samples { Sketch, chain_of, days, notice, on }
 import ./transitions { Transition }
@@ -136,8 +137,10 @@ test "a deadline that's pending on a day comes under its rule's last version of 
 
 fn warnings(chain: [Sketch], source: Source, at: Size) -> List<Text> {
   (office, whole) = (Calendar([:sunday], []), chain_of(chain))
-  reasoning.explain(office, whole, at, source, chains.derive(office, whole, source))
-    .filter(line => line.starts_with("Take care: this deadline moves later"))
+  ruling = chains.derive(office, whole, source)
+  reasoning.explain(office, whole, at, source, ruling, Need {
+    status: ruling.findings[at].status(),
+  }).filter(line => line.starts_with("Take care: this deadline moves later"))
 }
 
 // The event with one more filing, which meets that link alone.

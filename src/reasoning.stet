@@ -2,6 +2,7 @@
 import time { Date }
 import ./calendar { Calendar, End, Period, Schedule }
 import ./chains { Amendment, Chain, Finding, Move, Rule, Ruling, Source, Sparing, Terms, Version }
+import ./conditions { Need }
 import ./transitions { Verdict }
 
 // Explains the link at `at`. `ruling` is what `chains.derive` gave for the chain.
@@ -11,6 +12,7 @@ pub fn explain(
   at: Size,
   source: Source,
   ruling: Ruling,
+  need: Need,
 ) -> List<Text> {
   (rule, finding) = (chain.rules[at], ruling.findings[at])
   start = finding.start else return [why_no_start(chain.rules, rule, source)]
@@ -36,6 +38,10 @@ pub fn explain(
     return lines
   }
 
+  if need.status is :not_needed {
+    return lines + why_not_needed(chain.rules, rule, version, need)
+  }
+
   lines.append(date_lines(office, start, terms, schedule))
   if is_midway and schedule.ordinary.due < version.effective_on {
     lines.push("Take care: the ordinary date is before version {version.number} takes effect.")
@@ -52,6 +58,22 @@ fn why_no_start(chain: [Rule], rule: Rule, source: Source) -> Text {
   }
 
   "The {source.kind} of {source.date} is void."
+}
+
+fn why_not_needed(chain: [Rule], rule: Rule, version: Version, need: Need) -> List<Text> {
+  var lines = List<Text>()
+  if (rule.follows, need.followed) is (some(link), some(status)) {
+    followed = "the {chain[link.at].code} deadline"
+    lines.push(
+      if status is :not_needed {
+        "It isn't needed, because it follows {followed}, which isn't needed."
+      } else {
+        "It isn't needed, because version {version.number} applies only if {followed} is missed, and that was met."
+      }
+    )
+  }
+
+  lines
 }
 
 fn start_line(chain: [Rule], rule: Rule, source: Source, start: Date) -> Text {

@@ -11,7 +11,8 @@ fn closure(date: Str, reason: Str) -> Closure {
 fn reasons(rules: [Sketch], source: Source, closures: [Closure] = []) -> List<Text> {
   office = Calendar([:saturday, :sunday], closures)
   chain = chain_of(rules)
-  explain(office, chain, rules.size - 1, source, chains.derive(office, chain, source))
+  (at, ruling) = (rules.size - 1, chains.derive(office, chain, source))
+  explain(office, chain, at, source, ruling, Need { status: ruling.findings[at].status() })
 }
 
 test "the reasoning gives each version's fate, the clamp and the closures" {

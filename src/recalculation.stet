@@ -7,7 +7,8 @@ import server/db { Tx }
 import server/row
 import ./access { Events, Turn }
 import ./calendar { Calendar, Closure, Weekend }
-import ./chains { Chain, Filing, Source }
+import ./chains { Filing, Source }
+import ./conditions { Regime }
 import ./deadline_rows { DeadlineRow }
 import ./history { Change, NewEntry }
 import ./revisions
@@ -53,8 +54,8 @@ pub fn run(edit tx: Tx, turn: Turn, change: Change, scope: Scope) -> Recalculate
       """)
     after = events.last()?.id else return tally
     for event in events {
-      if not book.chains.has(event.kind) {
-        book.chains[event.kind] = rule_rows.load_chain(edit tx, turn.office_id, event.kind)
+      if not book.regimes.has(event.kind) {
+        book.regimes[event.kind] = rule_rows.load_regime(edit tx, turn.office_id, event.kind)
       }
     }
 
@@ -67,12 +68,12 @@ pub fn run(edit tx: Tx, turn: Turn, change: Change, scope: Scope) -> Recalculate
 }
 
 // An office's calendar, and the chains of the kinds of event that have come up so far.
-data Rulebook { office: Calendar, chains: Map<Text, Chain> = Map() }
+data Rulebook { office: Calendar, regimes: Map<Text, Regime> = Map() }
 
 fn Rulebook.events_per_batch(self) -> Int {
   var heaviest = 1
-  for _, chain in @chains {
-    heaviest = max(heaviest, chain.rules.size + chain.amendments.size)
+  for _, regime in @regimes {
+    heaviest = max(heaviest, regime.chain.rules.size + regime.chain.amendments.size)
   }
 
   versions_per_batch.ceil_div(heaviest)
@@ -125,8 +126,8 @@ fn recalculate_batch(
 
   var changed = List<DeadlineRow>(), entries = List<NewEntry>()
   for event in events {
-    (chain, source) = (book.chains[event.kind], event.source(responses))
-    for update in take revisions.updates(book.office, chain, event.id, source, stored) {
+    (regime, source) = (book.regimes[event.kind], event.source(responses))
+    for update in take revisions.updates(book.office, regime, event.id, source, stored) {
       if update.is_revision {
         entries.push(history.entry(change, update.row, update.moved_earlier))
       }

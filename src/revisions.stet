@@ -1,11 +1,12 @@
 // Works out what has to be saved, to bring the stored deadlines of one event up to date.
 import ./calendar { Calendar }
-import ./chains { Chain, Finding, Source }
+import ./chains { Finding, Source }
+import ./conditions { Need, Regime }
 import ./deadline_rows { DeadlineRow }
 import ./reasoning
 import ./standing { Dates, Outcome, Standing }
 
-pub fn outcome_of(finding: Finding) -> Outcome {
+pub fn outcome_of(finding: Finding, need: Need) -> Outcome {
   // The dates are those after closures.
   claim match finding.schedule {
     some(ends) => result.dates is some(dates)
@@ -20,18 +21,20 @@ pub fn outcome_of(finding: Finding) -> Outcome {
     else => result.version is none
   }
 
-  claim result.status == finding.status()
+  claim result.status == need.status
+  claim result.is_retired_by_responses == need.is_retired_by_responses
 
   // A deadline that has dates is never put aside as not applicable.
   claim (result.status is :not_applicable) == (result.dates is none)
 
   Outcome {
-    status: finding.status(),
+    status: need.status,
     version: if finding.start is none { none } else { finding.governor?.number },
     dates: finding.schedule.map(ends => Dates {
       ordinary_on: ends.ordinary.due,
       last_extendable_on: ends.last.due,
     }),
+    is_retired_by_responses: need.is_retired_by_responses,
   }
 }
 
@@ -62,16 +65,17 @@ spec fn is_current(
 
 pub fn updates(
   office: Calendar,
-  chain: Chain,
+  regime: Regime,
   event_id: Int,
   source: Source,
   stored: Stored,
 ) -> List<Update> {
-  spec findings = chains.derive(office, chain, source).findings
+  spec findings = chains.derive(office, regime.chain, source).findings
+  spec judged = regime.needs(findings)
 
   // No deadline of the chain is left stale.
-  claim every at, rule in chain.rules {
-    outcome = outcome_of(findings[at])
+  claim every at, rule in regime.chain.rules {
+    outcome = outcome_of(findings[at], judged[at])
     (stored.get((event_id, rule.id)) is some(row)
         and is_current(row, stored, event_id, rule.id, outcome))
       or any update in result { is_current(update.row, stored, event_id, rule.id, outcome) }
@@ -79,8 +83,8 @@ pub fn updates(
 
   // Nothing else is saved.
   claim every update in result {
-    any at, rule in chain.rules {
-      is_current(update.row, stored, event_id, rule.id, outcome_of(findings[at]))
+    any at, rule in regime.chain.rules {
+      is_current(update.row, stored, event_id, rule.id, outcome_of(findings[at], judged[at]))
     }
   }
 
@@ -104,26 +108,32 @@ pub fn updates(
     }
   }
 
-  // Nor does a row leave the worklist, unless it's been met in time.
+  // Nor does a row leave the worklist, unless it's been met in time, or its responses retire it.
   claim every update in result {
     before = standing_in(stored, event_id, update.row.rule_id)
     if before.dates is not none and before.is_on_worklist() {
-      update.row.is_on_worklist or update.row.status is :met | :met_in_extension
+      update.row.is_on_worklist
+        or update.row.status is :met | :met_in_extension
+        or any at, rule in regime.chain.rules {
+          rule.id == update.row.rule_id and judged[at].is_retired_by_responses
+        }
     }
   }
 
+  chain = regime.chain
   ruling = chains.derive(office, chain, source)
+  needs = regime.needs(ruling.findings)
   var changed = List<Update>()
   for at, rule in chain.rules {
     old_row = stored.get((event_id, rule.id))
     before = old_row?.standing() else standing.unborn
-    outcome = outcome_of(ruling.findings[at])
+    outcome = outcome_of(ruling.findings[at], needs[at])
     after = before.revised(outcome)
     row = DeadlineRow(
       event_id,
       rule.id,
       after,
-      reasoning.explain(office, chain, at, source, ruling),
+      reasoning.explain(office, chain, at, source, ruling, needs[at]),
     )
     if old_row != row {
       is_revision = after.revision != before.revision

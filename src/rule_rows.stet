@@ -6,6 +6,7 @@ import server/db { Tx }
 import ./access
 import ./calendar { Period, Unit }
 import ./chains { Amendment, Anchor, Chain, Link, Rule, Terms, Version }
+import ./conditions { Conditions, Regime }
 import ./transitions { Transition }
 
 // `event_kind` is the kind of event at the head of the rule's chain, even if it follows another
@@ -56,9 +57,19 @@ fn VersionRow.version(self) -> Version {
   Version { number: @number, effective_on: @effective_on, transition: @transition, terms }
 }
 
+fn conditions_of(versions: [VersionRow]) -> Map<(Int, Int), Conditions> {
+  Map.of(
+    versions,
+    stored => (
+      (stored.rule_id, stored.number),
+      Conditions { only_if_missed: stored.only_if_missed },
+    ),
+  )
+}
+
 // Returns the rules that one kind of event sets off, each after the rule that it follows. Versions
 // that take effect on one day go in the order of their rules, and then of their entry.
-pub fn load_chain(edit tx: Tx, office_id: Int, event_kind: Str) -> Chain {
+pub fn load_regime(edit tx: Tx, office_id: Int, event_kind: Str) -> Regime {
   rows = tx.all<RuleRow>("""
     select * from {access.rules()} where office_id = {office_id} and event_kind = {event_kind}
     order by id
@@ -67,7 +78,7 @@ pub fn load_chain(edit tx: Tx, office_id: Int, event_kind: Str) -> Chain {
     select * from {access.versions()} where rule_id = any({rows.map(row => row.id)}) and not is_withdrawn
     order by rule_id, number
     """)
-  Chain(
+  chain = Chain(
     rows.map(row => Rule {
       id: row.id,
       code: row.code,
@@ -79,6 +90,7 @@ pub fn load_chain(edit tx: Tx, office_id: Int, event_kind: Str) -> Chain {
       version: stored.version(),
     }),
   )
+  Regime { chain, conditions: conditions_of(versions) }
 }
 
 fn position(chain: [RuleRow], id: Int) -> Size {

@@ -41,18 +41,18 @@ fn set_up() -> Firm {
   Firm { office, respond, case, ann, clerk }
 }
 
-fn another_case(ours: Firm, reference: Str) -> Firm {
+pub fn another_case(ours: Firm, reference: Str) -> Firm {
   body = case_body(ours.office, reference, "2024-01-05", ours.ann.id)
   Firm { ..copy ours, case: created(ours.clerk.client.post("/cases", body)) }
 }
 
 // The rule of each deadline on Ann's worklist.
-fn worklist(ours: Firm, query: Str = "") -> List<Text> {
+pub fn worklist(ours: Firm, query: Str = "") -> List<Text> {
   reply = ours.ann.client.get("/worklist{query}")
   List.filled_by(reply.int_at("items.size"), at => reply.text_at("items.{at}.rule"))
 }
 
-fn moved_from(ours: Firm, at: Int) -> Text {
+pub fn moved_from(ours: Firm, at: Int) -> Text {
   reply = ours.ann.client.get("/cases/{ours.case}/deadlines")
   ["ordinary_on", "last_extendable_on"]
     .map(field => reply.text_at("items.{at}.moved_from.{field}"))
