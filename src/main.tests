@@ -91,10 +91,16 @@ fn set_up_team(name: Str) -> Customer {
   repeal =
     `{"effective_on":"2028-01-01","transition":"new_cases","citation":"Repeal","is_repeal":true}`
   _ = enter_version(ours.respond, repeal)
-  pending = `{"effective_on":"2029-01-01","transition":"pending","citation":"Order","is_repeal":false,"period":{"count":9,"unit":"days"}}`
+  pending = `{"effective_on":"2029-01-01","transition":"pending","citation":"Order","is_repeal":false,"period":{"count":9,"unit":"days"},"ended_by":["office_action"]}`
   _ = created(enter_version(ours.respond, pending))
+  if_missed = firm.with_fields(pending, `"only_if_missed":true`)
+  _ = created(enter_version(ours.respond + 1, if_missed))
+  ended = `"only_if_missed":false,"ended_by":["office_action","petition"]`
+  _ = created(
+    enter_version(ours.respond, firm.with_fields(version_body("2030-01-01", "new_cases", 2), ended))
+  )
   after_ordinary = `{"type":"deadline","rule":"respond","anchor":"ordinary_date"}`
-  _ = created(firm.enter_rule(office, "appeal", after_ordinary, "petition", pending))
+  _ = created(firm.enter_rule(office, "appeal", after_ordinary, "petition", if_missed))
   _ = admin().put("/cases/{case}/attorney", json.object().put("attorney_id", ann.id).finish())
   first = ann.client.get("/worklist").int_at("items.0.id")
   for decision in ["dismiss", "restore", "acknowledge"] { _ = ann.decide(decision, first, 2) }

@@ -73,6 +73,12 @@ fn why_not_needed(chain: [Rule], rule: Rule, version: Version, need: Need) -> Li
     )
   }
 
+  if need.ending is some(event) {
+    lines.push(
+      "It isn't needed, because version {version.number} says that the {event.kind} of {event.date} ends it."
+    )
+  }
+
   lines
 }
 

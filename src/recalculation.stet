@@ -8,7 +8,7 @@ import server/row
 import ./access { Events, Turn }
 import ./calendar { Calendar, Closure, Weekend }
 import ./chains { Filing, Source }
-import ./conditions { Regime }
+import ./conditions { Event, Regime }
 import ./deadline_rows { DeadlineRow }
 import ./history { Change, NewEntry }
 import ./revisions
@@ -19,7 +19,7 @@ pub type Scope =
   | office
   | kind(Text)
   | case(Int)
-  | event(Int)  // that one, and the one that it responds to
+  | event(Int)  // that one, the one that it responds to, and those whose deadlines it may end
 
 // The reply to a change: the id of what was changed, and how many deadlines that affected.
 pub data Recalculated is Json { id: Int, revised: Int = 0, moved_earlier: Int = 0 }
@@ -37,9 +37,19 @@ fn events_in(turn: Turn, scope: Scope) -> sql.Rows<Events> {
     :office => events
     :kind(code) => events.where("kind = {code}")
     :case(id) => events.where("case_id = {id}")
-    :event(id) => events.where(
-      "id in ({id}, (select filing.responds_to from {access.events()} filing where filing.id = {id}))"
-    )
+    :event(id) => events.where("""
+      id = any(array(
+        select unnest(array[changed.id, changed.responds_to])
+        from {access.events()} changed where changed.id = {id}
+        union all
+        select head.id
+        from {access.events()} changed join {access.events()} head on head.case_id = changed.case_id
+        where changed.id = {id} and changed.responds_to is null
+          and (head.kind, changed.kind) in (
+            select rule.event_kind, unnest(rule_version.ended_by)
+            from {access.rules()} join {access.versions()} on rule_version.rule_id = rule.id
+            where rule.office_id = {turn.office_id} and not rule_version.is_withdrawn)))
+      """)
   }
 }
 
@@ -55,7 +65,7 @@ pub fn run(edit tx: Tx, turn: Turn, change: Change, scope: Scope) -> Recalculate
     after = events.last()?.id else return tally
     for event in events {
       if not book.regimes.has(event.kind) {
-        book.regimes[event.kind] = rule_rows.load_regime(edit tx, turn.office_id, event.kind)
+        book.add(event.kind, rule_rows.load_regime(edit tx, turn.office_id, event.kind))
       }
     }
 
@@ -68,7 +78,16 @@ pub fn run(edit tx: Tx, turn: Turn, change: Change, scope: Scope) -> Recalculate
 }
 
 // An office's calendar, and the chains of the kinds of event that have come up so far.
-data Rulebook { office: Calendar, regimes: Map<Text, Regime> = Map() }
+data Rulebook {
+  office: Calendar,
+  regimes: Map<Text, Regime> = Map(),
+  ending_kinds: Set<Text> = Set(),  // every kind in those chains' `ended_by`
+}
+
+fn Rulebook.add(edit self, kind: Str, take regime: Regime) {
+  for _, terms in regime.conditions { @ending_kinds.extend(terms.ended_by) }
+  @regimes[kind] = regime
+}
 
 fn Rulebook.events_per_batch(self) -> Int {
   var heaviest = 1
@@ -109,6 +128,28 @@ fn EventRow.source(self, responses: [ResponseRow]) -> Source {
   }
 }
 
+data OtherRow is Row { head_id: Int, kind: Text, date: Date }
+
+// For each of these events, the later ones in its case that may end its deadlines and respond to
+// nothing. Only the earliest of each kind can matter, so a long case doesn't make the list longer.
+fn load_others(edit tx: Tx, ids: [Int], kinds: Set<Text>) -> List<OtherRow> {
+  if kinds.is_empty() { return [] }
+
+  tx.all<OtherRow>("""
+    select head.id as head_id, other.kind, min(other.date) as date
+    from {access.events()} head join {access.events()} other on other.case_id = head.case_id
+    where head.id = any({ids}) and other.date > head.date and other.kind = any({kinds.keys()})
+      and other.responds_to is null and not other.is_void
+    group by head.id, other.kind
+    """)
+}
+
+fn EventRow.others(self, rows: [OtherRow]) -> List<Event> {
+  rows
+    .filter(other => other.head_id == @id)
+    .map(other => Event { kind: other.kind, date: other.date })
+}
+
 // Returns what it added to the history.
 fn recalculate_batch(
   edit tx: Tx,
@@ -121,13 +162,15 @@ fn recalculate_batch(
   responses = tx.all<ResponseRow>(
     "select * from {access.events()} where responds_to = any({ids}) and not is_void"
   )
+  other_rows = load_others(edit tx, ids, book.ending_kinds)
   rows = tx.all<DeadlineRow>("select * from {access.deadlines()} where event_id = any({ids})")
   stored = Map.of(rows, deadline => ((deadline.event_id, deadline.rule_id), deadline))
 
   var changed = List<DeadlineRow>(), entries = List<NewEntry>()
   for event in events {
     (regime, source) = (book.regimes[event.kind], event.source(responses))
-    for update in take revisions.updates(book.office, regime, event.id, source, stored) {
+    others = event.others(other_rows)
+    for update in take revisions.updates(book.office, regime, event.id, source, others, stored) {
       if update.is_revision {
         entries.push(history.entry(change, update.row, update.moved_earlier))
       }

@@ -125,3 +125,160 @@ test "a petition that was filed in time stays met, and its fee stays due" {
       == ["revive met 2 2027-05-03 2027-05-03", "revive_fee open 1 2027-06-03 2027-06-03"]
   })
 }
+
+// ## A deadline that an event ends
+
+// The docket's lines for one action, all of whose deadlines are retired.
+fn all_retired(mark: Str) -> List<Text> {
+  ["respond not_needed 1", "revive not_needed 2", "revive_fee not_needed 1"].map(
+    head => "{head} null null{mark}"
+  )
+}
+
+// The same for an action of 2026-11-16 whose deadlines are open, and their two dates.
+const november_dates: [Str] = [
+  "2027-02-16 2027-05-17",
+  "2027-07-19 2027-07-19",
+  "2027-08-19 2027-08-19",
+]
+
+fn all_open(mark: Str) -> List<Text> {
+  heads = ["respond open 1", "revive open 2", "revive_fee open 1"]
+  List.filled_by(3, at => "{heads[at]} {november_dates[at]}{mark}")
+}
+
+// The office as the first of the owner's cases leaves it.
+fn with_conditions(scene: fn(Firm)) {
+  with_server(() => {
+    ours = set_up()
+    _ = created(revive_only_if_missed(ours))
+    scene(ours)
+  })
+}
+
+test "an allowance retires the chain flagged, until it's corrected to the action's own day" {
+  with_conditions(c => {
+    _ = created(c.record("action", "2026-11-16"))
+    allowance = c.record("allowance", "2026-12-10")
+    expect tally(allowance) == (3, 0)
+    expect c.docket() == all_retired(" !")
+    for at, dates in november_dates { expect moved_from(c, at) == dates }
+    expect reasons(c, 0)
+      == ["It isn't needed, because version 1 says that the allowance of 2026-12-10 ends it."]
+
+    expect decide(c, "dismiss", 0) == 409
+    for at in 0..3 { expect decide(c, "acknowledge", at) == 204 }
+    expect worklist(c).is_empty()
+
+    expect tally(c.correct(created(allowance), "2026-11-16")) == (3, 0)
+    expect c.docket() == all_open(" !")
+  })
+}
+
+test "an allowance ends a deadline only by its last extendable date, and while it isn't void" {
+  with_conditions(d => {
+    _ = created(d.record("action", "2026-03-16"))
+    before = d.docket()
+    allowance = created(d.record("allowance", "2026-09-17"))
+    expect d.docket() == before
+    expect before.all(line => line.contains(" open ") and not line.ends_with("!"))
+
+    _ = d.correct(allowance, "2026-09-16")
+    expect d.docket() == all_retired(" !")
+    _ = d.void(allowance)
+    expect d.docket() == before.map(line => line + " !")
+  })
+}
+
+test "an appeal retires only the chain that it responds to, with no flag" {
+  with_conditions(e => {
+    first = created(e.record("action", "2026-11-16"))
+    _ = created(e.record("action", "2026-11-16"))
+    expect e.docket() == all_open("") + all_open("")
+    _ = created(e.record("appeal", "2026-12-01", first))
+    expect e.docket() == all_retired("") + all_open("")
+
+    // One that responds to nothing ends every chain of its case, and no other case's.
+    other = another_case(e, "P-2")
+    _ = created(other.record("action", "2026-11-16"))
+    _ = created(e.record("appeal", "2026-12-02"))
+    expect e.docket() == all_retired("") + all_retired(" !")
+    expect other.docket() == all_open("")
+  })
+}
+
+test "an older action is retired from the start, and a version with no conditions has none" {
+  with_conditions(f => {
+    _ = created(f.record("action", "2026-12-01"))
+    _ = created(f.record("action", "2026-11-16"))
+    expect f.docket()[3..] == all_retired(" !")
+    for at, dates in november_dates { expect moved_from(f, 3 + at) == dates }
+
+    _ = created(enter_version(f.respond, version_body("2026-12-01", "new_events", 3, 3)))
+    expect tally(f.record("allowance", "2026-12-10")) == (0, 0)
+    expect f.docket()
+      == [
+        "respond open 2 2027-03-01 2027-06-01",
+        "revive open 2 2027-08-02 2027-08-02",
+        "revive_fee open 1 2027-09-02 2027-09-02",
+      ] + all_retired(" !")
+    expect reasons(f, 3)
+      == ["It isn't needed, because version 1 says that the action of 2026-12-01 ends it."]
+  })
+}
+
+test "the worklist pages through deadlines that have never shown dates, by their flags'" {
+  with_conditions(ours => {
+    _ = created(ours.record("action", "2026-12-01"))
+    for date in ["2026-11-16", "2026-10-01"] { _ = created(ours.record("action", date)) }
+    var page = ours.ann.client.get("/worklist?limit=1"), ids = List<Int>()
+    for _ in 0..8 {
+      ids.push(page.int_at("items.0.id"))
+      page = ours.ann.client.get("/worklist?limit=1&after={page.text_at("next")}")
+    }
+
+    expect ids + [page.int_at("items.0.id")] == [7, 4, 8, 9, 5, 6, 1, 2, 3]
+    expect worklist(ours, "?due_by=2020-01-01").size == 6
+  })
+}
+
+test "an appeal is enough to need no flag, even if an allowance came first" {
+  with_conditions(ours => {
+    action = created(ours.record("action", "2026-12-15"))
+    _ = created(ours.record("allowance", "2026-12-01"))
+    _ = created(ours.record("appeal", "2026-12-10", action))
+    _ = ours.correct(action, "2026-11-16")
+    expect ours.docket() == all_retired("")
+    expect reasons(ours, 0)[0].contains("the allowance of 2026-12-01")
+  })
+}
+
+// NOTES.md asks the owner about this one.
+test "a deadline that stays retired for another reason gets no flag" {
+  with_conditions(ours => {
+    appeal =
+      created(ours.record("appeal", "2026-12-01", created(ours.record("action", "2026-11-16"))))
+    _ = created(ours.record("allowance", "2026-12-10"))
+    expect tally(ours.void(appeal)) == (0, 0)
+    expect ours.docket() == all_retired("")
+    expect reasons(ours, 0)[0].contains("the allowance of 2026-12-10")
+  })
+}
+
+test "the owner's four versions with wrong conditions are refused" {
+  with_conditions(ours => {
+    terms = version_body("2020-01-01", "new_events", 3, 3)
+    repeal =
+      `{"effective_on":"2027-01-01","transition":"pending","citation":"Repeal","is_repeal":true}`
+    for version in [
+      with_fields(terms, `"only_if_missed":true`),
+      with_fields(terms, `"ended_by":["response"]`),
+      with_fields(terms, `"ended_by":["nonesuch"]`),
+      with_fields(repeal, `"ended_by":["allowance"]`),
+    ] {
+      expect enter_version(ours.respond, version).status() == 400
+    }
+
+    expect admin().get("/rules/{ours.respond}/versions").int_at("items.size") == 1
+  })
+}

@@ -1,7 +1,7 @@
 // Works out what has to be saved, to bring the stored deadlines of one event up to date.
 import ./calendar { Calendar }
 import ./chains { Finding, Source }
-import ./conditions { Need, Regime }
+import ./conditions { Event, Need, Regime }
 import ./deadline_rows { DeadlineRow }
 import ./reasoning
 import ./standing { Dates, Outcome, Standing }
@@ -68,10 +68,11 @@ pub fn updates(
   regime: Regime,
   event_id: Int,
   source: Source,
+  others: [Event],
   stored: Stored,
 ) -> List<Update> {
   spec findings = chains.derive(office, regime.chain, source).findings
-  spec judged = regime.needs(findings)
+  spec judged = regime.needs(source, others, findings)
 
   // No deadline of the chain is left stale.
   claim every at, rule in regime.chain.rules {
@@ -122,7 +123,7 @@ pub fn updates(
 
   chain = regime.chain
   ruling = chains.derive(office, chain, source)
-  needs = regime.needs(ruling.findings)
+  needs = regime.needs(source, others, ruling.findings)
   var changed = List<Update>()
   for at, rule in chain.rules {
     old_row = stored.get((event_id, rule.id))

@@ -62,7 +62,7 @@ fn conditions_of(versions: [VersionRow]) -> Map<(Int, Int), Conditions> {
     versions,
     stored => (
       (stored.rule_id, stored.number),
-      Conditions { only_if_missed: stored.only_if_missed },
+      Conditions { only_if_missed: stored.only_if_missed, ended_by: stored.ended_by },
     ),
   )
 }
