@@ -23,6 +23,11 @@ type Few = Int where 0 <= it <= 3
 type Length = absent | months(Few) | days(Day)
 data Draft { when: When, reach: Reach, period: Length, extension: Length }
 
+// `ends` has a bit for each of `kinds`. Whatever doesn't suit the rule is left out.
+data Condition { only_if_missed: Bool, ends: u8 }
+
+const kinds: [Str] = ["office_action", "response", "petition"]
+
 type Filed = response | petition
 type Trigger = notice | filing(Filed) | ordinary_date(u8) | last_extendable_date(u8)
 
@@ -35,11 +40,14 @@ type Slip = other_attorney | old_revision
 type Action =
   | notice(u8, When)
   | filing(u8, Filed, When, Naming)
+  | loose_filing(u8, Filed, When)  // It responds to nothing.
   | correct(u8, When)
   | void(u8)
   | reopen(u8, When)
   | add_rule(u8, Trigger, Filed, Draft)
   | enact(u8, Draft)
+  | enact_with(u8, Draft, Condition)
+  | add_condition(u8, Condition)  // to a copy of the rule's last version
   | withdraw(u8, u8)
   | shut(u8, When, Day)
   | unshut(u8, u8)
@@ -77,6 +85,8 @@ fn version_body(law: Law) -> Text {
     .put("period", period_body(law.period))
     .put("extension", period_body(law.extension))
     .put("is_repeal", law.period is none)
+    .put("only_if_missed", law.only_if_missed)
+    .put("ended_by", law.ended_by)
     .finish()
 }
 
@@ -195,6 +205,23 @@ fn Run.add_rule(edit self, office: Int, trigger: Trigger, met_by: Filed, take la
   @settle(reply, 201, "rule_added")
 }
 
+fn Run.enact(edit self, at: Int, take law: Law, condition: Condition? = none) {
+  edit rule = @model.rules[at]
+  if condition is some(terms) and law.period is not none {
+    law.only_if_missed = terms.only_if_missed and rule.follows is not none
+    law.ended_by = []
+    for bit, kind in kinds {
+      if ((Int(terms.ends) >> bit) & 1) == 1 and kind != rule.met_by { law.ended_by.push(kind) }
+    }
+  }
+
+  reply = firm.enter_version(rule.id, version_body(law))
+  expect created(reply) == law.id
+  rule.numbers_used += 1
+  rule.laws.push(law)
+  @settle(reply, 201, "version_added")
+}
+
 // It mostly picks a deadline that the decision suits, or nearly every one would be refused.
 fn Run.decide(edit self, pick: u8, decision: Decision, slip: Slip?) {
   var places = List<Int>()
@@ -235,6 +262,8 @@ fn Run.act(edit self, action: Action) {
       answers = if answered.is_void { none } else { some(answered.id) }
       @record(answered.case, kind.name, min(@date(when), today), answers, naming)
     }
+    :loose_filing(pick, kind, when) =>
+      @record(among(pick, @model.cases.size), kind.name, min(@date(when), today), none, :unsaid)
     :correct(pick, when) => {
       date = @date(when)
       edit paper = @model.papers[among(pick, @model.papers.size)]
@@ -274,12 +303,19 @@ fn Run.act(edit self, action: Action) {
     :enact(pick, draft) => {
       at = among(pick, @model.rules.size)
       law = @law(draft, @model.rules[at].numbers_used + 1)
-      edit rule = @model.rules[at]
-      reply = firm.enter_version(rule.id, version_body(law))
-      expect created(reply) == law.id
-      rule.numbers_used += 1
-      rule.laws.push(law)
-      @settle(reply, 201, "version_added")
+      @enact(at, law)
+    }
+    :enact_with(pick, draft, condition) => {
+      at = among(pick, @model.rules.size)
+      law = @law(draft, @model.rules[at].numbers_used + 1)
+      @enact(at, law, condition)
+    }
+    :add_condition(pick, condition) => {
+      at = among(pick, @model.rules.size)
+      last = copy @model.rules[at].laws.last() else return
+      @versions_entered += 1
+      number = @model.rules[at].numbers_used + 1
+      @enact(at, Law { ..last, id: @versions_entered, number }, condition)
     }
     :withdraw(pick, which) => {
       edit rule = @model.rules[among(pick, @model.rules.size)]
@@ -398,8 +434,17 @@ fn Run.shown(self, deadline: Deadline) -> Shown {
 
 // The wording is for reasoning.tests. Here it has to name today's dates and versions.
 fn Run.check_reasoning(self, item: Shown) {
-  (some(ordinary_on), some(number)) = (item.ordinary_on, item.version) else return
   at = @model.rules.find_where(rule => rule.id == item.rule_id) else panic("the model has the rule")
+  reasons = item.reasoning.filter(line => line.starts_with("It isn't needed"))
+  names = @model.reasons(item.event_id, at)
+  expect reasons.size == names.size
+  for place, name in names { expect reasons[place].contains(name) }
+
+  (some(ordinary_on), some(number)) = (item.ordinary_on, item.version) else {
+    expect not item.reasoning.any(line => line.starts_with("Take care"))
+    return
+  }
+
   (laws, warnings) = (@model.rules[at].laws, @model.warnings(item.event_id, at))
   lines = item.reasoning.filter(line => line.starts_with("Take care: this deadline moves later"))
   expect lines.size == warnings.size
@@ -429,7 +474,7 @@ fn Run.worklist(self, attorney_id: Int?, due_by: Date? = none) -> List<Shown> {
     .sorted_by(
       deadline => (
         deadline.moved_from is none,
-        deadline.latest?.ordinary else today,
+        deadline.latest?.ordinary else deadline.moved_from?.ordinary else today,
         @id_of(deadline),
       )
     )
@@ -521,17 +566,36 @@ fn first_run() -> Run {
   run
 }
 
+// `first` has the day of each case's first notice.
+fn Run.play(edit self, first: [Day], actions: [Action], due_by: When) {
+  for case, day in first { @act(:notice(u8(case), :on(day))) }
+  @compare()
+  for action in actions {
+    @act(action)
+    @compare()
+  }
+
+  @compare_lists(@date(due_by))
+}
+
 test "the server agrees with the model" (first: [Day; 3], actions: [Action; 32], due_by: When) {
   set_time_limit(5m)
   with_server(() => {
     var run = first_run()
-    for case, day in first { run.act(:notice(u8(case), :on(day))) }
-    run.compare()
-    for action in actions {
-      run.act(action)
-      run.compare()
-    }
+    run.play(first, actions, due_by)
+  })
+}
 
-    run.compare_lists(run.date(due_by))
+test "the server agrees with the model when every rule begins with conditions" (
+  conditions: [Condition; 5],
+  first: [Day; 3],
+  actions: [Action; 32],
+  due_by: When,
+) {
+  set_time_limit(5m)
+  with_server(() => {
+    var run = first_run()
+    for rule, condition in conditions { run.act(:add_condition(u8(rule), condition)) }
+    run.play(first, actions, due_by)
   })
 }

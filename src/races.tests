@@ -20,6 +20,7 @@ type Write =
   | rule
   | rival_rule  // After it, the filing is refused for not saying which rule it meets.
   | version
+  | condition  // After it, the later notice ends the first one's deadlines.
   | withdrawal
   | closure
   | reopening
@@ -58,6 +59,10 @@ fn Trial.send(self, write: Write) -> Reply {
       firm.enter_rule(office, "rival", firm.after_action, "response", terms)
     }
     :version => firm.enter_version(respond, version_body("2027-01-01", "pending", 2, 1))
+    :condition => {
+      terms = version_body("2020-01-01", "new_events", 3, 3)
+      firm.enter_version(respond, firm.with_fields(terms, `"ended_by":["office_action"]`))
+    }
 
     // A seeded rule's first version has the rule's own id.
     :withdrawal => admin().delete("/rules/{respond}/versions/{respond}")

@@ -9,7 +9,16 @@ pub data Span { count: Int, is_months: Bool }
 pub type Reach = new_cases | new_events | pending
 
 // One with no period is a repeal.
-pub data Law { id: Int, number: Int, from: Date, reach: Reach, period: Span?, extension: Span? }
+pub data Law {
+  id: Int,
+  number: Int,
+  from: Date,
+  reach: Reach,
+  period: Span?,
+  extension: Span?,
+  only_if_missed: Bool = false,
+  ended_by: List<Text> = [],
+}
 
 // `kind` is the kind of paper that sets off its chain, and `follows` is another rule's position.
 pub data Rule {
@@ -55,7 +64,7 @@ pub data Deadline {
   paper_id: Int,
   rule: Int,
   line: Line = Line {},
-  latest: Due? = none,  // It keeps these while it doesn't apply.
+  latest: Due? = none,  // It keeps these while it shows no dates.
   moved_from: Due? = none,
   revision: Int = 0,
   is_dismissed: Bool = false,
@@ -185,11 +194,11 @@ fn Model.links(self, head: Paper) -> List<Link> {
 // The day and the two dates of each warning that the deadline should have.
 pub fn Model.warnings(self, paper_id: Int, rule: Int) -> List<(Date, Due)> {
   head = @papers.filter(paper => paper.id == paper_id)[0]
-  link = copy @links(head)[rule]
+  links = @links(head)
   var warnings = List<(Date, Due)>()
-  if @line(@rules[rule], head, link).status != "open" { return warnings }
+  if @status(rule, head, links, @papers) != "open" { return warnings }
 
-  for day, shifts in link.shifts.group_by(shift => shift.day) {
+  for day, shifts in links[rule].shifts.group_by(shift => shift.day) {
     (some(from), some(to)) = (shifts[0].from, shifts[shifts.size - 1].to) else continue
     if to.ordinary > from.ordinary or to.last > from.last { warnings.push((day, from)) }
   }
@@ -216,14 +225,62 @@ fn Model.line(self, rule: Rule, head: Paper, link: Link) -> Line {
   line
 }
 
-// Returns what it adds to the history.
-fn Deadline.revise(edit self, line: Line, cause: Str) -> Entry? {
+// Those of `papers` that end the deadline of the rule at `at`.
+fn Model.endings(self, at: Int, head: Paper, links: [Link], papers: [Paper]) -> List<Paper> {
+  (some(law), some(due)) = (links[at].law, links[at].due) else return []
+  papers
+    .filter(paper => paper.case == head.case and not paper.is_void and law.ended_by.has(paper.kind))
+    .filter(paper => paper.date > head.date and paper.date <= due.last)
+    .filter(paper => paper.answers is none or paper.answers == head.id)
+}
+
+// The status with conditions, if only `papers` could end a deadline.
+fn Model.status(self, at: Int, head: Paper, links: [Link], papers: [Paper]) -> Text {
+  plain = @line(@rules[at], head, links[at]).status
+  if plain != "open" and plain != "filed_late" { return plain }
+  if not @endings(at, head, links, papers).is_empty() { return "not_needed" }
+
+  before = @status(@rules[at].follows else return plain, head, links, papers)
+  is_unmissed = links[at].law?.only_if_missed == true and before.starts_with("met")
+  if is_unmissed or before == "not_needed" { "not_needed" } else { plain }
+}
+
+// What the reasoning of a deadline that isn't needed has to name, a line for each.
+pub fn Model.reasons(self, paper_id: Int, at: Int) -> List<Text> {
+  head = @papers.filter(paper => paper.id == paper_id)[0]
+  links = @links(head)
+  var reasons = List<Text>()
+  if @status(at, head, links, @papers) != "not_needed" { return reasons }
+
+  if @rules[at].follows is some(followed) {
+    before = @status(followed, head, links, @papers)
+    if before == "not_needed"
+        or (before.starts_with("met") and links[at].law?.only_if_missed == true) {
+      reasons.push("the {@rules[followed].code} deadline")
+    }
+  }
+
+  endings = @endings(at, head, links, @papers).map(paper => "{paper.date} {paper.kind}").sorted()
+  if endings.first() is some(first) { reasons.push("the {first[11..]} of {first[..10]}") }
+  reasons
+}
+
+// `given` has the dates that its version gives it, and `is_by_filings` says whether the filings
+// that answer its paper would retire it alone. Returns what it adds to the history.
+fn Deadline.revise(edit self, line: Line, given: Due?, is_by_filings: Bool, cause: Str) -> Entry? {
   if @revision > 0 and line == @line { return none }
 
   moved_earlier = (@latest, line.due) is (some(was), some(due))
     and (due.ordinary < was.ordinary or due.last < was.last)
   stops_applying = @is_outstanding() and line.status == "not_applicable"
-  if moved_earlier or stops_applying { @moved_from = @moved_from else @latest }
+  was_retired = @line.status == "not_needed"
+  is_retired_unseen =
+    line.status == "not_needed" and not (was_retired or is_by_filings or @is_dismissed)
+  comes_back = was_retired and (line.status == "open" or line.status == "filed_late")
+  if moved_earlier or stops_applying or is_retired_unseen or comes_back {
+    @moved_from = @moved_from else @latest else given
+  }
+
   @latest = line.due else @latest
   @line = line
   @revision += 1
@@ -249,8 +306,14 @@ pub fn Model.settle(edit self, cause: Str) -> Tally {
         @deadlines.push(Deadline { case: head.case, paper_id: head.id, rule: at })
       }
 
-      line = @line(rule, head, links[at])
-      entry = @deadlines[place].revise(line, cause) else continue
+      var line = @line(rule, head, links[at])
+      if @status(at, head, links, @papers) == "not_needed" {
+        line = Line { status: "not_needed", version: line.version }
+      }
+
+      answers = @papers.filter(paper => paper.answers == head.id)
+      is_by_filings = @status(at, head, links, answers) == "not_needed"
+      entry = @deadlines[place].revise(line, links[at].due, is_by_filings, cause) else continue
       tally.revised += 1
       if entry.moved_earlier { tally.moved_earlier += 1 }
     }
