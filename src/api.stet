@@ -19,8 +19,9 @@ pub type Paging = owned.Wanted<100>
 // For a change that may recalculate every chain of a case, or of a whole office.
 pub const many_chains = http.Options { time_limit: 10m, cpu: 2s }
 
-// For a change that recalculates one event's chain, which is a lot of work if it's at the quotas.
-pub const one_chain = http.Options { cpu: 2s }
+// For a change to one event. Each chain that it recalculates is a lot of work if it's at the
+// quotas.
+pub const one_event = http.Options { cpu: 2s }
 
 pub data Added is Json, Row { id: Int }
 

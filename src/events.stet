@@ -18,7 +18,7 @@ import ./recalculation { Recalculated }
 pub fn add_routes(edit router: http.Router<Text>) {
   router.query("GET /cases/:case_id/events", list_events)
   router.query("GET /events/:id/corrections", list_corrections)
-  router.with(api.one_chain, group => {
+  router.with(api.one_event, group => {
     group.change("POST /cases/:case_id/events", record)
     group.change("POST /events/:id/corrections", correct_date)
     group.change("POST /events/:id/void", void)

@@ -96,6 +96,31 @@ def large_office(attorney):
     assert timed("a filing made void", "POST", f"/events/{events + len(recorded) + 2}/void", {"reason": "Wrong case"})["revised"] == 2
 
 
+def retiring_office(attorney):
+    """An allowance ends every chain, among many small cases and in one long one."""
+    office, long = add_office("retiring", attorney, CASES, 1, "2026-12-01"), CASES // 5
+    call("POST", f"/offices/{office}/event-kinds", {"code": "allowance", "category": "notice"})
+    case = call("GET", "/cases?reference=retiring-1")["items"][0]["id"]
+    sql(f"""
+        insert into event (office_id, case_id, kind, date, recorded_by)
+          select {office}, id, 'allowance', date '2026-12-10', 1 from patent_case where office_id = {office} and id <> {case}
+          union all
+          select {office}, {case}, 'action', date '2026-12-01', 1 from generate_series(2, {long});
+        analyze event""")
+    respond = call("POST", f"/offices/{office}/rules", rule("respond", None, version("pending", 3)))["id"]
+    call("POST", f"/offices/{office}/rules", rule("revive", "respond", {**version("pending", 2), "only_if_missed": True}))
+
+    ended = {**version("pending", 3), "ended_by": ["allowance", "action"]}
+    assert timed("a condition for all of them", "POST", f"/rules/{respond}/versions", ended)["revised"] == 2 * (CASES - 1) + long
+    page = timed("a page of their flags", "GET", f"/worklist?attorney_id={attorney}&due_by=2026-01-01")
+    assert len(page["items"]) == 100 and all(item["is_flagged"] for item in page["items"])
+    allowance = {"kind": "allowance", "date": "2026-12-10"}
+    assert timed("an allowance in a small case", "POST", f"/cases/{case + 1}/events", allowance)["revised"] == 0
+    recorded = timed(f"one that ends {long} chains", "POST", f"/cases/{case}/events", allowance)
+    assert recorded["revised"] == 2 * long
+    assert timed("the same, made void", "POST", f"/events/{recorded['id']}/void", {"reason": "Wrong case"})["revised"] == 2 * long
+
+
 def longest_chain(attorney):
     office, longest = add_office("long", attorney, 0, 0, "2999-12-31"), version("pending", 600)
     rules = [call("POST", f"/offices/{office}/rules", rule(f"link_{n}", n and f"link_{n - 1}", longest))["id"] for n in range(50)]
@@ -154,6 +179,16 @@ def busiest_chain(attorney):
     timed("a filing that names all but one, 100 times over", "POST", path, {**filing, "meets": codes[:-1] * 100})
     assert [item["status"] for item in call("GET", f"/cases/{case}/deadlines")["items"]] == ["met"] * 49 + ["open"]
 
+    # Every version has the longest `ended_by`, and one event ends ten such chains.
+    kinds = [f"{n:060}" for n in range(20)]
+    for kind in kinds:
+        call("POST", f"/offices/{office}/event-kinds", {"code": kind, "category": "notice"})
+    sql(f"update rule_version set ended_by = array{kinds} where rule_id in (select id from rule where office_id = {office})")
+    for _ in range(9):
+        call("POST", path, notice)
+    ending = {"kind": kinds[-1], "date": "2026-12-03"}
+    assert timed("a notice that ends ten of them", "POST", path, ending)["revised"] == 9 * 50 + 1
+
 
 with open("server.log", "w") as log:
     server = subprocess.Popen([os.environ["PROGRAM"]], env={**os.environ, "ADMIN_TOKEN": TOKEN}, stderr=log)
@@ -168,6 +203,7 @@ try:
     large_office(ann)
     longest_chain(ann)
     busiest_chain(ann)
+    retiring_office(ann)
 except BaseException:
     print(*open("server.log").readlines()[-10:])
     raise
