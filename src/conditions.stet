@@ -23,6 +23,14 @@ pub data Need {
 
 // The earliest of `events` that's of one of these kinds, after one day and by another.
 fn first_of(events: [Event], kinds: [Text], after: Date, last_on: Date) -> Event? {
+  claim (result is not none)
+    == any event in events { kinds.has(event.kind) and after < event.date <= last_on }
+  claim if result is some(first) {
+    events.has(first) and kinds.has(first.kind) and after < first.date and every event in events {
+      if kinds.has(event.kind) and after < event.date { first.date <= event.date }
+    }
+  }
+
   events
     .filter(event => after < event.date <= last_on and kinds.has(event.kind))
     .min_by(event => (event.date, event.kind[..]))
@@ -50,18 +58,89 @@ fn need_of(finding: Finding, conditions: Conditions, followed: Need?, record: Re
   }
 }
 
+// Whether a response, or one of `others`, is of one of these kinds and comes in time to end a
+// deadline. A response's `meets` plays no part.
+spec fn is_ended(kinds: [Text], source: Source, others: [Event], last_on: Date) -> Bool {
+  (any filing in source.responses {
+    kinds.has(filing.kind) and source.date < filing.date <= last_on
+  })
+    or any event in others {
+      kinds.has(event.kind) and source.date < event.date <= last_on
+    }
+}
+
+// Whether the record says that the link at `at` isn't needed.
+pub spec fn Regime.retires(
+  self,
+  source: Source,
+  others: [Event],
+  findings: [Finding],
+  at: Int,
+) -> Bool {
+  decreases max(at, 0)
+
+  claim if result {
+    0 <= at < findings.size and findings[at].status() is :open | :filed_late
+  }
+
+  // Without other events, it takes a response, or a link that one has met.
+  claim if result and others.size == 0 {
+    (any filing in source.responses { source.date < filing.date })
+      or any finding in findings { finding.status() is :met | :met_in_extension }
+  }
+
+  (some(rule), some(finding)) = (@chain.rules.get(at), findings.get(at)) else return false
+  (some(version), some(ends)) = (finding.governor, finding.schedule) else return false
+  terms = @conditions.get((rule.id, version.number)) else return false
+  if finding.status() is not :open | :filed_late { return false }
+  if is_ended(terms.ended_by, source, others, ends.last.due) { return true }
+
+  link = rule.follows else return false
+  (terms.only_if_missed and findings[link.at].status() is :met | :met_in_extension)
+    or @retires(source, others, findings, link.at)
+}
+
 // `findings` are what `chains.derive` gave for `source`. `others` are the events of its case that
 // aren't void and respond to nothing.
 pub fn Regime.needs(self, source: Source, others: [Event], findings: [Finding]) -> List<Need> {
+  claim result.size == @chain.rules.size
+
+  // A deadline is `not_needed` exactly if the record says so, and otherwise keeps its status.
+  claim every at, need in result {
+    need.status
+      == if @retires(source, others, findings, at) { :not_needed } else { findings[at].status() }
+  }
+
+  // Its responses are enough exactly if it would be `not_needed` with no other event.
+  claim every at, need in result {
+    need.is_retired_by_responses == @retires(source, [], findings, at)
+  }
+
   responses = source.responses.map(filing => Event { kind: filing.kind, date: filing.date })
   record = Record { after: source.date, responses, all: responses + others }
   var needs = List<Need>()
   for at, rule in @chain.rules {
+    invariant needs.size == at
+    invariant every i, need in needs {
+      need.status
+        == if @retires(source, others, findings, i) { :not_needed } else { findings[i].status() }
+    }
+
+    invariant every i, need in needs {
+      need.is_retired_by_responses == @retires(source, [], findings, i)
+    }
+
+    invariant every need in needs {
+      if need.is_retired_by_responses { need.status is :not_needed }
+    }
+
     (finding, followed) = (findings[at], rule.follows.map(link => needs[link.at]))
     needs.push(match finding.governor {
       some(version) => need_of(finding, @conditions[(rule.id, version.number)], followed, record)
       none => Need { status: finding.status() }
     })
+
+    prove needs[at].is_retired_by_responses == @retires(source, [], findings, at)
   }
 
   needs

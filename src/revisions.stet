@@ -7,6 +7,9 @@ import ./reasoning
 import ./standing { Dates, Outcome, Standing }
 
 pub fn outcome_of(finding: Finding, need: Need) -> Outcome {
+  // A deadline that has dates is never put aside as not applicable.
+  proved require (need.status is :not_applicable) == (finding.schedule is none)
+
   // The dates are those after closures.
   claim match finding.schedule {
     some(ends) => result.dates is some(dates)
@@ -23,9 +26,6 @@ pub fn outcome_of(finding: Finding, need: Need) -> Outcome {
 
   claim result.status == need.status
   claim result.is_retired_by_responses == need.is_retired_by_responses
-
-  // A deadline that has dates is never put aside as not applicable.
-  claim (result.status is :not_applicable) == (result.dates is none)
 
   Outcome {
     status: need.status,
@@ -121,11 +121,45 @@ pub fn updates(
     }
   }
 
+  // Either way there's a filing that responds to its event. No other event takes it off unseen.
+  claim every update in result {
+    before = standing_in(stored, event_id, update.row.rule_id)
+    if before.dates is not none and before.is_on_worklist() and not update.row.is_on_worklist {
+      any filing in source.responses { source.date <= filing.date }
+    }
+  }
+
   chain = regime.chain
   ruling = chains.derive(office, chain, source)
   needs = regime.needs(source, others, ruling.findings)
   var changed = List<Update>()
+  prove needs == judged
+  prove every at in 0..chain.rules.size {
+    if needs[at].status is :met | :met_in_extension or needs[at].is_retired_by_responses {
+      any filing in source.responses { source.date <= filing.date }
+    }
+  }
+
   for at, rule in chain.rules {
+    invariant every i in 0..at {
+      (id, expected) = (chain.rules[i].id, outcome_of(findings[i], judged[i]))
+      (stored.get((event_id, id)) is some(kept)
+          and is_current(kept, stored, event_id, id, expected))
+        or any update in changed { is_current(update.row, stored, event_id, id, expected) }
+    }
+
+    invariant every update in changed {
+      any i in 0..at {
+        is_current(
+          update.row,
+          stored,
+          event_id,
+          chain.rules[i].id,
+          outcome_of(findings[i], judged[i]),
+        )
+      }
+    }
+
     old_row = stored.get((event_id, rule.id))
     before = old_row?.standing() else standing.unborn
     outcome = outcome_of(ruling.findings[at], needs[at])
@@ -136,6 +170,8 @@ pub fn updates(
       after,
       reasoning.explain(office, chain, at, source, ruling, needs[at]),
     )
+    prove outcome == outcome_of(findings[at], judged[at])
+    prove is_current(row, stored, event_id, rule.id, outcome)
     if old_row != row {
       is_revision = after.revision != before.revision
       changed.push(Update { row, is_revision, moved_earlier: before.moves_earlier(outcome) })
