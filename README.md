@@ -10,7 +10,7 @@ Build it with `stet build`, which writes tmp/main. It needs Postgres 14 or later
 
 It listens on 127.0.0.1:8080, unless HOST and PORT say otherwise. Set HOSTS to the names that it's called by. Several copies may share a database.
 
-A stored deadline changes only when it's recalculated. So after an upgrade that changes how dates are derived or explained, `PUT` each office's weekend as it is, which recalculates the whole office. Stop every older copy before you upgrade, since one from before `meets` would ignore it when it recalculates.
+A stored deadline changes only when it's recalculated. So after an upgrade that changes how dates are derived or explained, `PUT` each office's weekend as it is, which recalculates the whole office. Stop every older copy before you upgrade, since one from before `meets` or conditions would ignore them when it recalculates, and can't read a `not_needed` deadline.
 
 ## An example
 This needs curl, jq and an empty database.
@@ -69,6 +69,27 @@ The worklist begins with:
 }
 ```
 
+## Adding a condition to a rule
+A condition retires a deadline that's no longer needed. Versions are never edited, so enter the version again, with the same `effective_on`, `transition` and periods, and add the condition. Of one day's versions the last that's entered governs, so this reaches the deadlines that the first did. Going on from the example:
+
+```sh
+# A petition to revive, which stays open even though the response is filed in time.
+api $A /offices/1/event-kinds '{"code": "petition", "category": "filing"}'
+api $A /offices/1/rules '{"code": "revive", "title": "Petition to revive", "met_by": "petition",
+  "trigger": {"type": "deadline", "rule": "respond", "anchor": "last_extendable_date"},
+  "first_version": {"effective_on": "2020-01-01", "transition": "new_events", "citation": "Rule 14",
+    "period": {"count": 2, "unit": "months"}}}'
+api $CAL /cases/1/events '{"kind": "response", "date": "2027-01-04", "responds_to": 1}'
+
+# The same version again, with a condition. The petition is now not_needed, and off the worklist.
+api $A /rules/3/versions '{"effective_on": "2020-01-01", "transition": "new_events", "citation": "Rule 14",
+  "period": {"count": 2, "unit": "months"}, "only_if_missed": true}'
+api $ANN /cases/1/deadlines | jq '.items[2] | {status, version, is_flagged, reasoning}'
+```
+
+- A version inherits no condition. If the rule has later versions, enter each of those again too, in order, and repeat the condition in every new one.
+- A change of version is a revision, and so ends a dismissal. A dismissed deadline that's still needed comes back on the worklist.
+
 ## Routes
 Every route but /healthz takes a bearer token. Everyone in the firm may read everything.
 
@@ -81,7 +102,7 @@ Every route but /healthz takes a bearer token. Everyone in the firm may read eve
 | | `POST /offices/:id/event-kinds` | `code`, `category` (`notice` or `filing`) |
 | | `POST /offices/:id/closures` | `first_day`, `last_day`, `reason` |
 | | `POST /offices/:id/rules` | `code`, `title`, `trigger`, `met_by`, `first_version` |
-| | `POST /rules/:id/versions` | `effective_on`, `transition`, `citation`, and either `period` with an optional `extension`, or `"is_repeal": true` |
+| | `POST /rules/:id/versions` | `effective_on`, `transition`, `citation`, and either `period` with an optional `extension`, `only_if_missed` and `ended_by`, or `"is_repeal": true` |
 | | `DELETE /offices/:id/closures/:id`, `DELETE /rules/:id/versions/:id` | These withdraw one, which stays on record |
 | | `PUT /cases/:id/attorney` | `attorney_id` |
 | Clerk or supervisor | `POST /cases` | `office_id`, `reference`, `title`, `opened_on`, `attorney_id` |
@@ -101,13 +122,14 @@ Every route but /healthz takes a bearer token. Everyone in the firm may read eve
 - A version counts as soon as it's entered. If it moves an open deadline later, a "Take care" line in the reasoning gives its effective date, and the dates that stood before it. An earlier filing is judged by those. With several such lines, each has the dates for a filing on the eve of its own day.
 - **A repeal that's undone on a later day gets no "Take care" line,** since neither day moves a date later. So if one `pending` version repeals a rule from 1 March, and another brings it back longer from 2 March, a filing in February is judged by the old dates, with no warning.
 - A trigger's `anchor` is `ordinary_date` or `last_extendable_date`.
-- A deadline's `status` is `open`, `met`, `met_in_extension`, `filed_late` or `not_applicable`.
-- A write that recalculates answers with its subject's `id`, and how many deadlines were `revised` and `moved_earlier`. A deadline that stops applying may be flagged, but hasn't moved earlier.
+- `"only_if_missed": true` retires a deadline once the one that it follows is met in time. `ended_by` lists up to 20 kinds of event that retire it, if one in its case is dated after the chain's event and by the last extendable date. A filing with `responds_to` does so only in that event's chain. The deadlines that follow a retired one are retired too, and one that's been met in time never is.
+- A deadline's `status` is `open`, `met`, `met_in_extension`, `filed_late`, `not_applicable` or, if it's retired, `not_needed`. That shows no dates. It's flagged as it's retired, unless it was dismissed or the filings that respond to its chain's event are enough, and always if it's open or late again.
+- A write that recalculates answers with its subject's `id`, and how many deadlines were `revised` and `moved_earlier`. A deadline that stops applying, or is retired, may be flagged, but hasn't moved earlier.
 - A list has `items`, at most 100 or `limit`. If it has a `next`, pass that as `after`.
 - A write that's repeated with the same `idempotency-key` header is done once, except that a repeated request for a token gets a new one.
 
 ## What's proved, and what isn't
-**Proved, for every calculation that finishes:**
+**Proved, for every calculation that finishes.** These are about a chain before any condition is applied. The code that derives it is never given one.
 - Adding months clamps to the month's last day, and the due date is the first day from then on that the office is open. The last extendable date is never before the ordinary date.
 - Each link of a chain counts from its event, or from the named date of the deadline that it follows, after closures. The exception is a link that was met or had run out before the version which moved that date, and so keeps its start. A void event gives no deadline.
 - The version that governs is the latest whose transition terms reach the deadline, and "pending" is judged by the last extendable date. A version that takes effect after both the case's opening and the chain's event governs only if it says `pending`.
@@ -115,8 +137,13 @@ Every route but /healthz takes a bearer token. Everyone in the firm may read eve
 - Adding or withdrawing a version whose terms don't reach a deadline leaves the dates, the status and the governing version of every link in that chain as they were.
 - A filing never meets a deadline that its `meets` leaves out. Of the others of the right kind, the earliest that isn't dated before its event decides the status: `met` by the ordinary date, `met_in_extension` by the last extendable date, `filed_late` after that, and `open` if there's none.
 - A filing by the last extendable date that's shown is never late, even if it changes which versions govern this link and the earlier ones. This leaves out two cases, and each can turn out late. One is a filing from before the case was opened, where a `new_cases` version takes effect after the filing and by the opening. The other is a link with nothing to count from on the day of the filing, where that filing also meets a link that it follows.
-- For each event that a recalculation goes through, the rows that it picks to save bring every deadline of the chain to that status, version and pair of dates. A deadline is shown with what its row holds.
-- Revising a deadline flags it if either date moves earlier, or if it stops applying while it's open or filed late and not dismissed. It never lowers a flag, and takes a deadline off the worklist only if that's been met in time. `moved_from` has the dates from just before the flag was raised. Of the attorney's decisions, only an acknowledgement lowers it, by the responsible attorney and of the current revision. It accepts earlier dates only if the deadline shows them.
+
+**Proved in the same way, with conditions:**
+- A deadline is `not_needed` exactly if it would be open or late, and its governing version's `only_if_missed` or `ended_by` retires it, or the one that it follows is `not_needed`. Any other keeps its status. Finding the events of its case that could end it is only tested.
+- For each event that a recalculation goes through, the rows that it picks to save bring every deadline of the chain to that status. Each has the version that governs without conditions, and if it's needed, the same dates. A deadline is shown with what its row holds, but a `not_needed` one has no dates.
+- Revising a deadline flags it if either date moves earlier, or if it stops applying while it's open or filed late and not dismissed. It also flags one that goes from `not_needed` to open or late, and one that becomes `not_needed`, unless that was dismissed or the filings that respond to its event are enough. It flags no other, and never lowers a flag. `moved_from` has the dates from just before the flag was raised, or its version's if it had none.
+- A recalculation takes a deadline that has had dates off the worklist only if the filings that respond to its chain's event meet it in time, or are enough to retire it. That's about the moment when it leaves: another event may later be all that keeps it retired, with no flag.
+- Of the attorney's decisions, only an acknowledgement lowers a flag, by the responsible attorney and of the current revision. It accepts earlier dates only if the deadline shows them. A `not_needed` deadline can't be dismissed.
 - A deadline is marked for the worklist exactly when it's flagged, or is open or filed late and hasn't been dismissed. A revision ends a dismissal.
 
 Those proofs stop at the SQL. That the right rows are loaded, with one day's versions in order, and that the results are saved, is only tested.
@@ -125,18 +152,18 @@ Those proofs stop at the SQL. That the right rows are loaded, with one day's ver
 
 **Checked by the database as it runs, whoever writes:**
 - A deadline that's flagged, or that's open or filed late and not dismissed, can't be marked off the worklist.
-- An update can't change a status, a version or a date without a new revision, or move a date earlier without a flag. Nor can it make a deadline `not_applicable` without one, if that's open or filed late and not dismissed.
+- An update can't change a status, a version or a date without a new revision, or move a date earlier without a flag. Nor can it make a deadline `not_applicable` without one, if that's open or filed late and not dismissed, or take one from `not_needed` to open or late.
 - An update can't lower a flag or dismiss a deadline unless the history has that decision, by the responsible attorney and of the current revision.
 - An entry in the history can't be updated or deleted, and a deadline that has one can't be deleted.
 
-The database doesn't check that a status or a date is the right one, or who really wrote an entry in the history.
+The database doesn't check that a status or a date is the right one, that a deadline is flagged as it's retired, or who really wrote an entry in the history.
 
 **Only tested:**
 - That every change recalculates all that it affects, and what the worklist and the history list. Generated actions on two offices are compared with a slow model (src/model.tests).
 - That a deadline which is pending on a day ends up under its rule's last version of that day. Drawn chains are tried (src/chain_harms.tests).
 - That each day which moves an open deadline later has its "Take care" line, with the dates by which a filing on its eve is judged. Drawn chains are tried for that too.
-- That writes take turns. Every two of 15 kinds of write are overlapped, with the second beginning at each of the first's trips to the database (src/races.tests). For more than two at once, only about ten orders of four writes are tried, and a burst of notices during a rule change.
+- That writes take turns. Every two of 16 kinds of write are overlapped, with the second beginning at each of the first's trips to the database (src/races.tests). For more than two at once, only about ten orders of four writes are tried, and a burst of notices during a rule change.
 - That a write is saved whole and once. Every single fault that the simulator offers is tried during a new version, a notice and an acknowledgement (src/faults.tests). Faults in combination are only sampled, and other writes get none.
-- Which rules a filing has to choose among, the wording of the reasoning, and the roles.
+- Which rules a filing has to choose among, which conditions are refused, the wording of the reasoning, and the roles.
 
-**Size:** a change to rules or closures recalculates in one transaction. On four cores, one that revised 20,000 deadlines took 2 to 4 s, and 200,000 took 30 to 45 s. Other writes to that office wait meanwhile, and fail after 30 s. If 16 are waiting, they hold all of a server's connections (SQL_POOL), and reads wait too.
+**Size:** a change to rules or closures recalculates in one transaction. On four cores, one that revised 20,000 deadlines took 2 to 4 s, and 200,000 took 30 to 45 s. Other writes to that office wait meanwhile, and fail after 30 s. If 16 are waiting, they hold all of a server's connections (SQL_POOL), and reads wait too. A change to an event recalculates each chain in its case that it may end, and also has 30 s. One that ended 4,000 chains took 2 s.
