@@ -1,7 +1,8 @@
 # Notes
 
 ## Open questions about the spec
-- **Should a deadline be flagged if it stays `not_needed`, but the filings that retired it no longer do?** It isn't, since the ticket flags one only as it becomes `not_needed`. So if an appeal retires a response with no flag, an allowance is then recorded, and the appeal is voided, the allowance alone keeps the response off the worklist, and no attorney has seen that. Flagging it would take one more stored fact for each deadline.
+- **Should `live_on` hide a flagged deadline that has run out, or shows no dates?** It doesn't, though the ticket lists only those whose last extendable date is that day or later. Rules 4, 6 and 9 keep a flag on the worklist, and an attorney who always asks with `live_on` would never see that a deadline had moved into the past. Once it's acknowledged, it's hidden.
+- **Should `live_on` hide a deadline that has run out only under a version that isn't in effect on that day?** It doesn't, because of rule 11. Say a `pending` version of 1 March cuts the last extendable date from 17 May to 18 January. A filing on 1 February would still meet it, so it's listed for any day before 1 March, though it shows 18 January.
 
 ## Rules that must always hold
 1. A new rule never changes a deadline unless its transition terms reach that deadline, even by way of the one that it follows.
@@ -14,6 +15,8 @@
 8. A filing never meets a deadline that its `meets` leaves out.
 9. A deadline is `not_needed` only while the record supports that. Once it doesn't, an open or late deadline is back on the worklist, flagged.
 10. A condition never changes which version governs, or the dates of a deadline that's needed.
+11. `live_on` never hides a deadline that can still be met on that day.
+12. `live_on` only narrows the worklist. It adds nothing, reorders nothing and changes no deadline.
 
 ## Other rules that a user would notice
 - A version has one of three terms: `new_cases` (cases opened on or after its effective date), `new_events` (notices and filings dated on or after it, in any case) and `pending` (those, and also deadlines still pending on that date).
@@ -41,10 +44,12 @@
 - Conditions play no part in counting dates, or in judging what's pending and which version governs.
 - A `not_needed` deadline shows its version and no dates, so it doesn't move earlier. It's on the worklist only while it's flagged, and can't be dismissed. Its reasoning gives every reason that holds: the deadline that it follows, and the earliest ending event. Of several on one day, it names the kind whose code sorts first.
 - A deadline that becomes `not_needed` is flagged, even if it's new, unless it was dismissed, or the filings that respond to its chain's event are enough to make it so. One that goes from `not_needed` to `open` or `filed_late` is always flagged, and one that goes to `not_applicable` isn't. `moved_earlier` counts only one that comes back earlier.
+- A deadline that stays `not_needed` is flagged whenever those filings stop being enough, even if it was once dismissed. That's a revision, even if it's already flagged, and doesn't count in `moved_earlier`. Their becoming enough is no revision. An upgrade raises no flag, even where they had stopped being enough before it.
 - Such a flag's `moved_from` has the dates that the deadline last showed, unless it's already flagged. If it never showed any, they're those that its version gives it then.
 - Acknowledging a deadline that doesn't apply, or isn't needed, accepts no dates, since it shows none. It's flagged again if it comes back earlier than it was before the flag. Where a move to earlier dates was never accepted, the next `moved_from` has the dates from before that move, and not those last shown, because of rule 4. Such an acknowledgement may be a revision of its own.
 - When a case is reassigned, its flags are the new attorney's to acknowledge.
 - A missed deadline stays `open`. It, or one that was `filed_late`, is on the worklist until its attorney dismisses it. A dismissal ends at the deadline's next revision, and doesn't hide a flag.
 - The worklist has the flagged deadlines first, and then goes by ordinary date. A deadline that shows no dates goes by those that it last had, or else by its `moved_from`. `due_by` hides no flag. An attorney gets their own by default, and others get the whole firm's.
+- With `live_on`, the worklist has only the deadlines that are flagged, or whose last extendable date is that day or later, or whose dates a `pending` version changes after that day. One that was `filed_late` is judged as an open one is. An empty `live_on` gets 400.
 - A supervisor issues everyone's tokens, and so is trusted not to sign in as an attorney.
 - Entered dates are in the years 1900 to 2999, and a period or an extension is at most 50 years. An office may have 5,000 closures, a kind of event may set off 50 rules, and a rule may have 50 versions, not counting those withdrawn.
