@@ -461,7 +461,12 @@ fn Run.check_reasoning(self, item: Shown) {
   )
 }
 
-fn Run.worklist(self, attorney_id: Int?, due_by: Date? = none) -> List<Shown> {
+fn Run.worklist(
+  self,
+  attorney_id: Int?,
+  due_by: Date? = none,
+  live_on: Date? = none,
+) -> List<Shown> {
   @model.deadlines
     .filter(deadline => deadline.is_to_do())
     .filter(
@@ -471,6 +476,7 @@ fn Run.worklist(self, attorney_id: Int?, due_by: Date? = none) -> List<Shown> {
       deadline => deadline.moved_from is not none
         or not ((due_by, deadline.latest) is (some(day), some(due)) and due.ordinary > day)
     )
+    .filter(deadline => live_on.map(day => deadline.is_live_on(day)) else true)
     .sorted_by(
       deadline => (
         deadline.moved_from is none,
@@ -515,10 +521,15 @@ data ShownEntry is Json {
 data History is Json { items: List<ShownEntry> }
 
 // These take many requests, so they're compared only at the end.
-fn Run.compare_lists(self, due_by: Date) {
+fn Run.compare_lists(self, due_by: Date, live_on: Date) {
   clerk = @ours.clerk.client
   expect without_reasoning(read_all(clerk, "/worklist?limit=3")) == @worklist(none)
   expect without_reasoning(read_all(clerk, "/worklist?due_by={due_by}")) == @worklist(none, due_by)
+  expect without_reasoning(read_all(clerk, "/worklist?live_on={live_on}&limit=3"))
+    == @worklist(none, none, live_on)
+  expect without_reasoning(
+    read_all(@ours.ann.client, "/worklist?due_by={due_by}&live_on={live_on}")
+  ) == @worklist(@ours.ann.id, due_by, live_on)
   for deadline in @model.deadlines {
     expect json.decode<History>(clerk.get("/deadlines/{@id_of(deadline)}/history").body).items
       == deadline.history.map(entry => ShownEntry {
@@ -567,7 +578,7 @@ fn first_run() -> Run {
 }
 
 // `first` has the day of each case's first notice.
-fn Run.play(edit self, first: [Day], actions: [Action], due_by: When) {
+fn Run.play(edit self, first: [Day], actions: [Action], due_by: When, live_on: When) {
   for case, day in first { @act(:notice(u8(case), :on(day))) }
   @compare()
   for action in actions {
@@ -575,14 +586,19 @@ fn Run.play(edit self, first: [Day], actions: [Action], due_by: When) {
     @compare()
   }
 
-  @compare_lists(@date(due_by))
+  @compare_lists(@date(due_by), @date(live_on))
 }
 
-test "the server agrees with the model" (first: [Day; 3], actions: [Action; 32], due_by: When) {
+test "the server agrees with the model" (
+  first: [Day; 3],
+  actions: [Action; 32],
+  due_by: When,
+  live_on: When,
+) {
   set_time_limit(5m)
   with_server(() => {
     var run = first_run()
-    run.play(first, actions, due_by)
+    run.play(first, actions, due_by, live_on)
   })
 }
 
@@ -591,11 +607,12 @@ test "the server agrees with the model when every rule begins with conditions" (
   first: [Day; 3],
   actions: [Action; 32],
   due_by: When,
+  live_on: When,
 ) {
   set_time_limit(5m)
   with_server(() => {
     var run = first_run()
     for rule, condition in conditions { run.act(:add_condition(u8(rule), condition)) }
-    run.play(first, actions, due_by)
+    run.play(first, actions, due_by, live_on)
   })
 }

@@ -347,6 +347,10 @@ fn Deadline.is_outstanding(self) -> Bool {
 
 pub fn Deadline.is_to_do(self) -> Bool { @moved_from is not none or @is_outstanding() }
 
+pub fn Deadline.is_live_on(self, day: Date) -> Bool {
+  @moved_from is not none or (@line.due is some(due) and due.last >= day)
+}
+
 // With no dates on show, the attorney still goes by those from before the move.
 fn Deadline.acknowledge(edit self) {
   if (@line.due, @latest, @moved_from) is (none, some(hidden), some(known))

@@ -22,11 +22,16 @@ pub fn add_routes(edit router: http.Router<Text>) {
 
 data Filter is http.Query { attorney_id: Int? = none, due_by: EnteredDate? = none }
 
+// This is apart from the other filters because an empty value is refused.
+data Liveness { live_on: EnteredDate? = none }
+Liveness is http.Query { null_is_none = false }
+
 // Unless they name an attorney, an attorney gets their own, and anyone else the whole firm's.
 fn show_worklist(
   caller: SignedIn<Text>,
   edit tx: Tx,
   filter: Filter,
+  liveness: Liveness,
   paging: Paging,
 ) -> Page<Deadline> {
   var rows = deadlines.listed().where("is_on_worklist")
@@ -39,6 +44,11 @@ fn show_worklist(
   // Postgres reads one page of the index, even just after a change has flagged most rows.
   if filter.due_by is some(day) {
     rows = rows.where("(is_unflagged, listed_on) <= (true, {day}::date)")
+  }
+
+  // A flag is shown even if its deadline has run out, or a move into the past would go unseen.
+  if liveness.live_on is some(day) {
+    rows = rows.where("(not is_unflagged or last_extendable_on >= {day})")
   }
 
   deadlines.views(tx.page<Listed>(rows, "is_unflagged, listed_on, id", paging.page()))

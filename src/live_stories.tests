@@ -1,0 +1,108 @@
+// The owner's worked examples of `live_on`, in an office whose one rule is to respond to an action.
+import keys
+import server/scenarios { Reply }
+import ./firm { Firm, Person, case_body, created, hire, version_body, with_fields, with_server }
+
+with scenarios
+with Keys, KeyChecks = firm.server_keys()
+
+// Opens a case, and records its action.
+fn open_case(ours: Firm, reference: Str, attorney: Person, action_on: Str) -> Firm {
+  body = case_body(ours.office, reference, "2024-01-05", attorney.id)
+  opened = Firm { ..copy ours, case: created(ours.clerk.client.post("/cases", body)) }
+  _ = created(opened.record("action", action_on))
+  opened
+}
+
+// Cases A to D are Ann's, and E is Bo's. Their actions and deadlines have the ids 1 to 5. The scene
+// gets case A, and Bo.
+fn with_cases(scene: fn(Firm, Person)) {
+  with_server(() => {
+    (office, ann, bo) = (firm.add_office(), hire("ann", "attorney"), hire("bo", "attorney"))
+    for kind in ["action", "allowance"] { firm.add_kind(office, kind, "notice") }
+    firm.add_kind(office, "appeal", "filing")
+    terms = with_fields(
+      version_body("2020-01-01", "new_events", 3, 3),
+      `"ended_by":["allowance","appeal"]`,
+    )
+    respond = created(
+      firm.enter_rule(office, "respond", `{"type":"event","kind":"action"}`, "response", terms)
+    )
+
+    a = open_case(
+      Firm { office, respond, case: 0, ann, clerk: hire("cal", "clerk") },
+      "A",
+      ann,
+      "2026-03-16",
+    )
+    for (reference, date) in [("B", "2026-07-07"), ("C", "2026-08-31"), ("D", "2026-11-16")] {
+      _ = open_case(a, reference, ann, date)
+    }
+
+    _ = open_case(a, "E", bo, "2026-09-15")
+    scene(a, bo)
+  })
+}
+
+fn references(page: Reply) -> Text {
+  List
+    .filled_by(page.int_at("items.size"), at => page.text_at("items.{at}.case_reference"))
+    .join(" ")
+}
+
+fn listed(person: Person, query: Str) -> Text { references(person.client.get("/worklist?{query}")) }
+
+test "live_on lists a deadline up to its last extendable date, after closures" {
+  with_cases((a, _) => {
+    expect listed(a.ann, "") == "A B C D"
+    expect listed(a.ann, "live_on=2027-01-07") == "B C D"
+    expect listed(a.ann, "live_on=2027-01-08") == "C D"
+    expect listed(a.ann, "live_on=2027-03-01") == "C D"
+    expect listed(a.ann, "live_on=2027-03-02") == "D"
+    expect listed(a.ann, "live_on=2027-05-18") == ""
+  })
+}
+
+test "live_on combines with the other filters, and fills its pages" {
+  with_cases((a, bo) => {
+    expect listed(a.ann, "live_on=2027-01-07&due_by=2026-12-31") == "B C"
+    page = a.ann.client.get("/worklist?live_on=2027-01-07&limit=2")
+    expect references(page) == "B C"
+    expect listed(a.ann, "live_on=2027-01-07&limit=2&after={page.text_at("next")}") == "D"
+    expect listed(a.clerk, "live_on=2027-01-07") == "B C E D"
+    expect listed(a.clerk, "live_on=2027-01-07&attorney_id={bo.id}") == "E"
+  })
+}
+
+test "live_on judges a late deadline by its dates, and doesn't bring back a dismissed one" {
+  with_cases((a, _) => {
+    _ = created(a.record("response", "2026-09-17", 1))
+    expect a.docket() == ["respond filed_late 1 2026-06-16 2026-09-16"]
+    expect a.ann.decide("dismiss", 4, 1).status() == 204
+    expect listed(a.ann, "") == "A B C"
+    expect listed(a.ann, "live_on=2026-09-16") == "A B C"
+    expect listed(a.ann, "live_on=2026-09-17") == "B C"
+  })
+}
+
+test "a live_on that isn't a date in the years 1900 to 2999 is refused" {
+  with_cases((a, _) => {
+    for wrong in ["soon", "2027-02-30", "1899-12-31", "3000-01-01", ""] {
+      reply = a.ann.client.get("/worklist?live_on={wrong}")
+      expect reply.status() == 400 and reply.text_at("field") == "live_on"
+    }
+
+    expect listed(a.ann, "live_on=1900-01-01") == "A B C D"
+    expect listed(a.ann, "live_on=2999-12-31") == ""
+  })
+}
+
+test "live_on lists a deadline that has moved into the past, or gone, until that's acknowledged" {
+  with_cases((a, _) => {
+    expect a.correct(4, "2026-01-16").int_at("moved_earlier") == 1
+    expect a.void(1).int_at("revised") == 1
+    expect listed(a.ann, "live_on=2027-01-07") == "D A B C"
+    for id in [1, 4] { expect a.ann.decide("acknowledge", id, 2).status() == 204 }
+    expect listed(a.ann, "live_on=2027-01-07") == "B C"
+  })
+}
