@@ -329,5 +329,9 @@ pub Migrations is db.Schema {
         """,
     ),
     db_rules.drop("ceasing_to_apply_is_flagged"),
+    db.step(
+      "add_retired_by_responses",
+      "alter table deadline add column is_retired_by_responses boolean not null default false",
+    ),
   ]
 }

@@ -17,6 +17,7 @@ pub data DeadlineRow {
   moved_from_ordinary_on: Date?,
   moved_from_last_extendable_on: Date?,
   is_dismissed: Bool,
+  is_retired_by_responses: Bool,
   is_on_worklist: Bool,
   reasoning: json.AsText<List<Text>>,
 }
@@ -35,6 +36,7 @@ pub fn DeadlineRow.standing(self) -> Standing {
     dates: dates_of(@ordinary_on, @last_extendable_on),
     moved_from: dates_of(@moved_from_ordinary_on, @moved_from_last_extendable_on),
     is_dismissed: @is_dismissed,
+    is_retired_by_responses: @is_retired_by_responses,
   }
 }
 
@@ -61,6 +63,7 @@ pub fn DeadlineRow.new(
     moved_from_ordinary_on: state.moved_from?.ordinary_on,
     moved_from_last_extendable_on: state.moved_from?.last_extendable_on,
     is_dismissed: state.is_dismissed,
+    is_retired_by_responses: state.is_retired_by_responses,
     is_on_worklist: state.is_on_worklist(),
     reasoning: json.AsText(reasoning),
   }

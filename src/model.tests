@@ -616,3 +616,25 @@ test "the server agrees with the model when every rule begins with conditions" (
     run.play(first, actions, due_by, live_on)
   })
 }
+
+// Drawn actions seldom give one deadline two reasons, and then take one away.
+test "the server agrees with the model when each first notice is ended twice over" (
+  first: [Day; 3],
+  actions: [Action; 16],
+  due_by: When,
+  live_on: When,
+) {
+  set_time_limit(5m)
+  with_server(() => {
+    var run = first_run(), endings = List<Action>()
+    by_petition = Condition { only_if_missed: false, ends: 0b100 }
+    for rule in 0..5 { run.act(:add_condition(u8(rule), by_petition)) }
+    for case, day in first {
+      soon = When.on(min(day + 30, 182))
+      endings.push(:filing(u8(case), :petition, soon, :one(0)))
+      endings.push(:loose_filing(u8(case), :petition, soon))
+    }
+
+    run.play(first, endings + actions[..], due_by, live_on)
+  })
+}

@@ -39,6 +39,10 @@ fn revive_only_if_missed(ours: Firm) -> Reply {
   enter_version(ours.respond + 1, terms)
 }
 
+fn put_same_weekend(ours: Firm) -> Reply {
+  admin().put("/offices/{ours.office}/weekend", `{"weekend":["saturday","sunday"]}`)
+}
+
 // How many deadlines were revised, and how many moved earlier.
 fn tally(reply: Reply) -> (Int, Int) { (reply.int_at("revised"), reply.int_at("moved_earlier")) }
 
@@ -253,15 +257,49 @@ test "an appeal is enough to need no flag, even if an allowance came first" {
   })
 }
 
-// NOTES.md asks the owner about this one.
-test "a deadline that stays retired for another reason gets no flag" {
+test "a deadline that stays retired is flagged each time that its responses stop being enough" {
+  with_conditions(f => {
+    action = created(f.record("action", "2026-11-16"))
+    var appeal = f.record("appeal", "2026-12-01", action)
+    expect f.docket() == all_retired("")
+    expect tally(f.record("allowance", "2026-12-10")) == (0, 0)
+
+    for _ in 0..2 {
+      expect tally(f.void(created(appeal))) == (3, 0)
+      expect f.docket() == all_retired(" !")
+      for at, dates in november_dates { expect moved_from(f, at) == dates }
+      expect reasons(f, 0)[0].contains("the allowance of 2026-12-10")
+
+      for at in 0..3 { expect decide(f, "acknowledge", at) == 204 }
+      expect tally(put_same_weekend(f)) == (0, 0)
+      appeal = f.record("appeal", "2026-12-01", action)
+      expect tally(appeal) == (0, 0)
+      expect f.docket() == all_retired("")
+    }
+  })
+}
+
+test "an appeal stops being enough when a withdrawn closure makes it late" {
   with_conditions(ours => {
-    appeal =
-      created(ours.record("appeal", "2026-12-01", created(ours.record("action", "2026-11-16"))))
-    _ = created(ours.record("allowance", "2026-12-10"))
-    expect tally(ours.void(appeal)) == (0, 0)
+    closure = created(firm.close_office(ours.office, "2026-09-16", "2026-09-16"))
+    _ = created(ours.record("appeal", "2026-09-17", created(ours.record("action", "2026-03-16"))))
+    _ = created(ours.record("allowance", "2026-09-01"))
     expect ours.docket() == all_retired("")
-    expect reasons(ours, 0)[0].contains("the allowance of 2026-12-10")
+    expect tally(admin().delete("/offices/{ours.office}/closures/{closure}")) == (3, 0)
+    expect ours.docket() == all_retired(" !")
+    expect moved_from(ours, 0) == "2026-06-16 2026-09-17"
+  })
+}
+
+test "an acknowledgement from before the responses stopped being enough is refused" {
+  with_conditions(ours => {
+    action = created(ours.record("action", "2026-11-16"))
+    _ = created(ours.record("allowance", "2026-12-10"))
+    appeal = created(ours.record("appeal", "2026-12-01", action))
+    seen = ours.ann.client.get("/deadlines/1").int_at("revision")
+    expect tally(ours.void(appeal)) == (3, 0)
+    expect ours.ann.decide("acknowledge", 1, seen).text_at("code") == "stale_revision"
+    expect ours.docket() == all_retired(" !")
   })
 }
 

@@ -42,7 +42,7 @@ pub fn outcome_of(finding: Finding, need: Need) -> Outcome {
 pub type Stored = Map<(Int, Int), DeadlineRow>
 
 // A row to save. It isn't a revision if only the reasoning has changed, as when a new version
-// doesn't apply.
+// doesn't apply, or if its responses have become enough to retire it.
 pub data Update { row: DeadlineRow, is_revision: Bool, moved_earlier: Bool }
 
 spec fn standing_in(stored: Stored, event_id: Int, rule_id: Int) -> Standing {

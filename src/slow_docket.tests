@@ -68,6 +68,7 @@ pub data Deadline {
   moved_from: Due? = none,
   revision: Int = 0,
   is_dismissed: Bool = false,
+  is_by_filings: Bool = false,
   history: List<Entry> = [],
 }
 
@@ -268,7 +269,9 @@ pub fn Model.reasons(self, paper_id: Int, at: Int) -> List<Text> {
 // `given` has the dates that its version gives it, and `is_by_filings` says whether the filings
 // that answer its paper would retire it alone. Returns what it adds to the history.
 fn Deadline.revise(edit self, line: Line, given: Due?, is_by_filings: Bool, cause: Str) -> Entry? {
-  if @revision > 0 and line == @line { return none }
+  loses_filings = @is_by_filings and not is_by_filings and line.status == "not_needed"
+  @is_by_filings = is_by_filings
+  if @revision > 0 and line == @line and not loses_filings { return none }
 
   moved_earlier = (@latest, line.due) is (some(was), some(due))
     and (due.ordinary < was.ordinary or due.last < was.last)
@@ -277,7 +280,7 @@ fn Deadline.revise(edit self, line: Line, given: Due?, is_by_filings: Bool, caus
   is_retired_unseen =
     line.status == "not_needed" and not (was_retired or is_by_filings or @is_dismissed)
   comes_back = was_retired and (line.status == "open" or line.status == "filed_late")
-  if moved_earlier or stops_applying or is_retired_unseen or comes_back {
+  if moved_earlier or stops_applying or is_retired_unseen or loses_filings or comes_back {
     @moved_from = @moved_from else @latest else given
   }
 

@@ -29,7 +29,8 @@ fn Outcome.shown_dates(self) -> Dates? {
 }
 
 pub data Standing {
-  revision: Int,  // It goes up whenever the status, the version or the dates change.
+  // It goes up whenever the status, the version or the dates change, or it loses its responses.
+  revision: Int,
   status: Status,
   version: Int?,
 
@@ -40,6 +41,7 @@ pub data Standing {
   // The flag, which holds the dates from before the first change that hasn't been acknowledged.
   moved_from: Dates?,
   is_dismissed: Bool,
+  is_retired_by_responses: Bool,  // as in its latest outcome
 }
 
 // A deadline before its first outcome.
@@ -50,6 +52,7 @@ pub const unborn = Standing {
   dates: none,
   moved_from: none,
   is_dismissed: false,
+  is_retired_by_responses: false,
 }
 
 fn Standing.shows_dates(self) -> Bool { @status is not :not_applicable | :not_needed }
@@ -77,11 +80,18 @@ pub fn Standing.moves_earlier(self, outcome: Outcome) -> Bool {
   after.ordinary_on < before.ordinary_on or after.last_extendable_on < before.last_extendable_on
 }
 
+// Whether it stays retired, but the filings that respond to its event are no longer enough.
+fn Standing.loses_its_responses(self, outcome: Outcome) -> Bool {
+  (@status, outcome.status) is (:not_needed, :not_needed)
+    and @is_retired_by_responses
+    and not outcome.is_retired_by_responses
+}
+
 fn Standing.needs_flag(self, outcome: Outcome) -> Bool {
   match outcome.status {
     :not_applicable => @is_outstanding()
-    :not_needed =>
-      @status is not :not_needed and not outcome.is_retired_by_responses and not @is_dismissed
+    :not_needed if @status is :not_needed => @loses_its_responses(outcome)
+    :not_needed => not outcome.is_retired_by_responses and not @is_dismissed
     :open | :filed_late => @status is :not_needed or @moves_earlier(outcome)
     :met | :met_in_extension => @moves_earlier(outcome)
   }
@@ -100,6 +110,7 @@ spec fn is_no_earlier(after: Dates?, before: Dates?) -> Bool {
 pub fn Standing.revised(self, outcome: Outcome) -> Standing {
   claim is_no_earlier(result.relied_on(), @relied_on())
   claim result.status == outcome.status and result.version == outcome.version
+  claim result.is_retired_by_responses == outcome.is_retired_by_responses
   claim result.dates
     == if outcome.status is :not_applicable | :not_needed { @dates } else { outcome.dates }
 
@@ -116,9 +127,19 @@ pub fn Standing.revised(self, outcome: Outcome) -> Standing {
     result.is_flagged() and result.is_on_worklist()
   }
 
+  // Other events never come to be all that keeps a deadline off the worklist, unless its attorney
+  // had dismissed it. Nor can they accept that by acknowledging a revision from before it.
+  spec was_retired_by_others = @status is :not_needed and not @is_retired_by_responses
+  spec is_retired_by_others = outcome.status is :not_needed and not outcome.is_retired_by_responses
+  claim if is_retired_by_others and not was_retired_by_others and not @is_dismissed {
+    result.is_on_worklist() and result.revision > @revision
+  }
+
   // Either date moving earlier raises the flag, and so does ceasing to apply while it's still to be
-  // dealt with, being retired by more than its responses, and coming back from that. Nothing else
-  // does, and no recalculation lowers it.
+  // dealt with, being retired by more than its responses, staying retired once they stop being
+  // enough, and coming back. Nothing else does, and no recalculation lowers it.
+  spec outlasts_responses =
+    @status is :not_needed and @is_retired_by_responses and is_retired_by_others
   claim result.is_flagged()
     == (@is_flagged()
       or (@dates is some(before)
@@ -133,6 +154,7 @@ pub fn Standing.revised(self, outcome: Outcome) -> Standing {
         and outcome.status is :not_needed
         and not outcome.is_retired_by_responses
         and not @is_dismissed)
+      or outlasts_responses
       or (@status is :not_needed and outcome.status is :open | :filed_late))
 
   // The flag holds the dates that the deadline had just before it was raised, however often they
@@ -146,17 +168,20 @@ pub fn Standing.revised(self, outcome: Outcome) -> Standing {
     result.revision > @revision and not result.is_dismissed
   }
 
-  // A revision ends a dismissal, and without one nothing changes at all.
+  // A revision ends a dismissal, and without one nothing that's shown changes at all.
   claim if @revision > 0
+      and not outlasts_responses
       and (result.status, result.version, result.dates) == (@status, @version, @dates) {
-    result == self
+    result == Standing { ..self, is_retired_by_responses: outcome.is_retired_by_responses }
   } else {
     result.revision == @revision + 1 and not result.is_dismissed
   }
 
   dates = outcome.shown_dates() else @dates
   is_same = outcome.status == @status and outcome.version == @version and dates == @dates
-  if is_same and @revision > 0 { return self }
+  if is_same and @revision > 0 and not @loses_its_responses(outcome) {
+    return Standing { ..self, is_retired_by_responses: outcome.is_retired_by_responses }
+  }
 
   raises_flag = @needs_flag(outcome) and not @is_flagged()
   Standing {
@@ -166,6 +191,7 @@ pub fn Standing.revised(self, outcome: Outcome) -> Standing {
     dates,
     moved_from: if raises_flag { @dates else outcome.dates } else { @moved_from },
     is_dismissed: false,
+    is_retired_by_responses: outcome.is_retired_by_responses,
   }
 }
 
