@@ -125,7 +125,7 @@ Every route but /healthz takes a bearer token. Everyone in the firm may read eve
 - `"only_if_missed": true` retires a deadline once the one that it follows is met in time. `ended_by` lists up to 20 kinds of event that retire it, if one in its case is dated after the chain's event and by the last extendable date. A filing with `responds_to` does so only in that event's chain. The deadlines that follow a retired one are retired too, and one that's been met in time never is.
 - A deadline's `status` is `open`, `met`, `met_in_extension`, `filed_late`, `not_applicable` or, if it's retired, `not_needed`. That shows no dates. It's flagged as it's retired, unless it was dismissed or the filings that respond to its chain's event are enough, and always if it's open or late again.
 - A write that recalculates answers with its subject's `id`, and how many deadlines were `revised` and `moved_earlier`. A deadline that stops applying, or is retired, may be flagged, but hasn't moved earlier.
-- `live_on` is a date, and narrows the worklist to what can still be filed then: the deadlines whose last extendable date, after closures, is that day or later. It combines with the other filters, and keeps the order. **Like `due_by`, it hides no flag.**
+- `live_on` is a date, and narrows the worklist to what can still be filed then: the deadlines whose last extendable date, after closures, is that day or later. It combines with the other filters, and keeps the order. **Like `due_by`, it hides no flag.** Nor does it hide a deadline whose dates a `pending` version sets or changes after that day, since a filing on that day is judged by the earlier terms.
 - A list has `items`, at most 100 or `limit`. If it has a `next`, pass that as `after`.
 - A write that's repeated with the same `idempotency-key` header is done once, except that a repeated request for a token gets a new one.
 

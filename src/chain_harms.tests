@@ -176,3 +176,38 @@ test "each day that moves an open link later has a warning, with the dates for a
     }
   }
 }
+
+test "a link can be met after its last date only before the day that it's amended" (seed: u64) {
+  var rng = random.new(seed)
+  for _ in 0..chains_per_seed {
+    (chain, source) = (draw_chain(edit rng), draw_source(edit rng))
+    ruling = chains.derive(Calendar([:sunday], []), chain_of(chain), source)
+    for at, deadline in shown(chain, source) {
+      some(Shown { status: :open | :filed_late, ends, .. }) = deadline else continue
+      for day in 0..14 {
+        if date_of(day) <= ends.last.due { continue }
+
+        var unnamed = copy source
+        unnamed.responses.push(Filing { kind: chain[at].met_by, date: date_of(day) })
+        for answered in [unnamed, with_filing(source, chain[at], day)] {
+          if shown(chain, answered)[at]?.status is some(:met | :met_in_extension) {
+            expect ruling.amended_on(at) is some(amended_on) and date_of(day) < amended_on
+          }
+        }
+      }
+    }
+  }
+}
+
+test "a link is amended on a day that first gives it dates, and then cuts them short" {
+  head = [12, 7].map(count => samples.version(count, "2027-01-16", :pending, days(count)))
+  follower = samples.version(1, "2020-01-01", :new_events, days(2))
+  chain = [
+    Sketch { ..samples.response_rule(), versions: copy head[..] },
+    Sketch { ..samples.petition_rule(:last_extendable_date), versions: [follower] },
+  ]
+  ruling = chains.derive(Calendar([:sunday], []), chain_of(chain), notice("2027-01-04"))
+  expect ruling.findings[1].schedule?.last.due == on("2027-01-13")
+  expect shown(chain, notice("2027-01-04", [("petition", "2027-01-14")]))[1]?.status == :met
+  expect ruling.amended_on(1) == on("2027-01-16")
+}

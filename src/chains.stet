@@ -499,6 +499,11 @@ fn add_moves(edit moves: [List<Move>], day: Date, before: [Finding], after: [Fin
 // A finding and the moves for each of the chain's rules, and a verdict for each of its amendments.
 pub data Ruling { findings: List<Finding>, moves: List<List<Move>>, verdicts: List<Verdict> }
 
+// The latest day on which a `pending` version sets or changes the link's dates. A filing before
+// then is judged by earlier terms, so it may be in time even if it's after the dates that are
+// shown.
+pub fn Ruling.amended_on(self, at: Size) -> Date? { @moves[at].last()?.day }
+
 pub fn derive(office: Calendar, chain: Chain, source: Source) -> Ruling {
   claim as_left_by(chain.amendments, office, chain.rules, source) == some(result.findings)
   claim are_sound(result.findings, office, chain.rules, source)

@@ -333,5 +333,6 @@ pub Migrations is db.Schema {
       "add_retired_by_responses",
       "alter table deadline add column is_retired_by_responses boolean not null default false",
     ),
+    db.step("add_amended_on", "alter table deadline add column amended_on date"),
   ]
 }

@@ -19,6 +19,7 @@ pub data DeadlineRow {
   is_dismissed: Bool,
   is_retired_by_responses: Bool,
   is_on_worklist: Bool,
+  amended_on: Date?,  // See `Ruling.amended_on`.
   reasoning: json.AsText<List<Text>>,
 }
 
@@ -44,12 +45,15 @@ pub fn DeadlineRow.new(
   event_id: Int,
   rule_id: Int,
   state: Standing,
+  amended_on: Date?,
   take reasoning: List<Text>,
 ) -> DeadlineRow {
   claim result.standing() == state and result.is_on_worklist == state.is_on_worklist()
 
   // The worklist's query and the database's rules read these columns.
   claim result.ordinary_on == state.dates?.ordinary_on
+  claim result.last_extendable_on == state.dates?.last_extendable_on
+  claim result.amended_on == amended_on
   claim (result.moved_from_ordinary_on is not none) == state.is_flagged()
 
   DeadlineRow {
@@ -65,6 +69,7 @@ pub fn DeadlineRow.new(
     is_dismissed: state.is_dismissed,
     is_retired_by_responses: state.is_retired_by_responses,
     is_on_worklist: state.is_on_worklist(),
+    amended_on,
     reasoning: json.AsText(reasoning),
   }
 }

@@ -106,3 +106,17 @@ test "live_on lists a deadline that has moved into the past, or gone, until that
     expect listed(a.ann, "live_on=2027-01-07") == "B C"
   })
 }
+
+test "live_on lists a deadline that only a version which isn't yet in effect has cut short" {
+  with_cases((a, _) => {
+    d = Firm { ..copy a, case: 4 }
+    _ = created(firm.enter_version(d.respond, version_body("2027-03-02", "pending", 2)))
+    expect d.ann.decide("acknowledge", 4, 2).status() == 204
+    expect d.docket() == ["respond open 2 2027-01-18 2027-01-18"]
+    expect listed(d.ann, "live_on=2027-03-01") == "C D"
+    expect listed(d.ann, "live_on=2027-03-02") == ""
+
+    _ = created(d.record("response", "2027-03-01", 4))
+    expect d.docket() == ["respond met_in_extension 1 2027-02-16 2027-05-17"]
+  })
+}

@@ -476,7 +476,7 @@ fn Run.worklist(
       deadline => deadline.moved_from is not none
         or not ((due_by, deadline.latest) is (some(day), some(due)) and due.ordinary > day)
     )
-    .filter(deadline => live_on.map(day => deadline.is_live_on(day)) else true)
+    .filter(deadline => live_on.map(day => @model.is_live_on(deadline, day)) else true)
     .sorted_by(
       deadline => (
         deadline.moved_from is none,
@@ -525,12 +525,16 @@ fn Run.compare_lists(self, due_by: Date, live_on: Date) {
   clerk = @ours.clerk.client
   expect without_reasoning(read_all(clerk, "/worklist?limit=3")) == @worklist(none)
   expect without_reasoning(read_all(clerk, "/worklist?due_by={due_by}")) == @worklist(none, due_by)
-  expect without_reasoning(read_all(clerk, "/worklist?live_on={live_on}&limit=3"))
-    == @worklist(none, none, live_on)
+  live = without_reasoning(read_all(clerk, "/worklist?live_on={live_on}&limit=3"))
+  expect live == @worklist(none, none, live_on)
   expect without_reasoning(
     read_all(@ours.ann.client, "/worklist?due_by={due_by}&live_on={live_on}")
   ) == @worklist(@ours.ann.id, due_by, live_on)
   for deadline in @model.deadlines {
+    if deadline.is_to_do() and @model.can_be_met_on(deadline, live_on) {
+      expect live.has(@shown(deadline))
+    }
+
     expect json.decode<History>(clerk.get("/deadlines/{@id_of(deadline)}/history").body).items
       == deadline.history.map(entry => ShownEntry {
         cause: entry.cause,

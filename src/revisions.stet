@@ -168,6 +168,7 @@ pub fn updates(
       event_id,
       rule.id,
       after,
+      ruling.amended_on(at),
       reasoning.explain(office, chain, at, source, ruling, needs[at]),
     )
     prove outcome == outcome_of(findings[at], judged[at])

@@ -350,8 +350,27 @@ fn Deadline.is_outstanding(self) -> Bool {
 
 pub fn Deadline.is_to_do(self) -> Bool { @moved_from is not none or @is_outstanding() }
 
-pub fn Deadline.is_live_on(self, day: Date) -> Bool {
-  @moved_from is not none or (@line.due is some(due) and due.last >= day)
+pub fn Model.is_live_on(self, deadline: Deadline, day: Date) -> Bool {
+  head = @papers.filter(paper => paper.id == deadline.paper_id)[0]
+  deadline.moved_from is not none
+    or (deadline.line.due is some(due) and due.last >= day)
+    or @links(head)[deadline.rule].shifts.any(shift => shift.day > day)
+}
+
+// Tries a filing on that day.
+pub fn Model.can_be_met_on(self, deadline: Deadline, day: Date) -> Bool {
+  (head, rule) = (@papers.filter(paper => paper.id == deadline.paper_id)[0], @rules[deadline.rule])
+  var tried = copy self
+  tried.papers.push(Paper {
+    id: 0,
+    case: head.case,
+    kind: rule.met_by,
+    date: day,
+    answers: head.id,
+    meets: [rule.code],
+  })
+
+  tried.line(rule, head, tried.links(head)[deadline.rule]).status.starts_with("met")
 }
 
 // With no dates on show, the attorney still goes by those from before the move.

@@ -48,7 +48,7 @@ fn show_worklist(
 
   // A flag is shown even if its deadline has run out, or a move into the past would go unseen.
   if liveness.live_on is some(day) {
-    rows = rows.where("(not is_unflagged or last_extendable_on >= {day})")
+    rows = rows.where("(not is_unflagged or last_extendable_on >= {day} or amended_on > {day})")
   }
 
   deadlines.views(tx.page<Listed>(rows, "is_unflagged, listed_on, id", paging.page()))
@@ -85,7 +85,8 @@ fn decide(edit tx: Tx, attorney: Attorney, id: Int, decision: Decision, seen: Se
     fail refusal_error(refusal)
   }
 
-  after = DeadlineRow(before.event_id, before.rule_id, decided, before.reasoning.value)
+  after =
+    DeadlineRow(before.event_id, before.rule_id, decided, before.amended_on, before.reasoning.value)
   tx.save(access.editable_deadlines(turn), before, after)
   change = Change { cause: cause_of(decision), subject_id: id, made_by: attorney.id }
   history.append(edit tx, turn, [
