@@ -98,6 +98,18 @@ pub fn take_turn(edit tx: Tx, office_id: Int) -> Turn {
   Turn { office_id: error.found(tx.find_for_update<Added>(Offices.rows(), office_id)).id }
 }
 
+// Waits for the turn of an office whose deadlines have yet to be filled in, and marks it as done.
+pub fn take_turn_to_fill_in(edit tx: Tx) -> Turn? {
+  office_id = try tx.execute_one<Int>("""
+    update {Offices.rows()} set is_filled_in = true
+    where id = (
+      select unfilled.id from {Offices.rows()} unfilled where not unfilled.is_filled_in
+      order by unfilled.id limit 1 for update)
+    returning id
+    """)
+  Turn { office_id }
+}
+
 // ## Tables
 
 pub type Writable<T> = sql.Writable<T, sql.Everyone>

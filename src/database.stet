@@ -334,5 +334,14 @@ pub Migrations is db.Schema {
       "alter table deadline add column is_retired_by_responses boolean not null default false",
     ),
     db.step("add_amended_on", "alter table deadline add column amended_on date"),
+
+    // Those two columns take a derivation to fill, which main does for the offices that exist now.
+    db.step(
+      "add_is_filled_in",
+      """
+        alter table office add column is_filled_in boolean not null default true;
+        update office set is_filled_in = false
+        """,
+    ),
   ]
 }

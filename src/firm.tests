@@ -181,7 +181,7 @@ pub fn with_firms(count: Int, scene: fn([Firm], Person)) {
   })
 }
 
-fn seeded(id: Int, name: Str) -> Person { Person { id, client: with_token(name, name) } }
+pub fn seeded(id: Int, name: Str) -> Person { Person { id, client: with_token(name, name) } }
 
 pub fn Firm.record(self, kind: Str, date: Str, responds_to: Int? = none) -> Reply {
   body = json.object().put("kind", kind).put("date", date).put("responds_to", responds_to)

@@ -11,7 +11,7 @@ import ./chains { Filing, Source }
 import ./conditions { Event, Regime }
 import ./deadline_rows { DeadlineRow }
 import ./history { Change, NewEntry }
-import ./revisions
+import ./revisions { Update }
 import ./rule_rows
 
 // The events whose chains a change can affect.
@@ -54,15 +54,63 @@ fn events_in(turn: Turn, scope: Scope) -> sql.Rows<Events> {
 }
 
 pub fn run(edit tx: Tx, turn: Turn, change: Change, scope: Scope) -> Recalculated {
-  var book = Rulebook { office: load_calendar(edit tx, turn) }
-  var tally = Recalculated { id: change.subject_id }, after = 0
+  var tally = Recalculated { id: change.subject_id }
+  each_batch(edit tx, turn, scope, (same, updates) => {
+    var changed = List<DeadlineRow>(), entries = List<NewEntry>()
+    for update in take updates {
+      if update.is_revision {
+        entries.push(history.entry(change, update.row, update.moved_earlier))
+      }
+
+      changed.push(update.row)
+    }
+
+    save(edit same, turn, changed)
+    history.append(edit same, turn, entries)
+    tally.revised += entries.size
+    tally.moved_earlier += entries.count(entry => entry.moved_earlier)
+  })
+
+  tally
+}
+
+// Gives the deadlines that an older build stored the facts that it didn't keep, and revises none.
+// That has to be done before any change, which couldn't tell whether their responses had been
+// enough.
+pub fn fill_in_old_offices() {
+  claim never uses db.Db.write except [access.take_turn_to_fill_in, save]
+
+  while db.transaction(tx => fill_in_next_office(edit tx)) {}
+}
+
+// Returns false if there's none left.
+fn fill_in_next_office(edit tx: Tx) -> Bool {
+  turn = access.take_turn_to_fill_in(edit tx) else return false
+  each_batch(edit tx, turn, :office, (same, updates) => {
+    save(
+      edit same,
+      turn,
+      updates.filter(update => not update.is_revision).map(update => update.row),
+    )
+  })
+
+  true
+}
+
+fn each_batch<E>(
+  edit tx: Tx,
+  turn: Turn,
+  scope: Scope,
+  apply: fn(edit Tx, take List<Update>) fails E,
+) {
+  var book = Rulebook { office: load_calendar(edit tx, turn) }, after = 0
   loop {
     events = tx.all<EventRow>("""
       select event.*, patent_case.opened_on
       from {events_in(turn, scope)} join {access.cases()} on patent_case.id = event.case_id
       where event.id > {after} order by event.id limit {events_per_read}
       """)
-    after = events.last()?.id else return tally
+    after = events.last()?.id else return
     for event in events {
       if not book.regimes.has(event.kind) {
         book.add(event.kind, rule_rows.load_regime(edit tx, turn.office_id, event.kind))
@@ -70,9 +118,8 @@ pub fn run(edit tx: Tx, turn: Turn, change: Change, scope: Scope) -> Recalculate
     }
 
     for batch in events.chunks(book.events_per_batch()) {
-      entries = recalculate_batch(edit tx, turn, change, book, batch)
-      tally.revised += entries.size
-      tally.moved_earlier += entries.count(entry => entry.moved_earlier)
+      updates = updates_of(edit tx, book, batch)
+      apply(edit tx, updates)
     }
   }
 }
@@ -150,14 +197,7 @@ fn EventRow.others(self, rows: [OtherRow]) -> List<Event> {
     .map(other => Event { kind: other.kind, date: other.date })
 }
 
-// Returns what it added to the history.
-fn recalculate_batch(
-  edit tx: Tx,
-  turn: Turn,
-  change: Change,
-  book: Rulebook,
-  events: [EventRow],
-) -> List<NewEntry> {
+fn updates_of(edit tx: Tx, book: Rulebook, events: [EventRow]) -> List<Update> {
   ids = events.map(event => event.id)
   responses = tx.all<ResponseRow>(
     "select * from {access.events()} where responds_to = any({ids}) and not is_void"
@@ -166,22 +206,14 @@ fn recalculate_batch(
   rows = tx.all<DeadlineRow>("select * from {access.deadlines()} where event_id = any({ids})")
   stored = Map.of(rows, deadline => ((deadline.event_id, deadline.rule_id), deadline))
 
-  var changed = List<DeadlineRow>(), entries = List<NewEntry>()
+  var updates = List<Update>()
   for event in events {
     (regime, source) = (book.regimes[event.kind], event.source(responses))
     others = event.others(other_rows)
-    for update in take revisions.updates(book.office, regime, event.id, source, others, stored) {
-      if update.is_revision {
-        entries.push(history.entry(change, update.row, update.moved_earlier))
-      }
-
-      changed.push(update.row)
-    }
+    updates.append(revisions.updates(book.office, regime, event.id, source, others, stored))
   }
 
-  save(edit tx, turn, changed)
-  history.append(edit tx, turn, entries)
-  entries
+  updates
 }
 
 fn save(edit tx: Tx, turn: Turn, rows: [DeadlineRow]) {

@@ -1,0 +1,98 @@
+// Starts the server on rows from a build that didn't keep `is_retired_by_responses` or
+// `amended_on`.
+import keys
+import sql { Sql }
+import server/db { Schema }
+import server/scenarios
+import server/test_db
+import ./database
+import ./firm { Firm, admin, seeded }
+import ./main
+import ./stories { worklist }
+
+with scenarios
+with Keys, KeyChecks = firm.server_keys()
+
+const old_step_count = 26
+
+// Each of four offices has one case, with an action. The first three have an allowance and an
+// appeal, which is in time, void or late. In the last, a version of 1 March cuts the deadline
+// short.
+const old_rows: Sql = """
+  insert into account (name, role, token_hash)
+    values ('ann', 'attorney', sha256('ann')), ('cal', 'clerk', sha256('cal'));
+  insert into office (name, weekend)
+    select 'Office ' || n, array['saturday', 'sunday'] from generate_series(1, 4) n;
+  insert into event_kind (office_id, code, category)
+    select id, code, category from office,
+      (values ('action', 'notice'), ('allowance', 'notice'), ('response', 'filing'), ('appeal', 'filing')) kind (code, category);
+  insert into patent_case (office_id, reference, title, opened_on, attorney_id)
+    select id, 'P-' || id, 'Self-stirring teapot', '2024-01-05', 2 from office order by id;
+  insert into rule (office_id, code, title, event_kind, met_by)
+    select id, 'respond', 'Time to respond', 'action', 'response' from office order by id;
+  insert into rule_version (rule_id, number, effective_on, transition, period_count, period_unit,
+      extension_count, extension_unit, ended_by, citation, entered_by)
+    select id, 1, '2020-01-01', 'new_events', 3, 'months', 3, 'months', array['allowance', 'appeal'], 'Order', 1
+    from rule order by id;
+  insert into rule_version (rule_id, number, effective_on, transition, period_count, period_unit, citation, entered_by)
+    values (4, 2, '2027-03-01', 'pending', 2, 'months', 'Order', 1);
+  insert into event (office_id, case_id, kind, date, recorded_by)
+    select id, id, 'action', '2026-11-16', 3 from office order by id;
+  insert into event (office_id, case_id, kind, date, responds_to, is_void, recorded_by) values
+    (1, 1, 'appeal', '2027-05-17', 1, false, 3),
+    (2, 2, 'appeal', '2026-12-01', 2, true, 3),
+    (3, 3, 'appeal', '2027-05-18', 3, false, 3);
+  insert into event (office_id, case_id, kind, date, recorded_by)
+    select n, n, 'allowance', '2026-12-10', 3 from generate_series(1, 3) n;
+  insert into deadline (event_id, rule_id, revision, status, version, ordinary_on, last_extendable_on,
+      is_dismissed, is_on_worklist, reasoning) values
+    (1, 1, 2, 'not_needed', 1, '2027-02-16', '2027-05-17', false, false, '[]'),
+    (2, 2, 2, 'not_needed', 1, '2027-02-16', '2027-05-17', false, false, '[]'),
+    (3, 3, 2, 'not_needed', 1, '2027-02-16', '2027-05-17', false, false, '[]'),
+    (4, 4, 2, 'open', 2, '2027-01-18', '2027-01-18', false, true, '[]')
+  """
+
+fn after_upgrade(inserts: [Sql], scene: fn([Firm])) {
+  test_db.run(main.main, database.Migrations.steps[..old_step_count], inserts: inserts, () => {
+    scene([1, 2, 3, 4].map(id => Firm {
+      office: id,
+      respond: id,
+      case: id,
+      ann: seeded(2, "ann"),
+      clerk: seeded(3, "cal"),
+    }))
+  })
+}
+
+test "neither the upgrade nor a recalculation after it raises a flag" {
+  after_upgrade([old_rows], firms => {
+    for ours in firms {
+      reply = admin().put("/offices/{ours.office}/weekend", `{"weekend":["saturday","sunday"]}`)
+      expect reply.int_at("revised") == 0
+      expect ours.ann.client.get("/deadlines/{ours.case}").int_at("revision") == 2
+      expect not ours.docket()[0].ends_with("!")
+    }
+  })
+}
+
+test "the first change after the upgrade flags a deadline only if its appeal had been enough" {
+  after_upgrade([old_rows], firms => {
+    expect firms[0].void(5).int_at("revised") == 1
+    expect firms[0].docket() == ["respond not_needed 1 null null !"]
+    expect firms[2].void(7).int_at("revised") == 0
+  })
+}
+
+test "straight after the upgrade, live_on hides no deadline that can be met" {
+  after_upgrade([old_rows], firms => {
+    expect worklist(firms[3], "?live_on=2027-02-28") == ["respond"]
+    expect worklist(firms[3], "?live_on=2027-03-01").is_empty()
+  })
+}
+
+test "the upgrade doesn't revise a deadline that an older build derived in another way" {
+  stale: Sql = "update deadline set revision = 3, last_extendable_on = '2027-06-01' where id = 4"
+  after_upgrade([old_rows, stale], firms => {
+    expect firms[3].docket() == ["respond open 2 2027-01-18 2027-06-01"]
+  })
+}
