@@ -121,6 +121,22 @@ def retiring_office(attorney):
     assert timed("the same, made void", "POST", f"/events/{recorded['id']}/void", {"reason": "Wrong case"})["revised"] == 2 * long
 
 
+def lapsed_office(attorney):
+    """Every case has a deadline that has run out, and 150 have one that hasn't."""
+    office = add_office("lapsed", attorney, CASES, 1, "2026-03-16")
+    sql(f"""
+        insert into event (office_id, case_id, kind, date, recorded_by)
+          select {office}, id, 'action', '2026-11-16', 1 from patent_case where office_id = {office} limit 150""")
+    call("POST", f"/offices/{office}/rules", rule("respond", None, version("new_events", 3, "2020-01-01")))
+
+    path = f"/worklist?attorney_id={attorney}&live_on="
+    first = timed(f"a page of live deadlines, after {CASES} that aren't", "GET", path + "2027-01-07")
+    rest = timed("the next page", "GET", path + f"2027-01-07&after={first['next']}")
+    assert (len(first["items"]), len(rest["items"])) == (100, 50)
+    assert all(item["last_extendable_on"] == "2027-05-17" for item in first["items"] + rest["items"])
+    assert timed("a day when none is live", "GET", path + "2999-12-31")["items"] == []
+
+
 def longest_chain(attorney):
     office, longest = add_office("long", attorney, 0, 0, "2999-12-31"), version("pending", 600)
     rules = [call("POST", f"/offices/{office}/rules", rule(f"link_{n}", n and f"link_{n - 1}", longest))["id"] for n in range(50)]
@@ -204,6 +220,7 @@ try:
     longest_chain(ann)
     busiest_chain(ann)
     retiring_office(ann)
+    lapsed_office(call("POST", "/accounts", {"name": "bo", "role": "attorney"})["id"])
 except BaseException:
     print(*open("server.log").readlines()[-10:])
     raise
