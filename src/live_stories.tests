@@ -120,3 +120,17 @@ test "live_on lists a deadline that only a version which isn't yet in effect has
     expect d.docket() == ["respond met_in_extension 1 2027-02-16 2027-05-17"]
   })
 }
+
+test "live_on lists the flag that voiding an appeal raises, though the deadline shows no dates" {
+  with_cases((a, _) => {
+    f = open_case(a, "F", a.ann, "2026-11-16")
+    appeal = created(f.record("appeal", "2026-12-01", 6))
+    expect f.record("allowance", "2026-12-10").int_at("revised") == 0
+    expect listed(f.ann, "live_on=2027-01-07") == "B C D"
+
+    voided = f.void(appeal)
+    expect (voided.int_at("revised"), voided.int_at("moved_earlier")) == (1, 0)
+    expect f.docket() == ["respond not_needed 1 null null !"]
+    expect listed(f.ann, "live_on=2027-05-18") == "F"
+  })
+}
