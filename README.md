@@ -10,7 +10,9 @@ Build it with `stet build`, which writes tmp/main. It needs Postgres 14 or later
 
 It listens on 127.0.0.1:8080, unless HOST and PORT say otherwise. Set HOSTS to the names that it's called by. Several copies may share a database.
 
-A stored deadline changes only when it's recalculated. So after an upgrade that changes how dates are derived or explained, `PUT` each office's weekend as it is, which recalculates the whole office. Stop every older copy before you upgrade, since one from before `meets` or conditions would ignore them when it recalculates, and can't read a `not_needed` deadline.
+A stored deadline changes only when it's recalculated. So after an upgrade that changes how dates are derived or explained, `PUT` each office's weekend as it is, which recalculates the whole office. Stop every older copy before you upgrade, since one from before `meets` or conditions would ignore them when it recalculates, and can't read a `not_needed` deadline. One from before `live_on` wouldn't keep up what that filter and the flags rely on.
+
+The first start after an upgrade from before `live_on` goes through every deadline before it serves, to store those facts. It revises and flags none. With 200,000 deadlines that took 16 s.
 
 ## An example
 This needs curl, jq and an empty database.
@@ -123,7 +125,7 @@ Every route but /healthz takes a bearer token. Everyone in the firm may read eve
 - **A repeal that's undone on a later day gets no "Take care" line,** since neither day moves a date later. So if one `pending` version repeals a rule from 1 March, and another brings it back longer from 2 March, a filing in February is judged by the old dates, with no warning.
 - A trigger's `anchor` is `ordinary_date` or `last_extendable_date`.
 - `"only_if_missed": true` retires a deadline once the one that it follows is met in time. `ended_by` lists up to 20 kinds of event that retire it, if one in its case is dated after the chain's event and by the last extendable date. A filing with `responds_to` does so only in that event's chain. The deadlines that follow a retired one are retired too, and one that's been met in time never is.
-- A deadline's `status` is `open`, `met`, `met_in_extension`, `filed_late`, `not_applicable` or, if it's retired, `not_needed`. That shows no dates. It's flagged as it's retired, unless it was dismissed or the filings that respond to its chain's event are enough, and always if it's open or late again.
+- A deadline's `status` is `open`, `met`, `met_in_extension`, `filed_late`, `not_applicable` or, if it's retired, `not_needed`. That shows no dates. It's flagged as it's retired, unless it was dismissed or the filings that respond to its chain's event are enough, and always if it's open or late again. It's also flagged if it stays retired when those filings stop being enough, as when an appeal is voided and an allowance remains.
 - A write that recalculates answers with its subject's `id`, and how many deadlines were `revised` and `moved_earlier`. A deadline that stops applying, or is retired, may be flagged, but hasn't moved earlier.
 - `live_on` is a date, and narrows the worklist to what can still be filed then: the deadlines whose last extendable date, after closures, is that day or later. It combines with the other filters, and keeps the order. **Like `due_by`, it hides no flag.** Nor does it hide a deadline whose dates a `pending` version sets or changes after that day, since a filing on that day is judged by the earlier terms.
 - A list has `items`, at most 100 or `limit`. If it has a `next`, pass that as `after`.
@@ -142,8 +144,8 @@ Every route but /healthz takes a bearer token. Everyone in the firm may read eve
 **Proved in the same way, with conditions:**
 - A deadline is `not_needed` exactly if it would be open or late, and its governing version's `only_if_missed` or `ended_by` retires it, or the one that it follows is `not_needed`. Any other keeps its status. Finding the events of its case that could end it is only tested.
 - For each event that a recalculation goes through, the rows that it picks to save bring every deadline of the chain to that status. Each has the version that governs without conditions, and if it's needed, the same dates. A deadline is shown with what its row holds, but a `not_needed` one has no dates.
-- Revising a deadline flags it if either date moves earlier, or if it stops applying while it's open or filed late and not dismissed. It also flags one that goes from `not_needed` to open or late, and one that becomes `not_needed`, unless that was dismissed or the filings that respond to its event are enough. It flags no other, and never lowers a flag. `moved_from` has the dates from just before the flag was raised, or its version's if it had none.
-- A recalculation takes a deadline that has had dates off the worklist only if the filings that respond to its chain's event meet it in time, or are enough to retire it. That's about the moment when it leaves: another event may later be all that keeps it retired, with no flag.
+- Revising a deadline flags it if either date moves earlier, or if it stops applying while it's open or filed late and not dismissed. It also flags one that goes from `not_needed` to open or late, and one that becomes `not_needed`, unless that was dismissed or the filings that respond to its event are enough. One that stays `not_needed` is flagged, in a new revision, if its row says that they were enough and they no longer are. Their becoming enough is no revision. It flags no other, and never lowers a flag. `moved_from` has the dates from just before the flag was raised, or its version's if it had none.
+- A recalculation takes a deadline that has had dates off the worklist only if the filings that respond to its chain's event meet it in time, or are enough to retire it. If another event later comes to be all that keeps it retired, it's back on the worklist.
 - Of the attorney's decisions, only an acknowledgement lowers a flag, by the responsible attorney and of the current revision. It accepts earlier dates only if the deadline shows them. A `not_needed` deadline can't be dismissed.
 - A deadline is marked for the worklist exactly when it's flagged, or is open or filed late and hasn't been dismissed. A revision ends a dismissal.
 
@@ -161,10 +163,12 @@ The database doesn't check that a status or a date is the right one, that a dead
 
 **Only tested:**
 - That every change recalculates all that it affects, and what the worklist and the history list. Generated actions on two offices are compared with a slow model (src/model.tests).
+- That `live_on` only narrows the worklist, and hides nothing that a filing on that day would meet. The slow model and drawn chains try such filings.
+- That an upgrade fills in the deadlines of an older build, and flags none (src/upgrade.tests).
 - That a deadline which is pending on a day ends up under its rule's last version of that day. Drawn chains are tried (src/chain_harms.tests).
 - That each day which moves an open deadline later has its "Take care" line, with the dates by which a filing on its eve is judged. Drawn chains are tried for that too.
 - That writes take turns. Every two of 16 kinds of write are overlapped, with the second beginning at each of the first's trips to the database (src/races.tests). For more than two at once, only about ten orders of four writes are tried, and a burst of notices during a rule change.
 - That a write is saved whole and once. Every single fault that the simulator offers is tried during a new version, a notice and an acknowledgement (src/faults.tests). Faults in combination are only sampled, and other writes get none.
 - Which rules a filing has to choose among, which conditions are refused, the wording of the reasoning, and the roles.
 
-**Size:** a change to rules or closures recalculates in one transaction. On four cores, one that revised 20,000 deadlines took 2 to 4 s, and 200,000 took 30 to 45 s. Other writes to that office wait meanwhile, and fail after 30 s. If 16 are waiting, they hold all of a server's connections (SQL_POOL), and reads wait too. A change to an event recalculates each chain in its case that it may end, and also has 30 s. One that ended 4,000 chains took 2 s.
+**Size:** a change to rules or closures recalculates in one transaction. On four cores, one that revised 20,000 deadlines took 2 to 4 s, and 200,000 took 30 to 45 s. Other writes to that office wait meanwhile, and fail after 30 s. If 16 are waiting, they hold all of a server's connections (SQL_POOL), and reads wait too. A change to an event recalculates each chain in its case that it may end, and also has 30 s. One that ended 4,000 chains took 2 s. A worklist with `live_on` reads past the deadlines that have run out, which took 0.6 s for 100,000.
