@@ -132,26 +132,37 @@ Every route but /healthz takes a bearer token. Everyone in the firm may read eve
 - A write that's repeated with the same `idempotency-key` header is done once, except that a repeated request for a token gets a new one.
 
 ## What's proved, and what isn't
-**Proved, for every calculation that finishes.** These are about a chain before any condition is applied. The code that derives it is never given one.
+The proofs about deadlines cover the calculation, whenever it finishes. **What goes into it, and saving what comes out, are only tested.** That includes finding an event's filings and the events that could end its deadlines, putting one day's versions in order, and looking up who is calling and whose case it is.
+
+**Proved of dates and versions,** before any condition is applied:
 - Adding months clamps to the month's last day, and the due date is the first day from then on that the office is open. The last extendable date is never before the ordinary date.
-- Each link of a chain counts from its event, or from the named date of the deadline that it follows, after closures. The exception is a link that was met or had run out before the version which moved that date, and so keeps its start. A void event gives no deadline.
+- Each deadline of a chain counts from its event, or from the named date of the deadline that it follows, after closures. But one that was met or had run out before a version moved that date may keep its old start. A void event gives no deadline.
 - The version that governs is the latest whose transition terms reach the deadline, and "pending" is judged by the last extendable date. A version that takes effect after both the case's opening and the chain's event governs only if it says `pending`.
-- A version changes a deadline's dates only if its terms reach that very deadline. So once a deadline has been met or has run out, no version that takes effect after that, and after the case's opening, changes it, even by way of an earlier link.
-- Adding or withdrawing a version whose terms don't reach a deadline leaves the dates, the status and the governing version of every link in that chain as they were.
-- A filing never meets a deadline that its `meets` leaves out. Of the others of the right kind, the earliest that isn't dated before its event decides the status: `met` by the ordinary date, `met_in_extension` by the last extendable date, `filed_late` after that, and `open` if there's none.
-- A filing by the last extendable date that's shown is never late, even if it changes which versions govern this link and the earlier ones. This leaves out two cases, and each can turn out late. One is a filing from before the case was opened, where a `new_cases` version takes effect after the filing and by the opening. The other is a link with nothing to count from on the day of the filing, where that filing also meets a link that it follows.
+- A version changes a deadline's dates only if its terms reach that very deadline. So once a deadline has been met or has run out, no version that takes effect after that, and after the case's opening, changes it, even by way of an earlier deadline.
+- If a version's terms don't reach its own rule's deadline, adding or withdrawing it changes no date, status or governing version in that chain.
+- A filing never meets a deadline that its `meets` leaves out. The earliest filing that's for a deadline, and isn't dated before its event, decides the status: `met` by the ordinary date, `met_in_extension` by the last extendable date, and `filed_late` after that. With none, it's `open`.
+- A filing by the last extendable date that's shown is never late, even if it changes which versions govern. There's no such promise for the ordinary date: a filing by then may turn out to be in the extension. And in two cases it can be late:
+  - It's dated before the case was opened, and a `new_cases` version takes effect after the filing and by the opening.
+  - The deadline had nothing to count from on that day, and the filing also meets a deadline that it follows.
 
-**Proved in the same way, with conditions:**
-- A deadline is `not_needed` exactly if it would be open or late, and its governing version's `only_if_missed` or `ended_by` retires it, or the one that it follows is `not_needed`. Any other keeps its status. Finding the events of its case that could end it is only tested.
-- For each event that a recalculation goes through, the rows that it picks to save bring every deadline of the chain to that status. Each has the version that governs without conditions, and if it's needed, the same dates. A deadline is shown with what its row holds, but a `not_needed` one has no dates.
-- Revising a deadline flags it if either date moves earlier, or if it stops applying while it's open or filed late and not dismissed. It also flags one that goes from `not_needed` to open or late, and one that becomes `not_needed`, unless that was dismissed or the filings that respond to its event are enough. One that stays `not_needed` is flagged, in a new revision, if its row says that they were enough and they no longer are. Their becoming enough is no revision. It flags no other, and never lowers a flag. `moved_from` has the dates from just before the flag was raised, or its version's if it had none.
-- A recalculation takes a deadline that has had dates off the worklist only if the filings that respond to its chain's event meet it in time, or are enough to retire it. If another event later comes to be all that keeps it retired, it's back on the worklist.
-- Of the attorney's decisions, only an acknowledgement lowers a flag, by the responsible attorney and of the current revision. It accepts earlier dates only if the deadline shows them. A `not_needed` deadline can't be dismissed.
-- A deadline is marked for the worklist exactly when it's flagged, or is open or filed late and hasn't been dismissed. A revision ends a dismissal.
+**Proved of conditions:**
+- A deadline is `not_needed` exactly if it would be open or late, and either its governing version's `only_if_missed` or `ended_by` retires it, or the one that it follows is `not_needed`. Any other keeps its status.
+- A condition never changes which version governs, or the dates of a deadline that's needed.
+- Recalculating an event gives every deadline of its chain that status, version and dates. Those are shown as they're stored, except that a deadline which isn't needed, or doesn't apply, shows no dates.
 
-Those proofs stop at the SQL. That the right rows are loaded, with one day's versions in order, and that the results are saved, is only tested.
+**Proved of flags and the worklist.** Here a deadline's "responses" are the filings that respond to its chain's event.
+- A recalculation never lowers a flag. It raises one exactly when a deadline:
+  - has either date move earlier.
+  - stops applying while it's open or late, and isn't dismissed.
+  - becomes `not_needed`, unless it was dismissed or its responses are enough to retire it.
+  - stays `not_needed` when its responses stop being enough. That's a revision, and their becoming enough isn't.
+  - goes straight from `not_needed` to open or late. **Coming back by way of `not_applicable` raises no flag, unless a date is earlier** (bug 1 in REVIEWS.md).
+- A new flag's `moved_from` has the dates that were stored for the deadline, or its version's if there were none. Those are the dates that it last showed, unless it was then acknowledged while it showed none. After that, they can mix two revisions' dates (bug 2).
+- A recalculation takes a deadline that has had dates off the worklist only if its responses meet it in time, or are enough to retire it. If another event later comes to be all that keeps it retired, it's back on the worklist.
+- Only an acknowledgement lowers a flag, by the responsible attorney and of the current revision. It accepts earlier dates only if the deadline shows them. A `not_needed` deadline can't be dismissed.
+- A deadline is marked for the worklist exactly when it's flagged, or is open or late and hasn't been dismissed. A revision ends a dismissal.
 
-**Proved, for every route:** a change to a weekend, a closure, a rule, a version, a case's opening or an event is committed only if the same request has run a recalculation. That it runs after the change, and covers every deadline that the change affects, is only tested.
+**Proved of the routes:** a change to a weekend, a closure, a rule, a version, a case's opening or an event is committed only if the same request has run a recalculation. The routes that open and reassign a case are exempt. That the recalculation runs after the change, and covers every deadline that the change affects, is only tested.
 
 **Checked by the database as it runs, whoever writes:**
 - A deadline that's flagged, or that's open or filed late and not dismissed, can't be marked off the worklist.
@@ -163,7 +174,7 @@ The database doesn't check that a status or a date is the right one, that a dead
 
 **Only tested:**
 - That every change recalculates all that it affects, and what the worklist and the history list. Generated actions on two offices are compared with a slow model (src/model.tests).
-- That `live_on` only narrows the worklist, and hides nothing that a filing on that day would meet. The slow model and drawn chains try such filings.
+- That `live_on` only narrows the worklist, and hides nothing that a filing on that day would meet. The slow model and drawn chains try such filings. They miss a rare case, on a day before the case's opening (bug 3 in REVIEWS.md).
 - That an upgrade fills in the deadlines of an older build, and flags none (src/upgrade.tests).
 - That a deadline which is pending on a day ends up under its rule's last version of that day. Drawn chains are tried (src/chain_harms.tests).
 - That each day which moves an open deadline later has its "Take care" line, with the dates by which a filing on its eve is judged. Drawn chains are tried for that too.
