@@ -42,3 +42,38 @@ These gaps are in README.md, and earlier tickets accepted them. They're still th
 - After a repeal that was undone the next day, a deadline showed 2027-03-15 with no warning. A filing of 2027-01-07 was `met_in_extension`.
 - In both cases that the proof of "never late" leaves out, a filing before the date shown was `filed_late`.
 - With 17 writes waiting behind a recalculation of 15 s, a worklist took 13 s.
+
+## 2027-01-07, a second review, of 9d9bf07
+Two small bugs, both in the reasoning. Neither gives a deadline a wrong date, status, version or flag. The code hasn't changed since the review above, so its three bugs stand.
+
+### What was tried
+This looked where that review didn't, on the built program, with Postgres.
+- **Order of entry.** 200 random dockets were each entered twice, once directly and once in another order, by way of wrong dates and corrections. All 6,400 deadlines came out the same, down to the reasoning. Each history had every revision. Entering every version again, as README.md's way to add a condition does, changed no date or status.
+- **The reasoning** of those deadlines. Its 6,655 sums, and the closures, starts and governing versions that it names, were checked in Python. So was each "ran out", which found bug 2.
+- **Size.** 10,000 cases, with 100,000 deadlines, were entered through the routes with no slowing. Paging listed each of 82,858 items once. With 5,000 closures, and 50 rules of 49 versions, a notice took 0.1 s. The longest chain ended in the year 8000.
+- **Interruptions.** The database's connections were cut during a recalculation, and a client hung up during another. A retry by key saved each once. A dump and restore kept the deadlines, the tokens and a page's `next`. The history can't be truncated.
+- **A reassignment, a correction and both attorneys' acknowledgements at once,** 200 times. No flag was lost.
+- Odd references, misspelled fields, another list's `next`, and one key used by several callers.
+
+The cases below have the same office, opening and `respond` rule as those above.
+
+### Bugs, worst first
+**1. The reasoning doesn't point out that a version has cut a later link to before its effective date.**
+- Input: `support` is 1 month from the ordinary date of `respond`, with no extension, and is met by `evidence`. An action of 2026-10-01 makes it due on 2027-02-01. `respond` gets a `pending` version of 2027-01-01, of 1 month with an extension of 3.
+- Right answer: both deadlines have a "Take care" line. NOTES.md says that "a version may shorten a pending deadline to before its effective date. The reasoning points that out."
+- What it did: only `respond` has one, though that can still be met until 2027-02-01. `support` is the one that's lost, since it now ran out on 2026-12-02. It's flagged, but its reasoning has no such line, and names neither the new version nor its date. It reads as an ordinary missed deadline.
+- If the action is recorded after the version, `support` is new, and so has no flag either. `live_on=2027-01-07` then lists only `respond`.
+
+**2. The reasoning can say that an open deadline both has and hasn't run out.** This is rare: it takes a new rule that's then lengthened.
+- Input: a rule's first version is `pending` from 2026-12-01, of 1 month. Its second is `pending` from 2027-01-01, of 4 months. Neither has an extension. The action is dated 2026-10-15.
+- Right answer: `open` and due on 2027-02-15, with reasoning that agrees. Version 1 never gave it a date, so it never ran out.
+- What it did: the status and date are right. But version 1's line says "this one ran out on 2026-11-16", and the next says of 2027-01-01 that "it hasn't been met or run out by then".
+
+### For the owner to decide
+Each of these follows the written rules, and was seen to happen. Each could hurt a user.
+1. **Should it raise a flag when the dates for a filing today move earlier, but those shown don't?** An action of 2026-10-15 shows 2027-02-15, under a `pending` version of 2027-02-01, of 4 months with an extension of 3. A `pending` version of 2026-12-01 is then entered, of 2 months with an extension of 3. The ordinary date for a filing today goes from 2027-01-15 to 2026-12-15. Only the "Take care" line changes: `revised` is 0, with no flag and nothing in the history. A response of 2027-01-07 is then `met_in_extension`.
+2. **Should a deadline be flagged when it goes from met to missed?** An action of 2026-06-16 was answered on its last day, 2026-12-16. Correcting that to 2026-12-17 makes it `filed_late`, and voiding it makes it `open`. Neither raises a flag, so an attorney who asks with `live_on=2027-01-07` never sees it.
+3. **Should a slip that moves a deadline much later be caught?** A holiday closure entered as 2026-12-24 to 2027-12-28, for 2026, moved a deadline from 2027-01-15 to 2027-12-29. An action corrected to 2062, for 2026, moved one to 2063. Neither was flagged, and both dropped out of `due_by=2027-03-01`.
+4. **Should a weekend have an effective date?** NOTES.md says that it applies to past dates too, so an office that really changes its weekend can't be entered. Under 3 months with no extension, an action of 2024-03-16 was met on Monday 2024-06-17. Changing the weekend to Friday and Saturday made it `filed_late`, with a flag. On 100,000 deadlines, that change moved 40,184 earlier.
+5. **Should the reasoning mention a filing of the right kind that doesn't count?** A response that's recorded without `responds_to` gets 201, and the deadline still says "No response has been filed." If a fee names the wrong rule in `meets`, the right one says "No fee has been filed." An attorney might file or pay again. A filing that's dated too early is mentioned.
+6. **Should paging say that the worklist has changed?** Of four deadlines, the attorney read two with `limit=2`. The fourth was then corrected a week earlier, and its flag took it to the front. The second page had only the third, and no `next`, so that reading missed the one that had moved.
