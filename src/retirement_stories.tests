@@ -44,7 +44,7 @@ fn put_same_weekend(ours: Firm) -> Reply {
 }
 
 // How many deadlines were revised, and how many moved earlier.
-fn tally(reply: Reply) -> (Int, Int) { (reply.int_at("revised"), reply.int_at("moved_earlier")) }
+pub fn tally(reply: Reply) -> (Int, Int) { (reply.int_at("revised"), reply.int_at("moved_earlier")) }
 
 // The lines of a deadline's reasoning that say why it isn't needed.
 fn reasons(ours: Firm, at: Int) -> List<Text> {
@@ -53,7 +53,7 @@ fn reasons(ours: Firm, at: Int) -> List<Text> {
     .filter(line => line.starts_with("It isn't needed"))
 }
 
-fn decide(ours: Firm, decision: Str, at: Int) -> Int {
+pub fn decide(ours: Firm, decision: Str, at: Int) -> Int {
   reply = ours.ann.client.get("/cases/{ours.case}/deadlines")
   ours.ann.decide(decision, reply.int_at("items.{at}.id"), reply.int_at("items.{at}.revision"))
     .status()

@@ -8,7 +8,7 @@ import ./firm { Firm, admin, case_body, created, enter_rule, hire, version_body,
 with scenarios
 with Keys, KeyChecks = firm.server_keys()
 
-fn after_event(kind: Str) -> Text {
+pub fn after_event(kind: Str) -> Text {
   json.object().put("type", "event").put("kind", kind).finish()
 }
 

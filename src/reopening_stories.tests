@@ -1,0 +1,53 @@
+// The owner's worked examples of deadlines that become open or late again.
+import keys
+import server/scenarios
+import ./firm { Firm, case_body, created, enter_rule, hire, version_body, with_server }
+import ./retirement_stories { decide, tally }
+import ./stories { after_event, moved_from, worklist }
+
+with scenarios
+with Keys, KeyChecks = firm.server_keys()
+
+pub fn three_and_three() -> Text { version_body("2020-01-01", "new_events", 3, 3) }
+
+// The scene gets a case in an office whose one rule, `respond`, has this first version.
+pub fn with_respond(version: Str, scene: fn(Firm)) {
+  with_server(() => {
+    (office, ann, clerk) = (firm.add_office(), hire("ann", "attorney"), hire("cal", "clerk"))
+    firm.add_kind(office, "action", "notice")
+    for kind in ["appeal", "evidence"] { firm.add_kind(office, kind, "filing") }
+    respond = created(enter_rule(office, "respond", after_event("action"), "response", version))
+    case = created(clerk.client.post("/cases", case_body(office, "P-1", "2024-01-05", ann.id)))
+    scene(Firm { office, respond, case, ann, clerk })
+  })
+}
+
+// ## A deadline that was met
+
+test "a correction that makes a response late is flagged, and voiding it then isn't" {
+  with_respond(three_and_three(), ours => {
+    action = created(ours.record("action", "2026-06-16"))
+    response = created(ours.record("response", "2026-12-16", action))
+    expect tally(ours.correct(response, "2026-12-17")) == (1, 0)
+    expect ours.docket() == ["respond filed_late 1 2026-09-16 2026-12-16 !"]
+    expect moved_from(ours, 0) == "2026-09-16 2026-12-16"
+    expect worklist(ours, "?live_on=2027-01-07") == ["respond"]
+
+    expect decide(ours, "acknowledge", 0) == 204
+    _ = ours.void(response)
+    expect ours.docket() == ["respond open 1 2026-09-16 2026-12-16"]
+  })
+}
+
+test "a correction into the extension isn't flagged, and voiding a timely response is" {
+  with_respond(three_and_three(), ours => {
+    action = created(ours.record("action", "2026-09-15"))
+    response = created(ours.record("response", "2026-12-15", action))
+    _ = ours.correct(response, "2026-12-16")
+    expect ours.docket() == ["respond met_in_extension 1 2026-12-15 2027-03-15"]
+
+    _ = ours.void(response)
+    expect ours.docket() == ["respond open 1 2026-12-15 2027-03-15 !"]
+    expect moved_from(ours, 0) == "2026-12-15 2027-03-15"
+  })
+}
