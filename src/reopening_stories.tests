@@ -51,3 +51,48 @@ test "a correction into the extension isn't flagged, and voiding a timely respon
     expect moved_from(ours, 0) == "2026-12-15 2027-03-15"
   })
 }
+
+// ## A deadline that had stopped applying
+
+test "a retired deadline is flagged when it comes back by way of not applying" {
+  with_respond(firm.with_fields(three_and_three(), `"ended_by":["appeal"]`), ours => {
+    action = created(ours.record("action", "2026-06-16"))
+    _ = created(ours.record("appeal", "2026-07-01", action))
+    _ = firm.admin().delete("/rules/{ours.respond}/versions/1")
+    expect ours.docket() == ["respond not_applicable null null null"]
+
+    expect tally(firm.enter_version(ours.respond, three_and_three())) == (1, 0)
+    expect ours.docket() == ["respond open 2 2026-09-16 2026-12-16 !"]
+    expect moved_from(ours, 0) == "2026-09-16 2026-12-16"
+    expect worklist(ours, "?live_on=2027-01-07") == ["respond"]
+  })
+}
+
+test "a deadline that was retired from the start comes back flagged with its version's dates" {
+  with_respond(firm.with_fields(three_and_three(), `"ended_by":["appeal"]`), ours => {
+    _ = created(ours.record("appeal", "2026-07-01"))
+    _ = created(ours.record("action", "2026-06-16"))
+    expect decide(ours, "acknowledge", 0) == 204
+    _ = firm.admin().delete("/rules/{ours.respond}/versions/1")
+    expect ours.docket() == ["respond not_applicable null null null"]
+
+    expect tally(firm.enter_version(ours.respond, three_and_three())) == (1, 0)
+    expect ours.docket() == ["respond open 2 2026-09-16 2026-12-16 !"]
+    expect moved_from(ours, 0) == "2026-09-16 2026-12-16"
+  })
+}
+
+test "a deadline that begins to apply is flagged only if it has applied before" {
+  with_respond(three_and_three(), ours => {
+    action = created(ours.record("action", "2016-11-16"))
+    expect ours.docket() == ["respond not_applicable null null null"]
+    _ = ours.correct(action, "2026-11-16")
+    expect ours.docket() == ["respond open 1 2027-02-16 2027-05-17"]
+
+    _ = ours.correct(action, "2016-12-16")
+    expect decide(ours, "acknowledge", 0) == 204
+    expect tally(ours.correct(action, "2026-12-16")) == (1, 0)
+    expect ours.docket() == ["respond open 1 2027-03-16 2027-06-16 !"]
+    expect moved_from(ours, 0) == "2027-02-16 2027-05-17"
+  })
+}
