@@ -56,6 +56,8 @@ pub data Paper {
 pub data Due { ordinary: Date, last: Date }
 pub data Line { status: Text = "not_applicable", version: Int? = none, due: Due? = none }
 
+fn Line.is_unmet(self) -> Bool { @status == "open" or @status == "filed_late" }
+
 // One line of a deadline's history.
 pub data Entry { cause: Text, revision: Int, line: Line, moved_earlier: Bool = false }
 
@@ -279,7 +281,9 @@ fn Deadline.revise(edit self, line: Line, given: Due?, is_by_filings: Bool, caus
   was_retired = @line.status == "not_needed"
   is_retired_unseen =
     line.status == "not_needed" and not (was_retired or is_by_filings or @is_dismissed)
-  comes_back = was_retired and (line.status == "open" or line.status == "filed_late")
+  comes_back = line.is_unmet()
+    and not @line.is_unmet()
+    and @history.any(entry => entry.line.status != "not_applicable")
   if moved_earlier or stops_applying or is_retired_unseen or loses_filings or comes_back {
     @moved_from = @moved_from else @latest else given
   }
@@ -345,7 +349,7 @@ pub fn Model.takes(self, kind: Str, answers: Int?, meets: List<Text>?) -> Bool {
 // ## The attorneys
 
 fn Deadline.is_outstanding(self) -> Bool {
-  not @is_dismissed and (@line.status == "open" or @line.status == "filed_late")
+  not @is_dismissed and @line.is_unmet()
 }
 
 pub fn Deadline.is_to_do(self) -> Bool { @moved_from is not none or @is_outstanding() }

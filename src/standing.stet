@@ -122,8 +122,9 @@ pub fn Standing.revised(self, outcome: Outcome) -> Standing {
       or (result.status is :not_needed and outcome.is_retired_by_responses)
   }
 
-  // One that turns out to be needed after all doesn't come back unseen.
-  claim if @status is :not_needed and result.status is :open | :filed_late {
+  // One that was met or retired, and turns out to be outstanding, doesn't come back unseen.
+  claim if @status is :met | :met_in_extension | :not_needed
+      and result.status is :open | :filed_late {
     result.is_flagged() and result.is_on_worklist()
   }
 

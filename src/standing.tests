@@ -134,3 +134,35 @@ test "acknowledging a retired deadline doesn't accept a move from before that" {
   expect standing.moves_earlier(due("2027-05-01"))
   expect standing.revised(due("2027-05-01")).moved_from == due("2027-06-01").dates
 }
+
+// ## Drawn lives
+
+type Month = Int where 5 <= it <= 7
+type Step = becomes(Status, Month, Bool) | decides(Decision)
+
+fn Standing.after_step(self, step: Step) -> Standing {
+  match step {
+    :becomes(:not_applicable, _, _) => @revised(gone)
+    :becomes(:not_needed, month, by_responses) =>
+      @revised(retired("2027-0{month}-01", by_responses))
+    :becomes(status, month, _) => @revised(Outcome { ..due("2027-0{month}-01"), status })
+    :decides(decision) => @after_deciding(decision) catch _ { self }  // A refusal changes nothing.
+  }
+}
+
+test "by no path does a deadline that was met or retired become open or late unflagged" (
+  steps: [Step; 24],
+) {
+  var standing = unborn, is_thought_done = false
+  for step in steps {
+    standing = standing.after_step(step)
+    match standing.status {
+      :met | :met_in_extension | :not_needed => is_thought_done = true
+      :not_applicable => {}
+      :open | :filed_late => {
+        if is_thought_done { expect standing.is_flagged() }
+        is_thought_done = false
+      }
+    }
+  }
+}
