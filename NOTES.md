@@ -17,6 +17,7 @@
 10. A condition never changes which version governs, or the dates of a deadline that's needed.
 11. `live_on` never hides a deadline that can still be met on that day.
 12. `live_on` only narrows the worklist. It adds nothing, reorders nothing and changes no deadline.
+13. A deadline that was met or retired never becomes open or late without a flag, by any path.
 
 ## Other rules that a user would notice
 - A version has one of three terms: `new_cases` (cases opened on or after its effective date), `new_events` (notices and filings dated on or after it, in any case) and `pending` (those, and also deadlines still pending on that date).
@@ -37,16 +38,17 @@
 - A void event can't be corrected or restored. To mend a kind, a `responds_to` or a `meets`, void the event and record it again.
 - A rule's code, trigger and `met_by` never change. To replace a rule, repeal it or withdraw its versions, and add one with another code.
 - A deadline is flagged if either of its dates moves earlier, even if it's met. The flag stays if it moves back. A new deadline hasn't moved, but one that stops applying and comes back earlier has.
+- A deadline is flagged whenever it becomes `open` or `filed_late` from any status but those two, unless it's new or has only ever been `not_applicable`. That counts in `moved_earlier` only if a date moved earlier. What it was before an upgrade counts too.
 - A deadline that's open or filed late, and isn't dismissed, is flagged when it becomes `not_applicable`, for any cause. `moved_from` has the dates that it had, unless it's already flagged. That doesn't count in `moved_earlier`. One that's already stored as `not_applicable` gets no such flag.
 - A version may have the conditions `only_if_missed` and `ended_by`, and inherits neither. A repeal has neither, though it may say `false` and `[]`. `only_if_missed` is only for a rule that follows a deadline. `ended_by` has up to 20 of the office's kinds of event, and not the rule's own `met_by`.
 - A deadline that would be `open` or `filed_late` is `not_needed` if its governing version has `only_if_missed` and the deadline that it follows is `met` or `met_in_extension`, or if the one that it follows is `not_needed`. That goes by the other's present status, even where a version spared this one's dates.
 - It's also `not_needed` if that version's `ended_by` has the kind of an event in its case that isn't void, and is dated after the chain's event and by this deadline's last extendable date. A filing with `responds_to` ends deadlines only in that event's chain, whatever its `meets` says.
 - Conditions play no part in counting dates, or in judging what's pending and which version governs.
 - A `not_needed` deadline shows its version and no dates, so it doesn't move earlier. It's on the worklist only while it's flagged, and can't be dismissed. Its reasoning gives every reason that holds: the deadline that it follows, and the earliest ending event. Of several on one day, it names the kind whose code sorts first.
-- A deadline that becomes `not_needed` is flagged, even if it's new, unless it was dismissed, or the filings that respond to its chain's event are enough to make it so. One that goes from `not_needed` to `open` or `filed_late` is always flagged, and one that goes to `not_applicable` isn't. `moved_earlier` counts only one that comes back earlier.
+- A deadline that becomes `not_needed` is flagged, even if it's new, unless it was dismissed, or the filings that respond to its chain's event are enough to make it so. One that goes from `not_needed` to `not_applicable` isn't.
 - A deadline that stays `not_needed` is flagged whenever those filings stop being enough, even if it was once dismissed. That's a revision, even if it's already flagged, and doesn't count in `moved_earlier`. Their becoming enough is no revision. An upgrade raises no flag, even where they had stopped being enough before it.
-- Such a flag's `moved_from` has the dates that the deadline last showed, unless it's already flagged. If it never showed any, they're those that its version gives it then.
-- Acknowledging a deadline that doesn't apply, or isn't needed, accepts no dates, since it shows none. It's flagged again if it comes back earlier than it was before the flag. Where a move to earlier dates was never accepted, the next `moved_from` has the dates from before that move, and not those last shown, because of rule 4. Such an acknowledgement may be a revision of its own.
+- When a deadline is flagged for being retired, or for becoming open or late, `moved_from` has the dates that it last showed, unless it's already flagged. If it never showed any, they're those that its version gives it then.
+- Acknowledging a deadline that doesn't apply, or isn't needed, accepts no dates, since it shows none. It's flagged again if it comes back earlier than it was before the flag. Where a move to earlier dates was never accepted, the next `moved_from` has the dates from before that move, and not those last shown, because of rule 4. That goes for each date by itself, so `moved_from` may take each of its dates from a different revision. Such an acknowledgement may be a revision of its own.
 - When a case is reassigned, its flags are the new attorney's to acknowledge.
 - A missed deadline stays `open`. It, or one that was `filed_late`, is on the worklist until its attorney dismisses it. A dismissal ends at the deadline's next revision, and doesn't hide a flag.
 - The worklist has the flagged deadlines first, and then goes by ordinary date. A deadline that shows no dates goes by those that it last had, or else by its `moved_from`. `due_by` hides no flag. An attorney gets their own by default, and others get the whole firm's.

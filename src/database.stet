@@ -343,5 +343,33 @@ pub Migrations is db.Schema {
         update office set is_filled_in = false
         """,
     ),
+
+    // A deadline that was retired from the start has no dates, so only its history can tell.
+    db.step(
+      "add_has_applied",
+      """
+        alter table deadline add column has_applied boolean not null default true,
+          add constraint applying_is_remembered check (has_applied or status = 'not_applicable');
+        update deadline set has_applied = false
+        where status = 'not_applicable' and ordinary_on is null and not exists (
+          select 1 from history
+          where history.event_id = deadline.event_id and history.rule_id = deadline.rule_id
+            and history.status <> 'not_applicable')
+        """,
+    ),
+
+    // The rule that this replaces only knew of coming straight back from not being needed.
+    db_rules.on_update(
+      "going_or_reopening_is_flagged",
+      "deadline",
+      """
+        (new.has_applied or not old.has_applied) and (new.moved_from_ordinary_on is not null or (
+          (new.status <> 'not_applicable' or old.is_dismissed
+              or old.status in ('met', 'met_in_extension', 'not_applicable', 'not_needed'))
+            and (not old.has_applied or old.status in ('open', 'filed_late')
+              or new.status in ('met', 'met_in_extension', 'not_applicable', 'not_needed'))))
+        """,
+    ),
+    db_rules.drop("going_or_coming_back_is_flagged"),
   ]
 }

@@ -18,8 +18,10 @@ type Mischief =
   | hide_open
   | hide_late
   | end_unflagged
+  | meet
   | retire
   | reopen_unflagged
+  | forget_applying
   | dismiss
   | stay_dismissed
   | erase_deadline
@@ -52,8 +54,10 @@ fn commit(mischief: Mischief, signed: Signature? = none) {
       :hide_open => "update {deadlines} set is_on_worklist = false where id = 2"
       :hide_late => "update {deadlines} set revision = revision + 1, status = 'filed_late', is_on_worklist = false where id = 2"
       :end_unflagged => "update {deadlines} set revision = revision + 1, status = 'not_applicable', is_on_worklist = false where id = 2"
+      :meet => "update {deadlines} set revision = revision + 1, status = 'met', is_on_worklist = false where id = 2"
       :retire => "update {deadlines} set revision = revision + 1, status = 'not_needed', is_on_worklist = false where id = 2"
       :reopen_unflagged => "update {deadlines} set revision = revision + 1, status = 'open', is_on_worklist = true where id = 2"
+      :forget_applying => "update {deadlines} set has_applied = false where id = 2"
       :dismiss => "update {deadlines} set is_dismissed = true where id = 1"
       :stay_dismissed => "update {deadlines} set revision = revision + 1, last_extendable_on = last_extendable_on + 2 where id = 1"
       :erase_deadline => "delete from {deadlines} where id = 2"
@@ -105,7 +109,7 @@ test "the database keeps an outstanding deadline on the worklist" {
     ann = with_one_flag().ann
     expect refusal(:hide_open) == "outstanding_is_on_worklist"
     expect refusal(:hide_late) == "outstanding_is_on_worklist"
-    expect refusal(:end_unflagged) == "going_or_coming_back_is_flagged"
+    expect refusal(:end_unflagged) == "going_or_reopening_is_flagged"
     expect refusal(:erase_deadline) == "foreign_key"
     expect refusal(:dismiss) == "decision_needs_its_attorney"
 
@@ -117,12 +121,15 @@ test "the database keeps an outstanding deadline on the worklist" {
   })
 }
 
-test "the database lets a retired deadline come back only with a flag" {
+test "the database lets a met or retired deadline come back only with a flag, by any path" {
+  settle = each(Mischief.meet, :retire)
   with_server(() => {
     _ = with_one_flag()
-    expect refusal(:retire) is none
-    expect refusal(:reopen_unflagged) == "going_or_coming_back_is_flagged"
+    expect refusal(settle) is none
+    expect refusal(:reopen_unflagged) == "going_or_reopening_is_flagged"
     expect refusal(:end_unflagged) is none
+    expect refusal(:reopen_unflagged) == "going_or_reopening_is_flagged"
+    expect refusal(:forget_applying) == "going_or_reopening_is_flagged"
   })
 }
 

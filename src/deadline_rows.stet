@@ -18,10 +18,11 @@ pub data DeadlineRow {
   moved_from_last_extendable_on: Date?,
   is_dismissed: Bool,
   is_retired_by_responses: Bool,
+  has_applied: Bool,
   is_on_worklist: Bool,
   amended_on: Date?,  // See `Ruling.amended_on`.
   reasoning: json.AsText<List<Text>>,
-}
+} where has_applied or status is :not_applicable
 
 pub DeadlineRow is Row { keyed_by = ["event_id", "rule_id"] }
 
@@ -38,6 +39,7 @@ pub fn DeadlineRow.standing(self) -> Standing {
     moved_from: dates_of(@moved_from_ordinary_on, @moved_from_last_extendable_on),
     is_dismissed: @is_dismissed,
     is_retired_by_responses: @is_retired_by_responses,
+    has_applied: @has_applied,
   }
 }
 
@@ -48,6 +50,7 @@ pub fn DeadlineRow.new(
   amended_on: Date?,
   take reasoning: List<Text>,
 ) -> DeadlineRow {
+  claim result.event_id == event_id and result.rule_id == rule_id
   claim result.standing() == state and result.is_on_worklist == state.is_on_worklist()
 
   // The worklist's query and the database's rules read these columns.
@@ -68,6 +71,7 @@ pub fn DeadlineRow.new(
     moved_from_last_extendable_on: state.moved_from?.last_extendable_on,
     is_dismissed: state.is_dismissed,
     is_retired_by_responses: state.is_retired_by_responses,
+    has_applied: state.has_applied,
     is_on_worklist: state.is_on_worklist(),
     amended_on,
     reasoning: json.AsText(reasoning),

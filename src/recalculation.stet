@@ -224,7 +224,7 @@ fn save(edit tx: Tx, turn: Turn, rows: [DeadlineRow]) {
       moved_from_ordinary_on = excluded.moved_from_ordinary_on,
       moved_from_last_extendable_on = excluded.moved_from_last_extendable_on,
       is_dismissed = excluded.is_dismissed, is_on_worklist = excluded.is_on_worklist,
-      is_retired_by_responses = excluded.is_retired_by_responses,
+      is_retired_by_responses = excluded.is_retired_by_responses, has_applied = excluded.has_applied,
       amended_on = excluded.amended_on, reasoning = excluded.reasoning
     """)
 }

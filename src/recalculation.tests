@@ -41,7 +41,8 @@ test "a filing meets only the deadline of the notice that it responds to, until 
     _ = ours.correct(filing, "2027-01-01")
     expect ours.docket()[0] == "respond met 1 2027-01-01 2027-04-01"
     _ = ours.void(filing)
-    expect ours.docket()[0] == "respond open 1 2027-01-01 2027-04-01"
+    expect ours.docket()[0] == "respond open 1 2027-01-01 2027-04-01 !"
+    expect ours.ann.decide("acknowledge", 1, 4).status() == 204
     _ = ours.void(first)
     expect ours.docket()[0] == "respond not_applicable null null null !"
   })

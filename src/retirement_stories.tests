@@ -44,7 +44,9 @@ fn put_same_weekend(ours: Firm) -> Reply {
 }
 
 // How many deadlines were revised, and how many moved earlier.
-pub fn tally(reply: Reply) -> (Int, Int) { (reply.int_at("revised"), reply.int_at("moved_earlier")) }
+pub fn tally(reply: Reply) -> (Int, Int) {
+  (reply.int_at("revised"), reply.int_at("moved_earlier"))
+}
 
 // The lines of a deadline's reasoning that say why it isn't needed.
 fn reasons(ours: Firm, at: Int) -> List<Text> {
@@ -84,7 +86,7 @@ test "a timely response retires the petition unflagged, and voiding it brings th
 
     expect tally(a.void(response)) == (3, 0)
     expect a.docket() == [
-      "respond open 1 2026-11-30 2027-03-01",
+      "respond open 1 2026-11-30 2027-03-01 !",
       "revive open 2 2027-05-03 2027-05-03 !",
       "revive_fee open 1 2027-06-03 2027-06-03 !",
     ]
@@ -93,8 +95,8 @@ test "a timely response retires the petition unflagged, and voiding it brings th
 
     _ = created(a.record("response", "2026-11-20", action))
     expect a.docket()[1..] == retired.map(line => line + " !")
-    expect worklist(a) == ["revive", "revive_fee"]
-    for at in [1, 2] { expect decide(a, "acknowledge", at) == 204 }
+    expect worklist(a) == ["respond", "revive", "revive_fee"]
+    for at in 0..3 { expect decide(a, "acknowledge", at) == 204 }
     expect worklist(a).is_empty()
   })
 }

@@ -348,9 +348,7 @@ pub fn Model.takes(self, kind: Str, answers: Int?, meets: List<Text>?) -> Bool {
 
 // ## The attorneys
 
-fn Deadline.is_outstanding(self) -> Bool {
-  not @is_dismissed and @line.is_unmet()
-}
+fn Deadline.is_outstanding(self) -> Bool { not @is_dismissed and @line.is_unmet() }
 
 pub fn Deadline.is_to_do(self) -> Bool { @moved_from is not none or @is_outstanding() }
 

@@ -1,5 +1,5 @@
 // How a deadline changes over its life: its revisions, the flag that it gets when it moves earlier,
-// stops applying, is retired or comes back, and what its attorney may do about it.
+// stops applying, is retired or is reopened, and what its attorney may do about it.
 import json { Json }
 import time { Date }
 import ./chains { Status }
@@ -42,7 +42,8 @@ pub data Standing {
   moved_from: Dates?,
   is_dismissed: Bool,
   is_retired_by_responses: Bool,  // as in its latest outcome
-}
+  has_applied: Bool,              // It has had some status besides `not_applicable`.
+} where has_applied or status is :not_applicable
 
 // A deadline before its first outcome.
 pub const unborn = Standing {
@@ -53,6 +54,7 @@ pub const unborn = Standing {
   moved_from: none,
   is_dismissed: false,
   is_retired_by_responses: false,
+  has_applied: false,
 }
 
 fn Standing.shows_dates(self) -> Bool { @status is not :not_applicable | :not_needed }
@@ -92,7 +94,8 @@ fn Standing.needs_flag(self, outcome: Outcome) -> Bool {
     :not_applicable => @is_outstanding()
     :not_needed if @status is :not_needed => @loses_its_responses(outcome)
     :not_needed => not outcome.is_retired_by_responses and not @is_dismissed
-    :open | :filed_late => @status is :not_needed or @moves_earlier(outcome)
+    :open | :filed_late =>
+      (@has_applied and @status is not :open | :filed_late) or @moves_earlier(outcome)
     :met | :met_in_extension => @moves_earlier(outcome)
   }
 }
@@ -111,6 +114,7 @@ pub fn Standing.revised(self, outcome: Outcome) -> Standing {
   claim is_no_earlier(result.relied_on(), @relied_on())
   claim result.status == outcome.status and result.version == outcome.version
   claim result.is_retired_by_responses == outcome.is_retired_by_responses
+  claim result.has_applied == (@has_applied or outcome.status is not :not_applicable)
   claim result.dates
     == if outcome.status is :not_applicable | :not_needed { @dates } else { outcome.dates }
 
@@ -138,7 +142,8 @@ pub fn Standing.revised(self, outcome: Outcome) -> Standing {
 
   // Either date moving earlier raises the flag, and so does ceasing to apply while it's still to be
   // dealt with, being retired by more than its responses, staying retired once they stop being
-  // enough, and coming back. Nothing else does, and no recalculation lowers it.
+  // enough, and becoming open or late once it has applied. Nothing else does, and no recalculation
+  // lowers it.
   spec outlasts_responses =
     @status is :not_needed and @is_retired_by_responses and is_retired_by_others
   claim result.is_flagged()
@@ -156,7 +161,9 @@ pub fn Standing.revised(self, outcome: Outcome) -> Standing {
         and not outcome.is_retired_by_responses
         and not @is_dismissed)
       or outlasts_responses
-      or (@status is :not_needed and outcome.status is :open | :filed_late))
+      or (@has_applied
+        and @status is not :open | :filed_late
+        and outcome.status is :open | :filed_late))
 
   // The flag holds the dates that the deadline had just before it was raised, however often they
   // move again. If it had none, it holds those that its version gives it.
@@ -193,6 +200,7 @@ pub fn Standing.revised(self, outcome: Outcome) -> Standing {
     moved_from: if raises_flag { @dates else outcome.dates } else { @moved_from },
     is_dismissed: false,
     is_retired_by_responses: outcome.is_retired_by_responses,
+    has_applied: @has_applied or outcome.status is not :not_applicable,
   }
 }
 

@@ -32,10 +32,12 @@ test "a shorter extension is flagged, even if the ordinary date moves later" {
   expect after([due("2027-06-01"), due("2027-07-01", "2027-08-31")]).is_flagged()
 }
 
-test "a deadline that goes away and comes back earlier is flagged" {
+test "a deadline that goes away is flagged if it comes back outstanding, or earlier" {
   away = after([due("2027-06-01"), gone]).after_deciding(:acknowledge)
   expect away.revised(due("2027-05-01")).is_flagged()
-  expect not away.revised(due("2027-06-01")).is_flagged()
+  expect away.revised(due("2027-06-01")).is_flagged()
+  expect away.revised(Outcome { ..due("2027-05-01"), status: :met }).is_flagged()
+  expect not away.revised(Outcome { ..due("2027-06-01"), status: :met }).is_flagged()
 }
 
 test "a deadline that goes away is flagged, unless it was met or dismissed" {

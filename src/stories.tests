@@ -77,7 +77,7 @@ test "a slip of the year leaves the chain flagged and on the worklist" {
     expect worklist(ours) == ["respond"]
     _ = ours.correct(action, "2026-11-16")
     expect ours.docket()
-      == ["respond open 1 2027-02-16 2027-05-17 !", "support open 1 2027-03-16 2027-03-16"]
+      == ["respond open 1 2027-02-16 2027-05-17 !", "support open 1 2027-03-16 2027-03-16 !"]
   })
 }
 

@@ -1,5 +1,5 @@
-// Starts the server on rows from a build that didn't keep `is_retired_by_responses` or
-// `amended_on`.
+// Starts the server on rows from a build that didn't keep `is_retired_by_responses`, `amended_on`
+// or `has_applied`.
 import keys
 import sql { Sql }
 import server/db { Schema }
@@ -94,5 +94,37 @@ test "the upgrade doesn't revise a deadline that an older build derived in anoth
   stale: Sql = "update deadline set revision = 3, last_extendable_on = '2027-06-01' where id = 4"
   after_upgrade([old_rows, stale], firms => {
     expect firms[3].docket() == ["respond open 2 2027-01-18 2027-06-01"]
+  })
+}
+
+// Each action has a wrong year. The first deadline had dates, the second was retired from the
+// start, and the last two have never applied.
+const none_applies: Sql = """
+  update event set date = '2016-11-16' where kind = 'action';
+  update event set is_void = true where kind <> 'action';
+  delete from deadline;
+  insert into deadline (event_id, rule_id, revision, status, ordinary_on, last_extendable_on,
+      is_dismissed, is_on_worklist, reasoning) values
+    (1, 1, 2, 'not_applicable', '2027-01-15', '2027-04-15', false, false, '[]'),
+    (2, 2, 2, 'not_applicable', null, null, false, false, '[]'),
+    (3, 3, 2, 'not_applicable', null, null, false, false, '[]'),
+    (4, 4, 1, 'not_applicable', null, null, false, false, '[]');
+  insert into history (event_id, rule_id, cause, subject_id, made_by, revision, status, moved_earlier, reasoning)
+    select id, id, 'event_corrected', id, 3, revision, status, false, '[]'
+    from (values (1, 1, 'met'), (1, 2, 'not_applicable'), (2, 1, 'not_needed'), (2, 2, 'not_applicable'),
+      (3, 1, 'not_applicable'), (3, 2, 'not_applicable'), (4, 1, 'not_applicable')) entry (id, revision, status)
+  """
+
+test "a deadline that was stored as not applicable opens flagged, unless it had never applied" {
+  after_upgrade([old_rows, none_applies], firms => {
+    for ours in firms {
+      expect ours.docket() == ["respond not_applicable null null null"]
+      expect ours.correct(ours.case, "2026-11-16").int_at("moved_earlier") == 0
+      expect ours.docket()[0].starts_with("respond open")
+    }
+
+    expect firms.map(ours => ours.docket()[0].ends_with("!")) == [true, true, false, false]
+    expect stories.moved_from(firms[0], 0) == "2027-01-15 2027-04-15"
+    expect stories.moved_from(firms[1], 0) == "2027-02-16 2027-05-17"
   })
 }
