@@ -1,0 +1,110 @@
+// The owner's worked examples of what the reasoning has to point out.
+import json
+import keys
+import server/scenarios
+import ./firm { Firm, created, enter_rule, version_body }
+import ./reopening_stories { three_and_three, with_respond }
+import ./stories { after_event }
+
+with scenarios
+with Keys, KeyChecks = firm.server_keys()
+
+pub fn reasoning_of(ours: Firm, at: Int) -> List<Text> {
+  reply = ours.ann.client.get("/cases/{ours.case}/deadlines")
+  json.decode<List<Text>>(reply.json_at("items.{at}.reasoning"))
+}
+
+// ## A filing that doesn't count
+
+const none_filed: Str = "No response has been filed."
+
+fn unlinked(date: Str) -> Text {
+  "The response of {date} doesn't count, because it was recorded without responds_to."
+}
+
+fn on_responses(ours: Firm, at: Int) -> List<Text> {
+  reasoning_of(ours, at).filter(line => line.starts_with("The response") or line == none_filed)
+}
+
+test "a response without responds_to is named, until it's void, and is no revision" {
+  with_respond(three_and_three(), ours => {
+    _ = created(ours.record("action", "2026-10-15"))
+    at_first = reasoning_of(ours, 0)
+    response = ours.record("response", "2026-12-20")
+    expect response.int_at("revised") == 0
+    expect ours.docket() == ["respond open 1 2027-01-15 2027-04-15"]
+    expect on_responses(ours, 0) == [unlinked("2026-12-20")]
+
+    expect ours.correct(created(response), "2026-12-18").int_at("revised") == 0
+    expect on_responses(ours, 0) == [unlinked("2026-12-18")]
+    expect ours.void(created(response)).int_at("revised") == 0
+    expect reasoning_of(ours, 0) == at_first
+  })
+}
+
+fn add_pay(ours: Firm) {
+  terms = version_body("2020-01-01", "new_events", 6)
+  _ = created(enter_rule(ours.office, "pay", after_event("action"), "response", terms))
+}
+
+const left_out: Str =
+  "The response of 2026-12-21 doesn't count, because its meets leaves out the respond rule."
+
+test "a response for another rule is named, but only in the chain that it responds to" {
+  with_respond(three_and_three(), ours => {
+    add_pay(ours)
+    action = created(ours.record("action", "2026-10-15"))
+    _ = created(ours.file("response", "2026-12-21", action, ["pay"]))
+    expect ours.docket()[0] == "respond open 1 2027-01-15 2027-04-15"
+    expect on_responses(ours, 0) == [left_out]
+
+    _ = created(ours.record("action", "2026-11-16"))
+    for at in [2, 3] { expect on_responses(ours, at) == [none_filed] }
+  })
+}
+
+test "of several responses that don't count, the latest is named, and then the last recorded" {
+  with_respond(three_and_three(), ours => {
+    add_pay(ours)
+    action = created(ours.record("action", "2026-10-15"))
+    _ = created(stories.another_case(ours, "P-2").record("response", "2026-12-22"))
+    _ = created(ours.record("evidence", "2026-12-22"))
+    _ = created(ours.record("response", "2026-10-14"))
+    expect on_responses(ours, 0) == [none_filed]
+    _ = created(ours.record("response", "2026-10-15"))
+    expect on_responses(ours, 0) == [unlinked("2026-10-15")]
+
+    for _ in 0..2 {
+      _ = created(ours.file("response", "2026-12-21", action, ["pay"]))
+      _ = created(ours.record("response", "2026-12-20"))
+      expect on_responses(ours, 0) == [left_out]
+      _ = created(ours.record("response", "2026-12-21"))
+      expect on_responses(ours, 0) == [unlinked("2026-12-21")]
+    }
+  })
+}
+
+test "a response that's dated too early is still mentioned, beside another that doesn't count" {
+  with_respond(three_and_three(), ours => {
+    _ = created(ours.record("response", "2026-10-14", created(ours.record("action", "2026-10-15"))))
+    _ = created(ours.record("response", "2026-12-20"))
+    expect on_responses(ours, 0) == [
+      unlinked("2026-12-20"),
+      "The response on record is dated before the action, so it doesn't count.",
+    ]
+  })
+}
+
+test "the filing that sets a deadline off isn't named as one that fails to meet it" {
+  with_respond(three_and_three(), ours => {
+    _ = created(
+      enter_rule(ours.office, "again", after_event("response"), "response", three_and_three())
+    )
+    for _ in 0..2 { _ = created(ours.record("response", "2026-10-15")) }
+    for at in [0, 1] { expect on_responses(ours, at) == [unlinked("2026-10-15")] }
+
+    _ = created(ours.record("response", "2026-12-20"))
+    expect on_responses(ours, 0) == [unlinked("2026-12-20")]
+    expect on_responses(ours, 2) == [none_filed]
+  })
+}
