@@ -432,13 +432,19 @@ fn Run.shown(self, deadline: Deadline) -> Shown {
   }
 }
 
-// The wording is for reasoning.tests. Here it has to name today's dates and versions.
+// The wording is for reasoning.tests. Here it has to name today's dates, versions and filings.
 fn Run.check_reasoning(self, item: Shown) {
   at = @model.rules.find_where(rule => rule.id == item.rule_id) else panic("the model has the rule")
   reasons = item.reasoning.filter(line => line.starts_with("It isn't needed"))
   names = @model.reasons(item.event_id, at)
   expect reasons.size == names.size
   for place, name in names { expect reasons[place].contains(name) }
+
+  said =
+    item.reasoning.filter(line => line.contains("doesn't count") or line.ends_with("been filed."))
+  remarks = if item.status == "open" { @model.remarks(item.event_id, at) } else { [] }
+  expect said.size == remarks.size
+  for place, remark in remarks { expect said[place].contains(remark) }
 
   (some(ordinary_on), some(number)) = (item.ordinary_on, item.version) else {
     expect not item.reasoning.any(line => line.starts_with("Take care"))

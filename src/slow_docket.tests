@@ -268,6 +268,31 @@ pub fn Model.reasons(self, paper_id: Int, at: Int) -> List<Text> {
   reasons
 }
 
+// What the reasoning of an open deadline has to say of its case's filings, a line for each.
+pub fn Model.remarks(self, paper_id: Int, at: Int) -> List<Text> {
+  (head, rule) = (@papers.filter(paper => paper.id == paper_id)[0], @rules[at])
+  filings = @papers
+    .filter(paper => paper.case == head.case and paper.id != head.id and not paper.is_void)
+    .filter(paper => paper.kind == rule.met_by)
+    .filter(paper => paper.answers is none or paper.answers == head.id)
+    .sorted_by(paper => paper.date)
+
+  var remarks = List<Text>()
+  if filings.last() is some(latest) and latest.date >= head.date {
+    why = if latest.answers is none { "it was recorded without responds_to" } else { "its meets" }
+    remarks.push("{latest.date} doesn't count, because {why}")
+  }
+
+  if filings.any(
+    paper => paper.answers == head.id and paper.date < head.date and paper.meets?.has(rule.code) != false
+  ) {
+    remarks.push("is dated before the {head.kind}")
+  }
+
+  if remarks.is_empty() { remarks.push("No {rule.met_by} has been filed.") }
+  remarks
+}
+
 // `given` has the dates that its version gives it, and `is_by_filings` says whether the filings
 // that answer its paper would retire it alone. Returns what it adds to the history.
 fn Deadline.revise(edit self, line: Line, given: Due?, is_by_filings: Bool, cause: Str) -> Entry? {
