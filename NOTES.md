@@ -1,6 +1,7 @@
 # Notes
 
 ## Open questions about the spec
+- **Should the reasoning name a chain's own event as a filing that doesn't count?** It doesn't, though the ticket makes no exception. Say a fee sets off a deadline that the next fee meets. The first fee has no `responds_to`, but it can't respond to itself, and naming it would suggest that the next had been paid.
 - **Should `live_on` hide a flagged deadline that has run out, or shows no dates?** It doesn't, though the ticket lists only those whose last extendable date is that day or later. Rules 4, 6 and 9 keep a flag on the worklist, and an attorney who always asks with `live_on` would never see that a deadline had moved into the past. Once it's acknowledged, it's hidden.
 - **Should `live_on` hide a deadline that has run out only under a version that isn't in effect on that day?** It doesn't, because of rule 11. Say a `pending` version of 1 March cuts the last extendable date from 17 May to 18 January. A filing on 1 February would still meet it, so it's listed for any day before 1 March, though it shows 18 January.
 
@@ -34,6 +35,7 @@
 - An extension in its period's own unit counts from the period's start: 3 months from 30 November end on 28 February, and a month's extension ends on 30 March. One in another unit counts from the period's end, before closures.
 - Closures and the weekend apply to all dates, past ones too.
 - A filing meets the deadlines, in the chain of the event that it responds to, whose rule names its kind. If it has `meets`, it meets only the rules listed there, and counts for nothing for the others, even in judging what's pending. The earliest such filing counts, unless it's dated before that event. Extension requests and fees aren't tracked.
+- An open deadline's reasoning names a filing of its `met_by` kind that doesn't count, and says why. That's one in its case that isn't void or dated before the chain's event, and that has no `responds_to`, or responds to that event with a `meets` that leaves this rule out. Of several, it's the latest by date, and then the last recorded. If a response for this rule is dated too early, the reasoning says that as well.
 - A filing can't be dated in the future, going by the easternmost time zone. A notice can.
 - A void event can't be corrected or restored. To mend a kind, a `responds_to` or a `meets`, void the event and record it again.
 - A rule's code, trigger and `met_by` never change. To replace a rule, repeal it or withdraw its versions, and add one with another code.

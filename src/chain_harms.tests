@@ -54,7 +54,7 @@ fn draw_chain(edit rng: Rng) -> List<Sketch> {
 }
 
 fn draw_filing(edit rng: Rng) -> Filing {
-  Filing { kind: draw_kind(edit rng), date: date_of(rng.below(13)) }
+  Filing { id: 0, kind: draw_kind(edit rng), date: date_of(rng.below(13)) }
 }
 
 fn draw_source(edit rng: Rng) -> Source {
@@ -104,7 +104,7 @@ test "filing by the last date that any link shows is never late" (seed: u64) {
         if date_of(day) > ends.last.due { break }
 
         var answered = copy source
-        answered.responses.push(Filing { kind: chain[at].met_by, date: date_of(day) })
+        answered.responses.push(Filing { id: 0, kind: chain[at].met_by, date: date_of(day) })
         expect shown(chain, answered)[at]?.status != :filed_late
       }
     }
@@ -145,7 +145,7 @@ fn warnings(chain: [Sketch], source: Source, at: Size) -> List<Text> {
 
 // The event with one more filing, which meets that link alone.
 fn with_filing(source: Source, rule: Sketch, day: Int) -> Source {
-  filing = Filing { kind: rule.met_by, date: date_of(day), meets: [rule.code] }
+  filing = Filing { id: 0, kind: rule.met_by, date: date_of(day), meets: [rule.code] }
   Source { ..copy source, responses: source.responses + [filing] }
 }
 
@@ -188,7 +188,7 @@ test "a link can be met after its last date only before the day that it's amende
         if date_of(day) <= ends.last.due { continue }
 
         var unnamed = copy source
-        unnamed.responses.push(Filing { kind: chain[at].met_by, date: date_of(day) })
+        unnamed.responses.push(Filing { id: 0, kind: chain[at].met_by, date: date_of(day) })
         for answered in [unnamed, with_filing(source, chain[at], day)] {
           if shown(chain, answered)[at]?.status is some(:met | :met_in_extension) {
             expect ruling.amended_on(at) is some(amended_on) and date_of(day) < amended_on

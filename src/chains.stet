@@ -58,8 +58,9 @@ pub fn Chain.new(rules: [Rule], amendments: [Amendment]) -> Chain {
 
 // ## Events
 
-// `meets` has the codes of the rules that it's for, if it names any.
-pub data Filing { kind: Text, date: Date, meets: List<Text>? = none }
+// `meets` has the codes of the rules that it's for, if it names any. Ids go up as filings are
+// recorded.
+pub data Filing { id: Int, kind: Text, date: Date, meets: List<Text>? = none }
 
 pub fn Filing.is_for(self, rule: Rule) -> Bool {
   // It's for no rule that it leaves out, and for every other that names its kind.
@@ -70,7 +71,16 @@ pub fn Filing.is_for(self, rule: Rule) -> Bool {
 }
 
 // A notice or filing, with the day that its case was opened, and the filings that respond to it.
-pub data Source { kind: Text, date: Date, is_void: Bool, opened_on: Date, responses: List<Filing> }
+pub data Source {
+  kind: Text,
+  date: Date,
+  is_void: Bool,
+  opened_on: Date,
+  responses: List<Filing>,
+
+  // Its case's latest other filings that respond to nothing. They're only for the reasoning.
+  loose_filings: List<Filing>,
+}
 
 // Whether a filing for this rule had answered the event by the end of `day`.
 pub spec fn Source.is_answered_by(self, rule: Rule, day: Date) -> Bool {

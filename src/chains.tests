@@ -173,7 +173,7 @@ test "filing by the last date that's shown is never late" (drafts: Drafts, day: 
   shown = derive(office, chain, source).findings[0].schedule else return
   if date < source.date or date > shown.last.due { return }
 
-  source.responses.push(Filing { kind: "response", date })
+  source.responses.push(Filing { id: 0, kind: "response", date })
   expect derive(office, chain, source).findings[0].status() != :filed_late
 }
 
@@ -216,7 +216,7 @@ test "a filing before the opening can be late as shown, under a version for new 
   ]
   var source = Source { ..notice("2026-12-01"), opened_on: samples.on("2027-03-01") }
   expect summary(chain, source) == ["open 2027-06-01 2027-06-01"]
-  source.responses.push(Filing { kind: "response", date: samples.on("2027-02-01") })
+  source.responses.push(Filing { id: 0, kind: "response", date: samples.on("2027-02-01") })
   expect summary(chain, source) == ["filed_late 2027-01-01 2027-01-01"]
 }
 

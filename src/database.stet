@@ -371,5 +371,8 @@ pub Migrations is db.Schema {
         """,
     ),
     db_rules.drop("going_or_coming_back_is_flagged"),
+
+    // The reasoning is stored, so main has to go through the deadlines again when it says more.
+    db.step("reword_reasoning", "update office set is_filled_in = false"),
   ]
 }

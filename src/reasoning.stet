@@ -47,8 +47,9 @@ pub fn explain(
     lines.push("Take care: the ordinary date is before version {version.number} takes effect.")
   }
 
-  if finding.status() is :open { lines.append(warnings(chain, source, ruling.moves[at])) }
-  lines.push(filing_line(rule, source, finding))
+  met_on = finding.met_on
+    else return lines + warnings(chain, source, ruling.moves[at]) + why_open(rule, source)
+  lines.push(filing_line(rule, finding, met_on))
   lines
 }
 
@@ -210,7 +211,7 @@ fn warnings(chain: Chain, source: Source, moves: [Move]) -> List<Text> {
 fn warning(chain: Chain, source: Source, day: Date, before: Schedule) -> Text {
   var line = "Take care: this deadline moves later only if it's still pending on {day}. An earlier filing is judged by the dates that stood before: an ordinary date of {before.ordinary.due}, and a last extendable date of {before.last.due}."
 
-  // Such a version rotheres a deadline even if that's been met.
+  // Such a version reaches a deadline even if that's been met.
   if chain.amendments.any(
     other => other.version.transition is :new_cases
       and day <= other.version.effective_on <= source.opened_on
@@ -221,15 +222,33 @@ fn warning(chain: Chain, source: Source, day: Date, before: Schedule) -> Text {
   line
 }
 
-fn filing_line(rule: Rule, source: Source, finding: Finding) -> Text {
-  met_on = finding.met_on else {
-    if source.responses.any(filing => filing.is_for(rule)) {
-      return "The {rule.met_by} on record is dated before the {source.kind}, so it doesn't count."
+// The deadline is open, so none of these filings meets it.
+fn why_open(rule: Rule, source: Source) -> List<Text> {
+  var lines = List<Text>()
+  uncounted = (source.responses + source.loose_filings).filter(
+    filing => filing.kind == rule.met_by and source.date <= filing.date
+  )
+  if uncounted.max_by(filing => (filing.date, filing.id)) is some(filing) {
+    why = if source.loose_filings.has(filing) {
+      "it was recorded without responds_to"
+    } else {
+      "its meets leaves out the {rule.code} rule"
     }
 
-    return "No {rule.met_by} has been filed."
+    lines.push("The {rule.met_by} of {filing.date} doesn't count, because {why}.")
   }
 
+  if source.responses.any(filing => filing.is_for(rule)) {
+    lines.push(
+      "The {rule.met_by} on record is dated before the {source.kind}, so it doesn't count."
+    )
+  }
+
+  if lines.is_empty() { lines.push("No {rule.met_by} has been filed.") }
+  lines
+}
+
+fn filing_line(rule: Rule, finding: Finding, met_on: Date) -> Text {
   timing = match finding.status() {
     :met => "by the ordinary date"
     :met_in_extension => "after the ordinary date but within the extension"

@@ -57,10 +57,13 @@ test "a later link names the deadline that it follows" {
   ]
 }
 
-test "a filing for another rule has no part in the reasoning" {
+test "a filing for another rule changes only the reasoning's last line" {
   var source = notice("2026-12-01", [("response", "2027-01-04")])
   source.responses[0].meets = ["another"]
-  expect reasons([response_rule()], source) == reasons([response_rule()], notice("2026-12-01"))
+  var expected = reasons([response_rule()], notice("2026-12-01"))
+  expected[expected.size - 1] =
+    "The response of 2027-01-04 doesn't count, because its meets leaves out the respond rule."
+  expect reasons([response_rule()], source) == expected
 }
 
 test "a link that a version doesn't move says why" {

@@ -9,7 +9,7 @@ import ./stories { after_event }
 with scenarios
 with Keys, KeyChecks = firm.server_keys()
 
-pub fn reasoning_of(ours: Firm, at: Int) -> List<Text> {
+fn reasoning_of(ours: Firm, at: Int) -> List<Text> {
   reply = ours.ann.client.get("/cases/{ours.case}/deadlines")
   json.decode<List<Text>>(reply.json_at("items.{at}.reasoning"))
 }

@@ -19,7 +19,10 @@ pub type Scope =
   | office
   | kind(Text)
   | case(Int)
-  | event(Int)  // that one, the one that it responds to, and those whose deadlines it may end
+
+  // That one, the one that it responds to, and those whose deadlines it may end, or that may name
+  // it.
+  | event(Int)
 
 // The reply to a change: the id of what was changed, and how many deadlines that affected.
 pub data Recalculated is Json { id: Int, revised: Int = 0, moved_earlier: Int = 0 }
@@ -29,7 +32,14 @@ pub data Recalculated is Json { id: Int, revised: Int = 0, moved_earlier: Int = 
 const events_per_read = 200
 const versions_per_batch = 2_500
 
-data EventRow is Row { id: Int, kind: Text, date: Date, is_void: Bool, opened_on: Date }
+data EventRow is Row {
+  id: Int,
+  case_id: Int,
+  kind: Text,
+  date: Date,
+  is_void: Bool,
+  opened_on: Date,
+}
 
 fn events_in(turn: Turn, scope: Scope) -> sql.Rows<Events> {
   events = access.events().where("office_id = {turn.office_id}")
@@ -48,7 +58,13 @@ fn events_in(turn: Turn, scope: Scope) -> sql.Rows<Events> {
           and (head.kind, changed.kind) in (
             select rule.event_kind, unnest(rule_version.ended_by)
             from {access.rules()} join {access.versions()} on rule_version.rule_id = rule.id
-            where rule.office_id = {turn.office_id} and not rule_version.is_withdrawn)))
+            where rule.office_id = {turn.office_id} and not rule_version.is_withdrawn)
+        union all
+        select head.id
+        from {access.events()} changed join {access.events()} head on head.case_id = changed.case_id
+        where changed.id = {id} and changed.responds_to is null and exists (
+          select 1 from {access.deadlines()} join {access.rules()} on rule.id = deadline.rule_id
+          where deadline.event_id = head.id and deadline.status = 'open' and rule.met_by = changed.kind)))
       """)
   }
 }
@@ -74,9 +90,9 @@ pub fn run(edit tx: Tx, turn: Turn, change: Change, scope: Scope) -> Recalculate
   tally
 }
 
-// Gives the deadlines that an older build stored the facts that it didn't keep, and revises none.
-// That has to be done before any change, which couldn't tell whether their responses had been
-// enough.
+// Gives the deadlines that an older build stored the facts that it didn't keep, and today's
+// wording, and revises none. That has to be done before any change, which couldn't tell whether
+// their responses had been enough.
 pub fn fill_in_old_offices() {
   claim never uses db.Db.write except [access.take_turn_to_fill_in, save]
 
@@ -128,11 +144,13 @@ fn each_batch<E>(
 data Rulebook {
   office: Calendar,
   regimes: Map<Text, Regime> = Map(),
-  ending_kinds: Set<Text> = Set(),  // every kind in those chains' `ended_by`
+  ending_kinds: Set<Text> = Set(),   // every kind in those chains' `ended_by`
+  meeting_kinds: Set<Text> = Set(),  // and in their `met_by`
 }
 
 fn Rulebook.add(edit self, kind: Str, take regime: Regime) {
   for _, terms in regime.conditions { @ending_kinds.extend(terms.ended_by) }
+  for rule in regime.chain.rules { @meeting_kinds.add(rule.met_by) }
   @regimes[kind] = regime
 }
 
@@ -161,17 +179,39 @@ fn load_calendar(edit tx: Tx, turn: Turn) -> Calendar {
   }))
 }
 
-data ResponseRow is Row { responds_to: Int?, kind: Text, date: Date, meets: List<Text>? }
+data FilingRow is Row {
+  id: Int,
+  case_id: Int,
+  responds_to: Int?,
+  kind: Text,
+  date: Date,
+  meets: List<Text>?,
+}
 
-fn EventRow.source(self, responses: [ResponseRow]) -> Source {
+fn FilingRow.filing(self) -> Filing { Filing { id: @id, kind: @kind, date: @date, meets: @meets } }
+
+// The filings in these cases that respond to nothing. Only the latest of each kind can be named, or
+// the one before it if the latest is the chain's own event.
+fn load_loose_filings(edit tx: Tx, case_ids: [Int], kinds: Set<Text>) -> List<FilingRow> {
+  tx.all<FilingRow>("""
+    select * from (
+      select event.*, row_number() over (partition by case_id, kind order by date desc, id desc) as place
+      from {access.events()}
+      where case_id = any({case_ids}) and kind = any({kinds.keys()}) and responds_to is null and not is_void
+    ) loose where place <= 2
+    """)
+}
+
+fn EventRow.source(self, responses: [FilingRow], loose_filings: [FilingRow]) -> Source {
   Source {
     kind: @kind,
     date: @date,
     is_void: @is_void,
     opened_on: @opened_on,
-    responses: responses
-      .filter(filing => filing.responds_to == @id)
-      .map(filing => Filing { kind: filing.kind, date: filing.date, meets: filing.meets }),
+    responses: responses.filter(stored => stored.responds_to == @id).map(stored => stored.filing()),
+    loose_filings: loose_filings
+      .filter(stored => stored.case_id == @case_id and stored.id != @id)
+      .map(stored => stored.filing()),
   }
 }
 
@@ -199,16 +239,18 @@ fn EventRow.others(self, rows: [OtherRow]) -> List<Event> {
 
 fn updates_of(edit tx: Tx, book: Rulebook, events: [EventRow]) -> List<Update> {
   ids = events.map(event => event.id)
-  responses = tx.all<ResponseRow>(
+  responses = tx.all<FilingRow>(
     "select * from {access.events()} where responds_to = any({ids}) and not is_void"
   )
+  loose_filings =
+    load_loose_filings(edit tx, events.map(event => event.case_id), book.meeting_kinds)
   other_rows = load_others(edit tx, ids, book.ending_kinds)
   rows = tx.all<DeadlineRow>("select * from {access.deadlines()} where event_id = any({ids})")
   stored = Map.of(rows, deadline => ((deadline.event_id, deadline.rule_id), deadline))
 
   var updates = List<Update>()
   for event in events {
-    (regime, source) = (book.regimes[event.kind], event.source(responses))
+    (regime, source) = (book.regimes[event.kind], event.source(responses, loose_filings))
     others = event.others(other_rows)
     updates.append(revisions.updates(book.office, regime, event.id, source, others, stored))
   }

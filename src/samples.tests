@@ -58,6 +58,7 @@ pub fn notice(date: Str, responses: [(Str, Str)] = []) -> Source {
     date: on(date),
     is_void: false,
     opened_on: on("2026-01-05"),
-    responses: responses.map(((kind, filed_on)) => Filing { kind, date: on(filed_on) }),
+    responses: responses.map(((kind, filed_on)) => Filing { id: 0, kind, date: on(filed_on) }),
+    loose_filings: [],
   }
 }

@@ -284,7 +284,9 @@ pub fn Model.remarks(self, paper_id: Int, at: Int) -> List<Text> {
   }
 
   if filings.any(
-    paper => paper.answers == head.id and paper.date < head.date and paper.meets?.has(rule.code) != false
+    paper => paper.answers == head.id
+      and paper.date < head.date
+      and paper.meets?.has(rule.code) != false
   ) {
     remarks.push("is dated before the {head.kind}")
   }

@@ -14,6 +14,7 @@ with scenarios
 with Keys, KeyChecks = firm.server_keys()
 
 const old_step_count = 26
+const steps_with_live_on = 29
 
 // Each of four offices has one case, with an action. The first three have an allowance and an
 // appeal, which is in time, void or late. In the last, a version of 1 March cuts the deadline
@@ -52,8 +53,8 @@ const old_rows: Sql = """
     (4, 4, 2, 'open', 2, '2027-01-18', '2027-01-18', false, true, '[]')
   """
 
-fn after_upgrade(inserts: [Sql], scene: fn([Firm])) {
-  test_db.run(main.main, database.Migrations.steps[..old_step_count], inserts: inserts, () => {
+fn after_upgrade(inserts: [Sql], scene: fn([Firm]), step_count: Int = old_step_count) {
+  test_db.run(main.main, database.Migrations.steps[..step_count], inserts: inserts, () => {
     scene([1, 2, 3, 4].map(id => Firm {
       office: id,
       respond: id,
@@ -127,4 +128,19 @@ test "a deadline that was stored as not applicable opens flagged, unless it had 
     expect stories.moved_from(firms[0], 0) == "2027-01-15 2027-04-15"
     expect stories.moved_from(firms[1], 0) == "2027-02-16 2027-05-17"
   })
+}
+
+test "the upgrade has a stored deadline name a filing that doesn't count, with no revision" {
+  loose: Sql = """
+    insert into event (office_id, case_id, kind, date, recorded_by) values (4, 4, 'response', '2026-12-20', 3)
+    """
+  after_upgrade(
+    [old_rows, loose],
+    firms => {
+      deadline = firms[3].ann.client.get("/deadlines/4")
+      expect deadline.contains("The response of 2026-12-20 doesn't count")
+      expect deadline.int_at("revision") == 2 and deadline.json_at("is_flagged") == "false"
+    },
+    step_count: each(old_step_count, steps_with_live_on),
+  )
 }
