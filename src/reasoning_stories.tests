@@ -108,3 +108,36 @@ test "the filing that sets a deadline off isn't named as one that fails to meet 
     expect on_responses(ours, 2) == [none_filed]
   })
 }
+
+// ## A later link that's cut short
+
+// Adds a rule of one month from the ordinary date of another, and returns its id.
+pub fn add_follower(ours: Firm, code: Str, followed: Str, met_by: Str) -> Int {
+  trigger =
+    json.object().put("type", "deadline").put("rule", followed).put("anchor", "ordinary_date")
+  terms = version_body("2020-01-01", "new_events", 1)
+  created(enter_rule(ours.office, code, trigger.finish(), met_by, terms))
+}
+
+fn cautions(ours: Firm, at: Int) -> List<Text> {
+  reasoning_of(ours, at).filter(line => line.starts_with("Take care"))
+}
+
+test "a link that an earlier link's version cuts to before its effective date names that version" {
+  with_respond(three_and_three(), ours => {
+    _ = add_follower(ours, "support", "respond", "evidence")
+    _ = add_follower(ours, "confirm", "support", "evidence")
+    _ = created(ours.record("action", "2026-10-01"))
+    _ = created(firm.enter_version(ours.respond, version_body("2027-01-01", "pending", 1, 3)))
+    expect ours.docket()[1..]
+      == ["support open 1 2026-12-02 2026-12-02 !", "confirm open 1 2027-01-04 2027-01-04 !"]
+    expect cautions(ours, 1) == [
+      "Take care: version 2 of the respond rule gave this deadline its dates, and the ordinary date is before that version takes effect, on 2027-01-01.",
+    ]
+    expect cautions(ours, 2).is_empty()
+
+    later = stories.another_case(ours, "P-2")
+    _ = created(later.record("action", "2026-10-01"))
+    for at in 0..3 { expect reasoning_of(later, at) == reasoning_of(ours, at) }
+  })
+}
