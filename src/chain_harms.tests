@@ -3,7 +3,7 @@
 import random { Rng }
 import time { Date }
 import ./calendar { Calendar, Period, Schedule }
-import ./chains { Anchor, Filing, Link, Source, Status, Terms, Version }
+import ./chains { Anchor, Chain, Filing, Link, Source, Status, Terms, Version }
 import ./conditions { Need }
 import ./reasoning
 import ./samples { Sketch, chain_of, days, notice, on }
@@ -135,12 +135,13 @@ test "a deadline that's pending on a day comes under its rule's last version of 
   }
 }
 
-fn warnings(chain: [Sketch], source: Source, at: Size) -> List<Text> {
+// The lines of a link's reasoning that begin with `opening`.
+fn warnings(chain: [Sketch], source: Source, at: Size, opening: Str) -> List<Text> {
   (office, whole) = (Calendar([:sunday], []), chain_of(chain))
   ruling = chains.derive(office, whole, source)
   reasoning.explain(office, whole, at, source, ruling, Need {
     status: ruling.findings[at].status(),
-  }).filter(line => line.starts_with("Take care: this deadline moves later"))
+  }).filter(line => line.starts_with(opening))
 }
 
 // The event with one more filing, which meets that link alone.
@@ -164,7 +165,7 @@ test "each day that moves an open link later has a warning, with the dates for a
         if is_later and deadline?.status == :open { moved_later.push(day) }
       }
 
-      lines = warnings(chain, source, at)
+      lines = warnings(chain, source, at, "Take care: this deadline moves later")
       expect lines.size == min(moved_later.size, 5)
       for place, day in moved_later.last_items(5) {
         judged = shown(chain, with_filing(source, chain[at], day - 1))[at]?.ends
@@ -173,6 +174,48 @@ test "each day that moves an open link later has a warning, with the dates for a
         expect lines[place].contains("ordinary date of {judged.ordinary.due},")
         expect lines[place].contains("last extendable date of {judged.last.due}.")
       }
+    }
+  }
+}
+
+// Each link's two dates, if only the chain's first `count` versions had been entered.
+fn dates_after(chain: Chain, count: Size, source: Source) -> List<(Date, Date)?> {
+  so_far = Chain(chain.rules, chain.amendments[..count])
+  chains.derive(Calendar([:sunday], []), so_far, source).findings.map(finding => {
+    finding.schedule.map(ends => (ends.ordinary.due, ends.last.due))
+  })
+}
+
+test "a link names an earlier link's version exactly if that leaves it due before taking effect" (
+  seed: u64,
+) {
+  var rng = random.new(seed)
+  for _ in 0..chains_per_seed {
+    chain = draw_chain(edit rng)
+    source = Source { ..draw_source(edit rng), opened_on: date_of(rng.below(13)) }
+    whole = chain_of(chain)
+    stages = List.filled_by(whole.amendments.size + 1, count => dates_after(whole, count, source))
+    for at in 0..chain.size {
+      var names = List<Text>()
+      for place, amendment in whole.amendments {
+        if stages[place + 1][at] == stages[place][at] { continue }
+
+        Version { number, effective_on, transition, .. } = amendment.version
+        is_due_before =
+          stages[place + 1][at] is some((ordinary_on, _)) and ordinary_on < effective_on
+        names = if is_due_before
+            and amendment.link != at
+            and transition is :pending
+            and source.date < effective_on {
+          ["version {number} ", chain[amendment.link].code, "{effective_on}"]
+        } else {
+          []
+        }
+      }
+
+      lines = warnings(chain, source, at, "Take care: version")
+      expect lines.size == if names.is_empty() { 0 } else { 1 }
+      expect names.all(name => lines[0].contains(name))
     }
   }
 }

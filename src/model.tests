@@ -458,6 +458,13 @@ fn Run.check_reasoning(self, item: Shown) {
     expect [day, due.ordinary, due.last].all(date => lines[place].contains("{date}"))
   }
 
+  (cuts, cutter) = (
+    item.reasoning.filter(line => line.starts_with("Take care: version")),
+    @model.cut_by(item.event_id, at),
+  )
+  expect cuts.size == if cutter is none { 0 } else { 1 }
+  if cutter is some(words) { expect words.all(word => cuts[0].contains(word)) }
+
   versions = item.reasoning.filter(line => line.starts_with("Version "))
   expect versions.size == laws.size
   expect versions.filter(line => line.contains(", governs: ")).map(line => line.cut(',').0)

@@ -120,8 +120,9 @@ fn Office.due(self, law: Law, start: Date) -> Due? {
 // A `pending` law from after the paper changed a link's dates.
 data Shift { day: Date, from: Due?, to: Due? }
 
-// One link of a chain, on some day.
-data Link { start: Date? = none, law: Law? = none, due: Due? = none, shifts: List<Shift> = [] }
+// One link of a chain, on some day. `changer` is the last law to change its dates, after its rule's
+// position.
+data Link { start: Date? = none, law: Law? = none, due: Due? = none, shifts: List<Shift> = [], changer: (Int, Law)? = none }
 
 fn Model.start(self, rule: Rule, head: Paper, links: [Link]) -> Date? {
   if head.is_void { return none }
@@ -184,6 +185,7 @@ fn Model.links(self, head: Paper) -> List<Link> {
         links[at] = @link(rule, start, was[at].law)
       }
 
+      links[at].changer = if links[at].due == was[at].due { was[at].changer } else { (amended, law) }
       links[at].shifts = was[at].shifts
       if law.reach is :pending and law.from > head.date and links[at].due != was[at].due {
         links[at].shifts.push(Shift { day: law.from, from: was[at].due, to: links[at].due })
@@ -207,6 +209,18 @@ pub fn Model.warnings(self, paper_id: Int, rule: Int) -> List<(Date, Due)> {
   }
 
   copy warnings.last_items(5)
+}
+
+// What the deadline has to name, if another rule's law left it due before that law's day.
+pub fn Model.cut_by(self, paper_id: Int, rule: Int) -> List<Text>? {
+  head = @papers.filter(paper => paper.id == paper_id)[0]
+  links = @links(head)
+  ((amended, law), due) = (try links[rule].changer, try links[rule].due)
+  if amended == rule or law.reach != :pending or law.from <= max(head.date, due.ordinary) {
+    return none
+  }
+
+  ["version {law.number} ", " {@rules[amended].code} ", "{law.from}"]
 }
 
 fn Model.line(self, rule: Rule, head: Paper, link: Link) -> Line {
