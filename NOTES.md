@@ -23,7 +23,7 @@
 ## Other rules that a user would notice
 - A version has one of three terms: `new_cases` (cases opened on or after its effective date), `new_events` (notices and filings dated on or after it, in any case) and `pending` (those, and also deadlines still pending on that date).
 - A deadline is pending on a date if it wasn't met before it, and its last extendable date as it stood until then isn't before it. So one that's in its extension is pending. It's then pending for every version of that date, wherever the first of them moves it.
-- There's no grace period: a version may shorten a pending deadline to before its effective date. The reasoning points that out.
+- There's no grace period: a version may shorten a pending deadline to before its effective date. The reasoning points that out. A later link that shows dates has a "Take care" line too, if the last version to set or change them is a `pending` one of an earlier link, and takes effect after both the chain's event and this link's ordinary date. That gives the rule's code, and the version's number and effective date.
 - A version counts as soon as it's entered, even if it isn't in effect yet. If the deadline is then met before the effective date, it was never pending, and goes back to the earlier version. The deadlines that follow it go back too, and each is flagged if that makes it earlier.
 - When `pending` versions that take effect after the chain's event move either date of an open deadline later, directly or through an earlier link, its reasoning has a "Take care" line. That gives their effective date, and the two dates by which an earlier filing is judged. There's a line for each of the latest five such days, whatever today's date is. If a `new_cases` version takes effect from that day on and by the case's opening, the line adds that it may change those dates. A repeal that's undone on a later day gets no line, and one that's undone on the same day does.
 - A change of wording alone is no revision.

@@ -506,8 +506,28 @@ fn add_moves(edit moves: [List<Move>], day: Date, before: [Finding], after: [Fin
   }
 }
 
-// A finding and the moves for each of the chain's rules, and a verdict for each of its amendments.
-pub data Ruling { findings: List<Finding>, moves: List<List<Move>>, verdicts: List<Verdict> }
+fn Finding.due_dates(self) -> (Date, Date)? {
+  @schedule.map(ends => (ends.ordinary.due, ends.last.due))
+}
+
+fn mark_dated(
+  edit dated_by: [Amendment?],
+  amendment: Amendment,
+  before: [Finding],
+  after: [Finding],
+) {
+  for at, finding in after {
+    if finding.due_dates() != before[at].due_dates() { dated_by[at] = amendment }
+  }
+}
+
+// There's a verdict for each of the chain's amendments. The other lists go by its rules.
+pub data Ruling {
+  findings: List<Finding>,
+  moves: List<List<Move>>,
+  dated_by: List<Amendment?>,  // the last to set or change the link's dates, after closures
+  verdicts: List<Verdict>,
+}
 
 // The latest day on which a `pending` version sets or changes the link's dates. A filing before
 // then is judged by earlier terms, so it may be in time even if it's after the dates that are
@@ -563,6 +583,7 @@ pub fn derive(office: Calendar, chain: Chain, source: Source) -> Ruling {
 
   var findings = outset(chain.rules, source), verdicts = List<Verdict>()
   var moves = List.filled(chain.rules.size, List<Move>())
+  var dated_by: List<Amendment?> = List.filled(chain.rules.size, none)
   for place, amendment in chain.amendments {
     invariant as_left_by(chain.amendments[..place], office, chain.rules, source) == some(findings)
     invariant verdicts.size == place
@@ -576,9 +597,10 @@ pub fn derive(office: Calendar, chain: Chain, source: Source) -> Ruling {
       add_moves(edit moves, effective_on, findings, after)
     }
 
+    mark_dated(edit dated_by, amendment, findings, after)
     verdicts.push(verdict)
     findings = after
   }
 
-  Ruling { findings, moves, verdicts }
+  Ruling { findings, moves, dated_by, verdicts }
 }

@@ -47,6 +47,16 @@ pub fn explain(
     lines.push("Take care: the ordinary date is before version {version.number} takes effect.")
   }
 
+  // An ordinary date is after the chain's event, so such a version takes effect after that too.
+  if ruling.dated_by[at] is some(Amendment { link, version: other })
+      and link != at
+      and other.transition is :pending
+      and schedule.ordinary.due < other.effective_on {
+    lines.push(
+      "Take care: version {other.number} of the {chain.rules[link].code} rule gave this deadline its dates, and the ordinary date is before that version takes effect, on {other.effective_on}."
+    )
+  }
+
   met_on = finding.met_on
     else return lines + warnings(chain, source, ruling.moves[at]) + why_open(rule, source)
   lines.push(filing_line(rule, finding, met_on))

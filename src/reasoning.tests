@@ -78,6 +78,19 @@ test "a link that a version doesn't move says why" {
     ]
 }
 
+test "a link names the version that last changed its dates, and not one that a closure undid" {
+  // These end the petition on Saturday 16 January, and then on Sunday 17 January.
+  rule = response_rule([
+    version(2, "2027-01-20", :pending, days(45), months(6)),
+    version(3, "2027-01-20", :pending, days(46), months(6)),
+  ])
+  source = notice("2026-10-02", [("petition", "2027-01-21")])
+  expect reasons([rule, petition_rule(:ordinary_date)], source).last_items(2) == [
+    "Take care: version 2 of the respond rule gave this deadline its dates, and the ordinary date is before that version takes effect, on 2027-01-20.",
+    "The petition was filed on 2027-01-21, after the last extendable date.",
+  ]
+}
+
 test "the reasoning says why there's no deadline" {
   repealed = response_rule([version(2, "2027-01-01", :pending, none)])
   source = notice("2026-12-01")

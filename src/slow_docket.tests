@@ -122,7 +122,13 @@ data Shift { day: Date, from: Due?, to: Due? }
 
 // One link of a chain, on some day. `changer` is the last law to change its dates, after its rule's
 // position.
-data Link { start: Date? = none, law: Law? = none, due: Due? = none, shifts: List<Shift> = [], changer: (Int, Law)? = none }
+data Link {
+  start: Date? = none,
+  law: Law? = none,
+  due: Due? = none,
+  shifts: List<Shift> = [],
+  changer: (Int, Law)? = none,
+}
 
 fn Model.start(self, rule: Rule, head: Paper, links: [Link]) -> Date? {
   if head.is_void { return none }
@@ -185,7 +191,12 @@ fn Model.links(self, head: Paper) -> List<Link> {
         links[at] = @link(rule, start, was[at].law)
       }
 
-      links[at].changer = if links[at].due == was[at].due { was[at].changer } else { (amended, law) }
+      links[at].changer = if links[at].due == was[at].due {
+        was[at].changer
+      } else {
+        (amended, law)
+      }
+
       links[at].shifts = was[at].shifts
       if law.reach is :pending and law.from > head.date and links[at].due != was[at].due {
         links[at].shifts.push(Shift { day: law.from, from: was[at].due, to: links[at].due })
