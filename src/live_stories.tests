@@ -1,7 +1,10 @@
-// The owner's worked examples of `live_on`, in an office whose one rule is to respond to an action.
+// The owner's worked examples of `live_on`, in an office with a rule to respond to an action.
 import keys
 import server/scenarios { Reply }
 import ./firm { Firm, Person, case_body, created, hire, version_body, with_fields, with_server }
+import ./reasoning_stories { add_follower }
+import ./reopening_stories { three_and_three, with_respond }
+import ./stories { worklist }
 
 with scenarios
 with Keys, KeyChecks = firm.server_keys()
@@ -132,5 +135,25 @@ test "live_on lists the flag that voiding an appeal raises, though the deadline 
     expect (voided.int_at("revised"), voided.int_at("moved_earlier")) == (1, 0)
     expect f.docket() == ["respond not_needed 1 null null !"]
     expect listed(f.ann, "live_on=2027-05-18") == "F"
+  })
+}
+
+test "live_on hides none of a case's deadlines for a day before its opening" {
+  with_respond(three_and_three(), first => {
+    support = add_follower(first, "support", "respond", "response")
+    body = case_body(first.office, "P-2", "2027-01-05", first.ann.id)
+    ours = Firm { ..copy first, case: created(first.clerk.client.post("/cases", body)) }
+    action = created(ours.record("action", "2026-07-15"))
+    _ = created(firm.enter_version(ours.respond, version_body("2026-12-01", "pending", 1, 3)))
+    _ = created(firm.enter_version(support, version_body("2027-01-01", "new_cases", 1)))
+    for id in [1, 2] { expect ours.ann.decide("acknowledge", id, 2).status() == 204 }
+
+    for day in ["2026-10-15", "2027-01-04"] {
+      expect worklist(ours, "?live_on={day}") == ["respond", "support"]
+    }
+
+    expect worklist(ours, "?live_on=2027-01-05").is_empty()
+    _ = created(ours.file("response", "2026-10-15", action, ["respond", "support"]))
+    expect ours.docket().all(line => line.contains(" met "))
   })
 }
