@@ -1,6 +1,7 @@
 // Runs generated actions on the server and on the slow model, and compares them after each one.
 import json { Json }
 import keys
+import random { Rng }
 import time { Date }
 import server/scenarios { Reply, TestClient }
 import ./firm { Firm, Person, admin, created, with_server }
@@ -653,5 +654,53 @@ test "the server agrees with the model when each first notice is ended twice ove
     }
 
     run.play(first, endings + actions[..], due_by, live_on)
+  })
+}
+
+fn draw_draft(edit rng: Rng, day: Day, reach: Reach) -> Draft {
+  Draft { when: :on(day), reach, period: :days(rng.below(40)), extension: :days(rng.below(20)) }
+}
+
+// Tries every fifteenth day. A flag would list its deadline on any, so each is acknowledged first.
+fn Run.compare_live(edit self, first: Day) {
+  @compare()
+  while @model.deadlines.any(deadline => deadline.moved_from is not none) {
+    @act(:decide(0, :acknowledge))
+  }
+
+  for day in first..183 by 15 {
+    date = @date(:on(day))
+    live = without_reasoning(read_all(@ours.clerk.client, "/worklist?live_on={date}"))
+    for deadline in @model.deadlines {
+      if @model.can_be_met_on(deadline, date) { expect live.has(@shown(deadline)) }
+    }
+
+    expect live == @worklist(none, none, date)
+  }
+}
+
+// Drawn actions seldom put several versions between a notice and its case's opening.
+test "live_on hides nothing that can be met, on days before and after a late opening" (seed: u64) {
+  set_time_limit(5m)
+  with_server(() => {
+    var run = first_run(), rng = random.new(seed)
+    follower = u8(run.model.rules.size)
+    run.act(:add_rule(0, :ordinary_date(0), :response, draw_draft(edit rng, 0, :new_events)))
+    for case in [u8(0), 1] {
+      run.act(:reopen(case, :on(140 + rng.below(43))))
+      for _ in 0..2 { run.act(:notice(case, :on(rng.below(40)))) }
+    }
+
+    versions: List<(u8, Reach)> = [
+      (0, :pending),
+      (follower, :new_cases),
+      (follower, :pending),
+      (0, :new_cases),
+    ]
+    for (rule, reach) in versions {
+      day = rng.below(60) + if rule == 0 { 80 } else { 110 }
+      run.act(:enact(rule, draw_draft(edit rng, day, reach)))
+      run.compare_live(rng.below(15))
+    }
   })
 }

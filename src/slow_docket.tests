@@ -411,20 +411,15 @@ pub fn Model.is_live_on(self, deadline: Deadline, day: Date) -> Bool {
     or @links(head)[deadline.rule].shifts.any(shift => shift.day > day)
 }
 
-// Tries a filing on that day.
+// Tries a filing on that day for this rule alone, and one for every rule that names its kind.
 pub fn Model.can_be_met_on(self, deadline: Deadline, day: Date) -> Bool {
   (head, rule) = (@papers.filter(paper => paper.id == deadline.paper_id)[0], @rules[deadline.rule])
-  var tried = copy self
-  tried.papers.push(Paper {
-    id: 0,
-    case: head.case,
-    kind: rule.met_by,
-    date: day,
-    answers: head.id,
-    meets: [rule.code],
+  choices: List<List<Text>> = [[rule.code], @could_meet(rule.met_by, head.id)]
+  choices.any(meets => {
+    var tried = copy self
+    tried.papers.push(Paper { id: 0, case: head.case, kind: rule.met_by, date: day, answers: head.id, meets })
+    tried.line(rule, head, tried.links(head)[deadline.rule]).status.starts_with("met")
   })
-
-  tried.line(rule, head, tried.links(head)[deadline.rule]).status.starts_with("met")
 }
 
 // With no dates on show, the attorney still goes by those from before the move.
