@@ -54,6 +54,6 @@
 - When a case is reassigned, its flags are the new attorney's to acknowledge.
 - A missed deadline stays `open`. It, or one that was `filed_late`, is on the worklist until its attorney dismisses it. A dismissal ends at the deadline's next revision, and doesn't hide a flag.
 - The worklist has the flagged deadlines first, and then goes by ordinary date. A deadline that shows no dates goes by those that it last had, or else by its `moved_from`. `due_by` hides no flag. An attorney gets their own by default, and others get the whole firm's.
-- With `live_on`, the worklist has only the deadlines that are flagged, or whose last extendable date is that day or later, or whose dates a `pending` version sets or changes after that day. One that was `filed_late` is judged as an open one is. An empty `live_on` gets 400.
+- With `live_on`, the worklist has only the deadlines that are flagged, or whose last extendable date is that day or later, or whose dates a `pending` version sets or changes after that day. For a day before a case's opening, it hides none of that case's deadlines. One that was `filed_late` is judged as an open one is. An empty `live_on` gets 400.
 - A supervisor issues everyone's tokens, and so is trusted not to sign in as an attorney.
 - Entered dates are in the years 1900 to 2999, and a period or an extension is at most 50 years. An office may have 5,000 closures, a kind of event may set off 50 rules, and a rule may have 50 versions, not counting those withdrawn.

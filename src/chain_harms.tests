@@ -220,25 +220,31 @@ test "a link names an earlier link's version exactly if that leaves it due befor
   }
 }
 
+// Tries the days from the case's opening on. Before that, `live_on` hides nothing.
+fn expect_met_only_until_amended(chain: [Sketch], source: Source) {
+  ruling = chains.derive(Calendar([:sunday], []), chain_of(chain), source)
+  for at, deadline in shown(chain, source) {
+    some(Shown { status: :open | :filed_late, ends, .. }) = deadline else continue
+    for day in 0..14 {
+      if date_of(day) <= ends.last.due or date_of(day) < source.opened_on { continue }
+
+      var unnamed = copy source
+      unnamed.responses.push(Filing { id: 0, kind: chain[at].met_by, date: date_of(day) })
+      for answered in [unnamed, with_filing(source, chain[at], day)] {
+        if shown(chain, answered)[at]?.status is some(:met | :met_in_extension) {
+          expect ruling.amended_on(at) is some(amended_on) and date_of(day) < amended_on
+        }
+      }
+    }
+  }
+}
+
 test "a link can be met after its last date only before the day that it's amended" (seed: u64) {
   var rng = random.new(seed)
   for _ in 0..chains_per_seed {
     (chain, source) = (draw_chain(edit rng), draw_source(edit rng))
-    ruling = chains.derive(Calendar([:sunday], []), chain_of(chain), source)
-    for at, deadline in shown(chain, source) {
-      some(Shown { status: :open | :filed_late, ends, .. }) = deadline else continue
-      for day in 0..14 {
-        if date_of(day) <= ends.last.due { continue }
-
-        var unnamed = copy source
-        unnamed.responses.push(Filing { id: 0, kind: chain[at].met_by, date: date_of(day) })
-        for answered in [unnamed, with_filing(source, chain[at], day)] {
-          if shown(chain, answered)[at]?.status is some(:met | :met_in_extension) {
-            expect ruling.amended_on(at) is some(amended_on) and date_of(day) < amended_on
-          }
-        }
-      }
-    }
+    expect_met_only_until_amended(chain, source)
+    expect_met_only_until_amended(chain, Source { ..source, opened_on: date_of(rng.below(13)) })
   }
 }
 

@@ -27,6 +27,7 @@ pub data Listed is Row {
   office_id: Int,
   case_id: Int,
   case_reference: Text,
+  opened_on: Date,
   attorney_id: Int,
   rule: Text,
   title: Text,
@@ -38,7 +39,7 @@ pub fn listed() -> sql.Rows<Listed> {
     select deadline.*, moved_from_ordinary_on is null as is_unflagged,
       coalesce(ordinary_on, moved_from_ordinary_on) as listed_on,
       event.office_id, event.case_id, patent_case.reference as case_reference,
-      patent_case.attorney_id, rule.code as rule, rule.title, rule_version.citation
+      patent_case.opened_on, patent_case.attorney_id, rule.code as rule, rule.title, rule_version.citation
     from {access.deadlines()}
       join {access.events()} on event.id = deadline.event_id
       join {access.cases()} on patent_case.id = event.case_id

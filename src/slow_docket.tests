@@ -409,6 +409,7 @@ pub fn Model.is_live_on(self, deadline: Deadline, day: Date) -> Bool {
   deadline.moved_from is not none
     or (deadline.line.due is some(due) and due.last >= day)
     or @links(head)[deadline.rule].shifts.any(shift => shift.day > day)
+    or day < @cases[deadline.case].opened_on
 }
 
 // Tries a filing on that day for this rule alone, and one for every rule that names its kind.
@@ -417,7 +418,15 @@ pub fn Model.can_be_met_on(self, deadline: Deadline, day: Date) -> Bool {
   choices: List<List<Text>> = [[rule.code], @could_meet(rule.met_by, head.id)]
   choices.any(meets => {
     var tried = copy self
-    tried.papers.push(Paper { id: 0, case: head.case, kind: rule.met_by, date: day, answers: head.id, meets })
+    tried.papers.push(Paper {
+      id: 0,
+      case: head.case,
+      kind: rule.met_by,
+      date: day,
+      answers: head.id,
+      meets,
+    })
+
     tried.line(rule, head, tried.links(head)[deadline.rule]).status.starts_with("met")
   })
 }

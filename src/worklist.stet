@@ -47,8 +47,11 @@ fn show_worklist(
   }
 
   // A flag is shown even if its deadline has run out, or a move into the past would go unseen.
+  // Before a case's opening, a `new_cases` version may give a filing other dates than those shown.
   if liveness.live_on is some(day) {
-    rows = rows.where("(not is_unflagged or last_extendable_on >= {day} or amended_on > {day})")
+    rows = rows.where(
+      "(not is_unflagged or last_extendable_on >= {day} or amended_on > {day} or opened_on > {day})"
+    )
   }
 
   deadlines.views(tx.page<Listed>(rows, "is_unflagged, listed_on, id", paging.page()))
