@@ -14,6 +14,7 @@ with Keys, KeyChecks = firm.server_keys()
 type Write =
   | notice
   | filing
+  | loose_filing  // It responds to nothing, and open deadlines name it.
   | correction
   | voiding
   | opening
@@ -47,6 +48,7 @@ fn Trial.send(self, write: Write) -> Reply {
   match write {
     :notice => @ours.record("office_action", "2026-12-15")
     :filing => @ours.record("response", "2027-02-15", @notice)
+    :loose_filing => @ours.record("response", "2027-02-16")
     :correction => @ours.correct(@notice, "2026-11-20")
     :voiding => @ours.void(@notice)
     :opening => clerk.client.put("/cases/{case}/opened-on", `{"opened_on":"2026-02-02"}`)

@@ -121,6 +121,26 @@ def retiring_office(attorney):
     assert timed("the same, made void", "POST", f"/events/{recorded['id']}/void", {"reason": "Wrong case"})["revised"] == 2 * long
 
 
+def long_case(attorney):
+    """Every chain of one case has to name the latest of as many responses that respond to nothing."""
+    long = CASES // 5
+    office = add_office("loose", attorney, 1, long, "2026-12-01")
+    case = call("GET", "/cases?reference=loose-1")["items"][0]["id"]
+    sql(f"""
+        insert into event (office_id, case_id, kind, date, recorded_by)
+          select {office}, {case}, 'response', '2026-12-02', 1 from generate_series(1, {long});
+        analyze event""")
+    call("POST", f"/offices/{office}/rules", rule("respond", None, version("pending", 3)))
+
+    def all_name(date):
+        return all(date in item["reasoning"][-1] for item in call("GET", f"/cases/{case}/deadlines")["items"])
+
+    recorded = timed(f"a filing that {long} chains name", "POST", f"/cases/{case}/events", {"kind": "response", "date": "2026-12-03"})
+    assert recorded["revised"] == 0 and all_name("2026-12-03")
+    assert timed("the same, made void", "POST", f"/events/{recorded['id']}/void", {"reason": "Wrong case"})["revised"] == 0
+    assert all_name("2026-12-02")
+
+
 def lapsed_office(attorney):
     """Every case has a deadline that has run out, and 150 have one that hasn't."""
     office = add_office("lapsed", attorney, CASES, 1, "2026-03-16")
@@ -220,6 +240,7 @@ try:
     longest_chain(ann)
     busiest_chain(ann)
     retiring_office(ann)
+    long_case(ann)
     lapsed_office(call("POST", "/accounts", {"name": "bo", "role": "attorney"})["id"])
 except BaseException:
     print(*open("server.log").readlines()[-10:])
