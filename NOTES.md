@@ -2,8 +2,6 @@
 
 ## Open questions about the spec
 - **Should the reasoning name a chain's own event as a filing that doesn't count?** It doesn't, though the ticket makes no exception. Say a fee sets off a deadline that the next fee meets. The first fee has no `responds_to`, but it can't respond to itself, and naming it would suggest that the next had been paid.
-- **Should `live_on` hide a flagged deadline that has run out, or shows no dates?** It doesn't, though the ticket lists only those whose last extendable date is that day or later. Rules 4, 6 and 9 keep a flag on the worklist, and an attorney who always asks with `live_on` would never see that a deadline had moved into the past. Once it's acknowledged, it's hidden.
-- **Should `live_on` hide a deadline that has run out only under a version that isn't in effect on that day?** It doesn't, because of rule 11. Say a `pending` version of 1 March cuts the last extendable date from 17 May to 18 January. A filing on 1 February would still meet it, so it's listed for any day before 1 March, though it shows 18 January.
 
 ## Rules that must always hold
 1. A new rule never changes a deadline unless its transition terms reach that deadline, even by way of the one that it follows.
@@ -54,6 +52,6 @@
 - When a case is reassigned, its flags are the new attorney's to acknowledge.
 - A missed deadline stays `open`. It, or one that was `filed_late`, is on the worklist until its attorney dismisses it. A dismissal ends at the deadline's next revision, and doesn't hide a flag.
 - The worklist has the flagged deadlines first, and then goes by ordinary date. A deadline that shows no dates goes by those that it last had, or else by its `moved_from`. `due_by` hides no flag. An attorney gets their own by default, and others get the whole firm's.
-- With `live_on`, the worklist has only the deadlines that are flagged, or whose last extendable date is that day or later, or whose dates a `pending` version sets or changes after that day. For a day before a case's opening, it hides none of that case's deadlines. One that was `filed_late` is judged as an open one is. An empty `live_on` gets 400.
+- With `live_on`, the worklist has only the deadlines that are flagged, even if they've run out or show no dates, or whose last extendable date is that day or later, or whose dates a `pending` version sets or changes after that day. But for a day before a case's opening, it hides none of that case's deadlines. One that was `filed_late` is judged as an open one is. An empty `live_on` gets 400.
 - A supervisor issues everyone's tokens, and so is trusted not to sign in as an attorney.
 - Entered dates are in the years 1900 to 2999, and a period or an extension is at most 50 years. An office may have 5,000 closures, a kind of event may set off 50 rules, and a rule may have 50 versions, not counting those withdrawn.

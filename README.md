@@ -10,9 +10,9 @@ Build it with `stet build`, which writes tmp/main. It needs Postgres 14 or later
 
 It listens on 127.0.0.1:8080, unless HOST and PORT say otherwise. Set HOSTS to the names that it's called by. Several copies may share a database.
 
-A stored deadline changes only when it's recalculated. So after an upgrade that changes how dates are derived or explained, `PUT` each office's weekend as it is, which recalculates the whole office. Stop every older copy before you upgrade, since one from before `meets` or conditions would ignore them when it recalculates, and can't read a `not_needed` deadline. One from before `live_on` wouldn't keep up what that filter and the flags rely on.
+A stored deadline changes only when it's recalculated. So after an upgrade that changes how dates are derived, `PUT` each office's weekend as it is, which recalculates the whole office. Stop every older copy before you upgrade, since one from before `meets` or conditions would ignore them when it recalculates, and can't read a `not_needed` deadline. A later one wouldn't keep up what `live_on` and the flags rely on.
 
-The first start after an upgrade from before `live_on` goes through every deadline before it serves, to store those facts. It revises and flags none. With 200,000 deadlines that took 16 s.
+The first start after an upgrade to this build goes through every deadline before it serves, to store those facts and bring its reasoning up to date. It revises and flags none. With 200,000 deadlines that took 3 to 16 s.
 
 ## An example
 This needs curl, jq and an empty database.
@@ -122,14 +122,29 @@ Every route but /healthz takes a bearer token. Everyone in the firm may read eve
 - A filing's `meets` lists the codes of the rules whose deadlines it meets. Each has to be in the chain of the event that it responds to, with the filing's kind as its `met_by`. The list can't be empty, and is needed if two or more of that chain's rules name the kind, whether or not they apply. A case's events show it, or null.
 - **A filing that's stored without `meets` meets every rule of that chain that names its kind, even one that's added later.** So an older fee may still have met two renewals. To narrow it, void it and record it again with `meets`.
 - A version counts as soon as it's entered. If it moves an open deadline later, a "Take care" line in the reasoning gives its effective date, and the dates that stood before it. An earlier filing is judged by those. With several such lines, each has the dates for a filing on the eve of its own day.
+- A `pending` version may leave a deadline due before that version takes effect. A "Take care" line says so, and names the rule, the version and its date if it's an earlier link's.
 - **A repeal that's undone on a later day gets no "Take care" line,** since neither day moves a date later. So if one `pending` version repeals a rule from 1 March, and another brings it back longer from 2 March, a filing in February is judged by the old dates, with no warning.
 - A trigger's `anchor` is `ordinary_date` or `last_extendable_date`.
 - `"only_if_missed": true` retires a deadline once the one that it follows is met in time. `ended_by` lists up to 20 kinds of event that retire it, if one in its case is dated after the chain's event and by the last extendable date. A filing with `responds_to` does so only in that event's chain. The deadlines that follow a retired one are retired too, and one that's been met in time never is.
-- A deadline's `status` is `open`, `met`, `met_in_extension`, `filed_late`, `not_applicable` or, if it's retired, `not_needed`. That shows no dates. It's flagged as it's retired, unless it was dismissed or the filings that respond to its chain's event are enough, and always if it's open or late again. It's also flagged if it stays retired when those filings stop being enough, as when an appeal is voided and an allowance remains.
-- A write that recalculates answers with its subject's `id`, and how many deadlines were `revised` and `moved_earlier`. A deadline that stops applying, or is retired, may be flagged, but hasn't moved earlier.
-- `live_on` is a date, and narrows the worklist to what can still be filed then: the deadlines whose last extendable date, after closures, is that day or later. It combines with the other filters, and keeps the order. **Like `due_by`, it hides no flag.** Nor does it hide a deadline whose dates a `pending` version sets or changes after that day, since a filing on that day is judged by the earlier terms.
+- A deadline's `status` is `open`, `met`, `met_in_extension`, `filed_late`, `not_applicable` or, if it's retired, `not_needed`. That shows no dates. It's flagged as it's retired, unless it was dismissed or the filings that respond to its chain's event are enough. It's also flagged if it stays retired when those filings stop being enough, as when an appeal is voided and an allowance remains.
+- A deadline is flagged whenever it becomes `open` or `filed_late` from any status but those two, unless it's new or has only ever been `not_applicable`.
+- An open deadline's reasoning names the latest filing of the right kind that doesn't count, because it has no `responds_to` or its `meets` leaves the rule out.
+- A write that recalculates answers with its subject's `id`, and how many deadlines were `revised` and `moved_earlier`. A deadline that stops applying, is retired or is reopened may be flagged without having moved earlier.
+- `live_on` is a date, and narrows the worklist to what can still be filed then: the deadlines whose last extendable date, after closures, is that day or later. It combines with the other filters, and keeps the order. **Like `due_by`, it hides no flag.** Nor does it hide a deadline whose dates a `pending` version sets or changes after that day, since a filing on that day is judged by the earlier terms. For a day before a case's opening, it hides none of that case's deadlines.
 - A list has `items`, at most 100 or `limit`. If it has a `next`, pass that as `after`.
 - A write that's repeated with the same `idempotency-key` header is done once, except that a repeated request for a token gets a new one.
+
+## Limits
+These are besides the two under Routes, about a filing without `meets` and a repeal that's undone. REVIEWS.md has an example of each.
+- **A mistyped year may raise no flag.** A notice that's first entered in a year that no version covers never reaches the worklist. A correction or a closure that moves a deadline years later takes it out of `due_by`.
+- Under a version that isn't in effect yet, the dates for a filing today can move earlier with no flag. Only a "Take care" line changes.
+- A repeal that isn't in effect yet ends a deadline at once, with a flag but no "Take care" line.
+- An ending event, such as an appeal, doesn't protect a deadline from a later version as a response does. The deadline can come back flagged, and already missed.
+- A weekend has no effective date, so changing it moves past deadlines too.
+- A backdated change can flag many deadlines that ran out long ago, and each needs its own acknowledgement.
+- `live_on` may list a deadline that can't be met on that day.
+- Paging can miss a deadline that moves up the worklist between two pages.
+- After a new rule is lengthened, a deadline's reasoning can say both that it ran out and that it hasn't. Its dates are right.
 
 ## What's proved, and what isn't
 The proofs about deadlines cover the calculation, whenever it finishes. **What goes into it, and saving what comes out, are only tested.** That includes finding an event's filings and the events that could end its deadlines, putting one day's versions in order, and looking up who is calling and whose case it is.
@@ -156,8 +171,8 @@ The proofs about deadlines cover the calculation, whenever it finishes. **What g
   - stops applying while it's open or late, and isn't dismissed.
   - becomes `not_needed`, unless it was dismissed or its responses are enough to retire it.
   - stays `not_needed` when its responses stop being enough. That's a revision, and their becoming enough isn't.
-  - goes straight from `not_needed` to open or late. **Coming back by way of `not_applicable` raises no flag, unless a date is earlier** (bug 1 in REVIEWS.md).
-- A new flag's `moved_from` has the dates that were stored for the deadline, or its version's if there were none. Those are the dates that it last showed, unless it was then acknowledged while it showed none. After that, they can mix two revisions' dates (bug 2).
+  - becomes open or late from any status but those two, unless it's new or has only ever been `not_applicable`. So one that was met or retired never becomes open or late without a flag, even by way of `not_applicable`.
+- A new flag's `moved_from` has the dates that were stored for the deadline, or its version's if there were none. Those are the dates that it last showed, unless it was then acknowledged while it showed none. After that, each may come from a different revision.
 - A recalculation takes a deadline that has had dates off the worklist only if its responses meet it in time, or are enough to retire it. If another event later comes to be all that keeps it retired, it's back on the worklist.
 - Only an acknowledgement lowers a flag, by the responsible attorney and of the current revision. It accepts earlier dates only if the deadline shows them. A `not_needed` deadline can't be dismissed.
 - A deadline is marked for the worklist exactly when it's flagged, or is open or late and hasn't been dismissed. A revision ends a dismissal.
@@ -166,7 +181,7 @@ The proofs about deadlines cover the calculation, whenever it finishes. **What g
 
 **Checked by the database as it runs, whoever writes:**
 - A deadline that's flagged, or that's open or filed late and not dismissed, can't be marked off the worklist.
-- An update can't change a status, a version or a date without a new revision, or move a date earlier without a flag. Nor can it make a deadline `not_applicable` without one, if that's open or filed late and not dismissed, or take one from `not_needed` to open or late.
+- An update can't change a status, a version or a date without a new revision, or move a date earlier without a flag. Nor can it make a deadline `not_applicable` without one, if that's open or filed late and not dismissed, or make it open or late from any other status, unless it has only ever been `not_applicable`.
 - An update can't lower a flag or dismiss a deadline unless the history has that decision, by the responsible attorney and of the current revision.
 - An entry in the history can't be updated or deleted, and a deadline that has one can't be deleted.
 
@@ -174,12 +189,13 @@ The database doesn't check that a status or a date is the right one, that a dead
 
 **Only tested:**
 - That every change recalculates all that it affects, and what the worklist and the history list. Generated actions on two offices are compared with a slow model (src/model.tests).
-- That `live_on` only narrows the worklist, and hides nothing that a filing on that day would meet. The slow model and drawn chains try such filings. They miss a rare case, on a day before the case's opening (bug 3 in REVIEWS.md).
-- That an upgrade fills in the deadlines of an older build, and flags none (src/upgrade.tests).
+- That `live_on` only narrows the worklist, and hides nothing that a filing on that day would meet. The slow model and drawn chains try such filings, before and after a case's opening.
+- That an upgrade fills in the deadlines of an older build, including whether each has ever applied, and flags none (src/upgrade.tests).
 - That a deadline which is pending on a day ends up under its rule's last version of that day. Drawn chains are tried (src/chain_harms.tests).
 - That each day which moves an open deadline later has its "Take care" line, with the dates by which a filing on its eve is judged. Drawn chains are tried for that too.
-- That writes take turns. Every two of 16 kinds of write are overlapped, with the second beginning at each of the first's trips to the database (src/races.tests). For more than two at once, only about ten orders of four writes are tried, and a burst of notices during a rule change.
+- That the reasoning names a filing that doesn't count, and an earlier link's version that leaves a deadline due before it takes effect. Both are compared with the slow model.
+- That writes take turns. Every two of 17 kinds of write are overlapped, with the second beginning at each of the first's trips to the database (src/races.tests). For more than two at once, only about ten orders of four writes are tried, and a burst of notices during a rule change.
 - That a write is saved whole and once. Every single fault that the simulator offers is tried during a new version, a notice and an acknowledgement (src/faults.tests). Faults in combination are only sampled, and other writes get none.
 - Which rules a filing has to choose among, which conditions are refused, the wording of the reasoning, and the roles.
 
-**Size:** a change to rules or closures recalculates in one transaction. On four cores, one that revised 20,000 deadlines took 2 to 4 s, and 200,000 took 30 to 45 s. Other writes to that office wait meanwhile, and fail after 30 s. If 16 are waiting, they hold all of a server's connections (SQL_POOL), and reads wait too. A change to an event recalculates each chain in its case that it may end, and also has 30 s. One that ended 4,000 chains took 2 s. A worklist with `live_on` reads past the deadlines that have run out, which took 0.6 s for 100,000.
+**Size:** a change to rules or closures recalculates in one transaction. On four cores, one that revised 20,000 deadlines took 2 to 4 s, and 200,000 took 30 to 45 s. Other writes to that office wait meanwhile, and fail after 30 s. If 16 are waiting, they hold all of a server's connections (SQL_POOL), and reads wait too. A change to an event recalculates each chain in its case that it may end, or whose reasoning may name it, and also has 30 s. One that ended 4,000 chains took 2 s, and one that 5,000 named took 1 s. A worklist with `live_on` reads past the deadlines that have run out, which took 0.6 s for 100,000.
