@@ -10,7 +10,7 @@ Build it with `stet build`, which writes tmp/main. It needs Postgres 14 or later
 
 It listens on 127.0.0.1:8080, unless HOST and PORT say otherwise. Set HOSTS to the names that it's called by. Several copies may share a database.
 
-A stored deadline changes only when it's recalculated. So after an upgrade that changes how dates are derived, `PUT` each office's weekend as it is, which recalculates the whole office. Stop every older copy before you upgrade, since one from before `meets` or conditions would ignore them when it recalculates, and can't read a `not_needed` deadline. A later one wouldn't keep up what `live_on` and the flags rely on.
+A stored deadline changes only when it's recalculated. So after an upgrade that changes how dates are derived, `PUT` each office's weekend as it is, which recalculates the whole office. Stop every older copy before you upgrade, since one from before `meets` or conditions would ignore them when it recalculates, and can't read a `not_needed` deadline. No older copy keeps up all the facts that `live_on` and the flags rely on.
 
 The first start after an upgrade to this build goes through every deadline before it serves, to store those facts and bring its reasoning up to date. It revises and flags none. With 200,000 deadlines that took 3 to 16 s.
 

@@ -20,8 +20,8 @@ pub type Scope =
   | kind(Text)
   | case(Int)
 
-  // That one, the one that it responds to, and those whose deadlines it may end, or that may name
-  // it.
+  // That one, the one that it responds to, and those with a deadline that it may end, or whose
+  // reasoning may name it.
   | event(Int)
 
 // The reply to a change: the id of what was changed, and how many deadlines that affected.

@@ -57,6 +57,11 @@ pub const unborn = Standing {
   has_applied: false,
 }
 
+// A new deadline isn't flagged, unless it's retired from the start.
+claim every outcome: Outcome {
+  outcome.status is :not_needed or not unborn.revised(outcome).is_flagged()
+}
+
 fn Standing.shows_dates(self) -> Bool { @status is not :not_applicable | :not_needed }
 
 pub fn Standing.current_dates(self) -> Dates? {
