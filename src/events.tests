@@ -1,8 +1,6 @@
 import keys
 import server/scenarios { wait }
-import ./firm {
-  Firm, after_action, case_body, created, enter_rule, set_up, version_body, with_server,
-}
+import ./firm { after_action, created, enter_rule, set_up, version_body, with_server }
 
 with scenarios
 with Keys, KeyChecks = firm.server_keys()
@@ -14,8 +12,7 @@ test "an event is of a declared kind, and a filing responds to an event of its o
     action = created(ours.record("office_action", "2026-12-01"))
     expect ours.record("office_action", "2027-01-04", action).text_at("field") == "responds_to"
 
-    body = case_body(ours.office, "P-2", "2026-01-05", ours.ann.id)
-    other = Firm { ..copy ours, case: created(ours.clerk.client.post("/cases", body)) }
+    other = ours.open_case("P-2", "2026-01-05")
     expect other.record("response", "2027-01-04", action).text_at("field") == "responds_to"
     expect ours.record("response", "2027-01-04", action).status() == 201
     expect ours.ann.client.get("/cases/{ours.case}/events").int_at("items.1.responds_to") == action

@@ -10,6 +10,8 @@ import ./calendar { Period }
 import ./database
 import ./main
 
+// ## The server and its people
+
 const admin_token: Str = "the admin's token for tests"
 
 // The test database accepts any client, so its password is empty.
@@ -38,6 +40,8 @@ pub fn hire(name: Str, role: Str) -> Person {
   )
   Person { id, client: with_token(name, admin().post("/accounts/{id}/token", "").text_at("token")) }
 }
+
+// ## Offices and their rules
 
 // Adds an office that's closed at weekends, with the kinds of event that the tests use.
 pub fn add_office(name: Str = "Examplia") -> Int {
@@ -81,8 +85,28 @@ pub fn version_body(
     .finish()
 }
 
+// Three months, and three more by extension, for events from 2020 on.
+pub fn three_and_three() -> Text { version_body("2020-01-01", "new_events", 3, 3) }
+
+pub fn repeal_body(effective_on: Str, transition: Str = "pending") -> Text {
+  json.object()
+    .put("effective_on", effective_on)
+    .put("transition", transition)
+    .put("citation", "Repeal")
+    .put("is_repeal", true)
+    .finish()
+}
+
 // Adds fields, such as `"only_if_missed":true`, to a version's body.
 pub fn with_fields(version: Str, fields: Str) -> Text { "\{{fields},{version[1..]}" }
+
+pub fn after_event(kind: Str) -> Text {
+  json.object().put("type", "event").put("kind", kind).finish()
+}
+
+pub fn after_ordinary_date(rule: Str) -> Text {
+  json.object().put("type", "deadline").put("rule", rule).put("anchor", "ordinary_date").finish()
+}
 
 pub const after_action: Str = `{"type":"event","kind":"office_action"}`
 
@@ -102,8 +126,7 @@ pub fn enter_rule(office_id: Int, code: Str, trigger: Str, met_by: Str, version:
 // Adds the rules "respond" (three months, and three more by extension) and "revive" (two months
 // after that runs out), and returns the id of the first.
 pub fn add_chain(office_id: Int) -> Int {
-  three_and_three = version_body("2020-01-01", "new_events", 3, 3)
-  id = created(enter_rule(office_id, "respond", after_action, "response", three_and_three))
+  id = created(enter_rule(office_id, "respond", after_action, "response", three_and_three()))
   two = version_body("2020-01-01", "new_events", 2)
   _ = created(enter_rule(office_id, "revive", after_respond, "petition", two))
   id
@@ -112,6 +135,8 @@ pub fn add_chain(office_id: Int) -> Int {
 pub fn enter_version(rule_id: Int, body: Str) -> Reply {
   admin().post("/rules/{rule_id}/versions", body)
 }
+
+// ## A firm with a case
 
 pub fn case_body(office_id: Int, reference: Str, opened_on: Str, attorney_id: Int) -> Text {
   json.object()
@@ -183,6 +208,29 @@ pub fn with_firms(count: Int, scene: fn([Firm], Person)) {
 
 pub fn seeded(id: Int, name: Str) -> Person { Person { id, client: with_token(name, name) } }
 
+// ## What the firm does
+
+// Adds a rule of one month from the ordinary date of another, and returns its id.
+pub fn Firm.add_follower(self, code: Str, followed: Str, met_by: Str) -> Int {
+  terms = version_body("2020-01-01", "new_events", 1)
+  created(enter_rule(@office, code, after_ordinary_date(followed), met_by, terms))
+}
+
+pub fn Firm.set_weekend(self, days: [Text]) -> Reply {
+  admin().put("/offices/{@office}/weekend", json.object().put("weekend", days).finish())
+}
+
+// Returns the firm at work on a new case, which is Ann's unless another attorney is named.
+pub fn Firm.open_case(
+  self,
+  reference: Str,
+  opened_on: Str = "2024-01-05",
+  attorney_id: Int? = none,
+) -> Firm {
+  body = case_body(@office, reference, opened_on, attorney_id else @ann.id)
+  Firm { ..copy self, case: created(@clerk.client.post("/cases", body)) }
+}
+
 pub fn Firm.record(self, kind: Str, date: Str, responds_to: Int? = none) -> Reply {
   body = json.object().put("kind", kind).put("date", date).put("responds_to", responds_to)
   @clerk.client.post("/cases/{@case}/events", body.finish())
@@ -203,9 +251,30 @@ pub fn Firm.void(self, event_id: Int) -> Reply {
   @clerk.client.post("/events/{event_id}/void", `{"reason":"wrong case"}`)
 }
 
+pub fn Person.decide(self, decision: Str, deadline_id: Int, revision: Int) -> Reply {
+  body = json.object().put("revision", revision).put("note", "client told").finish()
+  @client.post("/deadlines/{deadline_id}/{decision}", body)
+}
+
+// Ann decides about the current revision of one of the case's deadlines. Returns the HTTP status.
+pub fn Firm.decide(self, decision: Str, at: Int) -> Int {
+  reply = @deadlines()
+  @ann.decide(decision, reply.int_at("items.{at}.id"), reply.int_at("items.{at}.revision")).status()
+}
+
+// ## What the firm sees
+// `at` is a deadline's position among those of its case.
+
+// How many deadlines a change revised, and how many of them moved earlier.
+pub fn tally(reply: Reply) -> (Int, Int) {
+  (reply.int_at("revised"), reply.int_at("moved_earlier"))
+}
+
+fn Firm.deadlines(self) -> Reply { @ann.client.get("/cases/{@case}/deadlines") }
+
 // Each of the case's deadlines, as its rule, status, version and dates, and a "!" if it's flagged.
 pub fn Firm.docket(self) -> List<Text> {
-  reply = @ann.client.get("/cases/{@case}/deadlines")
+  reply = @deadlines()
   List.filled_by(reply.int_at("items.size"), at => {
     fields = ["rule", "status", "version", "ordinary_on", "last_extendable_on"].map(
       field => reply.json_at("items.{at}.{field}").replace("\"", "")
@@ -214,7 +283,28 @@ pub fn Firm.docket(self) -> List<Text> {
   })
 }
 
-pub fn Person.decide(self, decision: Str, deadline_id: Int, revision: Int) -> Reply {
-  body = json.object().put("revision", revision).put("note", "client told").finish()
-  @client.post("/deadlines/{deadline_id}/{decision}", body)
+pub fn Firm.moved_from(self, at: Int) -> Text {
+  reply = @deadlines()
+  ["ordinary_on", "last_extendable_on"]
+    .map(field => reply.text_at("items.{at}.moved_from.{field}"))
+    .join(" ")
+}
+
+// The lines of a deadline's reasoning that begin with `opening`.
+pub fn Firm.reasoning(self, at: Int, opening: Str = "") -> List<Text> {
+  json.decode<List<Text>>(@deadlines().json_at("items.{at}.reasoning"))
+    .filter(line => line.starts_with(opening))
+}
+
+// The dates in each "Take care" line of a deadline's reasoning.
+pub fn Firm.take_care_dates(self, at: Int) -> List<Text> {
+  @reasoning(at, "Take care").map(line => {
+    line.words().filter(word => word.starts_with("20")).map(word => word.first_bytes(10)).join(" ")
+  })
+}
+
+// The rule of each deadline on Ann's worklist.
+pub fn Firm.worklist(self, query: Str = "") -> List<Text> {
+  reply = @ann.client.get("/worklist{query}")
+  List.filled_by(reply.int_at("items.size"), at => reply.text_at("items.{at}.rule"))
 }

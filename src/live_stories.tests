@@ -1,18 +1,17 @@
 // The owner's worked examples of `live_on`, in an office with a rule to respond to an action.
 import keys
 import server/scenarios { Reply }
-import ./firm { Firm, Person, case_body, created, hire, version_body, with_fields, with_server }
-import ./reasoning_stories { add_follower }
-import ./reopening_stories { three_and_three, with_respond }
-import ./stories { worklist }
+import ./firm {
+  Firm, Person, case_body, created, hire, three_and_three, version_body, with_fields, with_server,
+}
+import ./reopening_stories { with_respond }
 
 with scenarios
 with Keys, KeyChecks = firm.server_keys()
 
 // Opens a case, and records its action.
 fn open_case(ours: Firm, reference: Str, attorney: Person, action_on: Str) -> Firm {
-  body = case_body(ours.office, reference, "2024-01-05", attorney.id)
-  opened = Firm { ..copy ours, case: created(ours.clerk.client.post("/cases", body)) }
+  opened = ours.open_case(reference, attorney_id: attorney.id)
   _ = created(opened.record("action", action_on))
   opened
 }
@@ -24,10 +23,7 @@ fn with_cases(scene: fn(Firm, Person)) {
     (office, ann, bo) = (firm.add_office(), hire("ann", "attorney"), hire("bo", "attorney"))
     for kind in ["action", "allowance"] { firm.add_kind(office, kind, "notice") }
     firm.add_kind(office, "appeal", "filing")
-    terms = with_fields(
-      version_body("2020-01-01", "new_events", 3, 3),
-      `"ended_by":["allowance","appeal"]`,
-    )
+    terms = with_fields(three_and_three(), `"ended_by":["allowance","appeal"]`)
     respond = created(
       firm.enter_rule(office, "respond", `{"type":"event","kind":"action"}`, "response", terms)
     )
@@ -140,19 +136,18 @@ test "live_on lists the flag that voiding an appeal raises, though the deadline 
 
 test "live_on hides none of a case's deadlines for a day before its opening" {
   with_respond(three_and_three(), first => {
-    support = add_follower(first, "support", "respond", "response")
-    body = case_body(first.office, "P-2", "2027-01-05", first.ann.id)
-    ours = Firm { ..copy first, case: created(first.clerk.client.post("/cases", body)) }
+    support = first.add_follower("support", "respond", "response")
+    ours = first.open_case("P-2", "2027-01-05")
     action = created(ours.record("action", "2026-07-15"))
     _ = created(firm.enter_version(ours.respond, version_body("2026-12-01", "pending", 1, 3)))
     _ = created(firm.enter_version(support, version_body("2027-01-01", "new_cases", 1)))
     for id in [1, 2] { expect ours.ann.decide("acknowledge", id, 2).status() == 204 }
 
     for day in ["2026-10-15", "2027-01-04"] {
-      expect worklist(ours, "?live_on={day}") == ["respond", "support"]
+      expect ours.worklist("?live_on={day}") == ["respond", "support"]
     }
 
-    expect worklist(ours, "?live_on=2027-01-05").is_empty()
+    expect ours.worklist("?live_on=2027-01-05").is_empty()
     _ = created(ours.file("response", "2026-10-15", action, ["respond", "support"]))
     expect ours.docket().all(line => line.contains(" met "))
   })

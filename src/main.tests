@@ -88,9 +88,7 @@ fn set_up_team(name: Str) -> Customer {
   _ = ours.correct(action, "2026-12-01")
   _ = firm.close_office(office, "2027-12-24", "2027-12-26")
   _ = enter_version(ours.respond, version_body("2027-01-01", "new_cases", 2, 1))
-  repeal =
-    `{"effective_on":"2028-01-01","transition":"new_cases","citation":"Repeal","is_repeal":true}`
-  _ = enter_version(ours.respond, repeal)
+  _ = enter_version(ours.respond, firm.repeal_body("2028-01-01", "new_cases"))
   pending = `{"effective_on":"2029-01-01","transition":"pending","citation":"Order","is_repeal":false,"period":{"count":9,"unit":"days"},"ended_by":["office_action"]}`
   _ = created(enter_version(ours.respond, pending))
   if_missed = firm.with_fields(pending, `"only_if_missed":true`)
@@ -99,7 +97,7 @@ fn set_up_team(name: Str) -> Customer {
   _ = created(
     enter_version(ours.respond, firm.with_fields(version_body("2030-01-01", "new_cases", 2), ended))
   )
-  after_ordinary = `{"type":"deadline","rule":"respond","anchor":"ordinary_date"}`
+  after_ordinary = firm.after_ordinary_date("respond")
   _ = created(firm.enter_rule(office, "appeal", after_ordinary, "petition", if_missed))
   _ = admin().put("/cases/{case}/attorney", json.object().put("attorney_id", ann.id).finish())
   first = ann.client.get("/worklist").int_at("items.0.id")

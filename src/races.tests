@@ -62,7 +62,7 @@ fn Trial.send(self, write: Write) -> Reply {
     }
     :version => firm.enter_version(respond, version_body("2027-01-01", "pending", 2, 1))
     :condition => {
-      terms = version_body("2020-01-01", "new_events", 3, 3)
+      terms = firm.three_and_three()
       firm.enter_version(respond, firm.with_fields(terms, `"ended_by":["office_action"]`))
     }
 
@@ -70,7 +70,7 @@ fn Trial.send(self, write: Write) -> Reply {
     :withdrawal => admin().delete("/rules/{respond}/versions/{respond}")
     :closure => firm.close_office(office, "2027-02-01", "2027-03-20")
     :reopening => admin().delete("/offices/{office}/closures/{@closure}")
-    :weekend => admin().put("/offices/{office}/weekend", `{"weekend":["monday","friday"]}`)
+    :weekend => @ours.set_weekend(["monday", "friday"])
     :reassignment =>
       admin().put("/cases/{case}/attorney", json.object().put("attorney_id", @bo.id).finish())
     :acknowledgement => ann.decide("acknowledge", @deadline, 2)

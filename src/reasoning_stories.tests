@@ -1,18 +1,11 @@
 // The owner's worked examples of what the reasoning has to point out.
-import json
 import keys
 import server/scenarios
-import ./firm { Firm, created, enter_rule, version_body }
-import ./reopening_stories { three_and_three, with_respond }
-import ./stories { after_event }
+import ./firm { Firm, after_event, created, enter_rule, three_and_three, version_body }
+import ./reopening_stories { with_respond }
 
 with scenarios
 with Keys, KeyChecks = firm.server_keys()
-
-fn reasoning_of(ours: Firm, at: Int) -> List<Text> {
-  reply = ours.ann.client.get("/cases/{ours.case}/deadlines")
-  json.decode<List<Text>>(reply.json_at("items.{at}.reasoning"))
-}
 
 // ## A filing that doesn't count
 
@@ -23,13 +16,13 @@ fn unlinked(date: Str) -> Text {
 }
 
 fn on_responses(ours: Firm, at: Int) -> List<Text> {
-  reasoning_of(ours, at).filter(line => line.starts_with("The response") or line == none_filed)
+  ours.reasoning(at).filter(line => line.starts_with("The response") or line == none_filed)
 }
 
 test "a response without responds_to is named, until it's void, and is no revision" {
   with_respond(three_and_three(), ours => {
     _ = created(ours.record("action", "2026-10-15"))
-    at_first = reasoning_of(ours, 0)
+    at_first = ours.reasoning(0)
     response = ours.record("response", "2026-12-20")
     expect response.int_at("revised") == 0
     expect ours.docket() == ["respond open 1 2027-01-15 2027-04-15"]
@@ -38,7 +31,7 @@ test "a response without responds_to is named, until it's void, and is no revisi
     expect ours.correct(created(response), "2026-12-18").int_at("revised") == 0
     expect on_responses(ours, 0) == [unlinked("2026-12-18")]
     expect ours.void(created(response)).int_at("revised") == 0
-    expect reasoning_of(ours, 0) == at_first
+    expect ours.reasoning(0) == at_first
   })
 }
 
@@ -67,7 +60,7 @@ test "of several responses that don't count, the latest is named, and then the l
   with_respond(three_and_three(), ours => {
     add_pay(ours)
     action = created(ours.record("action", "2026-10-15"))
-    _ = created(stories.another_case(ours, "P-2").record("response", "2026-12-22"))
+    _ = created(ours.open_case("P-2").record("response", "2026-12-22"))
     _ = created(ours.record("evidence", "2026-12-22"))
     _ = created(ours.record("response", "2026-10-14"))
     expect on_responses(ours, 0) == [none_filed]
@@ -111,33 +104,21 @@ test "the filing that sets a deadline off isn't named as one that fails to meet 
 
 // ## A later link that's cut short
 
-// Adds a rule of one month from the ordinary date of another, and returns its id.
-pub fn add_follower(ours: Firm, code: Str, followed: Str, met_by: Str) -> Int {
-  trigger =
-    json.object().put("type", "deadline").put("rule", followed).put("anchor", "ordinary_date")
-  terms = version_body("2020-01-01", "new_events", 1)
-  created(enter_rule(ours.office, code, trigger.finish(), met_by, terms))
-}
-
-fn cautions(ours: Firm, at: Int) -> List<Text> {
-  reasoning_of(ours, at).filter(line => line.starts_with("Take care"))
-}
-
 test "a link that an earlier link's version cuts to before its effective date names that version" {
   with_respond(three_and_three(), ours => {
-    _ = add_follower(ours, "support", "respond", "evidence")
-    _ = add_follower(ours, "confirm", "support", "evidence")
+    _ = ours.add_follower("support", "respond", "evidence")
+    _ = ours.add_follower("confirm", "support", "evidence")
     _ = created(ours.record("action", "2026-10-01"))
     _ = created(firm.enter_version(ours.respond, version_body("2027-01-01", "pending", 1, 3)))
     expect ours.docket()[1..]
       == ["support open 1 2026-12-02 2026-12-02 !", "confirm open 1 2027-01-04 2027-01-04 !"]
-    expect cautions(ours, 1) == [
+    expect ours.reasoning(1, "Take care") == [
       "Take care: version 2 of the respond rule gave this deadline its dates, and the ordinary date is before that version takes effect, on 2027-01-01.",
     ]
-    expect cautions(ours, 2).is_empty()
+    expect ours.reasoning(2, "Take care").is_empty()
 
-    later = stories.another_case(ours, "P-2")
+    later = ours.open_case("P-2")
     _ = created(later.record("action", "2026-10-01"))
-    for at in 0..3 { expect reasoning_of(later, at) == reasoning_of(ours, at) }
+    for at in 0..3 { expect later.reasoning(at) == ours.reasoning(at) }
   })
 }

@@ -93,7 +93,7 @@ test "a closure moves its own office's deadlines, and withdrawing it flags them"
       == ["respond open 1 2027-03-01 2027-06-07", "revive open 1 2027-08-09 2027-08-09"]
 
     _ = admin().delete("/offices/{ours.office}/closures/{closure}")
-    _ = admin().put("/offices/{ours.office}/weekend", `{"weekend":["monday"]}`)
+    _ = ours.set_weekend(["monday"])
     expect ours.docket()
       == ["respond open 1 2027-03-02 2027-06-01 !", "revive open 1 2027-08-01 2027-08-01 !"]
   })
@@ -112,9 +112,7 @@ test "a new rule reaches every event on record, past the end of one read" {
 // Returns an office action of 2026-10-01. The response is due on 1 January, or 1 April by
 // extension, and the deadline at position 2 is due on 1 February.
 fn with_follower(ours: Firm) -> Int {
-  after_ordinary = `{"type":"deadline","rule":"respond","anchor":"ordinary_date"}`
-  terms = version_body("2020-01-01", "new_events", 1)
-  _ = created(firm.enter_rule(ours.office, "support", after_ordinary, "petition", terms))
+  _ = ours.add_follower("support", "respond", "petition")
   created(ours.record("office_action", "2026-10-01"))
 }
 
@@ -122,9 +120,8 @@ test "a version doesn't put off or repeal a later link that's due before it take
   with_server(() => {
     ours = set_up()
     _ = with_follower(ours)
-    repeal =
-      `{"effective_on":"2027-03-15","transition":"pending","citation":"Repeal","is_repeal":true}`
-    _ = enter_version(ours.respond, each(version_body("2027-03-15", "pending", 9), "{repeal}"))
+    version = each(version_body("2027-03-15", "pending", 9), firm.repeal_body("2027-03-15"))
+    _ = enter_version(ours.respond, version)
     expect ours.docket()[2] == "support open 1 2027-02-01 2027-02-01"
   })
 }

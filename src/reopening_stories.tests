@@ -1,14 +1,12 @@
 // The owner's worked examples of deadlines that become open or late again.
 import keys
 import server/scenarios
-import ./firm { Firm, case_body, created, enter_rule, hire, version_body, with_server }
-import ./retirement_stories { decide, tally }
-import ./stories { after_event, moved_from, worklist }
+import ./firm {
+  Firm, after_event, case_body, created, enter_rule, hire, tally, three_and_three, with_server,
+}
 
 with scenarios
 with Keys, KeyChecks = firm.server_keys()
-
-pub fn three_and_three() -> Text { version_body("2020-01-01", "new_events", 3, 3) }
 
 // The scene gets a case in an office whose one rule, `respond`, has this first version.
 pub fn with_respond(version: Str, scene: fn(Firm)) {
@@ -30,10 +28,10 @@ test "a correction that makes a response late is flagged, and voiding it then is
     response = created(ours.record("response", "2026-12-16", action))
     expect tally(ours.correct(response, "2026-12-17")) == (1, 0)
     expect ours.docket() == ["respond filed_late 1 2026-09-16 2026-12-16 !"]
-    expect moved_from(ours, 0) == "2026-09-16 2026-12-16"
-    expect worklist(ours, "?live_on=2027-01-07") == ["respond"]
+    expect ours.moved_from(0) == "2026-09-16 2026-12-16"
+    expect ours.worklist("?live_on=2027-01-07") == ["respond"]
 
-    expect decide(ours, "acknowledge", 0) == 204
+    expect ours.decide("acknowledge", 0) == 204
     _ = ours.void(response)
     expect ours.docket() == ["respond open 1 2026-09-16 2026-12-16"]
   })
@@ -48,7 +46,7 @@ test "a correction into the extension isn't flagged, and voiding a timely respon
 
     _ = ours.void(response)
     expect ours.docket() == ["respond open 1 2026-12-15 2027-03-15 !"]
-    expect moved_from(ours, 0) == "2026-12-15 2027-03-15"
+    expect ours.moved_from(0) == "2026-12-15 2027-03-15"
   })
 }
 
@@ -63,8 +61,8 @@ test "a retired deadline is flagged when it comes back by way of not applying" {
 
     expect tally(firm.enter_version(ours.respond, three_and_three())) == (1, 0)
     expect ours.docket() == ["respond open 2 2026-09-16 2026-12-16 !"]
-    expect moved_from(ours, 0) == "2026-09-16 2026-12-16"
-    expect worklist(ours, "?live_on=2027-01-07") == ["respond"]
+    expect ours.moved_from(0) == "2026-09-16 2026-12-16"
+    expect ours.worklist("?live_on=2027-01-07") == ["respond"]
   })
 }
 
@@ -72,13 +70,13 @@ test "a deadline that was retired from the start comes back flagged with its ver
   with_respond(firm.with_fields(three_and_three(), `"ended_by":["appeal"]`), ours => {
     _ = created(ours.record("appeal", "2026-07-01"))
     _ = created(ours.record("action", "2026-06-16"))
-    expect decide(ours, "acknowledge", 0) == 204
+    expect ours.decide("acknowledge", 0) == 204
     _ = firm.admin().delete("/rules/{ours.respond}/versions/1")
     expect ours.docket() == ["respond not_applicable null null null"]
 
     expect tally(firm.enter_version(ours.respond, three_and_three())) == (1, 0)
     expect ours.docket() == ["respond open 2 2026-09-16 2026-12-16 !"]
-    expect moved_from(ours, 0) == "2026-09-16 2026-12-16"
+    expect ours.moved_from(0) == "2026-09-16 2026-12-16"
   })
 }
 
@@ -90,9 +88,9 @@ test "a deadline that begins to apply is flagged only if it has applied before" 
     expect ours.docket() == ["respond open 1 2027-02-16 2027-05-17"]
 
     _ = ours.correct(action, "2016-12-16")
-    expect decide(ours, "acknowledge", 0) == 204
+    expect ours.decide("acknowledge", 0) == 204
     expect tally(ours.correct(action, "2026-12-16")) == (1, 0)
     expect ours.docket() == ["respond open 1 2027-03-16 2027-06-16 !"]
-    expect moved_from(ours, 0) == "2027-02-16 2027-05-17"
+    expect ours.moved_from(0) == "2027-02-16 2027-05-17"
   })
 }

@@ -1,13 +1,11 @@
 // The owner's worked examples of deadlines that aren't needed, in an office where a petition to
 // revive follows a response, and a fee follows the petition.
-import json
 import keys
 import server/scenarios { Reply }
 import ./firm {
-  Firm, admin, case_body, created, enter_rule, enter_version, hire, version_body, with_fields,
-  with_server,
+  Firm, admin, case_body, created, enter_rule, enter_version, hire, tally, version_body,
+  with_fields, with_server,
 }
-import ./stories { another_case, moved_from, worklist }
 
 with scenarios
 with Keys, KeyChecks = firm.server_keys()
@@ -18,15 +16,12 @@ fn set_up() -> Firm {
   for kind in ["action", "allowance"] { firm.add_kind(office, kind, "notice") }
   for kind in ["appeal", "fee"] { firm.add_kind(office, kind, "filing") }
 
-  terms = with_fields(
-    version_body("2020-01-01", "new_events", 3, 3),
-    `"ended_by":["allowance","appeal","action"]`,
-  )
+  terms = with_fields(firm.three_and_three(), `"ended_by":["allowance","appeal","action"]`)
   respond =
     created(enter_rule(office, "respond", `{"type":"event","kind":"action"}`, "response", terms))
   two_months = version_body("2020-01-01", "new_events", 2)
   _ = created(enter_rule(office, "revive", firm.after_respond, "petition", two_months))
-  after_revive = `{"type":"deadline","rule":"revive","anchor":"ordinary_date"}`
+  after_revive = firm.after_ordinary_date("revive")
   one_month = version_body("2020-01-01", "new_events", 1)
   _ = created(enter_rule(office, "revive_fee", after_revive, "fee", one_month))
 
@@ -37,28 +32,6 @@ fn set_up() -> Firm {
 fn revive_only_if_missed(ours: Firm) -> Reply {
   terms = with_fields(version_body("2020-01-01", "new_events", 2), `"only_if_missed":true`)
   enter_version(ours.respond + 1, terms)
-}
-
-fn put_same_weekend(ours: Firm) -> Reply {
-  admin().put("/offices/{ours.office}/weekend", `{"weekend":["saturday","sunday"]}`)
-}
-
-// How many deadlines were revised, and how many moved earlier.
-pub fn tally(reply: Reply) -> (Int, Int) {
-  (reply.int_at("revised"), reply.int_at("moved_earlier"))
-}
-
-// The lines of a deadline's reasoning that say why it isn't needed.
-fn reasons(ours: Firm, at: Int) -> List<Text> {
-  reply = ours.ann.client.get("/cases/{ours.case}/deadlines")
-  json.decode<List<Text>>(reply.json_at("items.{at}.reasoning"))
-    .filter(line => line.starts_with("It isn't needed"))
-}
-
-pub fn decide(ours: Firm, decision: Str, at: Int) -> Int {
-  reply = ours.ann.client.get("/cases/{ours.case}/deadlines")
-  ours.ann.decide(decision, reply.int_at("items.{at}.id"), reply.int_at("items.{at}.revision"))
-    .status()
 }
 
 // ## A deadline that's only for a missed one
@@ -77,11 +50,11 @@ test "a timely response retires the petition unflagged, and voiding it brings th
     expect tally(revive_only_if_missed(a)) == (2, 0)
     retired: List<Text> = ["revive not_needed 2 null null", "revive_fee not_needed 1 null null"]
     expect a.docket()[1..] == retired
-    expect worklist(a).is_empty()
-    expect reasons(a, 1) == [
+    expect a.worklist().is_empty()
+    expect a.reasoning(1, "It isn't needed") == [
       "It isn't needed, because version 2 applies only if the respond deadline is missed, and that was met.",
     ]
-    expect reasons(a, 2)
+    expect a.reasoning(2, "It isn't needed")
       == ["It isn't needed, because it follows the revive deadline, which isn't needed."]
 
     expect tally(a.void(response)) == (3, 0)
@@ -90,14 +63,14 @@ test "a timely response retires the petition unflagged, and voiding it brings th
       "revive open 2 2027-05-03 2027-05-03 !",
       "revive_fee open 1 2027-06-03 2027-06-03 !",
     ]
-    expect moved_from(a, 1) == "2027-05-03 2027-05-03"
-    expect moved_from(a, 2) == "2027-06-03 2027-06-03"
+    expect a.moved_from(1) == "2027-05-03 2027-05-03"
+    expect a.moved_from(2) == "2027-06-03 2027-06-03"
 
     _ = created(a.record("response", "2026-11-20", action))
     expect a.docket()[1..] == retired.map(line => line + " !")
-    expect worklist(a) == ["respond", "revive", "revive_fee"]
-    for at in 0..3 { expect decide(a, "acknowledge", at) == 204 }
-    expect worklist(a).is_empty()
+    expect a.worklist() == ["respond", "revive", "revive_fee"]
+    for at in 0..3 { expect a.decide("acknowledge", at) == 204 }
+    expect a.worklist().is_empty()
   })
 }
 
@@ -116,7 +89,7 @@ test "a late response leaves the petition open, and one in the extension retires
       "revive not_needed 2 null null",
       "revive_fee not_needed 1 null null",
     ]
-    expect worklist(b).is_empty()
+    expect b.worklist().is_empty()
   })
 }
 
@@ -168,13 +141,13 @@ test "an allowance retires the chain flagged, until it's corrected to the action
     allowance = c.record("allowance", "2026-12-10")
     expect tally(allowance) == (3, 0)
     expect c.docket() == all_retired(" !")
-    for at, dates in november_dates { expect moved_from(c, at) == dates }
-    expect reasons(c, 0)
+    for at, dates in november_dates { expect c.moved_from(at) == dates }
+    expect c.reasoning(0, "It isn't needed")
       == ["It isn't needed, because version 1 says that the allowance of 2026-12-10 ends it."]
 
-    expect decide(c, "dismiss", 0) == 409
-    for at in 0..3 { expect decide(c, "acknowledge", at) == 204 }
-    expect worklist(c).is_empty()
+    expect c.decide("dismiss", 0) == 409
+    for at in 0..3 { expect c.decide("acknowledge", at) == 204 }
+    expect c.worklist().is_empty()
 
     expect tally(c.correct(created(allowance), "2026-11-16")) == (3, 0)
     expect c.docket() == all_open(" !")
@@ -205,7 +178,7 @@ test "an appeal retires only the chain that it responds to, with no flag" {
     expect e.docket() == all_retired("") + all_open("")
 
     // One that responds to nothing ends every chain of its case, and no other case's.
-    other = another_case(e, "P-2")
+    other = e.open_case("P-2")
     _ = created(other.record("action", "2026-11-16"))
     _ = created(e.record("appeal", "2026-12-02"))
     expect e.docket() == all_retired("") + all_retired(" !")
@@ -218,7 +191,7 @@ test "an older action is retired from the start, and a version with no condition
     _ = created(f.record("action", "2026-12-01"))
     _ = created(f.record("action", "2026-11-16"))
     expect f.docket()[3..] == all_retired(" !")
-    for at, dates in november_dates { expect moved_from(f, 3 + at) == dates }
+    for at, dates in november_dates { expect f.moved_from(3 + at) == dates }
 
     _ = created(enter_version(f.respond, version_body("2026-12-01", "new_events", 3, 3)))
     expect tally(f.record("allowance", "2026-12-10")) == (0, 0)
@@ -228,7 +201,7 @@ test "an older action is retired from the start, and a version with no condition
         "revive open 2 2027-08-02 2027-08-02",
         "revive_fee open 1 2027-09-02 2027-09-02",
       ] + all_retired(" !")
-    expect reasons(f, 3)
+    expect f.reasoning(3, "It isn't needed")
       == ["It isn't needed, because version 1 says that the action of 2026-12-01 ends it."]
   })
 }
@@ -244,7 +217,7 @@ test "the worklist pages through deadlines that have never shown dates, by their
     }
 
     expect ids + [page.int_at("items.0.id")] == [7, 4, 8, 9, 5, 6, 1, 2, 3]
-    expect worklist(ours, "?due_by=2020-01-01").size == 6
+    expect ours.worklist("?due_by=2020-01-01").size == 6
   })
 }
 
@@ -255,7 +228,7 @@ test "an appeal is enough to need no flag, even if an allowance came first" {
     _ = created(ours.record("appeal", "2026-12-10", action))
     _ = ours.correct(action, "2026-11-16")
     expect ours.docket() == all_retired("")
-    expect reasons(ours, 0)[0].contains("the allowance of 2026-12-01")
+    expect ours.reasoning(0, "It isn't needed")[0].contains("the allowance of 2026-12-01")
   })
 }
 
@@ -269,11 +242,11 @@ test "a deadline that stays retired is flagged each time that its responses stop
     for _ in 0..2 {
       expect tally(f.void(created(appeal))) == (3, 0)
       expect f.docket() == all_retired(" !")
-      for at, dates in november_dates { expect moved_from(f, at) == dates }
-      expect reasons(f, 0)[0].contains("the allowance of 2026-12-10")
+      for at, dates in november_dates { expect f.moved_from(at) == dates }
+      expect f.reasoning(0, "It isn't needed")[0].contains("the allowance of 2026-12-10")
 
-      for at in 0..3 { expect decide(f, "acknowledge", at) == 204 }
-      expect tally(put_same_weekend(f)) == (0, 0)
+      for at in 0..3 { expect f.decide("acknowledge", at) == 204 }
+      expect tally(f.set_weekend(["saturday", "sunday"])) == (0, 0)
       appeal = f.record("appeal", "2026-12-01", action)
       expect tally(appeal) == (0, 0)
       expect f.docket() == all_retired("")
@@ -289,7 +262,7 @@ test "an appeal stops being enough when a withdrawn closure makes it late" {
     expect ours.docket() == all_retired("")
     expect tally(admin().delete("/offices/{ours.office}/closures/{closure}")) == (3, 0)
     expect ours.docket() == all_retired(" !")
-    expect moved_from(ours, 0) == "2026-06-16 2026-09-17"
+    expect ours.moved_from(0) == "2026-06-16 2026-09-17"
   })
 }
 
@@ -307,9 +280,8 @@ test "an acknowledgement from before the responses stopped being enough is refus
 
 test "the owner's four versions with wrong conditions are refused" {
   with_conditions(ours => {
-    terms = version_body("2020-01-01", "new_events", 3, 3)
-    repeal =
-      `{"effective_on":"2027-01-01","transition":"pending","citation":"Repeal","is_repeal":true}`
+    terms = firm.three_and_three()
+    repeal = firm.repeal_body("2027-01-01")
     for version in [
       with_fields(terms, `"only_if_missed":true`),
       with_fields(terms, `"ended_by":["response"]`),

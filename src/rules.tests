@@ -102,8 +102,7 @@ test "a condition that doesn't suit its rule is refused, and nothing is recorded
 test "a repeal has no conditions" {
   with_server(() => {
     revive = firm.add_chain(firm.add_office()) + 1
-    repeal =
-      `{"effective_on":"2027-01-01","transition":"pending","citation":"Repeal","is_repeal":true}`
+    repeal = firm.repeal_body("2027-01-01")
     for condition in [`"only_if_missed":true`, `"ended_by":["office_action"]`] {
       expect enter_version(revive, with_fields(repeal, condition)).status() == 400
     }

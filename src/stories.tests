@@ -1,16 +1,14 @@
 // The owner's worked examples, in an office with two chains: a response and the evidence that
 // follows it, and two renewals that are both met by a fee.
-import json
 import keys
 import server/scenarios
-import ./firm { Firm, admin, case_body, created, enter_rule, hire, version_body, with_server }
+import ./firm {
+  Firm, after_event, case_body, created, enter_rule, hire, three_and_three, version_body,
+  with_server,
+}
 
 with scenarios
 with Keys, KeyChecks = firm.server_keys()
-
-pub fn after_event(kind: Str) -> Text {
-  json.object().put("type", "event").put("kind", kind).finish()
-}
 
 // Returns the office's first case.
 fn set_up() -> Firm {
@@ -24,12 +22,10 @@ fn set_up() -> Firm {
     firm.add_kind(office, code, category)
   }
 
-  three_and_three = version_body("2020-01-01", "new_events", 3, 3)
   respond =
-    created(enter_rule(office, "respond", after_event("action"), "response", three_and_three))
-  after_ordinary: Text = `{"type":"deadline","rule":"respond","anchor":"ordinary_date"}`
+    created(enter_rule(office, "respond", after_event("action"), "response", three_and_three()))
   for (code, trigger, met_by, months) in [
-    ("support", after_ordinary, "evidence", 1),
+    ("support", firm.after_ordinary_date("respond"), "evidence", 1),
     ("renew_1", after_event("grant"), "fee", 12),
     ("renew_2", after_event("grant"), "fee", 24),
   ] {
@@ -41,24 +37,6 @@ fn set_up() -> Firm {
   Firm { office, respond, case, ann, clerk }
 }
 
-pub fn another_case(ours: Firm, reference: Str) -> Firm {
-  body = case_body(ours.office, reference, "2024-01-05", ours.ann.id)
-  Firm { ..copy ours, case: created(ours.clerk.client.post("/cases", body)) }
-}
-
-// The rule of each deadline on Ann's worklist.
-pub fn worklist(ours: Firm, query: Str = "") -> List<Text> {
-  reply = ours.ann.client.get("/worklist{query}")
-  List.filled_by(reply.int_at("items.size"), at => reply.text_at("items.{at}.rule"))
-}
-
-pub fn moved_from(ours: Firm, at: Int) -> Text {
-  reply = ours.ann.client.get("/cases/{ours.case}/deadlines")
-  ["ordinary_on", "last_extendable_on"]
-    .map(field => reply.text_at("items.{at}.moved_from.{field}"))
-    .join(" ")
-}
-
 // ## A deadline that stops applying
 
 test "a slip of the year leaves the chain flagged and on the worklist" {
@@ -68,13 +46,13 @@ test "a slip of the year leaves the chain flagged and on the worklist" {
     expect ours.correct(action, "2016-11-16").body == `{"id":1,"revised":2,"moved_earlier":0}`
     expect ours.docket()
       == ["respond not_applicable null null null !", "support not_applicable null null null !"]
-    expect worklist(ours) == ["respond", "support"]
-    expect worklist(ours, "?due_by=2020-01-01") == ["respond", "support"]
-    expect moved_from(ours, 0) == "2027-02-16 2027-05-17"
-    expect moved_from(ours, 1) == "2027-03-16 2027-03-16"
+    expect ours.worklist() == ["respond", "support"]
+    expect ours.worklist("?due_by=2020-01-01") == ["respond", "support"]
+    expect ours.moved_from(0) == "2027-02-16 2027-05-17"
+    expect ours.moved_from(1) == "2027-03-16 2027-03-16"
 
     expect ours.ann.decide("acknowledge", 2, 2).status() == 204
-    expect worklist(ours) == ["respond"]
+    expect ours.worklist() == ["respond"]
     _ = ours.correct(action, "2026-11-16")
     expect ours.docket()
       == ["respond open 1 2027-02-16 2027-05-17 !", "support open 1 2027-03-16 2027-03-16 !"]
@@ -90,7 +68,7 @@ test "a void flags what was still to do, and not what was met" {
     _ = ours.void(action)
     expect ours.docket()
       == ["respond not_applicable null null null", "support not_applicable null null null !"]
-    expect worklist(ours) == ["support"]
+    expect ours.worklist() == ["support"]
   })
 }
 
@@ -110,7 +88,7 @@ test "a fee has to say which renewal it pays, and meets only that" {
     expect ours.ann.client.get(events).json_at("items.1.meets") == `["renew_1"]`
     expect ours.docket()
       == ["renew_1 met 1 2026-06-16 2026-06-16", "renew_2 open 1 2027-06-16 2027-06-16"]
-    expect worklist(ours) == ["renew_2"]
+    expect ours.worklist() == ["renew_2"]
   })
 }
 
@@ -134,39 +112,26 @@ test "a fee may pay both renewals, but nothing outside its event's chain" {
 
 // ## A version that isn't in effect yet
 
-// The dates in each "Take care" line of one of the case's deadlines.
-fn warnings(ours: Firm, at: Int) -> List<Text> {
-  reply = ours.ann.client.get("/cases/{ours.case}/deadlines")
-  json.decode<List<Text>>(reply.json_at("items.{at}.reasoning"))
-    .filter(line => line.starts_with("Take care"))
-    .map(line => {
-      line.words()
-        .filter(word => word.starts_with("20"))
-        .map(word => word.first_bytes(10))
-        .join(" ")
-    })
-}
-
 test "a version that moves a deadline later warns of the dates for an earlier filing" {
   with_server(() => {
     a = set_up()
-    (e, f) = (another_case(a, "E"), another_case(a, "F"))
+    (e, f) = (a.open_case("E"), a.open_case("F"))
     _ = created(a.record("action", "2026-11-16"))
     action = created(e.record("action", "2026-09-15"))
     _ = created(firm.enter_version(a.respond, version_body("2027-03-01", "pending", 6, 3)))
     expect e.docket()
       == ["respond open 2 2027-03-15 2027-06-15", "support open 1 2027-01-15 2027-01-15"]
-    expect warnings(e, 0) == ["2027-03-01 2026-12-15 2027-03-15"]
-    expect warnings(e, 1).is_empty()
+    expect e.take_care_dates(0) == ["2027-03-01 2026-12-15 2027-03-15"]
+    expect e.take_care_dates(1).is_empty()
 
     expect a.docket()[1] == "support open 1 2027-06-17 2027-06-17"
-    expect warnings(a, 1) == ["2027-03-01 2027-03-16 2027-03-16"]
+    expect a.take_care_dates(1) == ["2027-03-01 2027-03-16 2027-03-16"]
     _ = created(f.record("action", "2027-03-02"))
-    expect warnings(f, 0).is_empty() and warnings(f, 1).is_empty()
+    expect f.take_care_dates(0).is_empty() and f.take_care_dates(1).is_empty()
 
     _ = created(e.record("response", "2027-01-07", action))
     expect e.docket()[0] == "respond met_in_extension 1 2026-12-15 2027-03-15 !"
-    expect warnings(e, 0).is_empty()
+    expect e.take_care_dates(0).is_empty()
   })
 }
 
@@ -179,8 +144,8 @@ test "a new warning is no revision, and doesn't end a dismissal" {
 
     earlier = firm.enter_version(ours.respond, version_body("2027-02-01", "pending", 4, 3))
     expect earlier.int_at("revised") == 0
-    expect warnings(ours, 0)
+    expect ours.take_care_dates(0)
       == ["2027-02-01 2027-02-16 2027-05-17", "2027-03-01 2027-03-16 2027-06-16"]
-    expect worklist(ours) == ["support"]
+    expect ours.worklist() == ["support"]
   })
 }

@@ -6,9 +6,8 @@ import server/db { Schema }
 import server/scenarios
 import server/test_db
 import ./database
-import ./firm { Firm, admin, seeded }
+import ./firm { Firm, seeded }
 import ./main
-import ./stories { worklist }
 
 with scenarios
 with Keys, KeyChecks = firm.server_keys()
@@ -68,8 +67,7 @@ fn after_upgrade(inserts: [Sql], scene: fn([Firm]), step_count: Int = old_step_c
 test "neither the upgrade nor a recalculation after it raises a flag" {
   after_upgrade([old_rows], firms => {
     for ours in firms {
-      reply = admin().put("/offices/{ours.office}/weekend", `{"weekend":["saturday","sunday"]}`)
-      expect reply.int_at("revised") == 0
+      expect ours.set_weekend(["saturday", "sunday"]).int_at("revised") == 0
       expect ours.ann.client.get("/deadlines/{ours.case}").int_at("revision") == 2
       expect not ours.docket()[0].ends_with("!")
     }
@@ -86,8 +84,8 @@ test "the first change after the upgrade flags a deadline only if its appeal had
 
 test "straight after the upgrade, live_on hides no deadline that can be met" {
   after_upgrade([old_rows], firms => {
-    expect worklist(firms[3], "?live_on=2027-02-28") == ["respond"]
-    expect worklist(firms[3], "?live_on=2027-03-01").is_empty()
+    expect firms[3].worklist("?live_on=2027-02-28") == ["respond"]
+    expect firms[3].worklist("?live_on=2027-03-01").is_empty()
   })
 }
 
@@ -125,8 +123,8 @@ test "a deadline that was stored as not applicable opens flagged, unless it had 
     }
 
     expect firms.map(ours => ours.docket()[0].ends_with("!")) == [true, true, false, false]
-    expect stories.moved_from(firms[0], 0) == "2027-01-15 2027-04-15"
-    expect stories.moved_from(firms[1], 0) == "2027-02-16 2027-05-17"
+    expect firms[0].moved_from(0) == "2027-01-15 2027-04-15"
+    expect firms[1].moved_from(0) == "2027-02-16 2027-05-17"
   })
 }
 

@@ -90,12 +90,7 @@ test "a deadline that's acknowledged while it doesn't apply is flagged if it com
     ours = set_up()
     _ = ours.record("office_action", "2026-12-01")
     _ = enter_version(ours.respond, version_body("2027-01-01", "pending", 2))
-    repeal = created(
-      enter_version(
-        ours.respond,
-        `{"effective_on":"2027-01-02","transition":"pending","citation":"Repeal","is_repeal":true}`,
-      )
-    )
+    repeal = created(enter_version(ours.respond, firm.repeal_body("2027-01-02")))
     expect ours.docket()[0] == "respond not_applicable 3 null null !"
     expect ours.ann.decide("acknowledge", 1, 3).status() == 204
     expect ours.docket()[0] == "respond not_applicable 3 null null"
