@@ -123,12 +123,16 @@ pub fn enter_rule(office_id: Int, code: Str, trigger: Str, met_by: Str, version:
   )
 }
 
-// Adds the rules "respond" (three months, and three more by extension) and "revive" (two months
-// after that runs out), and returns the id of the first.
+// Adds the rule "revive", of two months from when "respond" runs out, and returns its id.
+pub fn add_revive(office_id: Int) -> Int {
+  terms = version_body("2020-01-01", "new_events", 2)
+  created(enter_rule(office_id, "revive", after_respond, "petition", terms))
+}
+
+// Adds the rules "respond", after an office action, and "revive", and returns the id of the first.
 pub fn add_chain(office_id: Int) -> Int {
   id = created(enter_rule(office_id, "respond", after_action, "response", three_and_three()))
-  two = version_body("2020-01-01", "new_events", 2)
-  _ = created(enter_rule(office_id, "revive", after_respond, "petition", two))
+  _ = add_revive(office_id)
   id
 }
 
@@ -148,13 +152,35 @@ pub fn case_body(office_id: Int, reference: Str, opened_on: Str, attorney_id: In
     .finish()
 }
 
-// An office with the chain of `add_chain`, and one case there, which is Ann's.
+// An office, its rule "respond", and one case there, which is Ann's.
 pub data Firm { office: Int, respond: Int, case: Int, ann: Person, clerk: Person }
 
-pub fn set_up() -> Firm {
+// The office's one rule is "respond", which counts from `notice` and is met by a response.
+pub fn new_firm(
+  first_version: Str,
+  notice: Str = "action",
+  reference: Str = "P-1",
+  opened_on: Str = "2024-01-05",
+) -> Firm {
   (office, ann, clerk) = (add_office(), hire("ann", "attorney"), hire("cal", "clerk"))
-  case = created(clerk.client.post("/cases", case_body(office, "P-1", "2026-01-05", ann.id)))
-  Firm { office, respond: add_chain(office), case, ann, clerk }
+  for kind in ["action", "allowance", "grant"] { add_kind(office, kind, "notice") }
+  for kind in ["appeal", "evidence", "fee"] { add_kind(office, kind, "filing") }
+
+  respond = created(enter_rule(office, "respond", after_event(notice), "response", first_version))
+  case = created(clerk.client.post("/cases", case_body(office, reference, opened_on, ann.id)))
+  Firm { office, respond, case, ann, clerk }
+}
+
+// Starts the server, and gives the scene a new firm. The stories begin this way.
+pub fn with_respond(first_version: Str, scene: fn(Firm)) {
+  with_server(() => scene(new_firm(first_version)))
+}
+
+// A new firm with the rules of `add_chain`.
+pub fn set_up() -> Firm {
+  ours = new_firm(three_and_three(), "office_action", opened_on: "2026-01-05")
+  _ = add_revive(ours.office)
+  ours
 }
 
 // Like `with_server` and `set_up`, but the rows are put in directly, and there's a second attorney,

@@ -1,44 +1,26 @@
-// The owner's worked examples of `live_on`, in an office with a rule to respond to an action.
+// Stories of `live_on`, in an office with a rule to respond to an action.
 import keys
 import server/scenarios { Reply }
 import ./firm {
-  Firm, Person, case_body, created, hire, three_and_three, version_body, with_fields, with_server,
+  Firm, Person, created, hire, three_and_three, version_body, with_fields, with_respond,
+  with_server,
 }
-import ./reopening_stories { with_respond }
 
 with scenarios
 with Keys, KeyChecks = firm.server_keys()
 
-// Opens a case, and records its action.
-fn open_case(ours: Firm, reference: Str, attorney: Person, action_on: Str) -> Firm {
-  opened = ours.open_case(reference, attorney_id: attorney.id)
-  _ = created(opened.record("action", action_on))
-  opened
-}
-
-// Cases A to D are Ann's, and E is Bo's. Their actions and deadlines have the ids 1 to 5. The scene
-// gets case A, and Bo.
+// Each case has an action. Cases A to D are Ann's, and E is Bo's. They, their actions and their
+// deadlines have the ids 1 to 5. The scene gets case A, and Bo.
 fn with_cases(scene: fn(Firm, Person)) {
   with_server(() => {
-    (office, ann, bo) = (firm.add_office(), hire("ann", "attorney"), hire("bo", "attorney"))
-    for kind in ["action", "allowance"] { firm.add_kind(office, kind, "notice") }
-    firm.add_kind(office, "appeal", "filing")
     terms = with_fields(three_and_three(), `"ended_by":["allowance","appeal"]`)
-    respond = created(
-      firm.enter_rule(office, "respond", `{"type":"event","kind":"action"}`, "response", terms)
-    )
-
-    a = open_case(
-      Firm { office, respond, case: 0, ann, clerk: hire("cal", "clerk") },
-      "A",
-      ann,
-      "2026-03-16",
-    )
+    (a, bo) = (firm.new_firm(terms, reference: "A"), hire("bo", "attorney"))
+    _ = created(a.record("action", "2026-03-16"))
     for (reference, date) in [("B", "2026-07-07"), ("C", "2026-08-31"), ("D", "2026-11-16")] {
-      _ = open_case(a, reference, ann, date)
+      _ = created(a.open_case(reference).record("action", date))
     }
 
-    _ = open_case(a, "E", bo, "2026-09-15")
+    _ = created(a.open_case("E", attorney_id: bo.id).record("action", "2026-09-15"))
     scene(a, bo)
   })
 }
@@ -122,8 +104,8 @@ test "live_on lists a deadline that only a version which isn't yet in effect has
 
 test "live_on lists the flag that voiding an appeal raises, though the deadline shows no dates" {
   with_cases((a, _) => {
-    f = open_case(a, "F", a.ann, "2026-11-16")
-    appeal = created(f.record("appeal", "2026-12-01", 6))
+    f = a.open_case("F")
+    appeal = created(f.record("appeal", "2026-12-01", created(f.record("action", "2026-11-16"))))
     expect f.record("allowance", "2026-12-10").int_at("revised") == 0
     expect listed(f.ann, "live_on=2027-01-07") == "B C D"
 

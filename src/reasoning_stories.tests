@@ -1,8 +1,9 @@
-// The owner's worked examples of what the reasoning has to point out.
+// Stories of what the reasoning has to point out.
 import keys
 import server/scenarios
-import ./firm { Firm, after_event, created, enter_rule, three_and_three, version_body }
-import ./reopening_stories { with_respond }
+import ./firm {
+  Firm, after_event, created, enter_rule, three_and_three, version_body, with_respond,
+}
 
 with scenarios
 with Keys, KeyChecks = firm.server_keys()
@@ -120,5 +121,45 @@ test "a link that an earlier link's version cuts to before its effective date na
     later = ours.open_case("P-2")
     _ = created(later.record("action", "2026-10-01"))
     for at in 0..3 { expect later.reasoning(at) == ours.reasoning(at) }
+  })
+}
+
+// ## A version that isn't in effect yet
+
+test "a version that moves a deadline later warns of the dates for an earlier filing" {
+  with_respond(three_and_three(), a => {
+    _ = a.add_follower("support", "respond", "evidence")
+    (e, f) = (a.open_case("E"), a.open_case("F"))
+    _ = created(a.record("action", "2026-11-16"))
+    action = created(e.record("action", "2026-09-15"))
+    _ = created(firm.enter_version(a.respond, version_body("2027-03-01", "pending", 6, 3)))
+    expect e.docket()
+      == ["respond open 2 2027-03-15 2027-06-15", "support open 1 2027-01-15 2027-01-15"]
+    expect e.take_care_dates(0) == ["2027-03-01 2026-12-15 2027-03-15"]
+    expect e.take_care_dates(1).is_empty()
+
+    expect a.docket()[1] == "support open 1 2027-06-17 2027-06-17"
+    expect a.take_care_dates(1) == ["2027-03-01 2027-03-16 2027-03-16"]
+    _ = created(f.record("action", "2027-03-02"))
+    expect f.take_care_dates(0).is_empty() and f.take_care_dates(1).is_empty()
+
+    _ = created(e.record("response", "2027-01-07", action))
+    expect e.docket()[0] == "respond met_in_extension 1 2026-12-15 2027-03-15 !"
+    expect e.take_care_dates(0).is_empty()
+  })
+}
+
+test "a new warning is no revision, and doesn't end a dismissal" {
+  with_respond(three_and_three(), ours => {
+    _ = ours.add_follower("support", "respond", "evidence")
+    _ = created(ours.record("action", "2026-11-16"))
+    _ = created(firm.enter_version(ours.respond, version_body("2027-03-01", "pending", 6, 3)))
+    expect ours.ann.decide("dismiss", 1, 2).status() == 204
+
+    earlier = firm.enter_version(ours.respond, version_body("2027-02-01", "pending", 4, 3))
+    expect earlier.int_at("revised") == 0
+    expect ours.take_care_dates(0)
+      == ["2027-02-01 2027-02-16 2027-05-17", "2027-03-01 2027-03-16 2027-06-16"]
+    expect ours.worklist() == ["support"]
   })
 }

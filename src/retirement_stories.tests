@@ -1,32 +1,23 @@
-// The owner's worked examples of deadlines that aren't needed, in an office where a petition to
-// revive follows a response, and a fee follows the petition.
+// Stories of deadlines that aren't needed, in an office where a petition to revive follows a
+// response, and a fee follows the petition.
 import keys
 import server/scenarios { Reply }
 import ./firm {
-  Firm, admin, case_body, created, enter_rule, enter_version, hire, tally, version_body,
-  with_fields, with_server,
+  Firm, admin, created, enter_version, tally, three_and_three, version_body, with_fields,
+  with_respond,
 }
 
 with scenarios
 with Keys, KeyChecks = firm.server_keys()
 
-// Returns the office's first case.
-fn set_up() -> Firm {
-  (office, ann, clerk) = (firm.add_office(), hire("ann", "attorney"), hire("cal", "clerk"))
-  for kind in ["action", "allowance"] { firm.add_kind(office, kind, "notice") }
-  for kind in ["appeal", "fee"] { firm.add_kind(office, kind, "filing") }
-
-  terms = with_fields(firm.three_and_three(), `"ended_by":["allowance","appeal","action"]`)
-  respond =
-    created(enter_rule(office, "respond", `{"type":"event","kind":"action"}`, "response", terms))
-  two_months = version_body("2020-01-01", "new_events", 2)
-  _ = created(enter_rule(office, "revive", firm.after_respond, "petition", two_months))
-  after_revive = firm.after_ordinary_date("revive")
-  one_month = version_body("2020-01-01", "new_events", 1)
-  _ = created(enter_rule(office, "revive_fee", after_revive, "fee", one_month))
-
-  case = created(clerk.client.post("/cases", case_body(office, "P-1", "2024-01-05", ann.id)))
-  Firm { office, respond, case, ann, clerk }
+// An allowance, an appeal or a later action ends the deadline to respond.
+fn with_chain(scene: fn(Firm)) {
+  terms = with_fields(three_and_three(), `"ended_by":["allowance","appeal","action"]`)
+  with_respond(terms, ours => {
+    _ = firm.add_revive(ours.office)
+    _ = ours.add_follower("revive_fee", "revive", "fee")
+    scene(ours)
+  })
 }
 
 fn revive_only_if_missed(ours: Firm) -> Reply {
@@ -34,11 +25,18 @@ fn revive_only_if_missed(ours: Firm) -> Reply {
   enter_version(ours.respond + 1, terms)
 }
 
+// The same chain, once the petition's second version has made it only for a missed response.
+fn with_conditions(scene: fn(Firm)) {
+  with_chain(ours => {
+    _ = created(revive_only_if_missed(ours))
+    scene(ours)
+  })
+}
+
 // ## A deadline that's only for a missed one
 
 test "a timely response retires the petition unflagged, and voiding it brings that back flagged" {
-  with_server(() => {
-    a = set_up()
+  with_chain(a => {
     action = created(a.record("action", "2026-08-31"))
     response = created(a.record("response", "2026-11-20", action))
     expect a.docket() == [
@@ -75,9 +73,7 @@ test "a timely response retires the petition unflagged, and voiding it brings th
 }
 
 test "a late response leaves the petition open, and one in the extension retires it" {
-  with_server(() => {
-    b = set_up()
-    _ = created(revive_only_if_missed(b))
+  with_conditions(b => {
     response =
       created(b.record("response", "2026-09-17", created(b.record("action", "2026-03-16"))))
     expect b.docket()[..2]
@@ -94,9 +90,7 @@ test "a late response leaves the petition open, and one in the extension retires
 }
 
 test "a petition that was filed in time stays met, and its fee stays due" {
-  with_server(() => {
-    ours = set_up()
-    _ = created(revive_only_if_missed(ours))
+  with_conditions(ours => {
     action = created(ours.record("action", "2026-08-31"))
     _ = created(ours.record("petition", "2026-11-19", action))
     _ = created(ours.record("response", "2026-11-20", action))
@@ -124,15 +118,6 @@ const november_dates: [Str] = [
 fn all_open(mark: Str) -> List<Text> {
   heads = ["respond open 1", "revive open 2", "revive_fee open 1"]
   List.filled_by(3, at => "{heads[at]} {november_dates[at]}{mark}")
-}
-
-// The office as the first of the owner's cases leaves it.
-fn with_conditions(scene: fn(Firm)) {
-  with_server(() => {
-    ours = set_up()
-    _ = created(revive_only_if_missed(ours))
-    scene(ours)
-  })
 }
 
 test "an allowance retires the chain flagged, until it's corrected to the action's own day" {
@@ -275,22 +260,5 @@ test "an acknowledgement from before the responses stopped being enough is refus
     expect tally(ours.void(appeal)) == (3, 0)
     expect ours.ann.decide("acknowledge", 1, seen).text_at("code") == "stale_revision"
     expect ours.docket() == all_retired(" !")
-  })
-}
-
-test "the owner's four versions with wrong conditions are refused" {
-  with_conditions(ours => {
-    terms = firm.three_and_three()
-    repeal = firm.repeal_body("2027-01-01")
-    for version in [
-      with_fields(terms, `"only_if_missed":true`),
-      with_fields(terms, `"ended_by":["response"]`),
-      with_fields(terms, `"ended_by":["nonesuch"]`),
-      with_fields(repeal, `"ended_by":["allowance"]`),
-    ] {
-      expect enter_version(ours.respond, version).status() == 400
-    }
-
-    expect admin().get("/rules/{ours.respond}/versions").int_at("items.size") == 1
   })
 }

@@ -99,6 +99,23 @@ test "a condition that doesn't suit its rule is refused, and nothing is recorded
   })
 }
 
+test "a rule that has conditions takes no version with a wrong one" {
+  terms = firm.three_and_three()
+  firm.with_respond(with_fields(terms, `"ended_by":["allowance","appeal","action"]`), ours => {
+    repeal = firm.repeal_body("2027-01-01")
+    for version in [
+      with_fields(terms, `"only_if_missed":true`),
+      with_fields(terms, `"ended_by":["response"]`),
+      with_fields(terms, `"ended_by":["nonesuch"]`),
+      with_fields(repeal, `"ended_by":["allowance"]`),
+    ] {
+      expect enter_version(ours.respond, version).status() == 400
+    }
+
+    expect admin().get("/rules/{ours.respond}/versions").int_at("items.size") == 1
+  })
+}
+
 test "a repeal has no conditions" {
   with_server(() => {
     revive = firm.add_chain(firm.add_office()) + 1

@@ -1,22 +1,43 @@
-// The owner's worked examples of deadlines that become open or late again.
+// Stories of deadlines that are flagged because they stop applying, or become open or late again.
 import keys
 import server/scenarios
-import ./firm {
-  Firm, after_event, case_body, created, enter_rule, hire, tally, three_and_three, with_server,
-}
+import ./firm { created, tally, three_and_three, with_respond }
 
 with scenarios
 with Keys, KeyChecks = firm.server_keys()
 
-// The scene gets a case in an office whose one rule, `respond`, has this first version.
-pub fn with_respond(version: Str, scene: fn(Firm)) {
-  with_server(() => {
-    (office, ann, clerk) = (firm.add_office(), hire("ann", "attorney"), hire("cal", "clerk"))
-    firm.add_kind(office, "action", "notice")
-    for kind in ["appeal", "evidence"] { firm.add_kind(office, kind, "filing") }
-    respond = created(enter_rule(office, "respond", after_event("action"), "response", version))
-    case = created(clerk.client.post("/cases", case_body(office, "P-1", "2024-01-05", ann.id)))
-    scene(Firm { office, respond, case, ann, clerk })
+// ## A deadline that stops applying
+
+test "a slip of the year leaves the chain flagged and on the worklist" {
+  with_respond(three_and_three(), ours => {
+    _ = ours.add_follower("support", "respond", "evidence")
+    action = created(ours.record("action", "2026-11-16"))
+    expect ours.correct(action, "2016-11-16").body == `{"id":1,"revised":2,"moved_earlier":0}`
+    expect ours.docket()
+      == ["respond not_applicable null null null !", "support not_applicable null null null !"]
+    expect ours.worklist() == ["respond", "support"]
+    expect ours.worklist("?due_by=2020-01-01") == ["respond", "support"]
+    expect ours.moved_from(0) == "2027-02-16 2027-05-17"
+    expect ours.moved_from(1) == "2027-03-16 2027-03-16"
+
+    expect ours.ann.decide("acknowledge", 2, 2).status() == 204
+    expect ours.worklist() == ["respond"]
+    _ = ours.correct(action, "2026-11-16")
+    expect ours.docket()
+      == ["respond open 1 2027-02-16 2027-05-17 !", "support open 1 2027-03-16 2027-03-16 !"]
+  })
+}
+
+test "a void flags what was still to do, and not what was met" {
+  with_respond(three_and_three(), ours => {
+    _ = ours.add_follower("support", "respond", "evidence")
+    action = created(ours.record("action", "2026-11-16"))
+    _ = created(ours.record("response", "2026-12-01", action))
+    expect ours.docket()[0] == "respond met 1 2027-02-16 2027-05-17"
+    _ = ours.void(action)
+    expect ours.docket()
+      == ["respond not_applicable null null null", "support not_applicable null null null !"]
+    expect ours.worklist() == ["support"]
   })
 }
 
