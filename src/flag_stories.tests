@@ -115,3 +115,21 @@ test "a deadline that begins to apply is flagged only if it has applied before" 
     expect ours.moved_from(0) == "2027-02-16 2027-05-17"
   })
 }
+
+// ## A move that was never accepted
+
+test "moved_from may take each of its dates from a different revision" {
+  with_respond(three_and_three(), ours => {
+    _ = created(ours.record("action", "2026-11-16"))
+    terms = firm.version_body("2027-01-01", "pending", 2, 6)
+    _ = created(
+      firm.enter_version(ours.respond, firm.with_fields(terms, `"ended_by":["allowance"]`))
+    )
+    allowance = created(ours.record("allowance", "2027-01-05"))
+    expect ours.decide("acknowledge", 0) == 204
+
+    _ = ours.void(allowance)
+    expect ours.docket() == ["respond open 2 2027-01-18 2027-07-16 !"]
+    expect ours.moved_from(0) == "2027-02-16 2027-07-16"
+  })
+}
