@@ -78,8 +78,9 @@ pub data Source {
   opened_on: Date,
   responses: List<Filing>,
 
-  // Its case's latest other filings that respond to nothing. They're only for the reasoning.
-  loose_filings: List<Filing>,
+  // Its case's latest other filings that respond to nothing. They meet no deadline, and are here
+  // only for the reasoning to name.
+  filings_to_name: List<Filing>,
 }
 
 // Whether a filing for this rule had answered the event by the end of `day`.

@@ -9,20 +9,21 @@ pub data Conditions { only_if_missed: Bool = false, ended_by: List<Text> = [] }
 // A chain, with each version's conditions under its rule's id and its number.
 pub data Regime { chain: Chain, conditions: Map<(Int, Int), Conditions> }
 
-// A notice or filing in the chain's case, which may end a deadline.
-pub data Event { kind: Text, date: Date }
+// A notice or filing in the chain's case that may end a deadline. It either responds to the chain's
+// event, or is loose: it responds to nothing.
+pub data Ending { kind: Text, date: Date }
 
 // A deadline's status once the conditions are applied. The other fields are for one that isn't
 // needed.
 pub data Need {
   status: Status,
   followed: Status? = none,  // the status of the deadline that it follows, if that's a reason
-  ending: Event? = none,     // the earliest event that ends it
+  ending: Ending? = none,    // the earliest event that ends it
   is_retired_by_responses: Bool = false,
 }
 
 // The earliest of `events` that's of one of these kinds, after one day and by another.
-fn first_of(events: [Event], kinds: [Text], after: Date, last_on: Date) -> Event? {
+fn first_of(events: [Ending], kinds: [Text], after: Date, last_on: Date) -> Ending? {
   claim (result is not none)
     == any event in events { kinds.has(event.kind) and after < event.date <= last_on }
   claim if result is some(first) {
@@ -37,7 +38,7 @@ fn first_of(events: [Event], kinds: [Text], after: Date, last_on: Date) -> Event
 }
 
 // What may end the deadlines of an event that's dated `after`. `all` includes the `responses`.
-data Record { after: Date, responses: List<Event>, all: List<Event> }
+data Record { after: Date, responses: List<Ending>, all: List<Ending> }
 
 fn need_of(finding: Finding, conditions: Conditions, followed: Need?, record: Record) -> Need {
   status = finding.status()
@@ -58,13 +59,13 @@ fn need_of(finding: Finding, conditions: Conditions, followed: Need?, record: Re
   }
 }
 
-// Whether a response, or one of `others`, is of one of these kinds and comes in time to end a
-// deadline. A response's `meets` plays no part.
-spec fn is_ended(kinds: [Text], source: Source, others: [Event], last_on: Date) -> Bool {
+// Whether a response, or one of `loose_endings`, is of one of these kinds and comes in time to end
+// a deadline. A response's `meets` plays no part.
+spec fn is_ended(kinds: [Text], source: Source, loose_endings: [Ending], last_on: Date) -> Bool {
   (any filing in source.responses {
     kinds.has(filing.kind) and source.date < filing.date <= last_on
   })
-    or any event in others {
+    or any event in loose_endings {
       kinds.has(event.kind) and source.date < event.date <= last_on
     }
 }
@@ -73,7 +74,7 @@ spec fn is_ended(kinds: [Text], source: Source, others: [Event], last_on: Date) 
 pub spec fn Regime.retires(
   self,
   source: Source,
-  others: [Event],
+  loose_endings: [Ending],
   findings: [Finding],
   at: Int,
 ) -> Bool {
@@ -83,8 +84,8 @@ pub spec fn Regime.retires(
     0 <= at < findings.size and findings[at].status() is :open | :filed_late
   }
 
-  // Without other events, it takes a response, or a link that one has met.
-  claim if result and others.size == 0 {
+  // Without loose endings, it takes a response, or a link that one has met.
+  claim if result and loose_endings.size == 0 {
     (any filing in source.responses { source.date < filing.date })
       or any finding in findings { finding.status() is :met | :met_in_extension }
   }
@@ -93,37 +94,50 @@ pub spec fn Regime.retires(
   (some(version), some(ends)) = (finding.governor, finding.schedule) else return false
   terms = @conditions.get((rule.id, version.number)) else return false
   if finding.status() is not :open | :filed_late { return false }
-  if is_ended(terms.ended_by, source, others, ends.last.due) { return true }
+  if is_ended(terms.ended_by, source, loose_endings, ends.last.due) { return true }
 
   link = rule.follows else return false
   (terms.only_if_missed and findings[link.at].status() is :met | :met_in_extension)
-    or @retires(source, others, findings, link.at)
+    or @retires(source, loose_endings, findings, link.at)
 }
 
-// `findings` are what `chains.derive` gave for `source`. `others` are the events of its case that
-// aren't void and respond to nothing.
-pub fn Regime.needs(self, source: Source, others: [Event], findings: [Finding]) -> List<Need> {
+// `findings` are what `chains.derive` gave for `source`. `loose_endings` are the events of its case
+// that aren't void and respond to nothing.
+pub fn Regime.needs(
+  self,
+  source: Source,
+  loose_endings: [Ending],
+  findings: [Finding],
+) -> List<Need> {
   claim result.size == @chain.rules.size
 
   // A deadline is `not_needed` exactly if the record says so, and otherwise keeps its status.
   claim every at, need in result {
     need.status
-      == if @retires(source, others, findings, at) { :not_needed } else { findings[at].status() }
+      == if @retires(source, loose_endings, findings, at) {
+        :not_needed
+      } else {
+        findings[at].status()
+      }
   }
 
-  // Its responses are enough exactly if it would be `not_needed` with no other event.
+  // Its responses are enough exactly if it would be `not_needed` with no loose ending.
   claim every at, need in result {
     need.is_retired_by_responses == @retires(source, [], findings, at)
   }
 
-  responses = source.responses.map(filing => Event { kind: filing.kind, date: filing.date })
-  record = Record { after: source.date, responses, all: responses + others }
+  responses = source.responses.map(filing => Ending { kind: filing.kind, date: filing.date })
+  record = Record { after: source.date, responses, all: responses + loose_endings }
   var needs = List<Need>()
   for at, rule in @chain.rules {
     invariant needs.size == at
     invariant every i, need in needs {
       need.status
-        == if @retires(source, others, findings, i) { :not_needed } else { findings[i].status() }
+        == if @retires(source, loose_endings, findings, i) {
+          :not_needed
+        } else {
+          findings[i].status()
+        }
     }
 
     invariant every i, need in needs {

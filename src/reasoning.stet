@@ -235,11 +235,11 @@ fn warning(chain: Chain, source: Source, day: Date, before: Schedule) -> Text {
 // The deadline is open, so none of these filings meets it.
 fn why_open(rule: Rule, source: Source) -> List<Text> {
   var lines = List<Text>()
-  uncounted = (source.responses + source.loose_filings).filter(
+  uncounted = (source.responses + source.filings_to_name).filter(
     filing => filing.kind == rule.met_by and source.date <= filing.date
   )
   if uncounted.max_by(filing => (filing.date, filing.id)) is some(filing) {
-    why = if source.loose_filings.has(filing) {
+    why = if source.filings_to_name.has(filing) {
       "it was recorded without responds_to"
     } else {
       "its meets leaves out the {rule.code} rule"

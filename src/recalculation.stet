@@ -8,7 +8,7 @@ import server/row
 import ./access { Events, Turn }
 import ./calendar { Calendar, Closure, Weekend }
 import ./chains { Filing, Source }
-import ./conditions { Event, Regime }
+import ./conditions { Ending, Regime }
 import ./deadline_rows { DeadlineRow }
 import ./history { Change, NewEntry }
 import ./revisions { Update }
@@ -190,9 +190,9 @@ data FilingRow is Row {
 
 fn FilingRow.filing(self) -> Filing { Filing { id: @id, kind: @kind, date: @date, meets: @meets } }
 
-// The filings in these cases that respond to nothing. Only the latest of each kind can be named, or
-// the one before it if the latest is the chain's own event.
-fn load_loose_filings(edit tx: Tx, case_ids: [Int], kinds: Set<Text>) -> List<FilingRow> {
+// The filings in these cases that respond to nothing, for the reasoning to name. Only the latest of
+// each kind can be named, or the one before it if the latest is the chain's own event.
+fn load_filings_to_name(edit tx: Tx, case_ids: [Int], kinds: Set<Text>) -> List<FilingRow> {
   tx.all<FilingRow>("""
     select * from (
       select event.*, row_number() over (partition by case_id, kind order by date desc, id desc) as place
@@ -202,27 +202,27 @@ fn load_loose_filings(edit tx: Tx, case_ids: [Int], kinds: Set<Text>) -> List<Fi
     """)
 }
 
-fn EventRow.source(self, responses: [FilingRow], loose_filings: [FilingRow]) -> Source {
+fn EventRow.source(self, responses: [FilingRow], filings_to_name: [FilingRow]) -> Source {
   Source {
     kind: @kind,
     date: @date,
     is_void: @is_void,
     opened_on: @opened_on,
     responses: responses.filter(stored => stored.responds_to == @id).map(stored => stored.filing()),
-    loose_filings: loose_filings
+    filings_to_name: filings_to_name
       .filter(stored => stored.case_id == @case_id and stored.id != @id)
       .map(stored => stored.filing()),
   }
 }
 
-data OtherRow is Row { head_id: Int, kind: Text, date: Date }
+data EndingRow is Row { head_id: Int, kind: Text, date: Date }
 
 // For each of these events, the later ones in its case that may end its deadlines and respond to
 // nothing. Only the earliest of each kind can matter, so a long case doesn't make the list longer.
-fn load_others(edit tx: Tx, ids: [Int], kinds: Set<Text>) -> List<OtherRow> {
+fn load_loose_endings(edit tx: Tx, ids: [Int], kinds: Set<Text>) -> List<EndingRow> {
   if kinds.is_empty() { return [] }
 
-  tx.all<OtherRow>("""
+  tx.all<EndingRow>("""
     select head.id as head_id, other.kind, min(other.date) as date
     from {access.events()} head join {access.events()} other on other.case_id = head.case_id
     where head.id = any({ids}) and other.date > head.date and other.kind = any({kinds.keys()})
@@ -231,10 +231,10 @@ fn load_others(edit tx: Tx, ids: [Int], kinds: Set<Text>) -> List<OtherRow> {
     """)
 }
 
-fn EventRow.others(self, rows: [OtherRow]) -> List<Event> {
+fn EventRow.loose_endings(self, rows: [EndingRow]) -> List<Ending> {
   rows
-    .filter(other => other.head_id == @id)
-    .map(other => Event { kind: other.kind, date: other.date })
+    .filter(stored => stored.head_id == @id)
+    .map(stored => Ending { kind: stored.kind, date: stored.date })
 }
 
 fn updates_of(edit tx: Tx, book: Rulebook, events: [EventRow]) -> List<Update> {
@@ -242,17 +242,17 @@ fn updates_of(edit tx: Tx, book: Rulebook, events: [EventRow]) -> List<Update> {
   responses = tx.all<FilingRow>(
     "select * from {access.events()} where responds_to = any({ids}) and not is_void"
   )
-  loose_filings =
-    load_loose_filings(edit tx, events.map(event => event.case_id), book.meeting_kinds)
-  other_rows = load_others(edit tx, ids, book.ending_kinds)
+  filings_to_name =
+    load_filings_to_name(edit tx, events.map(event => event.case_id), book.meeting_kinds)
+  ending_rows = load_loose_endings(edit tx, ids, book.ending_kinds)
   rows = tx.all<DeadlineRow>("select * from {access.deadlines()} where event_id = any({ids})")
   stored = Map.of(rows, deadline => ((deadline.event_id, deadline.rule_id), deadline))
 
   var updates = List<Update>()
   for event in events {
-    (regime, source) = (book.regimes[event.kind], event.source(responses, loose_filings))
-    others = event.others(other_rows)
-    updates.append(revisions.updates(book.office, regime, event.id, source, others, stored))
+    (regime, source) = (book.regimes[event.kind], event.source(responses, filings_to_name))
+    loose_endings = event.loose_endings(ending_rows)
+    updates.append(revisions.updates(book.office, regime, event.id, source, loose_endings, stored))
   }
 
   updates

@@ -1,7 +1,7 @@
 // Works out what has to be saved, to bring the stored deadlines of one event up to date.
 import ./calendar { Calendar }
 import ./chains { Finding, Source }
-import ./conditions { Event, Need, Regime }
+import ./conditions { Ending, Need, Regime }
 import ./deadline_rows { DeadlineRow }
 import ./reasoning
 import ./standing { Dates, Outcome, Standing }
@@ -68,11 +68,11 @@ pub fn updates(
   regime: Regime,
   event_id: Int,
   source: Source,
-  others: [Event],
+  loose_endings: [Ending],
   stored: Stored,
 ) -> List<Update> {
   spec findings = chains.derive(office, regime.chain, source).findings
-  spec judged = regime.needs(source, others, findings)
+  spec judged = regime.needs(source, loose_endings, findings)
 
   // No deadline of the chain is left stale.
   claim every at, rule in regime.chain.rules {
@@ -131,7 +131,7 @@ pub fn updates(
 
   chain = regime.chain
   ruling = chains.derive(office, chain, source)
-  needs = regime.needs(source, others, ruling.findings)
+  needs = regime.needs(source, loose_endings, ruling.findings)
   var changed = List<Update>()
   prove needs == judged
   prove every at in 0..chain.rules.size {

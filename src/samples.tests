@@ -59,6 +59,6 @@ pub fn notice(date: Str, responses: [(Str, Str)] = []) -> Source {
     is_void: false,
     opened_on: on("2026-01-05"),
     responses: responses.map(((kind, filed_on)) => Filing { id: 0, kind, date: on(filed_on) }),
-    loose_filings: [],
+    filings_to_name: [],
   }
 }
