@@ -8,7 +8,8 @@ limits src/main.stet
   // One file says which rows a statement can reach. Plain SQL can reach any.
   only src/access may use server/tables
 
-  // Deadlines change only by a recalculation, or by an attorney's decision.
-  only src/recalculation, src/worklist may use src/access.editable_deadlines
+  // Deadlines change only by a recalculation, an upgrade's refresh or an attorney's decision.
+  only src/deadline_rows, src/worklist may use src/access.editable_deadlines
+  only src/recalculation, src/upgrade may use src/deadline_rows.save_all
   only src/history may use src/access.editable_history
   nobody may use db.unchecked

@@ -98,8 +98,9 @@ pub fn take_turn(edit tx: Tx, office_id: Int) -> Turn {
   Turn { office_id: error.found(tx.find_for_update<Added>(Offices.rows(), office_id)).id }
 }
 
-// Waits for the turn of an office whose deadlines have yet to be filled in, and marks it as done.
-pub fn take_turn_to_fill_in(edit tx: Tx) -> Turn? {
+// Waits for the turn of an office whose deadlines have yet to be refreshed after an upgrade, and
+// marks it as done. The column's name is from when a refresh only filled in new columns.
+pub fn take_turn_to_refresh(edit tx: Tx) -> Turn? {
   office_id = try tx.execute_one<Int>("""
     update {Offices.rows()} set is_filled_in = true
     where id = (

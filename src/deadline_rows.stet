@@ -3,6 +3,8 @@
 import json
 import sql { Row }
 import time { Date }
+import server/db { Tx }
+import ./access { Turn }
 import ./chains { Status }
 import ./standing { Dates, Standing }
 
@@ -76,4 +78,25 @@ pub fn DeadlineRow.new(
     amended_on,
     reasoning: json.AsText(reasoning),
   }
+}
+
+// Deadlines by their event and their rule.
+pub type Stored = Map<(Int, Int), DeadlineRow>
+
+pub fn load(edit tx: Tx, event_ids: [Int]) -> Stored {
+  rows = tx.all<DeadlineRow>("select * from {access.deadlines()} where event_id = any({event_ids})")
+  Map.of(rows, row => ((row.event_id, row.rule_id), row))
+}
+
+pub fn save_all(edit tx: Tx, turn: Turn, rows: [DeadlineRow]) {
+  _ = tx.insert_all(access.editable_deadlines(turn), rows, on_conflict: """
+    (event_id, rule_id) do update set
+      revision = excluded.revision, status = excluded.status, version = excluded.version,
+      ordinary_on = excluded.ordinary_on, last_extendable_on = excluded.last_extendable_on,
+      moved_from_ordinary_on = excluded.moved_from_ordinary_on,
+      moved_from_last_extendable_on = excluded.moved_from_last_extendable_on,
+      is_dismissed = excluded.is_dismissed, is_on_worklist = excluded.is_on_worklist,
+      is_retired_by_responses = excluded.is_retired_by_responses, has_applied = excluded.has_applied,
+      amended_on = excluded.amended_on, reasoning = excluded.reasoning
+    """)
 }

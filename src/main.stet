@@ -19,6 +19,7 @@ import ./history
 import ./offices
 import ./recalculation
 import ./rules
+import ./upgrade
 import ./worklist
 
 // No route commits a change to what deadlines depend on without a recalculation. The router calls
@@ -36,7 +37,7 @@ claim before db.Tx.record inside db.change {
 // Those writes need a turn. None is taken outside the transactions that the claim above covers,
 // except at startup, by a function that claims to make no such write.
 claim before access.take_turn inside db.change { true }
-claim never uses access.take_turn_to_fill_in except [recalculation.fill_in_old_offices]
+claim never uses access.take_turn_to_refresh except [upgrade.refresh_old_offices]
 
 // These two writes move no deadline.
 claim never uses access.openable_cases except [cases.open_case]
@@ -73,7 +74,7 @@ pub fn main() {
   // write could make a whole office's recalculation start again.
   var opened = db.open_from_settings(db.all_read_committed())
   opened.migrate<database.Migrations>()
-  with Db = opened { recalculation.fill_in_old_offices() }
+  with Db = opened { upgrade.refresh_old_offices() }
 
   // Up to four cores serve requests. They share what's created above, and the database's
   // connections. Each has its own copy of anything that's created inside this call.

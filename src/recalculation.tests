@@ -1,5 +1,6 @@
 import keys
 import server/scenarios
+import ./batches { events_per_read }
 import ./firm {
   Firm, admin, close_office, created, enter_version, set_up, version_body, with_server,
 }

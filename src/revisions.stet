@@ -2,7 +2,7 @@
 import ./calendar { Calendar }
 import ./chains { Finding, Source }
 import ./conditions { Ending, Need, Regime }
-import ./deadline_rows { DeadlineRow }
+import ./deadline_rows { DeadlineRow, Stored }
 import ./reasoning
 import ./standing { Dates, Outcome, Standing }
 
@@ -37,9 +37,6 @@ pub fn outcome_of(finding: Finding, need: Need) -> Outcome {
     is_retired_by_responses: need.is_retired_by_responses,
   }
 }
-
-// Deadlines by their event and their rule.
-pub type Stored = Map<(Int, Int), DeadlineRow>
 
 // A row to save. It isn't a revision if only the reasoning has changed, as when a new version
 // doesn't apply, or if its responses have become enough to retire it.
