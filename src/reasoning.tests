@@ -136,6 +136,26 @@ test "a version for new cases gets no warning, and may change the dates in one" 
   expect warned([rule], notice("2026-12-01"))[0].ends_with("2027-06-01.")
 }
 
+test "a day's warning goes back to before its first version, even one that a closure undid" {
+  // Version 2 only moves the count from Saturday 2 January to the Sunday.
+  rule = response_rule([
+    version(2, "2027-01-20", :pending, days(93), days(89)),
+    version(3, "2027-01-20", :new_cases, months(2), months(3)),
+    version(4, "2027-01-20", :pending, months(6), months(3)),
+  ])
+  lines = warned([rule], Source { ..notice("2026-10-02"), opened_on: on("2027-02-01") })
+  expect lines.size == 1
+  expect lines[0].contains("ordinary date of 2027-01-04, and a last extendable date of 2027-04-02.")
+}
+
+test "only a pending version is said to leave a deadline due before it takes effect" {
+  rule = response_rule([version(2, "2027-02-01", each(:new_cases, :pending), months(1))])
+  lines = reasons([rule], Source { ..notice("2026-12-07"), opened_on: on("2027-02-01") })
+  expect lines.has("Ordinary date: 1 month from 2026-12-07 is 2027-01-07.")
+  expect lines.has("Take care: the ordinary date is before version 2 takes effect.")
+    == (rule.versions[1].transition is :pending)
+}
+
 test "a long run of closures is cut short" {
   closures = List.filled_by(5, at => closure("2027-03-0{at + 1}", "storm {at + 1}"))
   expect reasons([response_rule()], notice("2026-12-01"), closures)[2]
