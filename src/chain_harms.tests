@@ -232,7 +232,7 @@ fn expect_met_only_until_amended(chain: [Sketch], source: Source) {
       unnamed.responses.push(Filing { id: 0, kind: chain[at].met_by, date: date_of(day) })
       for answered in [unnamed, with_filing(source, chain[at], day)] {
         if shown(chain, answered)[at]?.status is some(:met | :met_in_extension) {
-          expect ruling.amended_on(at) is some(amended_on) and date_of(day) < amended_on
+          expect ruling.trails[at].amended_on() is some(amended_on) and date_of(day) < amended_on
         }
       }
     }
@@ -258,5 +258,5 @@ test "a link is amended on a day that first gives it dates, and then cuts them s
   ruling = chains.derive(Calendar([:sunday], []), chain_of(chain), notice("2027-01-04"))
   expect ruling.findings[1].schedule?.last.due == on("2027-01-13")
   expect shown(chain, notice("2027-01-04", [("petition", "2027-01-14")]))[1]?.status == :met
-  expect ruling.amended_on(1) == on("2027-01-16")
+  expect ruling.trails[1].amended_on() == on("2027-01-16")
 }

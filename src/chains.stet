@@ -7,6 +7,7 @@ import json { Json }
 import sql { Row }
 import time { Date }
 import ./calendar { Calendar, Period, Schedule }
+import ./trails { Trail }
 import ./transitions { Candidate, Facts, Transition, Verdict }
 
 // ## Rules
@@ -491,49 +492,8 @@ spec fn latest_to_reach(link: Int, amendments: [Amendment], verdicts: [Verdict])
   latest_to_reach(link, amendments[..amendments.size - 1], verdicts[..verdicts.size - 1])
 }
 
-// What one day's `pending` versions, taken together, did to a deadline that was already underway.
-pub data Move { day: Date, before: Schedule?, after: Schedule? }
-
-fn add_moves(edit moves: [List<Move>], day: Date, before: [Finding], after: [Finding]) {
-  for at, finding in after {
-    if finding.schedule == before[at].schedule { continue }
-
-    edit own = moves[at]
-    if own.last()?.day == day {
-      own[own.size - 1].after = finding.schedule
-    } else {
-      own.push(Move { day, before: before[at].schedule, after: finding.schedule })
-    }
-  }
-}
-
-fn Finding.due_dates(self) -> (Date, Date)? {
-  @schedule.map(ends => (ends.ordinary.due, ends.last.due))
-}
-
-fn mark_dated(
-  edit dated_by: [Amendment?],
-  amendment: Amendment,
-  before: [Finding],
-  after: [Finding],
-) {
-  for at, finding in after {
-    if finding.due_dates() != before[at].due_dates() { dated_by[at] = amendment }
-  }
-}
-
 // There's a verdict for each of the chain's amendments. The other lists go by its rules.
-pub data Ruling {
-  findings: List<Finding>,
-  moves: List<List<Move>>,
-  dated_by: List<Amendment?>,  // the last to set or change the link's dates, after closures
-  verdicts: List<Verdict>,
-}
-
-// The latest day on which a `pending` version sets or changes the link's dates. A filing before
-// then is judged by earlier terms, so it may be in time even if it's after the dates that are
-// shown.
-pub fn Ruling.amended_on(self, at: Size) -> Date? { @moves[at].last()?.day }
+pub data Ruling { findings: List<Finding>, trails: List<Trail>, verdicts: List<Verdict> }
 
 pub fn derive(office: Calendar, chain: Chain, source: Source) -> Ruling {
   claim as_left_by(chain.amendments, office, chain.rules, source) == some(result.findings)
@@ -583,8 +543,7 @@ pub fn derive(office: Calendar, chain: Chain, source: Source) -> Ruling {
   }
 
   var findings = outset(chain.rules, source), verdicts = List<Verdict>()
-  var moves = List.filled(chain.rules.size, List<Move>())
-  var dated_by: List<Amendment?> = List.filled(chain.rules.size, none)
+  var trails = List.filled(chain.rules.size, Trail {})
   for place, amendment in chain.amendments {
     invariant as_left_by(chain.amendments[..place], office, chain.rules, source) == some(findings)
     invariant verdicts.size == place
@@ -593,15 +552,13 @@ pub fn derive(office: Calendar, chain: Chain, source: Source) -> Ruling {
     }
 
     (verdict, after) = enact(office, chain.rules, source, findings, amendment)
-    Version { effective_on, transition, .. } = amendment.version
-    if transition is :pending and source.date < effective_on {
-      add_moves(edit moves, effective_on, findings, after)
+    for at, finding in after {
+      trails[at].note(amendment, source.date, findings[at].schedule, finding.schedule)
     }
 
-    mark_dated(edit dated_by, amendment, findings, after)
     verdicts.push(verdict)
     findings = after
   }
 
-  Ruling { findings, moves, dated_by, verdicts }
+  Ruling { findings, trails, verdicts }
 }

@@ -22,7 +22,7 @@ pub data DeadlineRow {
   is_retired_by_responses: Bool,
   has_applied: Bool,
   is_on_worklist: Bool,
-  amended_on: Date?,  // See `Ruling.amended_on`.
+  amended_on: Date?,  // See `Trail.amended_on`.
   reasoning: json.AsText<List<Text>>,
 } where has_applied or status is :not_applicable
 

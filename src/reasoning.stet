@@ -1,8 +1,9 @@
 // Puts a finding into sentences, for the attorney who has to rely on it.
 import time { Date }
 import ./calendar { Calendar, End, Period, Schedule }
-import ./chains { Amendment, Chain, Finding, Move, Rule, Ruling, Source, Sparing, Terms, Version }
+import ./chains { Amendment, Chain, Finding, Rule, Ruling, Source, Sparing, Terms, Version }
 import ./conditions { Need }
+import ./trails { Trail }
 import ./transitions { Verdict }
 
 // Explains the link at `at`. `ruling` is what `chains.derive` gave for the chain.
@@ -14,18 +15,16 @@ pub fn explain(
   ruling: Ruling,
   need: Need,
 ) -> List<Text> {
-  (rule, finding) = (chain.rules[at], ruling.findings[at])
+  (rule, finding, trail) = (chain.rules[at], ruling.findings[at], ruling.trails[at])
   start = finding.start else return [why_no_start(chain.rules, rule, source)]
   var lines: List<Text> = [start_line(chain.rules, rule, source, start)]
   if finding.spared is some(sparing) { lines.push(sparing_line(chain.rules, sparing, source)) }
 
-  var is_midway = false
   for place, amendment in chain.amendments {
     if amendment.link != at { continue }
 
-    (verdict, governs) = (ruling.verdicts[place], finding.governor == amendment.version)
-    lines.push(version_line(amendment.version, verdict, governs, source))
-    if governs { is_midway = verdict is not :case_is_new | :event_is_new }
+    governs = finding.governor == amendment.version
+    lines.push(version_line(amendment.version, ruling.verdicts[place], governs, source))
   }
 
   version = finding.governor else {
@@ -43,22 +42,9 @@ pub fn explain(
   }
 
   lines.append(date_lines(office, start, terms, schedule))
-  if is_midway and schedule.ordinary.due < version.effective_on {
-    lines.push("Take care: the ordinary date is before version {version.number} takes effect.")
-  }
-
-  // An ordinary date is after the chain's event, so such a version takes effect after that too.
-  if ruling.dated_by[at] is some(Amendment { link, version: other })
-      and link != at
-      and other.transition is :pending
-      and schedule.ordinary.due < other.effective_on {
-    lines.push(
-      "Take care: version {other.number} of the {chain.rules[link].code} rule gave this deadline its dates, and the ordinary date is before that version takes effect, on {other.effective_on}."
-    )
-  }
-
+  lines.append(cut_short_warnings(chain.rules, at, version, trail, schedule))
   met_on = finding.met_on
-    else return lines + warnings(chain, source, ruling.moves[at]) + why_open(rule, source)
+    else return lines + postponement_warnings(chain, source, trail) + why_open(rule, source)
   lines.push(filing_line(rule, finding, met_on))
   lines
 }
@@ -202,36 +188,6 @@ fn why_closed(office: Calendar, end: End) -> Text {
   reasons.join("; ")
 }
 
-const most_warnings = 5
-
-// A deadline that's met before a version takes effect was never pending, so it loses the later
-// dates that are on show.
-fn warnings(chain: Chain, source: Source, moves: [Move]) -> List<Text> {
-  var postponed = List<(Date, Schedule)>()
-  for move in moves {
-    (some(before), some(after)) = (move.before, move.after) else continue
-    if before.ordinary.due < after.ordinary.due or before.last.due < after.last.due {
-      postponed.push((move.day, before))
-    }
-  }
-
-  postponed.last_items(most_warnings).map(((day, before)) => warning(chain, source, day, before))
-}
-
-fn warning(chain: Chain, source: Source, day: Date, before: Schedule) -> Text {
-  var line = "Take care: this deadline moves later only if it's still pending on {day}. An earlier filing is judged by the dates that stood before: an ordinary date of {before.ordinary.due}, and a last extendable date of {before.last.due}."
-
-  // Such a version reaches a deadline even if that's been met.
-  if chain.amendments.any(
-    other => other.version.transition is :new_cases
-      and day <= other.version.effective_on <= source.opened_on
-  ) {
-    line.add(" A version for new cases may still change those.")
-  }
-
-  line
-}
-
 // The deadline is open, so none of these filings meets it.
 fn why_open(rule: Rule, source: Source) -> List<Text> {
   var lines = List<Text>()
@@ -268,4 +224,68 @@ fn filing_line(rule: Rule, finding: Finding, met_on: Date) -> Text {
   }
 
   "The {rule.met_by} was filed on {met_on}, {timing}."
+}
+
+// ## Warnings
+// These are the "Take care" lines. A `pending` version has either cut a deadline short, or put it
+// off.
+
+// An ordinary date is after the chain's event, so such a version takes effect after that too.
+fn cuts_short(version: Version, schedule: Schedule) -> Bool {
+  version.transition is :pending and schedule.ordinary.due < version.effective_on
+}
+
+// There may be a line for the version that governs the link at `at`, and one for an earlier link's.
+fn cut_short_warnings(
+  chain: [Rule],
+  at: Size,
+  governor: Version,
+  trail: Trail,
+  schedule: Schedule,
+) -> List<Text> {
+  var lines = List<Text>()
+  if cuts_short(governor, schedule) {
+    lines.push("Take care: the ordinary date is before version {governor.number} takes effect.")
+  }
+
+  if trail.dated_by is some(Amendment { link, version })
+      and link != at
+      and cuts_short(version, schedule) {
+    lines.push(
+      "Take care: version {version.number} of the {chain[link].code} rule gave this deadline its dates, and the ordinary date is before that version takes effect, on {version.effective_on}."
+    )
+  }
+
+  lines
+}
+
+const most_postponements = 5
+
+// A deadline that's met before a version takes effect was never pending, so it loses the later
+// dates that are on show.
+fn postponement_warnings(chain: Chain, source: Source, trail: Trail) -> List<Text> {
+  var postponed = List<(Date, Schedule)>()
+  for move in trail.moves {
+    (some(before), some(after)) = (move.before, move.after) else continue
+    if before.ordinary.due < after.ordinary.due or before.last.due < after.last.due {
+      postponed.push((move.day, before))
+    }
+  }
+
+  postponed.last_items(most_postponements)
+    .map(((day, before)) => postponement_warning(chain, source, day, before))
+}
+
+fn postponement_warning(chain: Chain, source: Source, day: Date, before: Schedule) -> Text {
+  var line = "Take care: this deadline moves later only if it's still pending on {day}. An earlier filing is judged by the dates that stood before: an ordinary date of {before.ordinary.due}, and a last extendable date of {before.last.due}."
+
+  // Such a version reaches a deadline even if that's been met.
+  if chain.amendments.any(
+    other => other.version.transition is :new_cases
+      and day <= other.version.effective_on <= source.opened_on
+  ) {
+    line.add(" A version for new cases may still change those.")
+  }
+
+  line
 }

@@ -165,7 +165,7 @@ pub fn updates(
       event_id,
       rule.id,
       after,
-      ruling.amended_on(at),
+      ruling.trails[at].amended_on(),
       reasoning.explain(office, chain, at, source, ruling, needs[at]),
     )
     prove outcome == outcome_of(findings[at], judged[at])
