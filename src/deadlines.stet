@@ -87,7 +87,7 @@ fn Listed.view(self) -> Deadline {
   }
 
   state = @row.standing()
-  dates = state.current_dates()
+  dates = state.shown_dates()
   Deadline {
     id: @id,
     revision: state.revision,

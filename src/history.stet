@@ -52,7 +52,7 @@ pub data NewEntry is Row {
 }
 
 pub fn entry(change: Change, deadline: DeadlineRow, moved_earlier: Bool) -> NewEntry {
-  dates = deadline.standing().current_dates()
+  dates = deadline.standing().shown_dates()
   NewEntry {
     change,
     event_id: deadline.event_id,

@@ -24,9 +24,12 @@ pub data Outcome {
   is_retired_by_responses: Bool = false,
 } where (status is :not_applicable) == (dates is none)
 
-fn Outcome.shown_dates(self) -> Dates? {
-  if @status is :not_needed { none } else { @dates }
+// A deadline that doesn't apply, or isn't needed, shows no dates.
+fn dates_to_show(status: Status, dates: Dates?) -> Dates? {
+  if status is :not_applicable | :not_needed { none } else { dates }
 }
+
+fn Outcome.shown_dates(self) -> Dates? { dates_to_show(@status, @dates) }
 
 pub data Standing {
   // It goes up whenever the status, the version or the dates change, or it loses its responses.
@@ -62,11 +65,7 @@ claim every outcome: Outcome {
   outcome.status is :not_needed or not unborn.revised(outcome).is_flagged()
 }
 
-fn Standing.shows_dates(self) -> Bool { @status is not :not_applicable | :not_needed }
-
-pub fn Standing.current_dates(self) -> Dates? {
-  if @shows_dates() { @dates } else { none }
-}
+pub fn Standing.shown_dates(self) -> Dates? { dates_to_show(@status, @dates) }
 
 pub fn Standing.is_flagged(self) -> Bool { @moved_from is not none }
 
@@ -116,12 +115,57 @@ spec fn is_no_earlier(after: Dates?, before: Dates?) -> Bool {
 }
 
 pub fn Standing.revised(self, outcome: Outcome) -> Standing {
-  claim is_no_earlier(result.relied_on(), @relied_on())
+  // It takes on the outcome, but keeps its old dates while it shows none.
   claim result.status == outcome.status and result.version == outcome.version
   claim result.is_retired_by_responses == outcome.is_retired_by_responses
   claim result.has_applied == (@has_applied or outcome.status is not :not_applicable)
   claim result.dates
     == if outcome.status is :not_applicable | :not_needed { @dates } else { outcome.dates }
+
+  // It's `not_needed`, and its responses aren't enough for that.
+  spec is_retired_by_others = outcome.status is :not_needed and not outcome.is_retired_by_responses
+
+  // The five causes of a flag, in README.md's order. They're written apart from `needs_flag`, which
+  // they check.
+  spec moves_earlier =
+    outcome.status is not :not_applicable | :not_needed and not is_no_earlier(outcome.dates, @dates)
+  spec stops_applying = @dates is not none
+    and @status is :open | :filed_late
+    and not @is_dismissed
+    and outcome.status is :not_applicable
+  spec becomes_retired = @status is not :not_needed and is_retired_by_others and not @is_dismissed
+  spec outlasts_responses =
+    @status is :not_needed and @is_retired_by_responses and is_retired_by_others
+  spec reopens =
+    @has_applied and @status is not :open | :filed_late and outcome.status is :open | :filed_late
+
+  // Nothing else raises it, and no recalculation lowers it.
+  claim result.is_flagged()
+    == (@is_flagged()
+      or moves_earlier
+      or stops_applying
+      or becomes_retired
+      or outlasts_responses
+      or reopens)
+
+  // The flag holds the dates that the deadline had just before it was raised, however often they
+  // move again. If it had none, it holds those that its version gives it.
+  claim if result.is_flagged() {
+    result.moved_from == if @is_flagged() { @moved_from } else { @dates else outcome.dates }
+  }
+
+  // A revision ends a dismissal, and without one nothing that's shown changes at all.
+  claim if @revision > 0
+      and not outlasts_responses
+      and (result.status, result.version, result.dates) == (@status, @version, @dates) {
+    result == Standing { ..self, is_retired_by_responses: outcome.is_retired_by_responses }
+  } else {
+    result.revision == @revision + 1 and not result.is_dismissed
+  }
+
+  // The rest are harms that must never happen. They overlap the rules above on purpose, so that a
+  // mistake in one of those is caught. First, the dates that are relied on never get earlier.
+  claim is_no_earlier(result.relied_on(), @relied_on())
 
   // No recalculation takes a deadline off the worklist, unless a filing met it in time or retired
   // it.
@@ -140,54 +184,13 @@ pub fn Standing.revised(self, outcome: Outcome) -> Standing {
   // Other events never come to be all that keeps a deadline off the worklist, unless its attorney
   // had dismissed it. Nor can they accept that by acknowledging a revision from before it.
   spec was_retired_by_others = @status is :not_needed and not @is_retired_by_responses
-  spec is_retired_by_others = outcome.status is :not_needed and not outcome.is_retired_by_responses
   claim if is_retired_by_others and not was_retired_by_others and not @is_dismissed {
     result.is_on_worklist() and result.revision > @revision
-  }
-
-  // Either date moving earlier raises the flag, and so does ceasing to apply while it's still to be
-  // dealt with, being retired by more than its responses, staying retired once they stop being
-  // enough, and becoming open or late once it has applied. Nothing else does, and no recalculation
-  // lowers it.
-  spec outlasts_responses =
-    @status is :not_needed and @is_retired_by_responses and is_retired_by_others
-  claim result.is_flagged()
-    == (@is_flagged()
-      or (@dates is some(before)
-        and result.dates is some(after)
-        and not (before.ordinary_on <= after.ordinary_on
-          and before.last_extendable_on <= after.last_extendable_on))
-      or (@dates is not none
-        and @status is :open | :filed_late
-        and not @is_dismissed
-        and outcome.status is :not_applicable)
-      or (@status is not :not_needed
-        and outcome.status is :not_needed
-        and not outcome.is_retired_by_responses
-        and not @is_dismissed)
-      or outlasts_responses
-      or (@has_applied
-        and @status is not :open | :filed_late
-        and outcome.status is :open | :filed_late))
-
-  // The flag holds the dates that the deadline had just before it was raised, however often they
-  // move again. If it had none, it holds those that its version gives it.
-  claim if result.is_flagged() {
-    result.moved_from == if @is_flagged() { @moved_from } else { @dates else outcome.dates }
   }
 
   // What an attorney said of one revision doesn't carry over to other dates.
   claim if result.dates != @dates or result.status != @status {
     result.revision > @revision and not result.is_dismissed
-  }
-
-  // A revision ends a dismissal, and without one nothing that's shown changes at all.
-  claim if @revision > 0
-      and not outlasts_responses
-      and (result.status, result.version, result.dates) == (@status, @version, @dates) {
-    result == Standing { ..self, is_retired_by_responses: outcome.is_retired_by_responses }
-  } else {
-    result.revision == @revision + 1 and not result.is_dismissed
   }
 
   dates = outcome.shown_dates() else @dates
@@ -222,7 +225,7 @@ pub fn Standing.decided(self, decision: Decision, review: Review, responsible_id
   claim if succeeds and @dates is not none {
     is_no_earlier(result.relied_on(), @relied_on())
       or (decision is :acknowledge
-        and @current_dates() is some(shown)
+        and @shown_dates() is some(shown)
         and result.relied_on() == some(shown))
   }
 
@@ -271,7 +274,7 @@ pub fn Standing.decided(self, decision: Decision, review: Review, responsible_id
   match decision {
     :acknowledge => {
       accepted = @moved_from else fail Refusal.not_flagged
-      if @shows_dates() { return Standing { ..self, moved_from: none } }
+      if @shown_dates() is not none { return Standing { ..self, moved_from: none } }
 
       // It shows no dates, so its move isn't accepted, and is flagged again if it comes back.
       dates = @dates.map(unseen => unseen.no_earlier_than(accepted))

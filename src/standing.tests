@@ -103,7 +103,7 @@ test "a retired deadline is flagged, unless its responses retired it or it was d
 
 test "a retired deadline shows no dates, doesn't move, and can't be dismissed" {
   standing = after([due("2027-06-01"), retired("2027-06-01")])
-  expect standing.current_dates() is none
+  expect standing.shown_dates() is none
   expect not standing.moves_earlier(retired("2027-05-01"))
   expect standing.revised(retired("2027-05-01")) == standing
   expect standing.after_deciding(:dismiss) fails :not_outstanding
