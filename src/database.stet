@@ -1,7 +1,10 @@
-// The tables, and the rules that the database itself keeps.
+// The tables, as the steps that build them. To see what the database enforces today, read
+// database_rules.stet.
 import server/db
 import server/db_rules
 import server/idempotency_sql
+import ./database_rules
+import ./dropped_rules
 
 pub type Migrations {}
 
@@ -170,8 +173,8 @@ pub Migrations is db.Schema {
         create index history_by_deadline on history (event_id, rule_id, id)
         """,
     ),
-    db_rules.on_update("history_is_final", "history", "false"),
-    db_rules.on_delete("history_is_kept", "history", "false"),
+    database_rules.history_is_final,
+    database_rules.history_is_kept,
     db.step(
       "add_worklist",
       """
@@ -180,101 +183,15 @@ pub Migrations is db.Schema {
           where is_on_worklist
         """,
     ),
-    db_rules.on_update(
-      "earlier_is_flagged",
-      "deadline",
-      """
-        old.ordinary_on is null or new.moved_from_ordinary_on is not null
-          or (new.ordinary_on >= old.ordinary_on and new.last_extendable_on >= old.last_extendable_on)
-        """,
-    ),
-    db_rules.on_update(
-      "flag_needs_its_attorney",
-      "deadline",
-      """
-        old.moved_from_ordinary_on is null or new.moved_from_ordinary_on is not null or exists (
-          select 1 from history
-            join event on event.id = history.event_id
-            join patent_case on patent_case.id = event.case_id
-          where history.event_id = new.event_id and history.rule_id = new.rule_id
-            and history.cause = 'acknowledged' and history.revision = new.revision
-            and history.made_by = patent_case.attorney_id)
-        """,
-    ),
-    db.step(
-      "keep_flags_listed",
-      """
-        alter table deadline add constraint flag_is_on_worklist
-          check (moved_from_ordinary_on is null or is_on_worklist)
-        """,
-    ),
-
-    // Half a pair of dates would be read as none, and so would hide a deadline or its flag.
-    db.step(
-      "keep_open_deadlines_listed",
-      """
-        alter table deadline
-          add constraint outstanding_is_on_worklist check (
-            is_on_worklist or is_dismissed or status in ('met', 'met_in_extension', 'not_applicable')),
-          add constraint dates_are_whole check (
-            (ordinary_on is null) = (last_extendable_on is null)
-              and (moved_from_ordinary_on is null) = (moved_from_last_extendable_on is null)
-              and (ordinary_on is not null or status = 'not_applicable'))
-        """,
-    ),
-
-    // Otherwise an old acknowledgement or dismissal would count for dates that nobody has seen.
-    db_rules.on_update(
-      "change_is_a_revision",
-      "deadline",
-      """
-        (new.revision, new.status, new.version, new.ordinary_on, new.last_extendable_on)
-            is not distinct from
-            (old.revision, old.status, old.version, old.ordinary_on, old.last_extendable_on)
-          or (new.revision > old.revision and not new.is_dismissed)
-        """,
-    ),
-
-    // To lower a flag or to dismiss, the history's latest entry has to be that decision, by the
-    // responsible attorney. This replaces the rule for flags alone, because each subquery slows
-    // every row of a recalculation, even one that doesn't reach it.
-    db_rules.on_update(
-      "decision_needs_its_attorney",
-      "deadline",
-      """
-        ((old.moved_from_ordinary_on is null or new.moved_from_ordinary_on is not null)
-          and (old.is_dismissed or not new.is_dismissed))
-        or (
-          select history.revision = new.revision and history.made_by = patent_case.attorney_id
-            and (old.moved_from_ordinary_on is null or new.moved_from_ordinary_on is not null
-              or history.cause = 'acknowledged')
-            and (old.is_dismissed or not new.is_dismissed or history.cause = 'dismissed')
-          from history
-            join event on event.id = history.event_id
-            join patent_case on patent_case.id = event.case_id
-          where history.event_id = new.event_id and history.rule_id = new.rule_id
-          order by history.id desc limit 1)
-        """,
-    ),
+    database_rules.earlier_is_flagged,
+    dropped_rules.flag_needs_its_attorney,
+    database_rules.keep_flags_listed,
+    dropped_rules.keep_open_deadlines_listed,
+    database_rules.change_is_a_revision,
+    database_rules.decision_needs_its_attorney,
     db_rules.drop("flag_needs_its_attorney"),
-
-    // No route could revoke a stored token of the admin's.
-    db.step(
-      "admin_has_no_stored_token",
-      """
-        update account set token_hash = null where id = 1;
-        alter table account add constraint admin_has_no_stored_token
-          check (id <> 1 or token_hash is null)
-        """,
-    ),
-    db_rules.on_update(
-      "ceasing_to_apply_is_flagged",
-      "deadline",
-      """
-        new.status <> 'not_applicable' or new.moved_from_ordinary_on is not null
-          or old.is_dismissed or old.status in ('met', 'met_in_extension', 'not_applicable')
-        """,
-    ),
+    database_rules.admin_has_no_stored_token,
+    dropped_rules.ceasing_to_apply_is_flagged,
     db.step(
       "add_meets",
       """
@@ -293,41 +210,8 @@ pub Migrations is db.Schema {
             check (period_count is not null or (not only_if_missed and cardinality(ended_by) = 0))
         """,
     ),
-
-    // A deadline that has never been needed has no dates, and may be flagged even so.
-    db.step(
-      "add_not_needed",
-      """
-        alter table deadline
-          drop constraint outstanding_is_on_worklist,
-          add constraint outstanding_is_on_worklist check (
-            is_on_worklist or is_dismissed
-              or status in ('met', 'met_in_extension', 'not_applicable', 'not_needed')),
-          drop constraint dates_are_whole,
-          add constraint dates_are_whole check (
-            (ordinary_on is null) = (last_extendable_on is null)
-              and (moved_from_ordinary_on is null) = (moved_from_last_extendable_on is null)
-              and (ordinary_on is not null or status in ('not_applicable', 'not_needed')));
-        drop index worklist_order;
-        create index worklist_order
-          on deadline ((moved_from_ordinary_on is null), coalesce(ordinary_on, moved_from_ordinary_on), id)
-          where is_on_worklist
-        """,
-    ),
-
-    // An outstanding deadline that stops applying is flagged, as in the rule that this replaces,
-    // and so is one that comes back from not being needed.
-    db_rules.on_update(
-      "going_or_coming_back_is_flagged",
-      "deadline",
-      """
-        new.moved_from_ordinary_on is not null or (
-          (new.status <> 'not_applicable' or old.is_dismissed
-              or old.status in ('met', 'met_in_extension', 'not_applicable', 'not_needed'))
-            and (old.status <> 'not_needed'
-              or new.status in ('met', 'met_in_extension', 'not_applicable', 'not_needed')))
-        """,
-    ),
+    database_rules.add_not_needed,
+    dropped_rules.going_or_coming_back_is_flagged,
     db_rules.drop("ceasing_to_apply_is_flagged"),
     db.step(
       "add_retired_by_responses",
@@ -335,7 +219,8 @@ pub Migrations is db.Schema {
     ),
     db.step("add_amended_on", "alter table deadline add column amended_on date"),
 
-    // Those two columns take a derivation to fill, which main does for the offices that exist now.
+    // While `is_filled_in` is false, upgrade.stet refreshes the office's deadlines at the next
+    // start. Here that's to derive `is_retired_by_responses` and `amended_on`.
     db.step(
       "add_is_filled_in",
       """
@@ -357,22 +242,10 @@ pub Migrations is db.Schema {
             and history.status <> 'not_applicable')
         """,
     ),
-
-    // The rule that this replaces only knew of coming straight back from not being needed.
-    db_rules.on_update(
-      "going_or_reopening_is_flagged",
-      "deadline",
-      """
-        (new.has_applied or not old.has_applied) and (new.moved_from_ordinary_on is not null or (
-          (new.status <> 'not_applicable' or old.is_dismissed
-              or old.status in ('met', 'met_in_extension', 'not_applicable', 'not_needed'))
-            and (not old.has_applied or old.status in ('open', 'filed_late')
-              or new.status in ('met', 'met_in_extension', 'not_applicable', 'not_needed'))))
-        """,
-    ),
+    database_rules.going_or_reopening_is_flagged,
     db_rules.drop("going_or_coming_back_is_flagged"),
 
-    // The reasoning is stored, so main has to go through the deadlines again when it says more.
+    // The reasoning is stored, so upgrade.stet has to refresh the deadlines whenever it says more.
     db.step("reword_reasoning", "update office set is_filled_in = false"),
   ]
 }

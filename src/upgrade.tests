@@ -1,5 +1,4 @@
-// Starts the server on rows from a build that didn't keep `is_retired_by_responses`, `amended_on`
-// or `has_applied`.
+// Starts the server on the tables and rows of an older build.
 import keys
 import sql { Sql }
 import server/db { Schema }
@@ -12,8 +11,19 @@ import ./main
 with scenarios
 with Keys, KeyChecks = firm.server_keys()
 
-const old_step_count = 26
-const steps_with_live_on = 29
+// An older build, by the first column that it lacked.
+table OldBuild                 | first_missing: Str {
+  before_live_on               | "is_retired_by_responses"
+  before_reopening_was_flagged | "has_applied"
+}
+
+fn OldBuild.steps(self) -> List<db.Step> {
+  steps = database.Migrations.steps
+  count = steps.find_where(
+    step => step.statement().with_placeholders().contains("add column {@first_missing}")
+  ) else panic("some step adds the column")
+  copy steps[..count]
+}
 
 // Each of four offices has one case, with an action. The first three have an allowance and an
 // appeal, which is in time, void or late. In the last, a version of 1 March cuts the deadline
@@ -52,8 +62,8 @@ const old_rows: Sql = """
     (4, 4, 2, 'open', 2, '2027-01-18', '2027-01-18', false, true, '[]')
   """
 
-fn after_upgrade(inserts: [Sql], scene: fn([Firm]), step_count: Int = old_step_count) {
-  test_db.run(main.main, database.Migrations.steps[..step_count], inserts: inserts, () => {
+fn after_upgrade(inserts: [Sql], scene: fn([Firm]), build: OldBuild = :before_live_on) {
+  test_db.run(main.main, build.steps(), inserts: inserts, () => {
     scene([1, 2, 3, 4].map(id => Firm {
       office: id,
       respond: id,
@@ -132,13 +142,9 @@ test "the upgrade has a stored deadline name a filing that doesn't count, with n
   loose: Sql = """
     insert into event (office_id, case_id, kind, date, recorded_by) values (4, 4, 'response', '2026-12-20', 3)
     """
-  after_upgrade(
-    [old_rows, loose],
-    firms => {
-      deadline = firms[3].ann.client.get("/deadlines/4")
-      expect deadline.contains("The response of 2026-12-20 doesn't count")
-      expect deadline.int_at("revision") == 2 and deadline.json_at("is_flagged") == "false"
-    },
-    step_count: each(old_step_count, steps_with_live_on),
-  )
+  after_upgrade([old_rows, loose], firms => {
+    deadline = firms[3].ann.client.get("/deadlines/4")
+    expect deadline.contains("The response of 2026-12-20 doesn't count")
+    expect deadline.int_at("revision") == 2 and deadline.json_at("is_flagged") == "false"
+  }, build: each(OldBuild.all))
 }
