@@ -29,7 +29,6 @@ These are the ones that neither SPEC.md nor README.md gives.
 ### Notices and filings
 - A filing can't be dated in the future, going by the easternmost time zone. A notice can.
 - A void event can't be corrected or restored, and neither meets nor ends a deadline. To mend a kind, a `responds_to` or a `meets`, void the event and record it again.
-- Extension requests and fees aren't tracked.
 
 ### Conditions
 - `only_if_missed` is only for a rule that follows a deadline. `ended_by` may only have the office's kinds of event, and not the rule's own `met_by`. A repeal has neither condition, though it may say `false` and `[]`.
@@ -52,6 +51,5 @@ README.md lists the five causes of a flag, under what's proved.
 - The worklist has the flagged deadlines first, and then goes by ordinary date. A deadline that shows no dates goes by those that it last had, or else by its `moved_from`. An attorney gets their own by default, and others get the whole firm's.
 - A missed deadline stays `open`, and so stays on the worklist until its attorney dismisses it. `live_on` judges one that was `filed_late` as it does an open one. An empty `live_on` gets 400.
 
-### Accounts and quotas
+### Accounts
 - A supervisor issues everyone's tokens, and so is trusted not to sign in as an attorney.
-- Entered dates are in the years 1900 to 2999, and a period or an extension is at most 50 years. An office may have 5,000 closures, a kind of event may set off 50 rules, and a rule may have 50 versions, not counting those withdrawn.

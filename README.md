@@ -1,21 +1,30 @@
 # Deadlines Under Changing Rules
 
-A patent docket: an HTTP service on Postgres that derives chains of filing deadlines, and shows which version of a rule governs each one and why. Supervisors enter the offices' rules and closures, clerks record notices and filings, and attorneys get a worklist. It comes with no real office's rules.
+This is a patent firm's docket. It works out the deadlines for filing papers at a patent office, keeps them right when the office changes its rules midway through a case, and says which version of a rule governs each one and why. It's an HTTP service that keeps its data in Postgres, and it comes with no real office's rules.
+
+Supervisors enter each office's rules and the days when it's closed. Clerks record what happens in each case. Attorneys get a worklist of what they have to file.
+
+## The main ideas
+- An **event** is a notice from the office or a filing by the firm, in one case.
+- A **rule** sets a deadline, and names the kind of filing that meets it. It counts from an event, or from another rule's deadline. So one event sets off a **chain** of deadlines, each of which is a **link**.
+- A deadline has an **ordinary date** and a **last extendable date**. Each moves to the next day that the office is open.
+- A rule changes by getting a new **version**, whose transition terms say whether it reaches cases that are already underway.
+- A deadline is **retired** when a version's condition says that it's no longer needed.
+- Each change to a deadline's status, version or dates is a new **revision**, which its history keeps.
+- A **flag** tells the case's attorney of a change that they mustn't miss, such as a deadline moving earlier. It stays on their worklist until they acknowledge it, and its `moved_from` has the dates from before.
 
 ## Running it
-Build it with `stet build`, which writes tmp/main. It needs Postgres 14 or later, and creates its own tables.
+You need Stet, and an empty database on Postgres 14 or later. The server creates its own tables.
 
+    stet build                                   # writes tmp/main
+    createdb docket
     export ADMIN_TOKEN=$(openssl rand -hex 16)   # signs in the first supervisor
-    DATABASE_URL=postgres://localhost/docket tmp/main
+    DATABASE_URL=postgres://localhost/docket tmp/main &
 
 It listens on 127.0.0.1:8080, unless HOST and PORT say otherwise. Set HOSTS to the names that it's called by. Several copies may share a database.
 
-A stored deadline changes only when it's recalculated. So after an upgrade that changes how dates are derived, `PUT` each office's weekend as it is, which recalculates the whole office. Stop every older copy before you upgrade, since one from before `meets` or conditions would ignore them when it recalculates, and can't read a `not_needed` deadline. No older copy keeps up all the facts that `live_on` and the flags rely on.
-
-The first start after an upgrade to this build goes through every deadline before it serves, to store those facts and bring its reasoning up to date. It revises and flags none. With 200,000 deadlines that took 3 to 16 s.
-
 ## An example
-This needs curl, jq and an empty database.
+In this example an office shortens a deadline that's already running, and the attorney is told. Once the server has started, run it in the same bash shell. It needs curl and jq.
 
 ```sh
 api() { curl -sS --fail-with-body "127.0.0.1:${PORT:-8080}$2" -H "Authorization: Bearer $1" ${3:+--json "$3"}; echo; }
@@ -71,8 +80,8 @@ The worklist begins with:
 }
 ```
 
-## Adding a condition to a rule
-A condition retires a deadline that's no longer needed. Versions are never edited, so enter the version again, with the same `effective_on`, `transition` and periods, and add the condition. Of one day's versions the last that's entered governs, so this reaches the deadlines that the first did. Going on from the example:
+### Adding a condition to a rule
+Versions are never edited. So to add a condition, enter the version again with the same `effective_on`, `transition` and periods, and with the condition. Of one day's versions the last that's entered governs, so this reaches the deadlines that the first did. This goes on from the example:
 
 ```sh
 # A petition to revive, which stays open even though the response is filed in time.
@@ -89,8 +98,12 @@ api $A /rules/3/versions '{"effective_on": "2020-01-01", "transition": "new_even
 api $ANN /cases/1/deadlines | jq '.items[2] | {status, version, is_flagged, reasoning}'
 ```
 
-- A version inherits no condition. If the rule has later versions, enter each of those again too, in order, and repeat the condition in every new one.
-- A change of version is a revision, and so ends a dismissal. A dismissed deadline that's still needed comes back on the worklist.
+A version inherits no condition. If the rule has later versions, enter each of those again too, in order, and repeat the condition in every new one. A change of version is a revision, and so ends a dismissal: a dismissed deadline that's still needed comes back on the worklist.
+
+## Upgrading
+1. Stop every older copy first. One from before `meets` or conditions would ignore them when it recalculates, and can't read a `not_needed` deadline. Nor does an older copy keep up all the facts that `live_on` and the flags rely on.
+2. Start the new build. If the older one stored fewer of those facts, or worded its reasoning in another way, the first start goes through every deadline to bring those up to date before it serves. It revises and flags none, even one whose responses had already stopped being enough to retire it. What a deadline was before the upgrade still counts toward its later flags.
+3. If the upgrade changes how dates are derived, `PUT` each office's weekend as it is, which recalculates the whole office. A stored deadline's dates change only when it's recalculated.
 
 ## Routes
 Every route but /healthz takes a bearer token. Everyone in the firm may read everything.
@@ -118,35 +131,74 @@ Every route but /healthz takes a bearer token. Everyone in the firm may read eve
 | | `GET /deadlines/:id`, `/deadlines/:id/history`, `/events/:id/corrections` | |
 | | `GET /accounts`, `/offices`, an office's `/event-kinds`, `/closures` and `/rules`, and `/rules/:id/versions` | |
 
-- A version's `transition` is `new_cases` (cases opened from its effective date on), `new_events` (notices and filings from then on, in any case) or `pending` (those, and deadlines still pending then).
-- A filing's `meets` lists the codes of the rules whose deadlines it meets. Each has to be in the chain of the event that it responds to, with the filing's kind as its `met_by`. The list can't be empty, and is needed if two or more of that chain's rules name the kind, whether or not they apply. A case's events show it, or null.
-- **A filing that's stored without `meets` meets every rule of that chain that names its kind, even one that's added later.** So an older fee may still have met two renewals. To narrow it, void it and record it again with `meets`.
-- A version counts as soon as it's entered. If it moves an open deadline later, a "Take care" line in the reasoning gives its effective date, and the dates that stood before it. An earlier filing is judged by those. With several such lines, each has the dates for a filing on the eve of its own day.
-- A `pending` version may leave a deadline due before that version takes effect. A "Take care" line says so, and names the rule, the version and its date if it's an earlier link's.
-- **A repeal that's undone on a later day gets no "Take care" line,** since neither day moves a date later. So if one `pending` version repeals a rule from 1 March, and another brings it back longer from 2 March, a filing in February is judged by the old dates, with no warning.
-- A trigger's `anchor` is `ordinary_date` or `last_extendable_date`.
-- `"only_if_missed": true` retires a deadline once the one that it follows is met in time. `ended_by` lists up to 20 kinds of event that retire it, if one in its case is dated after the chain's event and by the last extendable date. A filing with `responds_to` does so only in that event's chain. The deadlines that follow a retired one are retired too, and one that's been met in time never is.
-- A deadline's `status` is `open`, `met`, `met_in_extension`, `filed_late`, `not_applicable` or, if it's retired, `not_needed`. That shows no dates. It's flagged as it's retired, unless it was dismissed or the filings that respond to its chain's event are enough. It's also flagged if it stays retired when those filings stop being enough, as when an appeal is voided and an allowance remains.
-- A deadline is flagged whenever it becomes `open` or `filed_late` from any status but those two, unless it's new or has only ever been `not_applicable`.
-- An open deadline's reasoning names the latest filing of the right kind that doesn't count, because it has no `responds_to` or its `meets` leaves the rule out.
-- A write that recalculates answers with its subject's `id`, and how many deadlines were `revised` and `moved_earlier`. A deadline that stops applying, is retired or is reopened may be flagged without having moved earlier.
-- `live_on` is a date, and narrows the worklist to what can still be filed then: the deadlines whose last extendable date, after closures, is that day or later. It combines with the other filters, and keeps the order. **Like `due_by`, it hides no flag.** Nor does it hide a deadline whose dates a `pending` version sets or changes after that day, since a filing on that day is judged by the earlier terms. For a day before a case's opening, it hides none of that case's deadlines.
-- A list has `items`, at most 100 or `limit`. If it has a `next`, pass that as `after`.
-- A write that's repeated with the same `idempotency-key` header is done once, except that a repeated request for a token gets a new one.
+A list has a page of `items`. If it also has a `next`, pass that as `after` to get the next page. A write that recalculates answers with its subject's `id`, and how many deadlines were `revised` and `moved_earlier`. A write that's repeated with the same `idempotency-key` header is done once, except that a repeated request for a token gets a new one.
+
+## How deadlines are decided
+NOTES.md has the finer points.
+
+### Rules and versions
+A rule's `trigger` is a kind of event, or another rule's deadline. In that case its `anchor` is `ordinary_date` or `last_extendable_date`.
+
+A version's `transition` says what it reaches:
+- `new_cases` reaches the cases that are opened on or after its effective date.
+- `new_events` reaches the notices and filings that are dated on or after it, in any case.
+- `pending` reaches those notices and filings, and also the deadlines that are still pending on that date.
+
+A version counts as soon as it's entered, even if it isn't in effect yet. The reasoning has a "Take care" line for two things that a `pending` version can do:
+- It may move an open deadline later. A filing before the effective date is still judged by the dates that stood before, so the line gives that date and those. With several such lines, each has the dates for a filing on the eve of its own day.
+- It may leave a deadline due before the version takes effect, since there's no grace period. The line says so, and names the rule, the version and its date if the version is an earlier link's.
+
+### Filings
+To meet a deadline, a filing has to name the chain's event in `responds_to`. Its `meets` lists the codes of the rules whose deadlines it meets. Each has to be in that event's chain, with the filing's kind as its `met_by`. The list can't be empty, and is needed if two or more of that chain's rules name the kind, whether or not they apply. Without it, the filing meets every rule of the chain that names its kind. A case's events show the list, or null.
+
+An open deadline's reasoning names the latest filing of the right kind that doesn't count, because it has no `responds_to` or its `meets` leaves the rule out.
+
+### Conditions
+- `"only_if_missed": true` retires a deadline once the one that it follows is met in time.
+- `ended_by` lists kinds of event that retire it, if one in its case is dated after the chain's event and by the last extendable date. A filing with `responds_to` does so only in that event's chain.
+
+The deadlines that follow a retired one are retired too, and one that's been met in time never is.
+
+### Statuses and flags
+A deadline's `status` is `open`, `met`, `met_in_extension`, `filed_late`, `not_applicable` or, if it's retired, `not_needed`. The last two show no dates.
+
+A deadline may be flagged because it has moved earlier, stopped applying, been retired, or become open or late again. It's also flagged if it stays retired when the filings that respond to its chain's event stop being enough for that, as when an appeal is voided and an allowance remains. The exact causes are listed under what's proved.
+
+### The worklist
+The worklist has the deadlines that are flagged, and those that are open or late and haven't been dismissed. Its filters can be combined, and keep the order. **Neither `due_by` nor `live_on` hides a flag.**
+- `due_by` narrows it to the deadlines whose ordinary date is that day or earlier.
+- `live_on` narrows it to what can still be filed on that day: the deadlines whose last extendable date, after closures, is that day or later. It also keeps a deadline whose dates a `pending` version sets or changes after that day, since a filing on that day is judged by the earlier terms. For a day before a case's opening, it hides none of that case's deadlines.
 
 ## Limits
-These are besides the two under Routes, about a filing without `meets` and a repeal that's undone. REVIEWS.md has an example of each.
+**Where an attorney may get no warning:**
+- **A filing that's stored without `meets` meets every rule of its chain that names its kind, even one that's added later.** So an older fee may still have met two renewals. To narrow it, void it and record it again with `meets`.
 - **A mistyped year may raise no flag.** A notice that's first entered in a year that no version covers never reaches the worklist. A correction or a closure that moves a deadline years later takes it out of `due_by`.
-- Under a version that isn't in effect yet, the dates for a filing today can move earlier with no flag. Only a "Take care" line changes.
+- **A repeal that's undone on a later day gets no "Take care" line,** since neither day moves a date later. So if one `pending` version repeals a rule from 1 March, and another brings it back longer from 2 March, a filing in February is judged by the old dates, with no warning.
 - A repeal that isn't in effect yet ends a deadline at once, with a flag but no "Take care" line.
+- Under a version that isn't in effect yet, the dates for a filing today can move earlier with no flag. Only a "Take care" line changes.
+- A filing by the last extendable date that's shown can be late in two cases. In one, it's dated before the case was opened, and a `new_cases` version takes effect after the filing and by the opening. In the other, the deadline had nothing to count from on that day, and the filing also meets a deadline that it follows.
+- Paging can miss a deadline that moves up the worklist between two pages.
+
+**What else may surprise you:**
 - An ending event, such as an appeal, doesn't protect a deadline from a later version as a response does. The deadline can come back flagged, and already missed.
 - A weekend has no effective date, so changing it moves past deadlines too.
 - A backdated change can flag many deadlines that ran out long ago, and each needs its own acknowledgement.
 - `live_on` may list a deadline that can't be met on that day.
-- Paging can miss a deadline that moves up the worklist between two pages.
 - After a new rule is lengthened, a deadline's reasoning can say both that it ran out and that it hasn't. Its dates are right.
+- Extension requests and fees aren't tracked.
 
-## What's proved, and what isn't
+**Quotas:**
+- Entered dates are in the years 1900 to 2999, and a period or an extension is at most 50 years.
+- An office may have 5,000 closures, a kind of event may set off 50 rules, and a rule may have 50 versions, not counting those withdrawn.
+- An `ended_by` may have 20 kinds, and a page has at most 100 items, or `limit`.
+
+**Size,** as measured on four cores:
+- A change to rules or closures recalculates in one transaction. One that revised 20,000 deadlines took 2 to 4 s, and 200,000 took 30 to 45 s. Other writes to that office wait meanwhile, and fail after 30 s. If 16 are waiting, they hold all of a server's connections (SQL_POOL), and reads wait too.
+- A change to an event recalculates each chain in its case that it may end, or whose reasoning may name it, and also has 30 s. One that ended 4,000 chains took 2 s, and one that 5,000 named took 1 s.
+- A worklist with `live_on` reads past the deadlines that have run out, which took 0.6 s for 100,000.
+- The first start after an upgrade took 3 to 16 s with 200,000 deadlines.
+
+## What's proved, and what's only tested
 The proofs about deadlines cover the calculation, whenever it finishes. **What goes into it, and saving what comes out, are only tested.** That includes finding an event's filings and the events that could end its deadlines, putting one day's versions in order, and looking up who is calling and whose case it is.
 
 **Proved of dates and versions,** before any condition is applied:
@@ -156,9 +208,7 @@ The proofs about deadlines cover the calculation, whenever it finishes. **What g
 - A version changes a deadline's dates only if its terms reach that very deadline. So once a deadline has been met or has run out, no version that takes effect after that, and after the case's opening, changes it, even by way of an earlier deadline.
 - If a version's terms don't reach its own rule's deadline, adding or withdrawing it changes no date, status or governing version in that chain.
 - A filing never meets a deadline that its `meets` leaves out. The earliest filing that's for a deadline, and isn't dated before its event, decides the status: `met` by the ordinary date, `met_in_extension` by the last extendable date, and `filed_late` after that. With none, it's `open`.
-- A filing by the last extendable date that's shown is never late, even if it changes which versions govern. There's no such promise for the ordinary date: a filing by then may turn out to be in the extension. And in two cases it can be late:
-  - It's dated before the case was opened, and a `new_cases` version takes effect after the filing and by the opening.
-  - The deadline had nothing to count from on that day, and the filing also meets a deadline that it follows.
+- A filing by the last extendable date that's shown is never late, even if it changes which versions govern. There's no such promise for the ordinary date: a filing by then may turn out to be in the extension. The proof also leaves out the two cases under Limits in which a filing can be late.
 
 **Proved of conditions:**
 - A deadline is `not_needed` exactly if it would be open or late, and either its governing version's `only_if_missed` or `ended_by` retires it, or the one that it follows is `not_needed`. Any other keeps its status.
@@ -190,12 +240,10 @@ The database doesn't check that a status or a date is the right one, that a dead
 **Only tested:**
 - That every change recalculates all that it affects, and what the worklist and the history list. Generated actions on two offices are compared with a slow model (src/model.tests).
 - That `live_on` only narrows the worklist, and hides nothing that a filing on that day would meet. The slow model and drawn chains try such filings, before and after a case's opening.
-- That an upgrade fills in the deadlines of an older build, including whether each has ever applied, and flags none (src/upgrade.tests).
+- That an upgrade refreshes the deadlines of an older build, including whether each has ever applied, and flags none (src/upgrade.tests).
 - That a deadline which is pending on a day ends up under its rule's last version of that day. Drawn chains are tried (src/chain_harms.tests).
 - That each day which moves an open deadline later has its "Take care" line, with the dates by which a filing on its eve is judged. Drawn chains are tried for that too.
 - That the reasoning names a filing that doesn't count, and an earlier link's version that leaves a deadline due before it takes effect. Both are compared with the slow model.
 - That writes take turns. Every two of 17 kinds of write are overlapped, with the second beginning at each of the first's trips to the database (src/races.tests). For more than two at once, only about ten orders of four writes are tried, and a burst of notices during a rule change.
 - That a write is saved whole and once. Every single fault that the simulator offers is tried during a new version, a notice and an acknowledgement (src/faults.tests). Faults in combination are only sampled, and other writes get none.
 - Which rules a filing has to choose among, which conditions are refused, the wording of the reasoning, and the roles.
-
-**Size:** a change to rules or closures recalculates in one transaction. On four cores, one that revised 20,000 deadlines took 2 to 4 s, and 200,000 took 30 to 45 s. Other writes to that office wait meanwhile, and fail after 30 s. If 16 are waiting, they hold all of a server's connections (SQL_POOL), and reads wait too. A change to an event recalculates each chain in its case that it may end, or whose reasoning may name it, and also has 30 s. One that ended 4,000 chains took 2 s, and one that 5,000 named took 1 s. A worklist with `live_on` reads past the deadlines that have run out, which took 0.6 s for 100,000.
